@@ -1,0 +1,1 @@
+// Groups duplicate customer records, and builds one combined record for each group.
