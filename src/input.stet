@@ -1,0 +1,109 @@
+// What the caller passes in, and the checks that it has to pass.
+
+import time
+
+// A part of a record that's compared and merged.
+pub type Field = name | email | phone | address | birth_date
+
+// One customer record, as its list holds it. A field that isn't known is left empty.
+pub data Record {
+  // Names the record in the outcome. No two records may have the same id.
+  id: Text,
+  // The name of the `Source` that the record came from.
+  source: Text,
+  // When the record was last known to be right.
+  updated: time.Date? = none,
+  // The whole name, as "Robert Smith" or "Smith, Robert".
+  name: Text = "",
+  email: Text = "",
+  phone: Text = "",
+  // The whole postal address. It's one field so that two addresses are never mixed.
+  address: Text = "",
+  // The year comes first, as in "1980-03-14".
+  birth_date: Text = "",
+}
+
+pub fn Record.text(self, field: Field) -> Str {
+  match field {
+    :name => @name
+    :email => @email
+    :phone => @phone
+    :address => @address
+    :birth_date => @birth_date
+  }
+}
+
+// A list that records come from, and how far it's trusted.
+pub data Source {
+  name: Text,
+  // The lowest rank is the most trusted. Sources may share a rank, and then the newest value wins.
+  rank: Int,
+  // Replaces `rank` for these fields.
+  field_ranks: Map<Field, Int> = Map(),
+}
+
+pub fn Source.rank_for(self, field: Field) -> Int { @field_ranks.get(field) else @rank }
+
+// The ids of two records, in either order.
+pub data Pair { left: Text, right: Text }
+
+// Why the input was refused. Each case holds the id or the source's name that's at fault.
+pub type Problem =
+  | duplicate_id(Text)
+  | duplicate_source(Text)
+  | unknown_source(Text)
+  | unknown_id(Text)
+  | different_from_itself(Text)
+
+Problem is Shown {
+  fn text(self) -> Text {
+    match self {
+      :duplicate_id(id) => "two records have the id \"{id}\""
+      :duplicate_source(name) => "the source \"{name}\" is ranked twice"
+      :unknown_source(name) => "the source \"{name}\" has no rank"
+      :unknown_id(id) => "a known-different pair names \"{id}\", but no record has that id"
+      :different_from_itself(id) => "the record \"{id}\" is said to be different from itself"
+    }
+  }
+}
+
+// Returns the position in `sources` of each record's source.
+pub fn locate_sources(records: [Record], sources: [Source]) -> List<Size> fails Problem {
+  var positions = Map<Text, Size>()
+  for at, source in sources {
+    if positions.has(source.name) { fail :duplicate_source(source.name) }
+    positions[source.name] = at
+  }
+
+  var found = List<Size>()
+  for record in records {
+    found.push(positions.get(record.source) else fail :unknown_source(record.source))
+  }
+
+  found
+}
+
+// Returns the positions in `records` of each pair's two records.
+pub fn locate_pairs(records: [Record], pairs: [Pair]) -> List<(Size, Size)> fails Problem {
+  positions = index_ids(records)
+
+  var found = List<(Size, Size)>()
+  for pair in pairs {
+    left = positions.get(pair.left) else fail :unknown_id(pair.left)
+    right = positions.get(pair.right) else fail :unknown_id(pair.right)
+    if left == right { fail :different_from_itself(pair.left) }
+    found.push((left, right))
+  }
+
+  found
+}
+
+fn index_ids(records: [Record]) -> Map<Text, Size> fails Problem {
+  var positions = Map<Text, Size>()
+  for at, record in records {
+    if positions.has(record.id) { fail :duplicate_id(record.id) }
+    positions[record.id] = at
+  }
+
+  positions
+}
