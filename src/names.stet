@@ -1,0 +1,181 @@
+// Takes people's names apart, and compares them.
+
+import unicode
+import ./agreement { Agreement }
+import ./nicknames
+import ./words
+
+// A name's words, as `words.split` gives them.
+pub data Name {
+  // "mr" or "ms", or empty if the name had no title that tells those apart.
+  title: Text,
+  // If the name is one word, it's here, though it may be a family name.
+  given: Text,
+  middle: List<Text>,
+  // This is empty if the name is one word.
+  family: Text,
+  // "sr", "jr", "iii" or "iv", or empty.
+  generation: Text,
+}
+
+table title_of(word: Str) -> Str? {
+  "mr" or "mister" or "sir"       => "mr"
+  "mrs" or "ms" or "miss"         => "ms"
+  "dr" or "prof" or "rev" or "mx" => ""
+  else                            => none
+}
+
+table generation_of(word: Str) -> Str? {
+  "sr" or "senior"         => "sr"
+  "jr" or "junior" or "ii" => "jr"
+  "iii"                    => "iii"
+  "iv"                     => "iv"
+  "phd" or "md" or "esq"   => ""
+  else                     => none
+}
+
+// Reads "Dr. Robert J. Smith, Jr." or "Smith, Robert". Returns none if there's no name in `text`.
+pub fn parse(text: Str) -> Name? {
+  var title = "", generation = "", sections = List<List<Text>>()
+  for section in text.split(',') {
+    var kept = words.split(section)
+    while kept.first() is some(word) and title_of(word) is some(found) {
+      if not found.is_empty() { title = found }
+      kept.remove(0)
+    }
+
+    while kept.last() is some(word) and generation_of(word) is some(found) {
+      if not found.is_empty() { generation = found }
+      kept.pop()
+    }
+
+    if not kept.is_empty() { sections.push(kept) }
+  }
+
+  // What stands before a comma is the family name.
+  if sections.size > 1 { sections.rotate_left(1) }
+
+  var middle = split_unspaced(sections.flatten())
+  if not middle.any(word => word.chars.any(unicode.is_letter)) { return none }
+
+  given = middle.remove(0)
+  family = middle.pop() else ""
+  Name { title, given, middle, family, generation }
+}
+
+// A Chinese, Japanese or Korean name starts with the family name, and its spaces are optional. The
+// first character stands in for the family name, so that it's split alike however it was spaced.
+fn split_unspaced(take parts: List<Text>) -> List<Text> {
+  if not parts.all(part => part.chars.all(is_wide)) { return parts }
+
+  joined = parts.join("")
+  first = unicode.first_graphemes(joined, 1)
+  if first == joined { parts } else { [joined[first.size..], first] }
+}
+
+fn is_wide(c: Char) -> Bool { unicode.char_width(c) == 2 }
+
+fn is_initial(word: Str) -> Bool { word.char_count() == 1 and not word.chars.any(is_wide) }
+
+pub fn Name.text(self) -> Text {
+  parts = [@title, @given, @middle.join(" "), @family, @generation]
+  parts.filter(part => not part.is_empty()).join(" ")
+}
+
+// The name without its spaces, so that "Mary Ann De Witt" and "Maryann DeWitt" are equal.
+pub fn Name.letters(self) -> Text { "{@given}{@middle.join("")}{@family}" }
+
+// Returns whether both the given name and the family name are spelled out.
+pub fn Name.is_full(self) -> Bool {
+  not @family.is_empty() and not is_initial(@given) and not is_initial(@family)
+}
+
+pub fn compare(a: Name, b: Name) -> Agreement {
+  agreement = compare_words(a, b)
+  if agreement == :different { return :different }
+  if clash(a.title, b.title) or clash(a.generation, b.generation) { return :lookalike }
+  if agreement == :lookalike or middle_names_clash(a.middle, b.middle) { return :lookalike }
+
+  // A plain "John Smith" may be "John Smith Jr", or his father.
+  if a.is_full() and b.is_full() and a.generation == b.generation { agreement } else { :partial }
+}
+
+fn clash(a: Str, b: Str) -> Bool { a != b and not a.is_empty() and not b.is_empty() }
+
+// One record may leave out middle names that the other has, but they can't each have their own.
+fn middle_names_clash(a: [Text], b: [Text]) -> Bool { has_extra(a, b) and has_extra(b, a) }
+
+fn has_extra(names: [Text], others: [Text]) -> Bool {
+  names.any(name => others.all(other => compare_given(name, other) is :lookalike | :different))
+}
+
+fn compare_words(a: Name, b: Name) -> Agreement {
+  if a.family.is_empty() { return compare_lone_word(a.given, b) }
+  if b.family.is_empty() { return compare_lone_word(b.given, a) }
+
+  agreement = combine(compare_given(a.given, b.given), compare_family(a.family, b.family))
+  if agreement is :same | :nickname { return agreement }
+
+  is_reversed = a.given == b.family and a.family == b.given
+  if is_reversed or a.letters() == b.letters() { :typo } else { agreement }
+}
+
+fn compare_lone_word(word: Str, name: Name) -> Agreement {
+  if word == name.family { return :partial }
+
+  agreement = compare_given(word, name.given)
+  if agreement is :lookalike | :different { agreement } else { :partial }
+}
+
+table combine(given: Agreement, family: Agreement) -> Agreement {
+  _                  | :same      => given
+  :same or :nickname | :typo      => :typo
+  :typo or :partial  | :typo      => :partial
+  :lookalike         | :typo      => :lookalike
+  :same or :nickname | :different => :partial  // A family name can change, as by marriage.
+  _                  | _          => :different
+}
+
+fn compare_family(a: Str, b: Str) -> Agreement {
+  if a == b { :same } else if words.misspelling(a, b) is none { :different } else { :typo }
+}
+
+// Given names are what tell a household apart, so a typo in one is trusted less.
+fn compare_given(a: Str, b: Str) -> Agreement {
+  if a == b { return :same }
+
+  first = nicknames.full_names(a)
+  second = nicknames.full_names(b)
+  if is_initial(a) { return compare_initial(a, b, second) }
+  if is_initial(b) { return compare_initial(b, a, first) }
+
+  if first.any(name => second.has(name)) {
+    // Sam may be Samuel, or his wife Samantha.
+    return if first.size == 1 and second.size == 1 { :nickname } else { :partial }
+  }
+
+  typo = words.misspelling(a, b)
+    else misspelling_of_any(a, second)
+    else misspelling_of_any(b, first)
+    else return :different
+  if nicknames.is_listed(a) and nicknames.is_listed(b) { return :lookalike }
+
+  match typo {
+    :swapped | :doubled => :typo
+    :inner => :partial  // Jonathon is Jonathan, but Marco isn't Mario.
+    :outer => :lookalike
+  }
+}
+
+fn compare_initial(initial: Str, given: Str, full_names: [Text]) -> Agreement {
+  fits = given.starts_with(initial) or full_names.any(name => name.starts_with(initial))
+  if fits { :partial } else { :different }
+}
+
+fn misspelling_of_any(word: Str, names: [Text]) -> words.Typo? {
+  for name in names {
+    if words.misspelling(word, name) is some(typo) { return typo }
+  }
+
+  none
+}

@@ -1,0 +1,65 @@
+fn name(text: Str) -> Name { parse(text) else panic("the tests' names are readable") }
+
+// Compares two names both ways round.
+fn agreement_of(a: Str, b: Str) -> Agreement {
+  expect compare(name(a), name(b)) == compare(name(b), name(a))
+  compare(name(a), name(b))
+}
+
+test "titles, suffixes and commas are understood" {
+  expect name("Dr. Robert J. Smith, Jr., PhD").text() == "robert j smith jr"
+  expect name("SMITH Jr., Mr. Robert").text() == "mr robert smith jr"
+  expect name("van der Berg, Anna").text() == "anna van der berg"
+  expect name("Cher").text() == "cher" and not name("Cher").is_full()
+  expect parse(each("", "Mr.", "12345", " , ")) is none
+}
+
+test "the same name, written another way" {
+  expect agreement_of("José O'Brien", "OBRIEN, JOSE") == :same
+  expect agreement_of("Robert J. Smith", each("Robert Smith", "Mr Robert James Smith")) == :same
+  expect agreement_of("山田 太郎", "山田太郎") == :same
+  expect agreement_of("王伟", "王 伟") == :same
+}
+
+test "nicknames" {
+  expect agreement_of("Bob Smith", each("Robert Smith", "Rob Smith")) == :nickname
+  expect agreement_of("Sam Smith", "Samantha Smith") == :partial
+  expect agreement_of("Samuel Smith", "Samantha Smith") == :different
+}
+
+test "typing errors" {
+  expect agreement_of("Robert Smith", each("Robert Smyth", "Robret Smith", "Smith Robert")) == :typo
+  expect agreement_of("Bob Smith", each("Robert Smiht", "Robret Smith")) == :typo
+  expect agreement_of("Mary Ann De Witt", "Maryann DeWitt") == :typo
+}
+
+test "names that say too little" {
+  others = ["R. Smith", "Robert", "Mr Smith", "Robert S", "Robert Jones", "Robert Smith Jr"]
+  for other in others { expect agreement_of("Robert Smith", other) == :partial }
+
+  expect agreement_of("R. Smith", each("R Smith", "Bob Smith")) == :partial
+  expect agreement_of("Mario Rossi", "Marco Rossi") == :partial
+}
+
+test "relatives with close names" {
+  expect agreement_of("Mario Rossi", "Maria Rossi") == :lookalike
+  expect agreement_of("Francis Lee", "Frances Lee") == :lookalike
+  expect agreement_of("John Smith Jr", "John Smith Sr") == :lookalike
+  expect agreement_of("John A. Smith", "John B. Smith") == :lookalike
+  expect agreement_of("Anna Maria van Berg", "Anna Sofia van Berg") == :lookalike
+  expect agreement_of("Mr Chris Smith", "Mrs Chris Smith") == :lookalike
+}
+
+test "other people" {
+  expect agreement_of("Robert Smith", each("Anna Smith", "A. Smith", "R. Jones", "Anna"))
+    == :different
+  expect agreement_of("Dan Lee", "Don Lee") == :different
+  expect agreement_of("山田太郎", "山田花子") == :different
+}
+
+test "any two names compare alike both ways round" (a: Text, b: Text) {
+  if parse(a) is some(first) and parse(b) is some(second) {
+    expect compare(first, second) == compare(second, first)
+    expect compare(first, first) is :same | :partial
+  }
+}
