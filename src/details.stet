@@ -1,0 +1,129 @@
+// Normalizes and compares e-mail addresses, phone numbers, postal addresses and birth dates.
+// Each `normalize_` function returns none for text that it can't read.
+
+import time
+import unicode
+import ./agreement { Agreement }
+import ./words
+
+// Dots and "+tags" are kept, since at many providers they name another mailbox.
+pub fn normalize_email(text: Str) -> Text? {
+  (_, bracketed) = text.cut('<')  // As in "Bob <bob@example.com>".
+  email =
+    unicode.name_key(unicode.trim(bracketed else text).trim_suffix(">")).trim_prefix("mailto:")
+  (mailbox, rest) = email.cut('@')
+  domain = try rest
+
+  is_domain = domain.has('.') and not domain.has('@') and domain.split('.').all(part => part != "")
+  if mailbox.is_empty() or not is_domain or email.chars.any(c => c.is_space()) { return none }
+  email
+}
+
+pub fn compare_emails(a: Str, b: Str) -> Agreement {
+  if a == b { :same } else if words.misspelling(a, b) is none { :different } else { :typo }
+}
+
+// A country's calling code, such as 1 for the United States or 44 for the United Kingdom.
+pub type CallingCode = Int where 1 <= it <= 999
+
+// Shorter numbers are extensions or fragments, which strangers may share.
+const fewest_phone_digits = 7
+
+// Returns the digits without a trunk prefix, after a "+" if the number is in another country than
+// `home`. An extension follows an "x", since it's what tells colleagues apart.
+pub fn normalize_phone(text: Str, home: CallingCode?) -> Text? {
+  plain = text.lower_ascii().replace("(0)", "").replace("#", "x")
+  (number, rest) = plain.cut('x')
+  digits = words.digits(number)
+  if digits.trim_chars("0").is_empty() or digits.size < fewest_phone_digits { return none }
+
+  extension = words.digits(rest else "")
+  suffix = if extension.is_empty() { "" } else { "x{extension}" }
+  if not number.has('+') and not digits.starts_with("00") {
+    // North America's trunk prefix is 1, and most others are 0.
+    return "{digits.trim_prefix(if home == 1 { "1" } else { "0" })}{suffix}"
+  }
+
+  international = digits.trim_prefix("00")
+  if home is some(code) and international.strip_prefix("{code}") is some(national) {
+    return "{national.trim_prefix("0")}{suffix}"
+  }
+
+  "+{international}{suffix}"
+}
+
+pub fn compare_phones(a: Str, b: Str) -> Agreement {
+  if a == b { :same } else { :different }
+}
+
+table spelled_out(word: Str) -> Str? {
+  "st" or "str" => "street"
+  "rd"          => "road"
+  "ave" or "av" => "avenue"
+  "blvd"        => "boulevard"
+  "dr"          => "drive"
+  "ln"          => "lane"
+  "ct"          => "court"
+  "pl"          => "place"
+  "sq"          => "square"
+  "hwy"         => "highway"
+  "n"           => "north"
+  "s"           => "south"
+  "e"           => "east"
+  "w"           => "west"
+  "apt" or "apartment" or "flat" or "suite" or "ste" => "unit"
+  else          => none
+}
+
+// Returns the address's words, with abbreviations spelled out.
+pub fn normalize_address(text: Str) -> Text? {
+  var parts = List<Text>()
+  for word in words.split(text.replace("#", " unit ")) {
+    part = spelled_out(word) else word
+    if part != "unit" or parts.last() != "unit" { parts.push(part) }  // As in "Apt #4".
+  }
+
+  if parts.is_empty() { none } else { parts.join(" ") }
+}
+
+// Returns whether a normalized address could be one home's, and not just a town or a postcode.
+pub fn is_street_address(address: Str) -> Bool {
+  address.chars.any(unicode.is_digit) and address.chars.any(unicode.is_letter)
+}
+
+pub fn compare_addresses(a: Str, b: Str) -> Agreement {
+  if a == b {
+    return if is_street_address(a) { :same } else { :partial }
+  }
+
+  // One of them lacks its unit, town or postcode.
+  if a.starts_with("{b} ") or b.starts_with("{a} ") { return :partial }
+
+  first = a.words().list()
+  second = b.words().list()
+  at = first.common_prefix(second).size
+  is_typo = first.size == second.size
+    and first[at + 1..] == second[at + 1..]
+    and words.digits(first[at]).is_empty()  // 1204A isn't a slip for 1204B.
+    and words.misspelling(first[at], second[at]) is not none
+  if not is_typo { :different } else if is_street_address(a) { :typo } else { :partial }
+}
+
+// Returns the date as 1980-03-14. The year has to come first, since 03/04/1980 is in March in one
+// country and in April in another.
+pub fn normalize_birth_date(text: Str) -> Text? {
+  parts = words.split(text)
+  [year, month, day] = parts else return none
+  if year.size != 4 { return none }
+
+  date = try time.Date.of(try year.to_int(), try month.to_int(), try day.to_int())
+  date.text()
+}
+
+// Both dates have to be normalized.
+pub fn compare_birth_dates(a: Str, b: Str) -> Agreement {
+  if a == b { return :same }
+
+  has_day_for_month = a[..4] == b[..4] and a[5..7] == b[8..] and a[8..] == b[5..7]
+  if has_day_for_month or words.typo(a, b) is not none { :typo } else { :different }
+}

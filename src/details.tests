@@ -1,0 +1,79 @@
+test "e-mail addresses" {
+  typed = each(" Bob@Example.COM ", "mailto:bob@example.com", "Bob Smith <bob@example.com>")
+  expect normalize_email(typed) == "bob@example.com"
+  expect normalize_email("bob.s+news@example.com") == "bob.s+news@example.com"
+}
+
+test "what isn't one e-mail address is unreadable" {
+  typed = each("bob", "@example.com", "bob@example", "bob@.com", "b ob@a.com", "a@b.com;c@d.com")
+  expect normalize_email(typed) is none
+}
+
+test "an e-mail address may have a typo, but not in a digit" {
+  expect compare_emails("bob@gmail.com", "bob@gmial.com") == :typo
+  expect compare_emails("bob1@gmail.com", "bob2@gmail.com") == :different
+}
+
+test "a phone number at home is the same with and without its country" {
+  american = each("(217) 555-0134", "1-217-555-0134", "+1 217 555 0134", "001 217 555 0134")
+  expect normalize_phone(american, 1) == "2175550134"
+}
+
+test "a trunk prefix is dropped" {
+  british = each("020 7946 0958", "+44 20 7946 0958", "+44 (0)20 7946 0958", "+44 020 7946 0958")
+  expect normalize_phone(british, 44) == "2079460958"
+}
+
+test "other countries and extensions stay apart" {
+  expect normalize_phone("+44 20 7946 0958", each(1, none)) == "+442079460958"
+  expect normalize_phone(each("217-555-0134 ext. 12", "2175550134 #12"), 1) == "2175550134x12"
+}
+
+expect normalize_phone(each("555-01", "call me", "000-000-0000"), none) is none
+
+fn addresses(a: Str, b: Str) -> Agreement {
+  first = normalize_address(a) else panic("the tests' addresses are readable")
+  second = normalize_address(b) else panic("the tests' addresses are readable")
+  expect compare_addresses(first, second) == compare_addresses(second, first)
+  compare_addresses(first, second)
+}
+
+test "postal addresses" {
+  expect normalize_address("12 N. Elm St., Apt #4") == "12 north elm street unit 4"
+  expect normalize_address("--") is none
+  expect addresses("12 Elm St #4", "12 ELM STREET, Apartment 4") == :same
+  expect addresses("12 Maple St", each("12 Mapel St", "12 Maple Stret")) == :typo
+  expect addresses("12 Elm St", "12 Elm St, Springfield") == :partial
+}
+
+test "neighbors have different addresses" {
+  expect addresses("12 Elm St", each("21 Elm St", "12 Elm Rd", "12 Elk St")) == :different
+  expect addresses("12 Elm St #4", "12 Elm St #41") == :different
+  expect addresses("1204A Elm St", "1204B Elm St") == :different
+}
+
+test "a town or a postcode isn't a home" {
+  expect addresses("London", each("London", "Lodnon")) == :partial
+  expect addresses("62704", "62704") == :partial
+}
+
+test "birth dates" {
+  expect normalize_birth_date(each("1980-03-04", "1980/3/4", " 1980.03.04")) == "1980-03-04"
+  expect normalize_birth_date(each("03/04/1980", "80-03-04", "1981-02-29", "1980")) is none
+  expect compare_birth_dates("1980-03-04", each("1980-04-03", "1980-03-05", "1908-03-04")) == :typo
+  expect compare_birth_dates("1980-03-04", "1952-11-20") == :different
+}
+
+test "any text can be normalized and compared" (a: Text, b: Text, home: CallingCode?) {
+  if normalize_address(a) is some(first) and normalize_address(b) is some(second) {
+    expect compare_addresses(first, second) == compare_addresses(second, first)
+  }
+
+  if normalize_phone(a, home) is some(phone) { expect not phone.is_empty() }
+  if normalize_email("{a}@{b}.com") is some(email) { expect email.count("@") == 1 }
+}
+
+test "a birth date is left as it is once it's normalized" (date: time.Date) {
+  expect normalize_birth_date(date.text()) == date.text()
+  expect compare_birth_dates(date.text(), date.text()) == :same
+}
