@@ -1,0 +1,79 @@
+// A record's fields in the form in which they're compared, and how good each of them is.
+
+import unicode
+import ./details { CallingCode }
+import ./input { Field, Record }
+import ./names { Name }
+import ./words
+
+// A field is none if it's no evidence of who someone is.
+pub data Profile { name: Name?, email: Text?, phone: Text?, address: Text?, birth_date: Text? }
+
+pub fn Profile.of(record: Record, home: CallingCode?) -> Profile {
+  Profile {
+    name: names.parse(real_text(record, :name)),
+    email: details.normalize_email(real_text(record, :email)),
+    phone: details.normalize_phone(real_text(record, :phone), home),
+    address: details.normalize_address(real_text(record, :address)),
+    birth_date: details.normalize_birth_date(real_text(record, :birth_date)),
+  }
+}
+
+pub fn Profile.text(self, field: Field) -> Text? {
+  match field {
+    :name => @name.map(name => name.text())
+    :email => @email
+    :phone => @phone
+    :address => @address
+    :birth_date => @birth_date
+  }
+}
+
+// How useful a value is, from best to worst.
+pub type Quality = complete | incomplete | unreadable | placeholder | blank
+
+// Rates a field of `record`, whose profile this has to be.
+pub fn Profile.quality(self, record: Record, field: Field) -> Quality {
+  text = @text(field) else {
+    typed = record.text(field)
+    if is_blank(typed) { return :blank }
+    return if is_placeholder(field, typed) { :placeholder } else { :unreadable }
+  }
+
+  is_complete = match field {
+    :name => @name is some(name) and name.is_full()
+    :address => details.is_street_address(text)
+    :email | :phone | :birth_date => true
+  }
+
+  if is_complete { :complete } else { :incomplete }
+}
+
+pub fn is_blank(text: Str) -> Bool { unicode.trim(text).is_empty() }
+
+fn real_text(record: Record, field: Field) -> Str {
+  if is_placeholder(field, record.text(field)) { "" } else { record.text(field) }
+}
+
+// What people type to get past a form, without its spaces and punctuation.
+const fillers: Set<Text> = Set.of([
+  "na", "none", "null", "unknown", "notprovided", "tbd", "test", "testtest", "xxx",
+  "noname", "anonymous", "guest", "customer", "valuedcustomer", "resident", "currentresident",
+  "occupant", "noemail", "nomail", "noreply", "donotreply", "nofixedaddress",
+])
+
+const filler_dates: Set<Text> = Set.of(["00000000", "00010101", "19000101", "99991231"])
+
+fn is_placeholder(field: Field, text: Str) -> Bool {
+  plain = words.split(if field == :email { text.cut('@').0 } else { text }).join("")
+  fillers.has(plain) or match field {
+    :phone => is_filler_phone(words.digits(text))
+    :birth_date => filler_dates.has(plain)
+    :name | :email | :address => false
+  }
+}
+
+fn is_filler_phone(digits: Str) -> Bool {
+  number = digits.last_bytes(10)  // This leaves out a country's code.
+  number == "1234567890" or (number.size > 0 and number.bytes.all(digit => digit == number[0]))
+}

@@ -1,0 +1,42 @@
+const empty = Record { id: "a", source: "crm" }
+
+fn quality_of(record: Record, field: Field) -> Quality {
+  Profile.of(record, none).quality(record, field)
+}
+
+test "every field is normalized" {
+  record = Record {
+    ..empty,
+    name: "SMITH, Bob",
+    email: "Bob@Example.com",
+    phone: "+1 (217) 555-0134",
+    address: "12 Elm St.",
+    birth_date: "1980/3/4",
+  }
+
+  profile = Profile.of(record, 1)
+  expect Field.all.filter_map(field => profile.text(field))
+    == ["bob smith", "bob@example.com", "2175550134", "12 elm street", "1980-03-04"]
+  expect Field.all.all(field => profile.quality(record, field) == :complete)
+}
+
+test "placeholders are no evidence" {
+  record = Record {
+    ..empty,
+    name: "Current Resident",
+    email: "no-email@example.com",
+    phone: each("+1 999-999-9999", "123-456-7890"),
+    address: "N/A",
+    birth_date: "1900-01-01",
+  }
+
+  expect Profile.of(record, 1) == Profile.of(empty, 1)
+  expect Field.all.all(field => quality_of(record, field) == :placeholder)
+}
+
+test "values that are incomplete, unreadable or blank" {
+  expect quality_of(Record { ..empty, name: "R. Smith" }, :name) == :incomplete
+  expect quality_of(Record { ..empty, address: "London" }, :address) == :incomplete
+  expect quality_of(Record { ..empty, email: "bob at home" }, :email) == :unreadable
+  expect quality_of(Record { ..empty, phone: " \t\u{a0}" }, :phone) == :blank
+}
