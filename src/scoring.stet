@@ -1,0 +1,104 @@
+// Scores a pair of records, and decides whether they're one person.
+
+import ./agreement { Agreement }
+import ./details
+import ./input { Field }
+import ./names
+import ./profile { Profile }
+
+// How two records agree on each field. A field is none if either of them lacks it.
+pub data Comparison {
+  name: Agreement? = none,
+  email: Agreement? = none,
+  phone: Agreement? = none,
+  address: Agreement? = none,
+  birth_date: Agreement? = none,
+}
+
+pub fn compare(a: Profile, b: Profile) -> Comparison {
+  Comparison {
+    name: compare_names(a, b),
+    email: compare_texts(a.email, b.email, details.compare_emails),
+    phone: compare_texts(a.phone, b.phone, details.compare_phones),
+    address: compare_texts(a.address, b.address, details.compare_addresses),
+    birth_date: compare_texts(a.birth_date, b.birth_date, details.compare_birth_dates),
+  }
+}
+
+fn compare_names(a: Profile, b: Profile) -> Agreement? { names.compare(try a.name, try b.name) }
+
+fn compare_texts(a: Text?, b: Text?, by: fn(Str, Str) -> Agreement) -> Agreement? {
+  by(try a, try b)
+}
+
+pub fn Comparison.get(self, field: Field) -> Agreement? {
+  match field {
+    :name => @name
+    :email => @email
+    :phone => @phone
+    :address => @address
+    :birth_date => @birth_date
+  }
+}
+
+// People move, and have several mailboxes and phones, so a difference in those costs nothing.
+pub table points(field: Field, agreement: Agreement) -> Int {
+  :name       | :same                  => 50
+  :name       | :nickname              => 45
+  :name       | :typo                  => 40
+  :name       | :partial or :lookalike => 25
+  :name       | :different             => -25
+  :email      | :same                  => 80
+  :email      | :typo                  => 10
+  :phone      | :same                  => 35
+  :address    | :same                  => 35
+  :address    | :typo                  => 30
+  :address    | :partial               => 10
+  :birth_date | :same                  => 20
+  :birth_date | :different             => -20
+  _           | _                      => 0
+}
+
+const merge_score = 75
+const review_score = 55
+
+pub fn Comparison.score(self) -> Int {
+  Field.all.sum(field => if @get(field) is some(agreement) { points(field, agreement) } else { 0 })
+}
+
+// Returns whether a name or a birth date says that these are two people.
+pub fn Comparison.is_contradicted(self) -> Bool {
+  @name is some(:lookalike | :different) or @birth_date == :different
+}
+
+// A household shares its address, its phone and its family name, and twins their birth date too.
+fn Comparison.singles_out_a_person(self) -> Bool {
+  @name is some(:same | :nickname | :typo) or @email == :same
+}
+
+pub type Verdict = merge | too_weak | contradicted | unrelated
+
+pub fn Comparison.verdict(self) -> Verdict {
+  // Housemates are never merged, whatever else they share.
+  claim if result == :merge { @name is some(:same | :nickname | :typo) or @email == :same }
+
+  // Nor are namesakes.
+  claim if result == :merge {
+    @email is some(:same | :typo) or @phone == :same or @address is some(:same | :typo | :partial)
+  }
+
+  // An address with nothing else in common isn't even worth a reviewer's time.
+  claim if [@name, @email, @phone, @birth_date].all(other => other is none | some(:different)) {
+    result == :unrelated
+  }
+
+  // A full name with an e-mail address, a phone or a street address is enough.
+  claim if @name is some(:same | :nickname | :typo) and @birth_date != :different {
+    if @email == :same or @phone == :same or @address == :same { result == :merge }
+  }
+
+  score = @score()
+  if score < review_score { return :unrelated }
+  if @is_contradicted() { return :contradicted }
+  if score >= merge_score and @singles_out_a_person() { :merge } else { :too_weak }
+}
