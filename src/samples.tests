@@ -1,0 +1,76 @@
+// Generated records, drawn from few enough values that they often match, or nearly do.
+
+import time
+import ./input { Record, Source }
+
+table SampleName | text: Str {
+  robert         | "Robert Smith"
+  nickname       | "Smith, Bob"
+  family_typo    | "Robert Smiht"
+  given_typo     | "Robret Smith"
+  reversed       | "Smith Robert"
+  initial        | "R. Smith"
+  junior         | "Robert Smith Jr"
+  senior         | "Robert Smith Sr"
+  roberta        | "Roberta Smith"
+  anna           | "Anna Smith"
+  married        | "Anna Jones"
+  placeholder    | "unknown"
+  blank          | ""
+}
+
+table SampleEmail | text: Str {
+  blank           | ""
+  robert          | "robert@example.com"
+  typo            | "robert@exmaple.com"
+  family          | "Smiths@example.org"
+  unreadable      | "robert at home"
+}
+
+table SamplePhone | text: Str {
+  blank           | " "
+  home            | "217-555-0134"
+  mobile          | "+1 217 555 0199"
+}
+
+table SampleAddress | text: Str {
+  home              | "12 Maple St"
+  typo              | "12 Mapel Street"
+  longer            | "12 Maple St, Springfield"
+  previous          | "9 Oak Rd"
+  town              | "Springfield"
+  blank             | ""
+}
+
+table SampleBirth | text: Str {
+  blank           | ""
+  son             | "1980-03-14"
+  typo            | "1980-03-15"
+  father          | "1952-11-20"
+}
+
+pub type Sample {
+  name: SampleName,
+  email: SampleEmail,
+  phone: SamplePhone,
+  address: SampleAddress,
+  birth: SampleBirth,
+  is_trusted: Bool,
+  is_dated: Bool,
+}
+
+pub const sources = [Source { name: "crm", rank: 1 }, Source { name: "shop", rank: 2 }]
+
+// The records' ids are r0, r1 and so on.
+pub fn records(samples: [Sample]) -> List<Record> {
+  List.filled_by(samples.size, at => Record {
+    id: "r{at}",
+    source: if samples[at].is_trusted { "crm" } else { "shop" },
+    updated: if samples[at].is_dated { time.Date.of(2026, 1, 1) } else { none },
+    name: samples[at].name.text,
+    email: samples[at].email.text,
+    phone: samples[at].phone.text,
+    address: samples[at].address.text,
+    birth_date: samples[at].birth.text,
+  })
+}

@@ -1,0 +1,76 @@
+// Finds the pairs of records that may be one person, without comparing every pair.
+// Records are filed under several keys, and only those that share a key are compared.
+
+import ./names { Name }
+import ./nicknames
+import ./profile { Profile }
+import ./scoring { Comparison }
+import ./words
+
+// Two records, by their positions in the input, that are worth merging or reviewing.
+pub data Candidate { left: Size, right: Size, comparison: Comparison }
+
+// Compares the records at the positions in `searched`. A pair's left is the one that's earlier
+// there.
+pub fn find_candidates(profiles: [Profile], searched: [Size]) -> List<Candidate> {
+  var candidates = List<Candidate>(), found = Set<(Size, Size)>()
+  for index in Index.all {
+    for _, block in file_under(index, profiles, searched) {
+      for at, right in block {
+        for left in block[..at] {
+          if found.has((left, right)) { continue }
+
+          comparison = scoring.compare(profiles[left], profiles[right])
+          if comparison.verdict() == :unrelated { continue }
+          found.add((left, right))
+          candidates.push(Candidate { left, right, comparison })
+        }
+      }
+    }
+  }
+
+  candidates
+}
+
+// Each pair that `scoring` would merge has to share a key in one of these. The last two find a
+// misspelled name, by the part of it that's right.
+type Index = email | phone | address | name | name_and_birth_date | name_and_house
+
+fn file_under(index: Index, profiles: [Profile], searched: [Size]) -> Map<Text, List<Size>> {
+  var blocks = Map<Text, List<Size>>()
+  for record in searched {
+    for key in keys(index, profiles[record]) else [] { blocks.get_or_insert(key, []).push(record) }
+  }
+
+  blocks
+}
+
+fn keys(index: Index, profile: Profile) -> List<Text>? {
+  match index {
+    :email => [try profile.email]
+    :phone => [try profile.phone]
+    :address => [try profile.address]
+    :name => whole_name_keys(try profile.name)
+    :name_and_birth_date => name_part_keys(try profile.name, try profile.birth_date)
+    :name_and_house => name_part_keys(try profile.name, try house_numbers(try profile.address))
+  }
+}
+
+fn whole_name_keys(name: Name) -> List<Text> {
+  var found = nicknames.full_names(name.given).map(given => "{given}{name.family}")
+  found.push_unique(name.letters())
+  found
+}
+
+fn name_part_keys(name: Name, detail: Str) -> List<Text> {
+  var parts = nicknames.full_names(name.given)
+  parts.push_unique(name.given)
+  if not name.family.is_empty() { parts.push_unique(name.family) }
+  parts.map(part => "{part} {detail}")
+}
+
+// A typo in an address is never in its digits.
+fn house_numbers(address: Str) -> Text? {
+  digits = words.digits(address)
+  if digits.is_empty() { none } else { digits }
+}
