@@ -1,6 +1,7 @@
 // What the caller passes in, and the checks that it has to pass.
 
 import time
+import ./details { CallingCode }
 
 // A part of a record that's compared and merged.
 pub type Field = name | email | phone | address | birth_date
@@ -47,6 +48,12 @@ pub fn Source.rank_for(self, field: Field) -> Int { @field_ranks.get(field) else
 // The ids of two records, in either order.
 pub data Pair { left: Text, right: Text }
 
+pub data Options {
+  // The country of phone numbers that are written without one. If this is none, such a number
+  // doesn't match the same one with its country.
+  calling_code: CallingCode? = none,
+}
+
 // Why the input was refused. Each case holds the id or the source's name that's at fault.
 pub type Problem =
   | duplicate_id(Text)
@@ -67,17 +74,17 @@ Problem is Shown {
   }
 }
 
-// Returns the position in `sources` of each record's source.
-pub fn locate_sources(records: [Record], sources: [Source]) -> List<Size> fails Problem {
+// Returns each record's source.
+pub fn locate_sources(records: [Record], sources: [Source]) -> List<read Source> fails Problem {
   var positions = Map<Text, Size>()
   for at, source in sources {
     if positions.has(source.name) { fail :duplicate_source(source.name) }
     positions[source.name] = at
   }
 
-  var found = List<Size>()
+  var found = List<read Source>()
   for record in records {
-    found.push(positions.get(record.source) else fail :unknown_source(record.source))
+    found.push(sources[positions.get(record.source) else fail :unknown_source(record.source)])
   }
 
   found

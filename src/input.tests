@@ -3,7 +3,7 @@ const shop = Source { name: "shop", rank: 2 }
 const two = [Record { id: "a", source: "shop" }, Record { id: "b", source: "crm" }]
 
 test "each record needs a source that's ranked once" {
-  expect locate_sources(two, [crm, shop]) == [1, 0]
+  expect locate_sources(two, [crm, shop]).map(source => source.rank) == [2, 1]
   expect locate_sources(two, [crm]) fails :unknown_source("shop")
   expect locate_sources(two, [crm, shop, crm]) fails :duplicate_source("crm")
 }

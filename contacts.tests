@@ -1,0 +1,79 @@
+import ./src/evidence { Evidence }
+import ./src/samples
+
+const options = Options { calling_code: 1 }
+
+fn person(id: Str, name: Str, email: Str = "", phone: Str = "", address: Str = "") -> Record {
+  Record { id, source: "crm", name, email, phone, address }
+}
+
+fn merged(records: [Record], known_different: [Pair] = []) -> Outcome {
+  merge(records, samples.sources, known_different, options)
+}
+
+// Writes the groups as "a b | c".
+fn Outcome.summary(self) -> Text { @groups.map(group => group.members.join(" ")).join(" | ") }
+
+expect merged([]).groups.is_empty()
+expect merged([person("a", ""), person("b", "")]).summary() == "a | b"
+expect merged([person("a", ""), person("a", "")]) fails :duplicate_id("a")
+
+test "one customer under a nickname, an old address and a typing error" {
+  outcome = merged([
+    Record { ..person("a", "Bob Smith", "Bob@example.com", address: "9 Oak Rd"), source: "shop" },
+    person("b", "Robert Smith", "bob@example.com", address: "12 Elm St"),
+    person("c", "Anna Smith", address: "12 Elm St"),
+    person("d", "Robert Smiht", phone: "217-555-0134", address: "12 Elm Street"),
+  ])
+
+  expect outcome.summary() == "a b d | c"
+  group = outcome.groups[0]
+  expect group.contact.email?.record == "b" and group.contact.phone?.record == "d"
+  expect group.matches.map(m => "{m.left}{m.right} {m.score}") == ["ab 125", "bd 75"]
+  expect group.matches[1].evidence == [
+    Evidence {
+      field: :name,
+      agreement: :typo,
+      points: 40,
+      left: "robert smith",
+      right: "robert smiht",
+    },
+    Evidence {
+      field: :address,
+      agreement: :same,
+      points: 35,
+      left: "12 elm street",
+      right: "12 elm street",
+    },
+  ]
+}
+
+const chain = [
+  person("a", "Robert Smith", phone: "217-555-0134"),
+  person("b", "Robert Smith", "bob@example.com", "217-555-0134"),
+  person("c", "Robert Smith", "bob@example.com", address: "12 Elm St"),
+  person("d", "Bob Smith", address: "12 Elm St"),
+]
+
+test "a known-different pair breaks a chain at its weakest link" {
+  expect merged(chain).summary() == "a b c d"
+  expect merged(chain, [Pair { left: "d", right: "a" }]).summary() == "a b c | d"
+  expect merged(chain, [Pair { left: "b", right: "c" }]).summary() == "a b | c d"
+}
+
+const family = [
+  person("a", "Robert Smith", "smiths@example.com"),
+  person("b", "R. Smith", "smiths@example.com"),
+  person("c", "Rachel Smith", "smiths@example.com"),
+]
+
+test "a vague record doesn't tie two people together" {
+  expect merged(family).summary() == "a b | c"
+  expect merged(family.reversed()).summary() == "c | b a"
+}
+
+test "a shared address merges nobody" {
+  names = ["Robert Smith", "Anna Smith", "Roberta Smith", "R. Smith", "Smith", "Resident", "", ""]
+  records = List.filled_by(names.size, at => person("{at}", names[at], address: "12 Elm St"))
+  expect merged(records).groups.size == names.size
+}

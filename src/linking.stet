@@ -1,0 +1,68 @@
+// Forms groups from the candidates, strongest first.
+
+import ./partition { Partition }
+import ./profile { Profile }
+import ./scoring
+import ./search { Candidate }
+
+pub type Linker {
+  pub readonly partition: Partition,
+  // The candidates that joined two groups.
+  pub readonly links: List<Candidate>,
+  profiles: [Profile],
+  // For each label, one record for each name and birth date in its group. A check against these
+  // stays quick when a customer has thousands of records.
+  identities: List<List<Size>>,
+}
+
+// Joins the groups of each candidate in turn that's strong enough, unless that would bring together
+// two records that are known to be different, or that contradict each other.
+pub fn link(
+  profiles: [Profile],
+  known_different: [(Size, Size)],
+  candidates: [Candidate],
+) -> Linker {
+  var linker = Linker {
+    partition: Partition.new(profiles.size, known_different),
+    links: [],
+    profiles,
+    identities: List.filled_by(profiles.size, record => [record]),
+  }
+
+  for candidate in candidates {
+    if candidate.comparison.verdict() == :merge { linker.try_link(candidate) }
+  }
+
+  linker
+}
+
+fn Linker.try_link(edit self, candidate: Candidate) {
+  first = @partition.labels[candidate.left]
+  second = @partition.labels[candidate.right]
+  if first == second or @partition.obstacle(first, second) is not none { return }
+  if @contradiction(first, second) is not none { return }
+
+  label = @partition.join(first, second)
+  @links.push(candidate)
+  for record in @identities[if label == first { second } else { first }].take() {
+    is_known =
+      @identities[label].any(other => has_same_identity(@profiles[record], @profiles[other]))
+    if not is_known { @identities[label].push(record) }
+  }
+}
+
+fn has_same_identity(a: Profile, b: Profile) -> Bool {
+  a.name == b.name and a.birth_date == b.birth_date
+}
+
+// Returns a record from each of two groups, if their names or birth dates say they're two people.
+// Without this, "R. Smith" would tie Robert to Rachel.
+pub fn Linker.contradiction(self, first: Size, second: Size) -> (Size, Size)? {
+  for a in @identities[first] {
+    for b in @identities[second] {
+      if scoring.compare(@profiles[a], @profiles[b]).is_contradicted() { return (a, b) }
+    }
+  }
+
+  none
+}
