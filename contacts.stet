@@ -5,6 +5,7 @@ import ./src/evidence { Match }
 import ./src/input { Options, Pair, Problem, Record, Source }
 import ./src/linking { Linker }
 import ./src/profile { Profile }
+import ./src/review { Doubt }
 import ./src/search
 
 // The records of one customer.
@@ -19,6 +20,8 @@ pub data Group {
 pub data Outcome {
   // In the order of their first records. A record that matches nothing is a group of one.
   groups: List<Group>,
+  // The pairs to review, strongest first. There's at most one between any two groups.
+  doubts: List<Doubt>,
 }
 
 // Groups the records that are one person, and merges each group's fields.
@@ -38,7 +41,10 @@ export fn merge(
   candidates.sort_by(c => (-c.comparison.score(), records[c.left].id[..], records[c.right].id[..]))
 
   linker = linking.link(profiles, rivals, candidates)
-  Outcome { groups: build_groups(Batch { records, profiles, sources: record_sources }, linker) }
+  Outcome {
+    groups: build_groups(Batch { records, profiles, sources: record_sources }, linker),
+    doubts: review.find_doubts(candidates, linker, records, profiles),
+  }
 }
 
 fn positions(size: Size) -> List<Size> { List.filled_by(size, at => at) }

@@ -1,4 +1,5 @@
 import ./src/evidence { Evidence }
+import ./src/review { Reason }
 import ./src/samples
 
 const options = Options { calling_code: 1 }
@@ -76,4 +77,38 @@ test "a shared address merges nobody" {
   names = ["Robert Smith", "Anna Smith", "Roberta Smith", "R. Smith", "Smith", "Resident", "", ""]
   records = List.filled_by(names.size, at => person("{at}", names[at], address: "12 Elm St"))
   expect merged(records).groups.size == names.size
+}
+
+fn Outcome.doubted(self) -> List<(Text, Reason)> {
+  @doubts.map(doubt => ("{doubt.pair.left} {doubt.pair.right}", doubt.reason))
+}
+
+test "a weak match is returned for review, once for two groups" {
+  outcome = merged([
+    person("a", "Robert Smith", address: "12 Elm St"),
+    person("b", "Bob Smith", address: "12 Elm St"),
+    person("c", "R. Smith", address: "12 Elm St"),
+  ])
+
+  expect outcome.summary() == "a b | c"
+  expect outcome.doubted() == [("a c", :too_weak)]
+  expect outcome.doubts[0].pair.evidence.map(item => item.agreement) == [:partial, :same]
+}
+
+test "a match that was held back names the records that stopped it" {
+  expect merged(family).doubted() == [("b c", :contradicted(Pair { left: "a", right: "c" }))]
+  expect merged(chain, [Pair { left: "d", right: "a" }]).doubted()
+    == [("c d", :known_different(Pair { left: "a", right: "d" }))]
+}
+
+test "a pair that's known to be different isn't asked about again" {
+  expect merged(chain, [Pair { left: "c", right: "b" }]).doubts.is_empty()
+
+  twins = [
+    person("a", "Mario Rossi", address: "1 Via Po"),
+    person("b", "Maria Rossi", address: "1 Via Po"),
+  ]
+  pair = Pair { left: "a", right: "b" }
+  expect merged(twins).doubted() == [("a b", :contradicted(pair))]
+  expect merged(twins, [pair]).doubts.is_empty()
 }
