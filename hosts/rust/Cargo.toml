@@ -1,0 +1,7 @@
+[package]
+name = "import-job"
+version = "0.1.0"
+edition = "2021"
+
+[dependencies]
+stet_contacts = { path = "../../dist/rust" }

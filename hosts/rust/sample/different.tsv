@@ -1,0 +1,2 @@
+left	right
+c3	c4
