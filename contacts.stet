@@ -1,6 +1,7 @@
 // Groups duplicate customer records, and builds one combined record for each group.
 
 import ./src/choosing { Batch, Contact }
+import ./src/copies
 import ./src/evidence { Match }
 import ./src/input { Options, Pair, Problem, Record, Source }
 import ./src/linking { Linker }
@@ -37,7 +38,8 @@ export fn merge(
 
   // Ids settle every tie, so that the order of the input doesn't.
   by_id = positions(records.size).sorted_by(at => records[at].id[..])
-  var candidates = search.find_candidates(profiles, by_id)
+  sifted = copies.sift(profiles, by_id, rivals)
+  var candidates = search.find_candidates(profiles, sifted)
   candidates.sort_by(c => (-c.comparison.score(), records[c.left].id[..], records[c.right].id[..]))
 
   linker = linking.link(profiles, rivals, candidates)

@@ -112,3 +112,16 @@ test "a pair that's known to be different isn't asked about again" {
   expect merged(twins).doubted() == [("a b", :contradicted(pair))]
   expect merged(twins, [pair]).doubts.is_empty()
 }
+
+test "thousands of copies of one customer make one group" {
+  records = List.filled_by(5_000, at => person("{at}", "Ann Lee", "ann@example.com"))
+  [group] = merged(records).groups else panic("there should be one group")
+  expect group.members.size == 5_000 and group.matches.size == 4_999
+}
+
+test "copies that are known to be different go their own ways" {
+  records = ["a", "b", "c", "d"].map(id => person(id, "Ann Lee", "ann@example.com"))
+  expect merged(records, [Pair { left: "a", right: "c" }]).summary() == "a b d | c"
+  expect merged(records, [Pair { left: "a", right: "c" }, Pair { left: "a", right: "b" }]).summary()
+    == "a d | b c"
+}

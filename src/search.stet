@@ -1,6 +1,7 @@
 // Finds the pairs of records that may be one person, without comparing every pair.
 // Records are filed under several keys, and only those that share a key are compared.
 
+import ./copies { Sifted }
 import ./names { Name }
 import ./nicknames
 import ./profile { Profile }
@@ -10,26 +11,28 @@ import ./words
 // Two records, by their positions in the input, that are worth merging or reviewing.
 pub data Candidate { left: Size, right: Size, comparison: Comparison }
 
-// Compares the records at the positions in `searched`. A pair's left is the one that's earlier
-// there.
-pub fn find_candidates(profiles: [Profile], searched: [Size]) -> List<Candidate> {
-  var candidates = List<Candidate>(), found = Set<(Size, Size)>()
+// A pair's left record is the one that's earlier in `sifted`.
+pub fn find_candidates(profiles: [Profile], sifted: Sifted) -> List<Candidate> {
+  var candidates = sifted.copies.filter_map(((left, right)) => consider(profiles, left, right))
+  var found = Set<(Size, Size)>()
   for index in Index.all {
-    for _, block in file_under(index, profiles, searched) {
+    for _, block in file_under(index, profiles, sifted.originals) {
       for at, right in block {
         for left in block[..at] {
           if found.has((left, right)) { continue }
-
-          comparison = scoring.compare(profiles[left], profiles[right])
-          if comparison.verdict() == :unrelated { continue }
+          candidates.push(consider(profiles, left, right) else continue)
           found.add((left, right))
-          candidates.push(Candidate { left, right, comparison })
         }
       }
     }
   }
 
   candidates
+}
+
+fn consider(profiles: [Profile], left: Size, right: Size) -> Candidate? {
+  comparison = scoring.compare(profiles[left], profiles[right])
+  if comparison.verdict() == :unrelated { none } else { Candidate { left, right, comparison } }
 }
 
 // Each pair that `scoring` would merge has to share a key in one of these. The last two find a

@@ -3,7 +3,8 @@ import ./samples { Sample }
 
 fn pairs_among(records: [Record]) -> List<(Size, Size)> {
   profiles = records.map(record => Profile.of(record, 1))
-  find_candidates(profiles, List.filled_by(records.size, at => at)).map(c => (c.left, c.right))
+  sifted = Sifted { originals: List.filled_by(records.size, at => at), copies: [] }
+  find_candidates(profiles, sifted).map(c => (c.left, c.right))
 }
 
 const nobody = Record { id: "a", source: "crm" }
