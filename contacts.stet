@@ -2,12 +2,14 @@
 
 import ./src/choosing { Batch, Contact }
 import ./src/copies
+import ./src/crowds
 import ./src/evidence { Match }
 import ./src/input { Options, Pair, Problem, Record, Source }
 import ./src/linking { Linker }
 import ./src/profile { Profile }
 import ./src/review { Doubt }
 import ./src/search
+import ./src/warnings { Warning }
 
 // The records of one customer.
 pub data Group {
@@ -23,6 +25,8 @@ pub data Outcome {
   groups: List<Group>,
   // The pairs to review, strongest first. There's at most one between any two groups.
   doubts: List<Doubt>,
+  // In the order of their records.
+  warnings: List<Warning>,
 }
 
 // Groups the records that are one person, and merges each group's fields.
@@ -34,18 +38,22 @@ export fn merge(
 ) -> Outcome fails Problem {
   rivals = input.locate_pairs(records, known_different)
   record_sources = input.locate_sources(records, sources)
-  profiles = records.map(record => Profile.of(record, options.calling_code))
+  var profiles = records.map(record => Profile.of(record, options.calling_code))
 
   // Ids settle every tie, so that the order of the input doesn't.
   by_id = positions(records.size).sorted_by(at => records[at].id[..])
   sifted = copies.sift(profiles, by_id, rivals)
-  var candidates = search.find_candidates(profiles, sifted)
-  candidates.sort_by(c => (-c.comparison.score(), records[c.left].id[..], records[c.right].id[..]))
+  crowds.mark_too_common(edit profiles, sifted.originals, options.max_sharing)
+  findings = search.find_candidates(profiles, sifted, options.max_namesakes)
+  candidates = findings.candidates.sorted_by(
+    c => (-c.comparison.score(), records[c.left].id[..], records[c.right].id[..])
+  )
 
   linker = linking.link(profiles, rivals, candidates)
   Outcome {
     groups: build_groups(Batch { records, profiles, sources: record_sources }, linker),
     doubts: review.find_doubts(candidates, linker, records, profiles),
+    warnings: warnings.list(records, profiles, findings.namesakes),
   }
 }
 

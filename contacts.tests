@@ -125,3 +125,44 @@ test "copies that are known to be different go their own ways" {
   expect merged(records, [Pair { left: "a", right: "c" }, Pair { left: "a", right: "b" }]).summary()
     == "a d | b c"
 }
+
+fn Outcome.warned(self) -> List<Text> { @warnings.map(w => "{w.record} {w.field} {w.issue}") }
+
+test "values that are no evidence are reported" {
+  outcome = merged(["a", "b"].map(id => person(id, "Ann Lee", "none@example.com", "12")))
+  expect outcome.summary() == "a | b"
+  expect outcome.warned()
+    == ["a email placeholder", "a phone unreadable", "b email placeholder", "b phone unreadable"]
+}
+
+test "an e-mail address that a crowd shares identifies nobody" {
+  records = List.filled_by(26, at => person("{at}", "", "till@example.com", address: "{at} Elm St"))
+  expect merged(records[..25]).groups.size == 1
+
+  outcome = merged(records)
+  expect outcome.groups.size == 26 and outcome.doubts.is_empty()
+  expect outcome.warned() == records.map(record => "{record.id} email too_common")
+}
+
+test "namesakes at a crowded address are left for review" {
+  records = [
+    person("a", "Robert Smith", address: "1 Tower Plaza"),
+    person("b", "Bob Smith", address: "1 Tower Plaza"),
+    person("c", "Ann Lee", address: "1 Tower Plaza"),
+  ]
+
+  outcome = merge(records, samples.sources, [], Options { max_sharing: 2 })
+  expect outcome.summary() == "a | b | c" and outcome.doubted() == [("a b", :too_weak)]
+}
+
+test "a very common name is still merged by what else its records share" {
+  records = [
+    person("a", "John Smith", "john@example.com"),
+    person("b", "John Smith", "john@example.com", "217-555-0134"),
+    person("c", "John Smith", "js@example.org"),
+  ]
+
+  outcome = merge(records, samples.sources, [], Options { max_namesakes: 2 })
+  expect outcome.summary() == "a b | c"
+  expect outcome.warned() == records.map(record => "{record.id} name many_namesakes")
+}

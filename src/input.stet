@@ -52,7 +52,15 @@ pub data Options {
   // The country of phone numbers that are written without one. If this is none, such a number
   // doesn't match the same one with its country.
   calling_code: CallingCode? = none,
+  // An e-mail address, phone or address that more records have is too common to identify anyone.
+  // Exact copies count once, here and below.
+  max_sharing: Crowd = 25,
+  // If more records have one name, they're only compared where they share something else too.
+  max_namesakes: Crowd = 200,
 }
+
+// A number of records. The work of comparing them grows with its square.
+pub type Crowd = Int where 2 <= it
 
 // Why the input was refused. Each case holds the id or the source's name that's at fault.
 pub type Problem =

@@ -7,7 +7,15 @@ import ./names { Name }
 import ./words
 
 // A field is none if it's no evidence of who someone is.
-pub data Profile { name: Name?, email: Text?, phone: Text?, address: Text?, birth_date: Text? }
+pub data Profile {
+  name: Name?,
+  email: Text?,
+  phone: Text?,
+  address: Text?,
+  birth_date: Text?,
+  // The fields whose values are shared by a crowd.
+  too_common: List<Field> = [],
+}
 
 pub fn Profile.of(record: Record, home: CallingCode?) -> Profile {
   Profile {
@@ -46,7 +54,7 @@ pub fn Profile.quality(self, record: Record, field: Field) -> Quality {
     :email | :phone | :birth_date => true
   }
 
-  if is_complete { :complete } else { :incomplete }
+  if is_complete and not @too_common.has(field) { :complete } else { :incomplete }
 }
 
 pub fn is_blank(text: Str) -> Bool { unicode.trim(text).is_empty() }

@@ -18,9 +18,14 @@ pub data Comparison {
 pub fn compare(a: Profile, b: Profile) -> Comparison {
   Comparison {
     name: compare_names(a, b),
-    email: compare_texts(a.email, b.email, details.compare_emails),
-    phone: compare_texts(a.phone, b.phone, details.compare_phones),
-    address: compare_texts(a.address, b.address, details.compare_addresses),
+    email: discount(:email, a, b, compare_texts(a.email, b.email, details.compare_emails)),
+    phone: discount(:phone, a, b, compare_texts(a.phone, b.phone, details.compare_phones)),
+    address: discount(
+      :address,
+      a,
+      b,
+      compare_texts(a.address, b.address, details.compare_addresses),
+    ),
     birth_date: compare_texts(a.birth_date, b.birth_date, details.compare_birth_dates),
   }
 }
@@ -29,6 +34,12 @@ fn compare_names(a: Profile, b: Profile) -> Agreement? { names.compare(try a.nam
 
 fn compare_texts(a: Text?, b: Text?, by: fn(Str, Str) -> Agreement) -> Agreement? {
   by(try a, try b)
+}
+
+// To agree on a value that a crowd shares says little.
+fn discount(field: Field, a: Profile, b: Profile, agreement: Agreement?) -> Agreement? {
+  is_common = a.too_common.has(field) or b.too_common.has(field)
+  if is_common and agreement is some(:same | :typo) { :partial } else { agreement }
 }
 
 pub fn Comparison.get(self, field: Field) -> Agreement? {

@@ -2,6 +2,7 @@
 // Records are filed under several keys, and only those that share a key are compared.
 
 import ./copies { Sifted }
+import ./input { Field }
 import ./names { Name }
 import ./nicknames
 import ./profile { Profile }
@@ -11,12 +12,23 @@ import ./words
 // Two records, by their positions in the input, that are worth merging or reviewing.
 pub data Candidate { left: Size, right: Size, comparison: Comparison }
 
-// A pair's left record is the one that's earlier in `sifted`.
-pub fn find_candidates(profiles: [Profile], sifted: Sifted) -> List<Candidate> {
+pub data Findings {
+  // A pair's left record is the one that's earlier in the sifted records.
+  candidates: List<Candidate>,
+  // The records that weren't compared with all that have their name, since there are too many.
+  namesakes: Set<Size>,
+}
+
+pub fn find_candidates(profiles: [Profile], sifted: Sifted, max_namesakes: Int) -> Findings {
   var candidates = sifted.copies.filter_map(((left, right)) => consider(profiles, left, right))
-  var found = Set<(Size, Size)>()
+  var found = Set<(Size, Size)>(), namesakes = Set<Size>()
   for index in Index.all {
     for _, block in file_under(index, profiles, sifted.originals) {
+      if index.is_by_name and block.size > max_namesakes {
+        namesakes.extend(block)
+        continue
+      }
+
       for at, right in block {
         for left in block[..at] {
           if found.has((left, right)) { continue }
@@ -27,7 +39,7 @@ pub fn find_candidates(profiles: [Profile], sifted: Sifted) -> List<Candidate> {
     }
   }
 
-  candidates
+  Findings { candidates, namesakes }
 }
 
 fn consider(profiles: [Profile], left: Size, right: Size) -> Candidate? {
@@ -37,7 +49,14 @@ fn consider(profiles: [Profile], left: Size, right: Size) -> Candidate? {
 
 // Each pair that `scoring` would merge has to share a key in one of these. The last two find a
 // misspelled name, by the part of it that's right.
-type Index = email | phone | address | name | name_and_birth_date | name_and_house
+table Index           | is_by_name: Bool {
+  email               | false
+  phone               | false
+  address             | false
+  name                | true
+  name_and_birth_date | true
+  name_and_house      | true
+}
 
 fn file_under(index: Index, profiles: [Profile], searched: [Size]) -> Map<Text, List<Size>> {
   var blocks = Map<Text, List<Size>>()
@@ -50,13 +69,17 @@ fn file_under(index: Index, profiles: [Profile], searched: [Size]) -> Map<Text, 
 
 fn keys(index: Index, profile: Profile) -> List<Text>? {
   match index {
-    :email => [try profile.email]
-    :phone => [try profile.phone]
-    :address => [try profile.address]
+    :email => exact_keys(profile, :email)
+    :phone => exact_keys(profile, :phone)
+    :address => exact_keys(profile, :address)
     :name => whole_name_keys(try profile.name)
     :name_and_birth_date => name_part_keys(try profile.name, try profile.birth_date)
     :name_and_house => name_part_keys(try profile.name, try house_numbers(try profile.address))
   }
+}
+
+fn exact_keys(profile: Profile, field: Field) -> List<Text>? {
+  if profile.too_common.has(field) { none } else { [try profile.text(field)] }
 }
 
 fn whole_name_keys(name: Name) -> List<Text> {

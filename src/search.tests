@@ -4,7 +4,7 @@ import ./samples { Sample }
 fn pairs_among(records: [Record]) -> List<(Size, Size)> {
   profiles = records.map(record => Profile.of(record, 1))
   sifted = Sifted { originals: List.filled_by(records.size, at => at), copies: [] }
-  find_candidates(profiles, sifted).map(c => (c.left, c.right))
+  find_candidates(profiles, sifted, 200).candidates.map(c => (c.left, c.right))
 }
 
 const nobody = Record { id: "a", source: "crm" }

@@ -11,8 +11,7 @@ fn run(folder: &Path, calling_code: Option<&String>) -> Result<(), Box<dyn Error
     let calling_code = calling_code
         .map(|code| code.parse().map_err(|_| format!("{code:?} isn't a calling code")))
         .transpose()?;
-    let mut options = Options::default();
-    options.calling_code = calling_code;
+    let options = Options { calling_code, ..Options::default() };
 
     let records = read::records(&folder.join("records.tsv"))?;
     let sources = read::sources(&folder.join("sources.tsv"))?;

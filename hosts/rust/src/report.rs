@@ -19,6 +19,11 @@ pub fn write(mut out: impl Write, outcome: &Outcome) -> io::Result<()> {
         writeln!(out, "review {}\n  not merged, because {reason}", describe(&doubt.pair))?;
     }
 
+    for warning in &outcome.warnings {
+        let issue = format!("{:?} {:?}", warning.field, warning.issue).to_lowercase();
+        writeln!(out, "warning {}: {issue}", warning.record)?;
+    }
+
     out.flush()
 }
 

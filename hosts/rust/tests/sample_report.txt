@@ -25,3 +25,4 @@ review c3 s4 scores 80: name nickname +45, phone same +35
   not merged, because c3 and c4 are known to be different
 review c2 s3 scores 60: name partial +25, address same +35
   not merged, because the evidence is too weak
+warning s2: address placeholder

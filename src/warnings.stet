@@ -1,0 +1,43 @@
+// Tells the caller about the values that matching couldn't make full use of.
+
+import ./input { Field, Record }
+import ./profile { Profile }
+
+pub type Issue =
+  // It isn't in a form that the library can read, so it's no evidence.
+  | unreadable
+  // It's something like "n/a", so it's no evidence.
+  | placeholder
+  // More than `Options.max_sharing` records have it, so it's little or no evidence.
+  | too_common
+  // More than `Options.max_namesakes` records have the name, so they weren't all compared.
+  | many_namesakes
+
+// `record` is an id.
+pub data Warning { record: Text, field: Field, issue: Issue }
+
+pub fn list(records: [Record], profiles: [Profile], namesakes: Set<Size>) -> List<Warning> {
+  var found = List<Warning>()
+  for at, record in records {
+    if namesakes.has(at) {
+      found.push(Warning { record: record.id, field: :name, issue: :many_namesakes })
+    }
+
+    for field in Field.all {
+      issue = issue_with(field, record, profiles[at]) else continue
+      found.push(Warning { record: record.id, field, issue })
+    }
+  }
+
+  found
+}
+
+fn issue_with(field: Field, record: Record, profile: Profile) -> Issue? {
+  if profile.too_common.has(field) { return :too_common }
+
+  match profile.quality(record, field) {
+    :unreadable => :unreadable
+    :placeholder => :placeholder
+    :complete | :incomplete | :blank => none
+  }
+}
