@@ -109,21 +109,17 @@ pub fn compare_addresses(a: Str, b: Str) -> Agreement {
   if not is_typo { :different } else if is_street_address(a) { :typo } else { :partial }
 }
 
-// Returns the date as 1980-03-14. The year has to come first, since 03/04/1980 is in March in one
-// country and in April in another.
-pub fn normalize_birth_date(text: Str) -> Text? {
+// The year has to come first, since 03/04/1980 is in March in one country and in April in another.
+pub fn normalize_birth_date(text: Str) -> time.Date? {
   parts = words.split(text)
   [year, month, day] = parts else return none
   if year.size != 4 { return none }
-
-  date = try time.Date.of(try year.to_int(), try month.to_int(), try day.to_int())
-  date.text()
+  time.Date.of(try year.to_int(), try month.to_int(), try day.to_int())
 }
 
-// Both dates have to be normalized.
-pub fn compare_birth_dates(a: Str, b: Str) -> Agreement {
+pub fn compare_birth_dates(a: time.Date, b: time.Date) -> Agreement {
   if a == b { return :same }
 
-  has_day_for_month = a[..4] == b[..4] and a[5..7] == b[8..] and a[8..] == b[5..7]
-  if has_day_for_month or words.typo(a, b) is not none { :typo } else { :different }
+  has_day_for_month = a.year == b.year and a.month == b.day and a.day == b.month
+  if has_day_for_month or words.typo(a.text(), b.text()) is not none { :typo } else { :different }
 }

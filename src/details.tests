@@ -57,11 +57,17 @@ test "a town or a postcode isn't a home" {
   expect addresses("62704", "62704") == :partial
 }
 
+fn born(text: Str) -> time.Date? { time.Date.parse(text) }
+
 test "birth dates" {
-  expect normalize_birth_date(each("1980-03-04", "1980/3/4", " 1980.03.04")) == "1980-03-04"
+  expect normalize_birth_date(each("1980-03-04", "1980/3/4", " 1980.03.04")) == born("1980-03-04")
   expect normalize_birth_date(each("03/04/1980", "80-03-04", "1981-02-29", "1980")) is none
-  expect compare_birth_dates("1980-03-04", each("1980-04-03", "1980-03-05", "1908-03-04")) == :typo
-  expect compare_birth_dates("1980-03-04", "1952-11-20") == :different
+}
+
+test "a birth date may have a wrong digit, or its day and month swapped" {
+  others = ["1980-04-03", "1980-03-05", "1908-03-04", "1952-11-20"].filter_map(text => born(text))
+  expect born("1980-03-04") is some(date)
+    and others.map(other => compare_birth_dates(date, other)) == [:typo, :typo, :typo, :different]
 }
 
 test "any text can be normalized and compared" (a: Text, b: Text, home: CallingCode?) {
@@ -74,6 +80,6 @@ test "any text can be normalized and compared" (a: Text, b: Text, home: CallingC
 }
 
 test "a birth date is left as it is once it's normalized" (date: time.Date) {
-  expect normalize_birth_date(date.text()) == date.text()
-  expect compare_birth_dates(date.text(), date.text()) == :same
+  expect normalize_birth_date(date.text()) == date
+  expect compare_birth_dates(date, date) == :same
 }

@@ -1,5 +1,6 @@
 // A record's fields in the form in which they're compared, and how good each of them is.
 
+import time
 import unicode
 import ./details { CallingCode }
 import ./input { Field, Record }
@@ -12,7 +13,7 @@ pub data Profile {
   email: Text?,
   phone: Text?,
   address: Text?,
-  birth_date: Text?,
+  birth_date: time.Date?,
   // The fields whose values are shared by a crowd.
   too_common: List<Field> = [],
 }
@@ -33,7 +34,7 @@ pub fn Profile.text(self, field: Field) -> Text? {
     :email => @email
     :phone => @phone
     :address => @address
-    :birth_date => @birth_date
+    :birth_date => @birth_date.map(date => date.text())
   }
 }
 

@@ -16,25 +16,19 @@ pub data Comparison {
 }
 
 pub fn compare(a: Profile, b: Profile) -> Comparison {
+  email = if_both(a.email, b.email, (x, y) => details.compare_emails(x, y))
+  phone = if_both(a.phone, b.phone, (x, y) => details.compare_phones(x, y))
+  address = if_both(a.address, b.address, (x, y) => details.compare_addresses(x, y))
   Comparison {
-    name: compare_names(a, b),
-    email: discount(:email, a, b, compare_texts(a.email, b.email, details.compare_emails)),
-    phone: discount(:phone, a, b, compare_texts(a.phone, b.phone, details.compare_phones)),
-    address: discount(
-      :address,
-      a,
-      b,
-      compare_texts(a.address, b.address, details.compare_addresses),
-    ),
-    birth_date: compare_texts(a.birth_date, b.birth_date, details.compare_birth_dates),
+    name: if_both(a.name, b.name, names.compare),
+    email: discount(:email, a, b, email),
+    phone: discount(:phone, a, b, phone),
+    address: discount(:address, a, b, address),
+    birth_date: if_both(a.birth_date, b.birth_date, details.compare_birth_dates),
   }
 }
 
-fn compare_names(a: Profile, b: Profile) -> Agreement? { names.compare(try a.name, try b.name) }
-
-fn compare_texts(a: Text?, b: Text?, by: fn(Str, Str) -> Agreement) -> Agreement? {
-  by(try a, try b)
-}
+fn if_both<T>(a: T?, b: T?, by: fn(T, T) -> Agreement) -> Agreement? { by(try a, try b) }
 
 // To agree on a value that a crowd shares says little.
 fn discount(field: Field, a: Profile, b: Profile, agreement: Agreement?) -> Agreement? {

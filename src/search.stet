@@ -73,7 +73,7 @@ fn keys(index: Index, profile: Profile) -> List<Text>? {
     :phone => exact_keys(profile, :phone)
     :address => exact_keys(profile, :address)
     :name => whole_name_keys(try profile.name)
-    :name_and_birth_date => name_part_keys(try profile.name, try profile.birth_date)
+    :name_and_birth_date => name_part_keys(try profile.name, try profile.text(:birth_date))
     :name_and_house => name_part_keys(try profile.name, try house_numbers(try profile.address))
   }
 }
