@@ -1,6 +1,7 @@
+import random
 import ./src/evidence { Evidence }
 import ./src/review { Reason }
-import ./src/samples
+import ./src/samples { Sample }
 
 const options = Options { calling_code: 1 }
 
@@ -165,4 +166,107 @@ test "a very common name is still merged by what else its records share" {
   outcome = merge(records, samples.sources, [], Options { max_namesakes: 2 })
   expect outcome.summary() == "a b | c"
   expect outcome.warned() == records.map(record => "{record.id} name many_namesakes")
+}
+
+type Drawn = Int where 0 <= it < 10
+
+fn pairs_of(drawn: [(Drawn, Drawn)]) -> List<Pair> {
+  drawn.first_items(4)
+    .filter(((a, b)) => a != b)
+    .map(((a, b)) => Pair { left: "r{a}", right: "r{b}" })
+}
+
+// Returns the ids that the group's matches lead to from its first member.
+fn reachable(group: Group) -> Set<Text> {
+  var reached = Set.of(group.members[..1])
+  for _ in group.matches {
+    for found in group.matches {
+      if reached.has(found.left) or reached.has(found.right) {
+        reached.extend([found.left, found.right])
+      }
+    }
+  }
+
+  reached
+}
+
+test "the rules hold of any records" (
+  drawn: [Sample; 10],
+  apart: [(Drawn, Drawn)],
+  is_crowded: Bool,
+) {
+  records = samples.records(drawn)
+  known_different = pairs_of(apart)
+  outcome = merge(records, samples.sources, known_different, Options {
+    ..options,
+    max_sharing: if is_crowded { 2 } else { 25 },
+  })
+
+  expect outcome.groups.flat_map(group => group.members).sorted()
+    == records.map(record => record.id)
+
+  for group in outcome.groups {
+    expect not known_different.any(
+      pair => group.members.has(pair.left) and group.members.has(pair.right)
+    )
+    expect reachable(group) == Set.of(group.members)
+      and group.matches.size == group.members.size - 1
+
+    members = records.filter(record => group.members.has(record.id))
+    for (a, b) in [
+      ("Robert Smith", "Anna Smith"),
+      ("Robert Smith", "Roberta Smith"),
+      ("Robert Smith Jr", "Robert Smith Sr"),
+    ] {
+      expect not (members.any(member => member.name == a)
+        and members.any(member => member.name == b))
+    }
+
+    expect not (members.any(m => m.birth_date.starts_with("1952"))
+      and members.any(m => m.birth_date.starts_with("1980")))
+    for found in group.matches {
+      expect found.left < found.right and found.score == found.evidence.sum(item => item.points)
+      expect found.evidence.any(item => item.field != :address and item.points > 0)
+    }
+  }
+
+  for doubt in outcome.doubts {
+    expect not outcome.groups.any(
+      g => g.members.has(doubt.pair.left) and g.members.has(doubt.pair.right)
+    )
+  }
+}
+
+test "a strong match is merged, or else someone is asked" (drawn: [Sample; 10]) {
+  records = samples.records(drawn)
+  outcome = merged(records)
+  group_of =
+    Map.of(records, r => (r.id, outcome.groups.find_where(group => group.members.has(r.id))))
+  asked =
+    outcome.doubts.map(doubt => Set.of([group_of[doubt.pair.left], group_of[doubt.pair.right]]))
+
+  for at, a in records {
+    for b in records[..at] {
+      groups = Set.of([group_of[a.id], group_of[b.id]])
+      if merged([a, b]).groups.size == 1 { expect groups.size == 1 or asked.has(groups) }
+    }
+  }
+}
+
+test "the order of the records changes only the order of the groups" (
+  drawn: [Sample; 10],
+  apart: [(Drawn, Drawn)],
+  seed: u64,
+) {
+  records = samples.records(drawn)
+  var shuffled = copy records, rng = random.new(seed)
+  rng.shuffle(edit shuffled)
+
+  first = merged(records, pairs_of(apart))
+  second = merged(shuffled, pairs_of(apart))
+  expect second.doubts == first.doubts
+  expect second.groups
+      .map(group => Group { ..group, members: group.members.sorted() })
+      .sorted_by(group => group.members[0][..])
+    == first.groups
 }

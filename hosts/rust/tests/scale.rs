@@ -1,0 +1,102 @@
+//! Merges large lists whose right answer is known. Set CUSTOMERS to try another size.
+
+use std::time::Instant;
+use stet_contacts::{merge, Options, Outcome, Record, Source};
+
+const GIVEN: [(&str, &str); 8] = [
+    ("Robert", "Bob"),
+    ("William", "Bill"),
+    ("Elizabeth", "Liz"),
+    ("Margaret", "Peggy"),
+    ("James", "Jim"),
+    ("Susan", "Sue"),
+    ("Thomas", "Tom"),
+    ("Rebecca", "Becky"),
+];
+
+fn customer_count() -> usize {
+    std::env::var("CUSTOMERS").map_or(50_000, |count| count.parse().unwrap())
+}
+
+/// One of 10,000 made-up words.
+fn word(number: usize) -> String {
+    let syllables = ["bar", "den", "fil", "gor", "hul", "kas", "lem", "mit", "nov", "pur"];
+    [1, 10, 100, 1000].map(|place| syllables[number / place % 10]).concat()
+}
+
+/// Customers live in pairs, who share a family name, an address and a phone.
+fn customer(number: usize) -> Record {
+    let home = number / 2;
+    Record {
+        name: format!("{} {}", GIVEN[number % 8].0, word(home / 4)),
+        email: format!("customer{number}@example.com"),
+        phone: format!("{}", 2_010_000_000 + home),
+        address: format!("{} {} Street", home + 1, word(home * 7)),
+        birth_date: format!("{}-{}-{}", 1930 + number % 71, 1 + number % 11, 1 + number % 27),
+        ..Record::with_defaults(format!("{number}/crm"), "crm".into())
+    }
+}
+
+/// The same customer under a nickname, an old address or a typing error.
+fn duplicate(number: usize) -> Record {
+    let original = customer(number);
+    let (given, family) = original.name.split_once(' ').unwrap();
+    let mut record = Record::with_defaults(format!("{number}/shop"), "shop".into());
+    match number % 3 {
+        0 => {
+            record.name = format!("{family}, {}", GIVEN[number % 8].1);
+            record.address = original.address.replace("Street", "St.");
+        }
+        1 => {
+            record.name = original.name.to_uppercase();
+            record.email = original.email;
+            record.address = format!("{} Old Rd", number + 1);
+        }
+        _ => {
+            record.name = format!("{given} {}{}", &family[..4], &family[5..]);
+            record.phone = format!("+1 {}", original.phone);
+        }
+    }
+    record
+}
+
+fn timed_merge(records: &[Record]) -> Outcome {
+    let sources = [Source::with_defaults("crm".into(), 1), Source::with_defaults("shop".into(), 2)];
+    let options = Options { calling_code: Some(1), ..Options::default() };
+    let start = Instant::now();
+    let outcome = merge(records, &sources, &[], &options).unwrap();
+    println!("merged {} records in {:.1?}", records.len(), start.elapsed());
+    outcome
+}
+
+#[test]
+fn every_customer_of_two_lists_becomes_one_group() {
+    let count = customer_count();
+    let records: Vec<Record> = (0..count).map(customer).chain((0..count).map(duplicate)).collect();
+    let outcome = timed_merge(&records);
+
+    assert_eq!(outcome.groups.len(), count);
+    for (number, group) in outcome.groups.iter().enumerate() {
+        assert_eq!(group.members, [format!("{number}/crm"), format!("{number}/shop")]);
+    }
+}
+
+#[test]
+fn a_stand_in_that_every_record_shares_merges_nobody() {
+    let stand_in = |number| Record {
+        name: "Walk In".into(),
+        email: "till@example.com".into(),
+        address: "1 Market Square".into(),
+        phone: format!("{}", 2_010_000_000 + number),
+        ..Record::with_defaults(format!("{number}"), "shop".into())
+    };
+    let records: Vec<Record> = (0..customer_count()).map(stand_in).collect();
+    assert_eq!(timed_merge(&records).groups.len(), records.len());
+}
+
+#[test]
+fn any_number_of_copies_become_one_group() {
+    let copy = |number| Record { id: format!("{number}"), ..customer(0) };
+    let records: Vec<Record> = (0..customer_count()).map(copy).collect();
+    assert_eq!(timed_merge(&records).groups.len(), 1);
+}
