@@ -12,6 +12,11 @@ pub data Sifted {
 // A record in a known-different pair is neither a copy nor given any, since it may have to go to
 // another group than its equals. Both lists keep the order of `records`.
 pub fn sift(profiles: [Profile], records: [Size], known_different: [(Size, Size)]) -> Sifted {
+  claim every record in result.originals { records.has(record) }
+  claim every (original, duplicate) in result.copies {
+    records.has(original) and records.has(duplicate)
+  }
+
   paired = Set.of(known_different.flat_map(((a, b)) => [a, b]))
   var sifted = Sifted { originals: [], copies: [] }, first_seen = Map<Profile, Size>()
   for record in records {

@@ -82,10 +82,38 @@ Problem is Shown {
   }
 }
 
+pub spec fn have_unique_ids(records: [Record]) -> Bool {
+  every at, record in records {
+    every earlier in 0..at { records[earlier].id != record.id }
+  }
+}
+
+pub spec fn are_ranked(records: [Record], sources: [Source]) -> Bool {
+  (every at, source in sources {
+    every earlier in 0..at { sources[earlier].name != source.name }
+  })
+    and every record in records {
+      any source in sources { source.name == record.source }
+    }
+}
+
+pub spec fn name_two_records(pairs: [Pair], records: [Record]) -> Bool {
+  every pair in pairs {
+    pair.left != pair.right
+      and (any record in records { record.id == pair.left })
+      and (any record in records { record.id == pair.right })
+  }
+}
+
 // Returns each record's source.
 pub fn locate_sources(records: [Record], sources: [Source]) -> List<read Source> fails Problem {
+  claim succeeds == are_ranked(records, sources)
+  claim if succeeds { result.size == records.size }
+
   var positions = Map<Text, Size>()
   for at, source in sources {
+    invariant every name, earlier in positions { earlier < at and sources[earlier].name == name }
+
     if positions.has(source.name) { fail :duplicate_source(source.name) }
     positions[source.name] = at
   }
@@ -100,6 +128,18 @@ pub fn locate_sources(records: [Record], sources: [Source]) -> List<read Source>
 
 // Returns the positions in `records` of each pair's two records.
 pub fn locate_pairs(records: [Record], pairs: [Pair]) -> List<(Size, Size)> fails Problem {
+  claim succeeds == (have_unique_ids(records) and name_two_records(pairs, records))
+  claim if succeeds { result.size == pairs.size }
+  claim if succeeds {
+    every at, (left, right) in result {
+      left < records.size
+        and right < records.size
+        and left != right
+        and records[left].id == pairs[at].left
+        and records[right].id == pairs[at].right
+    }
+  }
+
   positions = index_ids(records)
 
   var found = List<(Size, Size)>()
@@ -114,8 +154,19 @@ pub fn locate_pairs(records: [Record], pairs: [Pair]) -> List<(Size, Size)> fail
 }
 
 fn index_ids(records: [Record]) -> Map<Text, Size> fails Problem {
+  claim succeeds == have_unique_ids(records)
+  claim if succeeds {
+    every at, record in records { result.get(record.id) == at }
+  }
+
+  claim if succeeds {
+    every id, at in result { at < records.size and records[at].id == id }
+  }
+
   var positions = Map<Text, Size>()
   for at, record in records {
+    invariant every id, earlier in positions { earlier < at and records[earlier].id == id }
+
     if positions.has(record.id) { fail :duplicate_id(record.id) }
     positions[record.id] = at
   }

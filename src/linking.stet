@@ -14,6 +14,7 @@ pub type Linker {
   // stays quick when a customer has thousands of records.
   identities: List<List<Size>>,
 }
+  claim every link in @links { link.comparison.verdict() == :merge }
 
 // Joins the groups of each candidate in turn that's strong enough, unless that would bring together
 // two records that are known to be different, or that contradict each other.
@@ -22,6 +23,13 @@ pub fn link(
   known_different: [(Size, Size)],
   candidates: [Candidate],
 ) -> Linker {
+  proved require every (a, b) in known_different {
+    a < profiles.size and b < profiles.size and a != b
+  }
+
+  claim result.partition.labels.size == profiles.size
+  claim every (a, b) in known_different { result.partition.labels[a] != result.partition.labels[b] }
+
   var linker = Linker {
     partition: Partition.new(profiles.size, known_different),
     links: [],
@@ -37,6 +45,9 @@ pub fn link(
 }
 
 fn Linker.try_link(edit self, candidate: Candidate) {
+  proved require candidate.comparison.verdict() == :merge
+  claim @partition.rivals == old @partition.rivals
+
   first = @partition.labels[candidate.left]
   second = @partition.labels[candidate.right]
   if first == second or @partition.obstacle(first, second) is not none { return }

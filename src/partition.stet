@@ -79,6 +79,54 @@ pub fn Partition.join(edit self, first: Size, second: Size) -> Size {
   larger
 }
 
+// Lists each group's records in order, and the groups in the order of their first records.
+pub fn Partition.groups(self) -> List<List<Size>> {
+  claim are_groups_of(result, @labels)
+
+  var groups = List<List<Size>>(), places = List<Size?>.filled(@labels.size, none)
+  for record, label in @labels {
+    invariant are_groups_of(groups, @labels[..record])
+    invariant places.size == @labels.size
+    invariant every at, group in groups {
+      every member in group { places[@labels[member]] == at }
+    }
+
+    invariant every used, place in places {
+      if place is some(at) { at < groups.size and @labels[groups[at][0]] == used }
+    }
+
+    if places[label] is some(at) {
+      groups[at].push(record)
+    } else {
+      places[label] = groups.size
+      groups.push([record])
+    }
+  }
+
+  groups
+}
+
+pub spec fn are_groups_of(groups: [List<Size>], labels: [Size]) -> Bool {
+  (every group in groups {
+    group.size > 0 and every member in group { member < labels.size }
+  })
+    and (every record in 0..labels.size {
+      any group in groups { group.has(record) }
+    })
+    and (every group in groups {
+      every j in 0..group.size {
+        every i in 0..j { group[i] < group[j] }
+      }
+    })
+    and every g, group in groups {
+      every h, other in groups {
+        every a in group {
+          every b in other { (labels[a] == labels[b]) == (g == h) }
+        }
+      }
+    }
+}
+
 fn Partition.by_size(self, first: Size, second: Size) -> (Size, Size) {
   if @members[first].size < @members[second].size { (first, second) } else { (second, first) }
 }
