@@ -26,8 +26,19 @@ pub spec fn Contact.get(self, field: Field) -> Value? {
   }
 }
 
+// This repeats `Record.text`, so that a mix-up of fields there would break the proof.
+pub spec fn original(record: Record, field: Field) -> Str {
+  match field {
+    :name => record.name
+    :email => record.email
+    :phone => record.phone
+    :address => record.address
+    :birth_date => record.birth_date
+  }
+}
+
 pub spec fn Value.is_from(self, record: Record, field: Field) -> Bool {
-  @record == record.id and @source == record.source and @text == record.text(field)
+  @record == record.id and @source == record.source and @text == original(record, field)
 }
 
 // The input records, with each one's profile and source at the same position.
@@ -58,7 +69,7 @@ pub spec fn is_drawn_from(
     not profile.is_blank(value.text)
       and any member in members { value.is_from(records[member], field) }
   } else {
-    every member in members { profile.is_blank(records[member].text(field)) }
+    every member in members { profile.is_blank(original(records[member], field)) }
   }
 }
 

@@ -28,7 +28,17 @@ pub data Match {
   evidence: List<Evidence>,
 }
 
+pub spec fn Match.rests_on_a_name_or_email(self) -> Bool {
+  any item in @evidence {
+    (item.field == :name and item.agreement is :same | :nickname | :typo)
+      or (item.field == :email and item.agreement == :same)
+  }
+}
+
 pub fn explain(candidate: Candidate, records: [Record], profiles: [Profile]) -> Match {
+  claim result.left == records[candidate.left].id and result.right == records[candidate.right].id
+  claim if candidate.comparison.verdict() == :merge { result.rests_on_a_name_or_email() }
+
   Match {
     left: records[candidate.left].id,
     right: records[candidate.right].id,

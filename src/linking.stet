@@ -15,6 +15,43 @@ pub type Linker {
   identities: List<List<Size>>,
 }
   claim every link in @links { link.comparison.verdict() == :merge }
+  claim are_inside_groups(@links, @partition.labels)
+  claim connect_groups(@links, @partition.labels)
+
+pub spec fn are_inside_groups(links: [Candidate], labels: [Size]) -> Bool {
+  every link in links {
+    link.left < labels.size and link.right < labels.size and labels[link.left] == labels[link.right]
+  }
+}
+
+// However the records are divided in two, a group is only cut if one of its own links is.
+pub spec fn connect_groups(links: [Candidate], labels: [Size]) -> Bool {
+  every side: List<Bool> {
+    every a, label in labels {
+      every b, other in labels {
+        if label == other and side.get(a) != side.get(b) {
+          any link in links {
+            labels.get(link.left) == label and side.get(link.left) != side.get(link.right)
+          }
+        }
+      }
+    }
+  }
+}
+
+pub spec fn connect(links: [Candidate], members: [Size]) -> Bool {
+  every side: List<Bool> { is_only_cut_at_a_link(members, links, side) }
+}
+
+pub spec fn is_only_cut_at_a_link(members: [Size], links: [Candidate], side: [Bool]) -> Bool {
+  every a in members {
+    every b in members {
+      if side.get(a) != side.get(b) {
+        any link in links { side.get(link.left) != side.get(link.right) }
+      }
+    }
+  }
+}
 
 // Joins the groups of each candidate in turn that's strong enough, unless that would bring together
 // two records that are known to be different, or that contradict each other.

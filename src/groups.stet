@@ -1,0 +1,154 @@
+// Builds the groups that the caller gets, and defines what `merge` claims of them.
+
+import ./choosing { Batch, Contact }
+import ./evidence { Match }
+import ./input { Field, Pair, Record }
+import ./linking { Linker }
+import ./profile
+import ./search { Candidate }
+
+// The records of one customer.
+pub data Group {
+  // The records' ids, in the order of the input.
+  members: List<Text>,
+  contact: Contact,
+  // The matches that tie the members together, strongest first. There's one fewer than members.
+  matches: List<Match>,
+}
+
+// No record is lost, repeated or made up, and no group is empty.
+pub spec fn hold_each_record_once(groups: [Group], records: [Record]) -> Bool {
+  (every record in records {
+    any group in groups { group.members.has(record.id) }
+  })
+    and (every group in groups { group.members.size > 0 })
+    and (every group in groups {
+      every id in group.members {
+        any record in records { record.id == id }
+      }
+    })
+    and every g, group in groups {
+      every h, other in groups {
+        every i, id in group.members {
+          every j, other_id in other.members {
+            if id == other_id { g == h and i == j }
+          }
+        }
+      }
+    }
+}
+
+pub spec fn keep_apart(groups: [Group], pairs: [Pair]) -> Bool {
+  every group in groups {
+    every pair in pairs {
+      not (group.members.has(pair.left) and group.members.has(pair.right))
+    }
+  }
+}
+
+// Each value is a member's, and a field is only none if it's blank in every member.
+pub spec fn Group.takes_its_values_from(self, records: [Record]) -> Bool {
+  opaque
+  every field: Field {
+    if @contact.get(field) is some(value) {
+      @members.has(value.record) and any record in records { value.is_from(record, field) }
+    } else {
+      every record in records {
+        if @members.has(record.id) { profile.is_blank(choosing.original(record, field)) }
+      }
+    }
+  }
+}
+
+// The matches connect all of the members, and none of them rests on an address.
+pub spec fn Group.is_justified(self) -> Bool {
+  opaque
+  (every found in @matches { found.rests_on_a_name_or_email() })
+    and (every found in @matches { @members.has(found.left) and @members.has(found.right) })
+    and every side: List<Text> { @is_only_cut_at_a_match(side) }
+}
+
+// If some members are in `side` and others aren't, a match crosses between them.
+spec fn Group.is_only_cut_at_a_match(self, side: [Text]) -> Bool {
+  every a in @members {
+    every b in @members {
+      if side.has(a) != side.has(b) {
+        any found in @matches { side.has(found.left) != side.has(found.right) }
+      }
+    }
+  }
+}
+
+pub fn build(batch: Batch, linker: Linker) -> List<Group> {
+  spec records = batch.records
+  proved require input.have_unique_ids(records) and linker.partition.labels.size == records.size
+  claim hold_each_record_once(result, records)
+  claim every group in result {
+    group.takes_its_values_from(records) and group.is_justified()
+  }
+
+  claim every group in result {
+    every a, first in records {
+      every b, second in records {
+        if group.members.has(first.id) and group.members.has(second.id) {
+          linker.partition.labels[a] == linker.partition.labels[b]
+        }
+      }
+    }
+  }
+
+  labels = linker.partition.labels
+  links_by_label = linker.links.group_by(link => labels[link.left])
+  member_lists = linker.partition.groups()
+  var built = List<Group>()
+  for at, members in member_lists {
+    invariant built.size == at
+    invariant every done, group in built { group.lists(member_lists[done], records) }
+    invariant every group in built {
+      group.takes_its_values_from(records) and group.is_justified()
+    }
+
+    label = labels[members[0]]
+    links = links_by_label.get(label) else []
+    prove every record, other in labels { members.has(record) == (other == label) }
+    prove every link in links { linker.links.has(link) and labels[link.left] == label }
+    prove every link in linker.links {
+      if labels[link.left] == label { links.has(link) }
+    }
+
+    built.push(build_group(batch, members, links))
+  }
+
+  built
+}
+
+spec fn Group.lists(self, members: [Size], records: [Record]) -> Bool {
+  @members.size == members.size
+    and every at, member in members { member < records.size and @members[at] == records[member].id }
+}
+
+fn build_group(batch: Batch, members: [Size], links: [Candidate]) -> Group {
+  proved require input.have_unique_ids(batch.records)
+  proved require every member in members { member < batch.records.size }
+  proved require every link in links {
+    link.comparison.verdict() == :merge and members.has(link.left) and members.has(link.right)
+  }
+
+  proved require linking.connect(links, members)
+  claim result.is_justified()
+  claim result.lists(members, batch.records)
+  claim result.takes_its_values_from(batch.records)
+
+  group = Group {
+    members: members.map(member => batch.records[member].id),
+    contact: batch.combine(members),
+    matches: links.map(link => evidence.explain(link, batch.records, batch.profiles)),
+  }
+
+  prove every side: List<Text> { group.is_only_cut_at_a_match(side) } by {
+    spec by_position = batch.records.map(record => side.has(record.id))
+    prove linking.is_only_cut_at_a_link(members, links, by_position)
+  }
+
+  group
+}
