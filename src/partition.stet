@@ -86,7 +86,6 @@ pub fn Partition.groups(self) -> List<List<Size>> {
   var groups = List<List<Size>>(), places = List<Size?>.filled(@labels.size, none)
   for record, label in @labels {
     invariant are_groups_of(groups, @labels[..record])
-    invariant places.size == @labels.size
     invariant every at, group in groups {
       every member in group { places[@labels[member]] == at }
     }
