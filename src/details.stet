@@ -111,8 +111,8 @@ pub fn compare_addresses(a: Str, b: Str) -> Agreement {
 
 // The year has to come first, since 03/04/1980 is in March in one country and in April in another.
 pub fn normalize_birth_date(text: Str) -> time.Date? {
-  parts = words.split(text)
-  [year, month, day] = parts else return none
+  parts = words.split(text.cut('T').0)  // A database may add a time, after a T or a space.
+  [year, month, day, ..] = parts else return none
   if year.size != 4 { return none }
   time.Date.of(try year.to_int(), try month.to_int(), try day.to_int())
 }

@@ -61,6 +61,8 @@ fn born(text: Str) -> time.Date? { time.Date.parse(text) }
 
 test "birth dates" {
   expect normalize_birth_date(each("1980-03-04", "1980/3/4", " 1980.03.04")) == born("1980-03-04")
+  expect normalize_birth_date(each("1980-03-04T00:00:00Z", "1980-03-04 00:00"))
+    == born("1980-03-04")
   expect normalize_birth_date(each("03/04/1980", "80-03-04", "1981-02-29", "1980")) is none
 }
 

@@ -65,20 +65,29 @@ fn real_text(record: Record, field: Field) -> Str {
 }
 
 // What people type to get past a form, without its spaces and punctuation.
-const fillers: Set<Text> = Set.of([
-  "na", "none", "null", "unknown", "notprovided", "tbd", "test", "testtest", "xxx",
-  "noname", "anonymous", "guest", "customer", "valuedcustomer", "resident", "currentresident",
-  "occupant", "noemail", "nomail", "noreply", "donotreply", "nofixedaddress",
-])
+const fillers: Set<Text> = Set.of(filler_words.words().map(word => "{word}"))
 
-const filler_dates: Set<Text> = Set.of(["00000000", "00010101", "19000101", "99991231"])
+const filler_words = """
+  na none null unknown notknown notprovided tbd test xxx noname first last firstname lastname
+  anonymous guest customer valuedcustomer resident currentresident occupant currentoccupant
+  theoccupier homeowner noemail nomail noreply donotreply nofixedaddress
+  """
+
+const filler_dates: Set<Text> = Set.of(["0001-01-01", "1900-01-01", "9999-12-31"])
 
 fn is_placeholder(field: Field, text: Str) -> Bool {
-  plain = words.split(if field == :email { text.cut('@').0 } else { text }).join("")
-  fillers.has(plain) or match field {
+  parts = words.split(if field == :email { text.cut('@').0 } else { text })
+  if fillers.has(parts.join("")) { return true }
+
+  match field {
+    // A form with two boxes gives "Unknown Unknown", which would otherwise pass for a full name.
+    :name => parts.size > 1
+      and fillers.has(parts[..parts.size / 2].join(""))
+      and fillers.has(parts[parts.size / 2..].join(""))
     :phone => is_filler_phone(words.digits(text))
-    :birth_date => filler_dates.has(plain)
-    :name | :email | :address => false
+    :birth_date =>
+      details.normalize_birth_date(text) is some(date) and filler_dates.has(date.text())
+    :email | :address => false
   }
 }
 

@@ -23,15 +23,20 @@ test "every field is normalized" {
 test "placeholders are no evidence" {
   record = Record {
     ..empty,
-    name: "Current Resident",
+    name: each("Current Resident", "Unknown Unknown", "N/A N/A", "First Last"),
     email: "no-email@example.com",
     phone: each("+1 999-999-9999", "123-456-7890"),
     address: "N/A",
-    birth_date: "1900-01-01",
+    birth_date: each("1900-01-01", "1900/1/1 00:00"),
   }
 
   expect Profile.of(record, 1) == Profile.of(empty, 1)
   expect Field.all.all(field => quality_of(record, field) == :placeholder)
+}
+
+test "a real name may have a placeholder's word in it" {
+  expect quality_of(Record { ..empty, name: each("Li Na", "Christopher Guest") }, :name)
+    == :complete
 }
 
 test "values that are incomplete, unreadable or blank" {
