@@ -21,6 +21,7 @@ pub data Name {
 table title_of(word: Str) -> Str? {
   "mr" or "mister" or "sir"       => "mr"
   "mrs" or "ms" or "miss"         => "ms"
+  "unknown" or "fnu"              => ""  // These stand in for a given name.
   "dr" or "prof" or "rev" or "mx" => ""
   else                            => none
 }
@@ -38,7 +39,7 @@ table generation_of(word: Str) -> Str? {
 pub fn parse(text: Str) -> Name? {
   var title = "", generation = "", sections = List<List<Text>>()
   for section in text.split(',') {
-    var kept = words.split(section)
+    var kept = words.split(section.replace("&", " and "))
     while kept.first() is some(word) and title_of(word) is some(found) {
       if not found.is_empty() { title = found }
       kept.remove(0)
@@ -96,8 +97,9 @@ pub fn compare(a: Name, b: Name) -> Agreement {
   if clash(a.title, b.title) or clash(a.generation, b.generation) { return :lookalike }
   if agreement == :lookalike or middle_names_clash(a.middle, b.middle) { return :lookalike }
 
-  // A plain "John Smith" may be "John Smith Jr", or his father.
-  if a.is_full() and b.is_full() and a.generation == b.generation { agreement } else { :partial }
+  // A plain "John Smith" may be "John Smith Jr" or his father, and is half of "John & Mary Smith".
+  is_like_for_like = a.generation == b.generation and a.middle.has("and") == b.middle.has("and")
+  if a.is_full() and b.is_full() and is_like_for_like { agreement } else { :partial }
 }
 
 fn clash(a: Str, b: Str) -> Bool { a != b and not a.is_empty() and not b.is_empty() }
@@ -113,7 +115,7 @@ fn compare_words(a: Name, b: Name) -> Agreement {
   if a.family.is_empty() { return compare_lone_word(a.given, b) }
   if b.family.is_empty() { return compare_lone_word(b.given, a) }
 
-  agreement = combine(compare_given(a.given, b.given), compare_family(a.family, b.family))
+  agreement = combine(compare_given(a.given, b.given), compare_family(a, b))
   if agreement is :same | :nickname { return agreement }
 
   is_reversed = a.given == b.family and a.family == b.given
@@ -131,13 +133,31 @@ table combine(given: Agreement, family: Agreement) -> Agreement {
   _                  | :same      => given
   :same or :nickname | :typo      => :typo
   :typo or :partial  | :typo      => :partial
+  :same or :nickname | :partial   => :partial
   :lookalike         | :typo      => :lookalike
   :same or :nickname | :different => :partial  // A family name can change, as by marriage.
   _                  | _          => :different
 }
 
-fn compare_family(a: Str, b: Str) -> Agreement {
-  if a == b { :same } else if words.misspelling(a, b) is none { :different } else { :typo }
+// Family names that are usually written first, with no comma.
+const leading_family_names: Set<Text> = Set.of([
+  "chen", "choi", "huang", "kim", "lee", "li", "lin", "liu", "nguyen", "park", "pham", "tran",
+  "wang", "wu", "yang", "zhang", "zhao", "zhou",
+])
+
+// If the names were written backwards, what looks like a typo is all that tells siblings apart, as
+// in "Rossi Mario" and "Rossi Maria", or "Wang Xiaoming" and "Wang Xiaoping".
+fn compare_family(a: Name, b: Name) -> Agreement {
+  if a.family == b.family { return :same }
+
+  typo = words.misspelling(a.family, b.family) else return :different
+  may_be_backwards = a.given == b.given and match typo {
+    :swapped | :doubled => false
+    :inner => leading_family_names.has(a.given)
+    :outer => leading_family_names.has(a.given) or not nicknames.is_listed(a.given)
+  }
+
+  if may_be_backwards { :partial } else { :typo }
 }
 
 // Given names are what tell a household apart, so a typo in one is trusted less.

@@ -50,6 +50,20 @@ test "relatives with close names" {
   expect agreement_of("Mr Chris Smith", "Mrs Chris Smith") == :lookalike
 }
 
+test "siblings whose family name comes first aren't taken for a typo" {
+  expect agreement_of("Gonzalez Maria", "Gonzalez Mario") == :partial
+  expect agreement_of("Wang Xiaoming", "Wang Xiaoping") == :partial
+  expect agreement_of("Kim Min-jun", "Kim Min-jung") == :partial
+  expect agreement_of("Robert Smith", "Robert Smit") == :typo
+  expect agreement_of("Priya Sharma", "Priya Sharna") == :typo
+}
+
+test "a couple isn't one of its halves, and a missing given name isn't a name" {
+  expect agreement_of("John & Mary Hill", "John and Mary Hill") == :same
+  expect agreement_of("John & Mary Hill", "John Hill") == :partial
+  expect agreement_of("Unknown Smith", "Unknown Smith") == :partial
+}
+
 test "other people" {
   expect agreement_of("Robert Smith", each("Anna Smith", "A. Smith", "R. Jones", "Anna"))
     == :different
