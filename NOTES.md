@@ -18,3 +18,24 @@
 5. No merge is unexplained: a group's matches connect all of its records, each with its evidence.
 6. A field is only left empty if it's blank in every record of the group.
 7. Only the caller changes the database: the library reads and writes nothing outside the call.
+
+## Other rules that a user would notice
+- The same e-mail address is enough to merge, unless a name or a birth date contradicts it. So Anna
+  Smith and Anna Jones with one mailbox are merged, as after a marriage.
+- A name is partial if it has an initial for a given or family name, is one word, has a nickname with
+  several meanings (Sam), or has a "Jr" or a partner ("John & Mary") that the other lacks.
+- A typo is one added, dropped, replaced or swapped character, in a word of four or more, and never
+  in the digits of an address or a mailbox. In a given name, only a swap or a doubled letter counts
+  in full. The same goes for the last word of a name that seems to be written family name first.
+- A birth date has to have its year first. One wrong digit, a swap of two, or a swap of the day and
+  month counts neither for a match nor against it.
+- An address without both a digit and a letter, such as a town or a postcode, is partial at best.
+- Dots and "+tags" in an e-mail address, and a phone's extension, are part of it.
+- A value that's incomplete or too common, unreadable, or a placeholder is merged only if the group
+  has nothing better, in that order. After rank and date, the fuller text wins, and then the first id.
+- A record with no `updated` is the oldest. The library has no clock, so a future date is the newest.
+- A known-different pair is never returned as a doubt, and nor is a weak match between their groups.
+- A doubtful pair may be missed if no field of it is spelled exactly alike. A pair that would merge
+  is only missed if its name has a `many_namesakes` warning.
+- An exact copy of a record is only compared with that record, and isn't counted toward
+  `max_sharing` or `max_namesakes`, unless either is in a known-different pair.
