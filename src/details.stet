@@ -92,16 +92,17 @@ pub fn is_street_address(address: Str) -> Bool {
 }
 
 pub fn compare_addresses(a: Str, b: Str) -> Agreement {
-  if a == b {
+  first = a.words().list()
+  second = b.words().list()
+  if first == second {
     return if is_street_address(a) { :same } else { :partial }
   }
 
-  // One of them lacks its unit, town or postcode.
-  if a.starts_with("{b} ") or b.starts_with("{a} ") { return :partial }
-
-  first = a.words().list()
-  second = b.words().list()
   at = first.common_prefix(second).size
+
+  // One of them lacks its unit, town or postcode.
+  if at == first.size or at == second.size { return :partial }
+
   is_typo = first.size == second.size
     and first[at + 1..] == second[at + 1..]
     and words.digits(first[at]).is_empty()  // 1204A isn't a slip for 1204B.

@@ -57,6 +57,8 @@ test "a town or a postcode isn't a home" {
   expect addresses("62704", "62704") == :partial
 }
 
+expect compare_addresses("\n62704", "62704") == :partial
+
 fn born(text: Str) -> time.Date? { time.Date.parse(text) }
 
 test "birth dates" {
