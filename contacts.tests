@@ -1,5 +1,5 @@
 import random
-import ./src/evidence { Evidence }
+import ./src/evidence { Evidence, Match }
 import ./src/review { Reason }
 import ./src/samples { Sample }
 
@@ -269,4 +269,58 @@ test "the order of the records changes only the order of the groups" (
       .map(group => Group { ..group, members: group.members.sorted() })
       .sorted_by(group => group.members[0][..])
     == first.groups
+}
+
+// Says what becomes of two records, as in "too_weak at 60: name same, address partial".
+fn fate(a: Record, b: Record) -> Text {
+  outcome = merged([a, b])
+  if outcome.groups[0].matches.first() is some(found) { return "merged at {describe(found)}" }
+
+  doubt = outcome.doubts.first() else return "apart"
+  "{doubt.reason} at {describe(doubt.pair)}"
+}
+
+fn describe(found: Match) -> Text {
+  scored = found.evidence.filter(item => item.points != 0)
+  "{found.score}: {scored.map(item => "{item.field} {item.agreement}").join(", ")}"
+}
+
+const home = "12 Elm St, Dayton, OH 45402"
+const one_person = "merged at 85: name same, address same"
+
+fn namesakes_at(a: Str, b: Str) -> Text {
+  fate(
+    person("a", "John Smith", "js@example.com", "212-555-0101", a),
+    person("b", "John Smith", "smithj@example.org", "212-555-0177", b),
+  )
+}
+
+test "namesakes in one postcode are left for review" {
+  town =
+    each("New York, NY 10001", "New York, NY 10001-1234, USA", "Leeds LS1 4AB", "Ottawa ON K1A 0B1")
+
+  expect namesakes_at(town, town) == "too_weak at 60: name same, address partial"
+}
+
+test "a house or box number isn't taken for a postcode" {
+  address = each(
+    "12345 Elm St",
+    "PO Box 12345",
+    "PO Box #12345",
+    "1 High St, Leeds LS1 4AB",
+    "Hauptstraße 5, 10115 Berlin",
+  )
+
+  expect namesakes_at(address, address) == one_person
+}
+
+expect namesakes_at(home, "12 Elm St, Dayton, OH 45403") == "apart"
+
+test "a street address beats a trusted source's town and postcode" {
+  [group] = merged([
+    person("a", "Robert Smith", "rs@example.com", address: "Dayton, OH 45402"),
+    Record { ..person("b", "Robert Smith", "rs@example.com", address: home), source: "shop" },
+  ]).groups else panic("there should be one group")
+
+  expect group.contact.address?.text == home and group.contact.address?.record == "b"
 }
