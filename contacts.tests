@@ -324,3 +324,45 @@ test "a street address beats a trusted source's town and postcode" {
 
   expect group.contact.address?.text == home and group.contact.address?.record == "b"
 }
+
+type Digit = Int where 0 <= it <= 9
+type Letter = u8 where 'A' <= it <= 'Z'
+
+// In a pattern, 9 stands for any digit and A for any letter.
+const postcode_patterns = [
+  "99999", "99999-9999", "99999 9999", "999999999", "A9 9AA", "A99 9AA", "AA9 9AA", "AA99 9AA",
+  "A9A 9AA", "AA9A 9AA", "A99AA", "A999AA", "AA99AA", "AA999AA", "A9A9AA", "AA9A9AA", "A9A 9A9",
+  "A9A9A9",
+]
+
+fn fill(pattern: Str, digits: [Digit], letters: [Letter]) -> Text {
+  var filled = ""
+  for at, symbol in pattern.bytes {
+    filled.add(match symbol {
+      '9' => "{digits[at]}"
+      'A' => "{Char(letters[at])}"
+      else => "{Char(symbol)}"
+    })
+  }
+
+  filled
+}
+
+test "namesakes in any postcode are only merged at a house or a box" (
+  digits: [Digit; 10],
+  letters: [Letter; 10],
+  number: u16,
+) {
+  for pattern in postcode_patterns {
+    code = fill(pattern, digits, letters)
+    for town in ["Newtown {code}", "St. John's, NL, {code}, Canada", "D-{code} Köln"] {
+      expect namesakes_at(town, town) == "too_weak at 60: name same, address partial"
+      for street in ["{number} Elm St", "Hauptstraße {number}", "PO Box {number}"] {
+        expect namesakes_at("{street}, {town}", "{street}, {town}") == one_person
+      }
+    }
+
+    expect namesakes_at("Newtown {code}", "Newtwon {code}")
+      == "too_weak at 60: name same, address partial"
+  }
+}
