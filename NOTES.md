@@ -1,6 +1,9 @@
 # Notes
 
 ## Open questions
+- **Should "10115 Berlin" count as a street address?** A number that begins an address is never its
+  postcode, so that "12345 Broadway" is a home. So a town that follows its postcode, with nothing
+  before them, passes for a home too, and two namesakes there are merged in spite of rule 8.
 - **Does a name with an address justify a merge?** The spec only rules out an address alone. Here a
   full name with a street address does, since many mailing lists hold nothing else. So a parent and
   child with one name and one address are merged, unless a birth date, a "Jr", a middle name or a
@@ -18,6 +21,7 @@
 5. No merge is unexplained: a group's matches connect all of its records, each with its evidence.
 6. A field is only left empty if it's blank in every record of the group.
 7. Only the caller changes the database: the library reads and writes nothing outside the call.
+8. A name with only a town and a postcode, as defined below, never merges two records.
 
 ## Other rules that a user would notice
 - The same e-mail address is enough to merge, unless a name or a birth date contradicts it. So Anna
@@ -29,7 +33,11 @@
   in full. The same goes for the last word of a name that seems to be written family name first.
 - A birth date has to have its year first. One wrong digit, a swap of two, or a swap of the day and
   month counts neither for a match nor against it.
-- An address without both a digit and a letter, such as a town or a postcode, is partial at best.
+- An address is only a street address if it has a digit and a letter besides its postcode. Any other
+  is partial at best, and incomplete. Postcodes still count in telling two addresses apart.
+- A postcode is the last full British or Canadian one, with or without its space. Or else it's the
+  last number of five digits, with any four-digit extension, hyphen or not, unless that number begins
+  the address or follows "Box" or "Box #".
 - Dots and "+tags" in an e-mail address, and a phone's extension, are part of it.
 - A value that's incomplete or too common, unreadable, or a placeholder is merged only if the group
   has nothing better, in that order. After rank and date, the fuller text wins, and then the first id.

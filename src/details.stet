@@ -4,6 +4,7 @@
 import time
 import unicode
 import ./agreement { Agreement }
+import ./postcodes
 import ./words
 
 // Dots and "+tags" are kept, since at many providers they name another mailbox.
@@ -86,9 +87,11 @@ pub fn normalize_address(text: Str) -> Text? {
   if parts.is_empty() { none } else { parts.join(" ") }
 }
 
-// Returns whether a normalized address could be one home's, and not just a town or a postcode.
+// Returns whether a normalized address could be one home's, and not just a town and a postcode.
 pub fn is_street_address(address: Str) -> Bool {
-  address.chars.any(unicode.is_digit) and address.chars.any(unicode.is_letter)
+  parts = postcodes.set_aside(address.words().list())
+  parts.any(part => part.chars.any(unicode.is_digit))
+    and parts.any(part => part.chars.any(unicode.is_letter))
 }
 
 pub fn compare_addresses(a: Str, b: Str) -> Agreement {
@@ -107,7 +110,8 @@ pub fn compare_addresses(a: Str, b: Str) -> Agreement {
     and first[at + 1..] == second[at + 1..]
     and words.digits(first[at]).is_empty()  // 1204A isn't a slip for 1204B.
     and words.misspelling(first[at], second[at]) is not none
-  if not is_typo { :different } else if is_street_address(a) { :typo } else { :partial }
+  if not is_typo { return :different }
+  if is_street_address(a) and is_street_address(b) { :typo } else { :partial }
 }
 
 // The year has to come first, since 03/04/1980 is in March in one country and in April in another.

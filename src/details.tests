@@ -55,6 +55,7 @@ test "neighbors have different addresses" {
 test "a town or a postcode isn't a home" {
   expect addresses("London", each("London", "Lodnon")) == :partial
   expect addresses("62704", "62704") == :partial
+  expect addresses("Box 62704", "Boxx 62704") == :partial
 }
 
 expect compare_addresses("\n62704", "62704") == :partial

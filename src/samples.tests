@@ -39,6 +39,7 @@ table SampleAddress | text: Str {
   longer            | "12 Maple St, Springfield"
   previous          | "9 Oak Rd"
   town              | "Springfield"
+  postcode          | "Springfield, IL 62704"
   blank             | ""
 }
 
