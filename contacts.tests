@@ -366,3 +366,24 @@ test "namesakes in any postcode are only merged at a house or a box" (
       == "too_weak at 60: name same, address partial"
   }
 }
+
+test "people with no name aren't merged by their address" {
+  name = each("The Resident", "Postal Customer", "Our Neighbor", "Not Available")
+  outcome = merged([
+    person("a", name, "ann@example.com", address: home),
+    person("b", name, "raj@example.org", address: home),
+  ])
+
+  expect outcome.summary() == "a | b" and outcome.doubts.is_empty()
+  expect outcome.warned() == ["a name placeholder", "b name placeholder"]
+}
+
+fn at_home(a: Str, b: Str) -> Text {
+  fate(person("a", a, address: home), person("b", b, address: home))
+}
+
+test "a real name with a stand-in's word in it is still merged" {
+  expect at_home("Christopher Guest", "Christopher Guest") == one_person
+  name = each("Christopher Guest", "Mr Guest")
+  expect merged(["a", "b"].map(id => person(id, name, address: home))).warnings.is_empty()
+}
