@@ -387,3 +387,28 @@ test "a real name with a stand-in's word in it is still merged" {
   name = each("Christopher Guest", "Mr Guest")
   expect merged(["a", "b"].map(id => person(id, name, address: home))).warnings.is_empty()
 }
+
+type StandInWord = Int where 0 <= it < 20
+
+const stand_in_words = """
+  The Or Our Current Valued Postal Resident Occupant Occupier Homeowner Householder Customer
+  Neighbor Neighbour Guest User Name Not Available Withheld
+  """
+
+test "no stand-in, however it's worded, merges the people at an address" (
+  first: StandInWord,
+  rest: [StandInWord],
+) {
+  vocabulary = stand_in_words.words().list()
+  ending = rest.first_items(3).map(at => vocabulary[at])
+  for separator in [" ", ", ", "/"] {
+    name = [vocabulary[first], ending.join(" ")].join(separator)
+    outcome = merged(["a", "b"].map(id => person(id, name, address: home)))
+    expect outcome.summary() == "a | b" and outcome.doubts.is_empty()
+    expect outcome.warned() == ["a name placeholder", "b name placeholder"]
+
+    // A title doesn't make it somebody, but a real word does.
+    expect not at_home("Mr. {name}", "Mr. {name}").starts_with("merged")
+    expect at_home("Ann Lee {name}", "Ann Lee {name}") == one_person
+  }
+}
