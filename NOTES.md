@@ -22,12 +22,17 @@
 6. A field is only left empty if it's blank in every record of the group.
 7. Only the caller changes the database: the library reads and writes nothing outside the call.
 8. A name with only a town and a postcode, as defined below, never merges two records.
+9. Records that share only an address and a stand-in name, as defined below, are never merged.
 
 ## Other rules that a user would notice
 - The same e-mail address is enough to merge, unless a name or a birth date contradicts it. So Anna
   Smith and Anna Jones with one mailbox are merged, as after a marriage.
 - A name is partial if it has an initial for a given or family name, is one word, has a nickname with
   several meanings (Sam), or has a "Jr" or a partner ("John & Mary") that the other lacks.
+- A stand-in name is a placeholder such as "n/a", or one whose words are all among: the, or, our,
+  current, valued, postal, resident, occupant, occupier, homeowner, householder, customer, neighbor,
+  neighbour, guest, user, name, not, available, withheld. With a title it takes two of those words,
+  so "Mr Valued Customer" is a placeholder and "Mr Guest" isn't.
 - A typo is one added, dropped, replaced or swapped character, in a word of four or more, and never
   in the digits of an address or a mailbox. In a given name, only a swap or a doubled letter counts
   in full. The same goes for the last word of a name that seems to be written family name first.

@@ -83,6 +83,11 @@ pub fn Name.text(self) -> Text {
   parts.filter(part => not part.is_empty()).join(" ")
 }
 
+// The name's words in order, without its title and generation.
+pub fn Name.words(self) -> List<Text> {
+  [[@given], @middle, [@family]].flatten().filter(word => not word.is_empty())
+}
+
 // The name without its spaces, so that "Mary Ann De Witt" and "Maryann DeWitt" are equal.
 pub fn Name.letters(self) -> Text { "{@given}{@middle.join("")}{@family}" }
 

@@ -73,6 +73,14 @@ const filler_words = """
   theoccupier homeowner noemail nomail noreply donotreply nofixedaddress
   """
 
+// A name that's made of these alone, such as "Our Valued Customer", is nobody's.
+const stand_ins: Set<Text> = Set.of(stand_in_words.words().map(word => "{word}"))
+
+const stand_in_words = """
+  the or our current valued postal resident occupant occupier homeowner householder customer
+  neighbor neighbour guest user name not available withheld
+  """
+
 const filler_dates: Set<Text> = Set.of(["0001-01-01", "1900-01-01", "9999-12-31"])
 
 fn is_placeholder(field: Field, text: Str) -> Bool {
@@ -80,15 +88,29 @@ fn is_placeholder(field: Field, text: Str) -> Bool {
   if fillers.has(parts.join("")) { return true }
 
   match field {
-    // A form with two boxes gives "Unknown Unknown", which would otherwise pass for a full name.
-    :name => parts.size > 1
-      and fillers.has(parts[..parts.size / 2].join(""))
-      and fillers.has(parts[parts.size / 2..].join(""))
+    :name => is_doubled_filler(parts) or is_stand_in(text, parts)
     :phone => is_filler_phone(words.digits(text))
     :birth_date =>
       details.normalize_birth_date(text) is some(date) and filler_dates.has(date.text())
     :email | :address => false
   }
+}
+
+// A form with two boxes gives "Unknown Unknown", which would otherwise pass for a full name.
+fn is_doubled_filler(parts: [Text]) -> Bool {
+  parts.size > 1
+    and fillers.has(parts[..parts.size / 2].join(""))
+    and fillers.has(parts[parts.size / 2..].join(""))
+}
+
+// `parts` are the words of `text`.
+fn is_stand_in(text: Str, parts: [Text]) -> Bool {
+  if not parts.any(word => stand_ins.has(word)) { return false }
+  if parts.all(word => stand_ins.has(word)) { return true }
+
+  // "Mr Guest" may be somebody, but "Mr Valued Customer" mustn't pass for a full name.
+  name = names.parse(text) else return false
+  name.is_full() and name.words().all(word => stand_ins.has(word))
 }
 
 fn is_filler_phone(digits: Str) -> Bool {

@@ -42,6 +42,7 @@ test "a real name may have a placeholder's word in it" {
 test "values that are incomplete, unreadable or blank" {
   expect quality_of(Record { ..empty, name: "R. Smith" }, :name) == :incomplete
   expect quality_of(Record { ..empty, address: "London" }, :address) == :incomplete
+  expect quality_of(Record { ..empty, name: "???" }, :name) == :unreadable
   expect quality_of(Record { ..empty, email: "bob at home" }, :email) == :unreadable
   expect quality_of(Record { ..empty, phone: " \t\u{a0}" }, :phone) == :blank
 }
