@@ -412,3 +412,22 @@ test "no stand-in, however it's worded, merges the people at an address" (
     expect at_home("Ann Lee {name}", "Ann Lee {name}") == one_person
   }
 }
+
+test "letters after a name don't make it someone else's" {
+  name = each(
+    "Robert Smith, M.D.",
+    "Robert Smith Ph.D.",
+    "Smith, Robert, CPA",
+    "Robert Smith, R.N., Ph.D.",
+  )
+
+  expect at_home("Robert Smith", name) == one_person
+}
+
+const partly_one_person = "too_weak at 60: name partial, address same"
+
+test "letters after a lone family name are initials" {
+  initialed = each("Smith, M.D.", "Dr. Smith, M.D.", "Smith, M.D., Ph.D.", "Smith, M.D., Jr.")
+  expect at_home(initialed, "Mary D. Smith") == partly_one_person
+  expect at_home(initialed, "Robert Smith") == "apart"
+}
