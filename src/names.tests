@@ -77,3 +77,39 @@ test "any two names compare alike both ways round" (a: Text, b: Text) {
     expect compare(first, first) is :same | :partial
   }
 }
+
+type Degree = md | phd | esq | dds | cpa | rn
+type Spelling = plain | dotted | spaced
+
+table spell(degree: Degree, spelling: Spelling) -> Text {
+  :md  | :dotted => "M.D."
+  :md  | :spaced => "M. D."
+  :phd | :dotted => "Ph.D."
+  :phd | :spaced => "Ph. D"
+  :esq | :dotted => "Esq."
+  :dds | :dotted => "D.D.S."
+  :dds | :spaced => "D D S"
+  :cpa | :dotted => "C.P.A."
+  :rn  | :dotted => "R.N."
+  _    | _       => degree.name.upper_ascii()
+}
+
+test "a name reads the same with any degrees after it" (degrees: [(Degree, Spelling, Bool)]) {
+  letters = degrees.map(((degree, spelling, has_comma)) => {
+    "{if has_comma { "," } else { "" }} {spell(degree, spelling)}"
+  })
+
+  // The degrees go where the * is.
+  for written in [
+    "Robert Smith*",
+    "Smith, Robert*",
+    "Dr. Mary D. Smith*",
+    "R. N. Smith*",
+    "Robert Smith, Jr.*",
+    "Robert Smith*, Jr.",
+    "Smith*, Robert J.",
+    "山田 太郎*",
+  ] {
+    expect name(written.replace("*", letters.join(""))) == name(written.replace("*", ""))
+  }
+}
