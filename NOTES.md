@@ -33,6 +33,9 @@
   current, valued, postal, resident, occupant, occupier, homeowner, householder, customer, neighbor,
   neighbour, guest, user, name, not, available, withheld. With a title it takes two of those words,
   so "Mr Valued Customer" is a placeholder and "Mr Guest" isn't.
+- MD, PhD, Esq, DDS, CPA and RN are ignored at the end of a name, or before one of its commas, if it
+  has two other words besides its titles. Dots make no difference, and there may be several. In
+  "Smith, M.D." they're initials, but MD, PhD and Esq without dots are ignored even there.
 - A typo is one added, dropped, replaced or swapped character, in a word of four or more, and never
   in the digits of an address or a mailbox. In a given name, only a swap or a doubled letter counts
   in full. The same goes for the last word of a name that seems to be written family name first.

@@ -31,13 +31,13 @@ table generation_of(word: Str) -> Str? {
   "jr" or "junior" or "ii" => "jr"
   "iii"                    => "iii"
   "iv"                     => "iv"
-  "phd" or "md" or "esq"   => ""
+  "phd" or "md" or "esq"   => ""  // Without dots, these are dropped even after a lone name.
   else                     => none
 }
 
 // Reads "Dr. Robert J. Smith, Jr." or "Smith, Robert". Returns none if there's no name in `text`.
 pub fn parse(text: Str) -> Name? {
-  var title = "", generation = "", sections = List<List<Text>>()
+  var title = "", sections = List<List<Text>>()
   for section in text.split(',') {
     var kept = words.split(section.replace("&", " and "))
     while kept.first() is some(word) and title_of(word) is some(found) {
@@ -45,13 +45,11 @@ pub fn parse(text: Str) -> Name? {
       kept.remove(0)
     }
 
-    while kept.last() is some(word) and generation_of(word) is some(found) {
-      if not found.is_empty() { generation = found }
-      kept.pop()
-    }
-
-    if not kept.is_empty() { sections.push(kept) }
+    sections.push(kept)
   }
+
+  generation = remove_suffixes(edit sections)
+  sections.retain(section => not section.is_empty())
 
   // What stands before a comma is the family name.
   if sections.size > 1 { sections.rotate_left(1) }
@@ -62,6 +60,41 @@ pub fn parse(text: Str) -> Name? {
   given = middle.remove(0)
   family = middle.pop() else ""
   Name { title, given, middle, family, generation }
+}
+
+// Removes the generations and degrees that end each section, and returns the generation.
+fn remove_suffixes(edit sections: [List<Text>]) -> Text {
+  var generation = "", word_count = sections.sum(section => section.size)
+  for edit section in reverse sections {
+    var own_generation = ""
+    while section.last() is some(word) {
+      var size = 1
+      if generation_of(word) is some(found) {
+        if not found.is_empty() { own_generation = found }
+      } else {
+        size = degree_size(section) else break
+        if word_count - size < 2 { break }  // In "Smith, M.D." they're initials.
+      }
+
+      section.truncate(section.size - size)
+      word_count -= size
+    }
+
+    if generation.is_empty() { generation = own_generation }
+  }
+
+  generation
+}
+
+// Returns how many of the last words spell a degree, since its dots split it into as many as three.
+fn degree_size(parts: [Text]) -> Int? {
+  for size in 1..=min(parts.size, 3) {
+    if parts.last_items(size).join("") is "md" | "phd" | "esq" | "dds" | "cpa" | "rn" {
+      return size
+    }
+  }
+
+  none
 }
 
 // A Chinese, Japanese or Korean name starts with the family name, and its spaces are optional. The

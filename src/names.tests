@@ -14,6 +14,13 @@ test "titles, suffixes and commas are understood" {
   expect parse(each("", "Mr.", "12345", " , ")) is none
 }
 
+test "a degree's letters are kept where they may be part of the name" {
+  expect name("Md Abdul Rahman").text() == "md abdul rahman"
+  expect name("Robert M.D. Smith").text() == "robert m d smith"
+  expect name("Dr. Smith, R.N., Ph.D.").text() == "r n smith"
+  expect name(each("Smith, MD", "Smith PhD")).text() == "smith"
+}
+
 test "the same name, written another way" {
   expect agreement_of("José O'Brien", "OBRIEN, JOSE") == :same
   expect agreement_of("Robert J. Smith", each("Robert Smith", "Mr Robert James Smith")) == :same

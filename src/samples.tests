@@ -12,6 +12,7 @@ table SampleName | text: Str {
   initial        | "R. Smith"
   junior         | "Robert Smith Jr"
   senior         | "Robert Smith Sr"
+  doctor         | "Robert Smith, M.D."
   roberta        | "Roberta Smith"
   anna           | "Anna Smith"
   married        | "Anna Jones"
