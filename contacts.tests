@@ -431,3 +431,23 @@ test "letters after a lone family name are initials" {
   expect at_home(initialed, "Mary D. Smith") == partly_one_person
   expect at_home(initialed, "Robert Smith") == "apart"
 }
+
+test "a couple and one of its partners are left for review" {
+  expect at_home("Mr. and Mrs. Robert Smith", each("Bob Smith", "Robert Smith"))
+    == partly_one_person
+  expect at_home("Robert & Mary Smith", "Mary Smith") == partly_one_person
+  expect at_home("Mr & Mrs Smith", "Anna Smith") == partly_one_person
+  expect at_home("Robert & Mary Smith", "Anna Smith") == "apart"
+}
+
+test "a couple's record joins only one of its partners" {
+  outcome = merged([
+    person("a", "Mary Smith", "smiths@example.com"),
+    person("b", "Robert & Mary Smith", "smiths@example.com"),
+    person("c", "Robert Smith", "smiths@example.com"),
+  ])
+
+  expect outcome.summary() == "a b | c" and outcome.groups[0].matches[0].score == 105
+  expect outcome.doubted() == [("b c", :contradicted(Pair { left: "a", right: "c" }))]
+  expect outcome.doubts[0].pair.score == 105
+}
