@@ -451,3 +451,33 @@ test "a couple's record joins only one of its partners" {
   expect outcome.doubted() == [("b c", :contradicted(Pair { left: "a", right: "c" }))]
   expect outcome.doubts[0].pair.score == 105
 }
+
+// The partners of most of these have names that don't contradict each other.
+table Couple | joint: Str                  | one: Str       | other: Str {
+  distinct   | "Robert & Mary Smith"       | "Robert Smith" | "Mary Smith"
+  titled     | "Robert & Mary Smith"       | "Robert Smith" | "Mrs Smith"
+  nameless   | "Robert & Mary Smith"       | "Robert Smith" | ""
+  husband    | "Mr. and Mrs. Robert Smith" | "Robert Smith" | "Mrs. Robert Smith"
+  close      | "Mario & Marco Rossi"       | "Mario Rossi"  | "Marco Rossi"
+  nicknames  | "Kate and Kathy Lee"        | "Kate Lee"     | "Kathy Lee"
+  namesakes  | "Mary Smith and Mary Jones" | "Mary Smith"   | "Mary Jones"
+}
+
+// The partners share nothing, but the couple's records have both of their e-mail addresses.
+test "a couple's records never bring its partners together" (couple: Couple, seed: u64) {
+  var ids = ["a", "b", "c", "d", "e", "f"], rng = random.new(seed)
+  rng.shuffle(edit ids)
+
+  (one, other) = (ids[0], ids[1])
+  outcome = merged([
+    person(one, couple.one, "one@example.com"),
+    person(other, couple.other, "other@example.com"),
+    person(ids[2], couple.joint, "one@example.com", address: home),
+    person(ids[3], couple.joint, "other@example.com", address: home),
+    person(ids[4], "", "one@example.com"),
+    person(ids[5], "", "other@example.com"),
+  ])
+
+  expect not outcome.groups.any(group => group.members.has(one) and group.members.has(other))
+  expect outcome.groups.size == 2 and outcome.doubts.size == 1
+}

@@ -120,3 +120,46 @@ test "a name reads the same with any degrees after it" (degrees: [(Degree, Spell
     expect name(written.replace("*", letters.join(""))) == name(written.replace("*", ""))
   }
 }
+
+table Given | full: Str | short: Str {
+  robert    | "Robert"  | "Bob"
+  susan     | "Susan"   | "Sue"
+  william   | "William" | "Bill"
+  priya     | "Priya"   | "Priya"
+}
+
+test "a couple is partial against those it names, and no one else" (
+  first: Given,
+  second: Given,
+  has_ampersand: Bool,
+) {
+  (a, b) = (first.full, second.full)
+  joiner = if has_ampersand { "&" } else { "and" }
+
+  // Each couple's name comes with its partners' given and family names.
+  both = [(first, "Smith"), (second, "Smith")]
+  for (written, partners) in [
+    ("{a} + {b} Smith", both),
+    ("Smith, {a} + {b}", both),
+    ("{a} J. + {b} K. Smith, M.D.", both),
+    ("Mr {a} + Mrs {b} Smith", both),
+    ("Mr. + Mrs. {a} + {b} Smith", both),
+    ("{a} Smith + {b} Smith", both),
+    ("Dr. {a} Jones + Dr. {b} Smith", [(first, "Jones"), (second, "Smith")]),
+    ("Mr. + Mrs. {a} Smith", [(first, "Smith"), (first, "Smith")]),
+    ("Smith, Rev. Dr. + Mrs. {a}", [(first, "Smith"), (first, "Smith")]),
+  ] {
+    couple = written.replace("+", joiner)
+    expect agreement_of(couple, couple) == :same
+    expect agreement_of(couple, "Anna Smith") == :different
+    for (given, family) in partners {
+      for partner in ["{given.full} {family}", "{family}, {given.short}"] {
+        expect agreement_of(couple, partner) == :partial
+      }
+    }
+  }
+
+  for title in ["Mr", "Ms", ""] {
+    expect agreement_of("Mr {joiner} Mrs Smith", "{title} {a} Smith") == :partial
+  }
+}
