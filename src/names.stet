@@ -16,6 +16,8 @@ pub data Name {
   family: Text,
   // "sr", "jr", "iii" or "iv", or empty.
   generation: Text,
+  // The name has an "and" in it, or had one between two titles.
+  is_couple: Bool,
 }
 
 table title_of(word: Str) -> Str? {
@@ -37,12 +39,16 @@ table generation_of(word: Str) -> Str? {
 
 // Reads "Dr. Robert J. Smith, Jr." or "Smith, Robert". Returns none if there's no name in `text`.
 pub fn parse(text: Str) -> Name? {
-  var title = "", sections = List<List<Text>>()
+  var title = "", has_two_titles = false, sections = List<List<Text>>()
   for section in text.split(',') {
     var kept = words.split(section.replace("&", " and "))
     while kept.first() is some(word) and title_of(word) is some(found) {
       if not found.is_empty() { title = found }
       kept.remove(0)
+      if kept is ["and", next, ..] and title_of(next) is not none {
+        has_two_titles = true
+        kept.remove(0)
+      }
     }
 
     sections.push(kept)
@@ -59,7 +65,15 @@ pub fn parse(text: Str) -> Name? {
 
   given = middle.remove(0)
   family = middle.pop() else ""
-  Name { title, given, middle, family, generation }
+  is_couple = has_two_titles or middle.has("and")
+  Name {
+    title: if has_two_titles { "" } else { title },
+    given,
+    middle,
+    family,
+    generation,
+    is_couple,
+  }
 }
 
 // Removes the generations and degrees that end each section, and returns the generation.
@@ -130,13 +144,51 @@ pub fn Name.is_full(self) -> Bool {
 }
 
 pub fn compare(a: Name, b: Name) -> Agreement {
+  match (a.middle.has("and"), b.middle.has("and")) {
+    (true, false) => compare_with_partners(a, b)
+    (false, true) => compare_with_partners(b, a)
+    else => compare_whole(a, b)
+  }
+}
+
+// "John Smith" is only half of "John & Mary Smith", so they're partial at best.
+fn compare_with_partners(couple: Name, person: Name) -> Agreement {
+  agreements = partners(couple).map(partner => compare_whole(partner, person))
+  if agreements.any(agreement => agreement is not :lookalike | :different) { return :partial }
+  if agreements.has(:lookalike) { :lookalike } else { :different }
+}
+
+// Returns the names that a couple's partners may have. The words before an "and" may be given names
+// or a whole name, as in "Mary Ann & John Smith" and "Mary Jones & John Smith", so both are listed.
+fn partners(couple: Name) -> List<Name> {
+  all_words = couple.words()
+  var named = all_words.split_where(word => word == "and").filter_map(part => parse(part.join(" ")))
+  if edit named.first() is some(first) { first.title = couple.title }
+  for edit partner in named {
+    if partner.generation.is_empty() { partner.generation = couple.generation }
+  }
+
+  last = named.pop() else return []
+  var found: List<Name> = [last]
+  for partner in named {
+    has_family = not partner.family.is_empty() and not is_initial(partner.family)
+    if has_family or last.family.is_empty() { found.push(partner) }
+    if not last.family.is_empty() {
+      found.push(Name { ..partner, middle: partner.words()[1..], family: last.family })
+    }
+  }
+
+  found
+}
+
+fn compare_whole(a: Name, b: Name) -> Agreement {
   agreement = compare_words(a, b)
   if agreement == :different { return :different }
   if clash(a.title, b.title) or clash(a.generation, b.generation) { return :lookalike }
   if agreement == :lookalike or middle_names_clash(a.middle, b.middle) { return :lookalike }
 
-  // A plain "John Smith" may be "John Smith Jr" or his father, and is half of "John & Mary Smith".
-  is_like_for_like = a.generation == b.generation and a.middle.has("and") == b.middle.has("and")
+  // A plain "John Smith" may be "John Smith Jr" or his father. "Mr & Mrs John Smith" are two.
+  is_like_for_like = a.generation == b.generation and a.is_couple == b.is_couple
   if a.is_full() and b.is_full() and is_like_for_like { agreement } else { :partial }
 }
 

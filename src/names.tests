@@ -71,6 +71,19 @@ test "a couple isn't one of its halves, and a missing given name isn't a name" {
   expect agreement_of("Unknown Smith", "Unknown Smith") == :partial
 }
 
+test "a partner's relatives and other couples" {
+  expect agreement_of("Robert & Mary Smith", "Roberta Smith") == :lookalike
+  expect agreement_of("Robert J. & Mary Smith", "Robert K. Smith") == :lookalike
+  expect agreement_of("Robert & Mary Smith Jr", "Robert Smith Sr") == :lookalike
+  expect agreement_of("Mr Chris & Mrs Pat Smith", each("Mrs Chris Smith", "Mr Pat Smith"))
+    == :lookalike
+  expect agreement_of("Robert & Mary Smith", "Robert & Anna Smith") == :lookalike
+  expect agreement_of("Robert & Mary Smith", "Mr & Mrs Robert Smith") == :partial
+  expect agreement_of("Robert & Mary Smith", "R. Jones") == :different
+  expect agreement_of("Robert & Mary", each("Robert Smith", "Mary Smith")) == :partial
+  expect agreement_of("Mr & Mrs Smith", "Mr and Mrs Smith") == :partial
+}
+
 test "other people" {
   expect agreement_of("Robert Smith", each("Anna Smith", "A. Smith", "R. Jones", "Anna"))
     == :different

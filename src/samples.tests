@@ -15,6 +15,8 @@ table SampleName | text: Str {
   doctor         | "Robert Smith, M.D."
   roberta        | "Roberta Smith"
   anna           | "Anna Smith"
+  couple         | "Robert & Anna Smith"
+  titled_couple  | "Mr & Mrs Robert Smith"
   married        | "Anna Jones"
   placeholder    | "unknown"
   blank          | ""
