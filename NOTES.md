@@ -23,6 +23,7 @@
 7. Only the caller changes the database: the library reads and writes nothing outside the call.
 8. A name with only a town and a postcode, as defined below, never merges two records.
 9. Records that share only an address and a stand-in name, as defined below, are never merged.
+10. A couple's record never brings its two partners into one group.
 
 ## Other rules that a user would notice
 - The same e-mail address is enough to merge, unless a name or a birth date contradicts it. So Anna
@@ -32,6 +33,9 @@
 - A couple's name is partial against either partner that it names, nicknames included. It's a couple's
   if it has "and" or "&" between names, or between two titles, which are then no part of the name.
   So "Mr & Mrs Smith" is one word. "Mr & Mrs John Smith" is partial against "John & Mary Smith".
+- A match with a couple's record doesn't join two groups that each have a record that isn't a
+  couple's, unless two of those have the very same full name and title. It's returned for review, as
+  too weak if nothing contradicts it.
 - A stand-in name is a placeholder such as "n/a", or one whose words are all among: the, or, our,
   current, valued, postal, resident, occupant, occupier, homeowner, householder, customer, neighbor,
   neighbour, guest, user, name, not, available, withheld. With a title it takes two of those words,

@@ -481,3 +481,14 @@ test "a couple's records never bring its partners together" (couple: Couple, see
   expect not outcome.groups.any(group => group.members.has(one) and group.members.has(other))
   expect outcome.groups.size == 2 and outcome.doubts.size == 1
 }
+
+test "a couple's records do join two records with the very same full name" {
+  outcome = merged([
+    person("a", "Robert Smith", "one@example.com"),
+    person("b", "Robert & Mary Smith", "one@example.com", address: home),
+    person("c", "Robert & Mary Smith", "other@example.com", address: home),
+    person("d", each("Robert Smith", "Smith, Robert"), "other@example.com"),
+  ])
+
+  expect outcome.summary() == "a b c d"
+}

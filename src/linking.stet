@@ -54,7 +54,8 @@ pub spec fn is_only_cut_at_a_link(members: [Size], links: [Candidate], side: [Bo
 }
 
 // Joins the groups of each candidate in turn that's strong enough, unless that would bring together
-// two records that are known to be different, or that contradict each other.
+// two records that are known to be different, that contradict each other, or that may be the two
+// partners of a couple whose record is the link.
 pub fn link(
   profiles: [Profile],
   known_different: [(Size, Size)],
@@ -90,6 +91,9 @@ fn Linker.try_link(edit self, candidate: Candidate) {
   if first == second or @partition.obstacle(first, second) is not none { return }
   if @contradiction(first, second) is not none { return }
 
+  is_by_couple = is_couple(@profiles[candidate.left]) or is_couple(@profiles[candidate.right])
+  if is_by_couple and @may_hold_two_partners(first, second) { return }
+
   label = @partition.join(first, second)
   @links.push(candidate)
   for record in @identities[if label == first { second } else { first }].take() {
@@ -101,6 +105,21 @@ fn Linker.try_link(edit self, candidate: Candidate) {
 
 fn has_same_identity(a: Profile, b: Profile) -> Bool {
   a.name == b.name and a.birth_date == b.birth_date
+}
+
+fn is_couple(profile: Profile) -> Bool { profile.name is some(name) and name.is_couple }
+
+// Returns whether each of two groups has a person's record, with no full name in common. Partners'
+// names needn't contradict each other, as "Robert Smith" and "Mrs Smith" don't.
+fn Linker.may_hold_two_partners(self, first: Size, second: Size) -> Bool {
+  ones = @identities[first].filter(record => not is_couple(@profiles[record]))
+  others = @identities[second].filter(record => not is_couple(@profiles[record]))
+  for a in ones {
+    name = @profiles[a].name else continue
+    if name.is_full() and others.any(b => @profiles[b].name == name) { return false }
+  }
+
+  not ones.is_empty() and not others.is_empty()
 }
 
 // Returns a record from each of two groups, if their names or birth dates say they're two people.

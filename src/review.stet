@@ -9,7 +9,7 @@ import ./search { Candidate }
 // Why a likely pair wasn't merged. A case's pair has a record from each of the two groups, and may
 // be the doubtful pair itself.
 pub type Reason =
-  // There isn't enough evidence.
+  // There isn't enough evidence, or only a couple's record ties the two groups' people together.
   | too_weak
   // The names or birth dates of these two records say that they're two people.
   | contradicted(Pair)
