@@ -492,3 +492,10 @@ test "a couple's records do join two records with the very same full name" {
 
   expect outcome.summary() == "a b c d"
 }
+
+test "a post office box is the same with and without its dots" {
+  box = "PO Box 12, Dayton, OH 45402"
+  written = each("P.O. Box 12, Dayton, OH 45402", "Post Office Box 12, Dayton, OH 45402")
+  expect namesakes_at(box, written) == one_person
+  expect namesakes_at(box, "P.O. Box 21, Dayton, OH 45402") == "apart"
+}
