@@ -88,3 +88,27 @@ test "a birth date is left as it is once it's normalized" (date: time.Date) {
   expect normalize_birth_date(date.text()) == date
   expect compare_birth_dates(date, date) == :same
 }
+
+table BoxName | text: Str {
+  plain       | "PO Box"
+  dotted      | "P.O. Box"
+  spaced      | "P O Box"
+  both        | "p. o. box"
+  run_on      | "P.O.Box"
+  spelled_out | "POST OFFICE BOX"
+}
+
+test "two boxes are the same exactly if their numbers are" (
+  a: BoxName,
+  b: BoxName,
+  n: u32,
+  m: u32,
+) {
+  for (before, after) in [("", ""), ("", ", Dayton, OH 45402"), ("Acme Ltd, ", ", Leeds LS1 4AB")] {
+    first = "{before}{a.text} {n}{after}"
+    expect addresses(first, "{before}{b.text} {n}{after}") == :same
+    if n != m {
+      expect addresses(first, "{before}{b.text} {m}{after}") == :different
+    }
+  }
+}
