@@ -53,6 +53,7 @@
 - A postcode is the last full British or Canadian one, with or without its space. Or else it's the
   last number of five digits, with any four-digit extension, hyphen or not, unless that number begins
   the address or follows "Box" or "Box #".
+- "P.O. Box", "P O Box", "Post Office Box" and "PO Box" are the same.
 - Dots and "+tags" in an e-mail address, and a phone's extension, are part of it.
 - A value that's incomplete or too common, unreadable, or a placeholder is merged only if the group
   has nothing better, in that order. After rank and date, the fuller text wins, and then the first id.

@@ -80,6 +80,11 @@ table spelled_out(word: Str) -> Str? {
 pub fn normalize_address(text: Str) -> Text? {
   var parts = List<Text>()
   for word in words.split(text.replace("#", " unit ")) {
+    if word == "box" and parts is [.., "p", "o"] | [.., "post", "office"] {
+      parts.truncate(parts.size - 2)
+      parts.push("po")
+    }
+
     part = spelled_out(word) else word
     if part != "unit" or parts.last() != "unit" { parts.push(part) }  // As in "Apt #4".
   }

@@ -40,6 +40,7 @@ fn addresses(a: Str, b: Str) -> Agreement {
 
 test "postal addresses" {
   expect normalize_address("12 N. Elm St., Apt #4") == "12 north elm street unit 4"
+  expect normalize_address("1 Post Office Rd, P.O. Box 2") == "1 post office road po box 2"
   expect normalize_address("--") is none
   expect addresses("12 Elm St #4", "12 ELM STREET, Apartment 4") == :same
   expect addresses("12 Maple St", each("12 Mapel St", "12 Maple Stret")) == :typo
