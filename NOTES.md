@@ -4,14 +4,6 @@
 - **Should "10115 Berlin" count as a street address?** A number that begins an address is never its
   postcode, so that "12345 Broadway" is a home. So a town that follows its postcode, with nothing
   before them, passes for a home too, and two namesakes there are merged in spite of rule 8.
-- **Does a name with an address justify a merge?** The spec only rules out an address alone. Here a
-  full name with a street address does, since many mailing lists hold nothing else. So a parent and
-  child with one name and one address are merged, unless a birth date, a "Jr", a middle name or a
-  known-different pair tells them apart.
-- **Which wins, a trusted source's old address or a doubtful source's new one?** Here the ranking
-  does. A caller who wants the newest gives the sources the same rank for that field.
-- **Where does a record go when it matches two people equally well?** Here it joins the one whose id
-  sorts first, and its match with the other is returned for review.
 
 ## Rules that must always hold
 1. No customer is lost or counted twice: every input record is in exactly one group.
@@ -26,13 +18,21 @@
 10. A couple's record never brings its two partners into one group.
 
 ## Other rules that a user would notice
+- A full name with a street address is enough to merge. So a parent and child with one name and one
+  address are merged, unless a birth date, a "Jr", a middle name or a known-different pair tells
+  them apart.
+- A source's rank beats a record's date. A caller who wants the newest value gives the sources the
+  same rank for that field.
+- A record that matches two people equally well joins the one whose id sorts first, and its match
+  with the other is returned for review.
 - The same e-mail address is enough to merge, unless a name or a birth date contradicts it. So Anna
   Smith and Anna Jones with one mailbox are merged, as after a marriage.
-- A name is partial if it has an initial for a given or family name, is one word, has a nickname with
-  several meanings (Sam), or has a "Jr" that the other lacks.
-- A couple's name is partial against either partner that it names, nicknames included. It's a couple's
-  if it has "and" or "&" between names, or between two titles, which are then no part of the name.
-  So "Mr & Mrs Smith" is one word. "Mr & Mrs John Smith" is partial against "John & Mary Smith".
+- A name is partial if it has an initial for a given or family name, is one word, has a nickname
+  with several meanings (Sam), or has a "Jr" that the other lacks.
+- A couple's name is partial against either partner that it names, nicknames included. It's a
+  couple's if it has "and" or "&" between names, or between two titles, which are then no part of
+  the name. So "Mr & Mrs Smith" is one word. "Mr & Mrs John Smith" is partial against "John & Mary
+  Smith".
 - A match with a couple's record doesn't join two groups that each have a record that isn't a
   couple's, unless two of those have the very same full name and title. It's returned for review, as
   too weak if nothing contradicts it.
@@ -51,13 +51,15 @@
 - An address is only a street address if it has a digit and a letter besides its postcode. Any other
   is partial at best, and incomplete. Postcodes still count in telling two addresses apart.
 - A postcode is the last full British or Canadian one, with or without its space. Or else it's the
-  last number of five digits, with any four-digit extension, hyphen or not, unless that number begins
-  the address or follows "Box" or "Box #".
+  last number of five digits, with any four-digit extension, hyphen or not, unless that number
+  begins the address or follows "Box" or "Box #".
 - "P.O. Box", "P O Box", "Post Office Box" and "PO Box" are the same.
 - Dots and "+tags" in an e-mail address, and a phone's extension, are part of it.
 - A value that's incomplete or too common, unreadable, or a placeholder is merged only if the group
-  has nothing better, in that order. After rank and date, the fuller text wins, and then the first id.
-- A record with no `updated` is the oldest. The library has no clock, so a future date is the newest.
+  has nothing better, in that order. After rank and date, the fuller text wins, and then the first
+  id.
+- A record with no `updated` is the oldest. The library has no clock, so a future date is the
+  newest.
 - A known-different pair is never returned as a doubt, and nor is a weak match between their groups.
 - A doubtful pair may be missed if no field of it is spelled exactly alike. A pair that would merge
   is only missed if its name has a `many_namesakes` warning.

@@ -69,7 +69,8 @@ Each field that both records have is normalized, compared and given points:
   to a nickname or a typo), and nothing contradicts it. A different birth date does, and so does a
   different or lookalike name, such as Mario and Maria, or Jr and Sr.
 - **Groups form** from the strongest match down. A match is held back if any two records in the
-  joined group would be known to be different, or would contradict each other.
+  joined group would be known to be different, or would contradict each other. So is a match in
+  which a couple's record would tie together two people who may be its partners.
 - **A pair is doubtful** if it has 55 points and its records end up in separate groups.
 - **The best value** is a complete, readable one, from the most trusted source, and then the newest.
   A source can have its own rank for a field.
@@ -78,8 +79,27 @@ Each field that both records have is normalized, compared and given points:
   longer gets them compared. Both are reported in `warnings`, along with placeholders such as "n/a"
   and values that can't be read.
 
-Nicknames, titles and street abbreviations are English ones. A million made-up records take 10 to 15
-seconds and 2.5 GB, including the caller's copy.
+A million made-up records take about 15 seconds and 2.5 GB, including the caller's copy.
+
+## Limits of reading names and addresses
+The rules, which NOTES.md lists, are simple ones. Nicknames, titles and street abbreviations are
+English.
+- **A town with its postcode isn't a home,** but only British, Canadian and five-digit postcodes are
+  recognized, as words of their own, and a five-digit one not at the start. So "Sydney NSW 2000",
+  "Leeds LS1", "Dayton OH45402" and "10115 Berlin" pass for homes, and namesakes there are merged.
+  The other way round, a five-digit house number is taken for the postcode in "Elm Road 12345". A
+  house with a name and no number is partial, like a town.
+- **A stand-in name is no evidence,** but only if it's made of listed words. "Name Unknown" and "Pet
+  Owner" pass for full names, and a real person called just "Guest" for a placeholder.
+- **MD, PhD, Esq, DDS, CPA and RN are ignored** after a name, but others, such as MBA, are read as
+  part of it. Initials that spell one of the six are lost after two other words, as in "van Berg,
+  M.D."
+- **A couple is partial against each partner that it names.** "Mr & Mrs Robert Smith" doesn't name
+  Mary Smith, so they're different. So are "Robert & Mary Smith" and "Mary & Robert Smith". A comma
+  within one partner's name, as in "Robert Smith, Jr. & Mary Smith", is misread. Partners who share
+  an e-mail address are still merged by that, unless their names or birth dates contradict.
+- **"P.O. Box", "P O Box", "Post Office Box" and "PO Box" are the same,** but "POB" and a plain
+  "Box" aren't.
 
 ## What's proved
 These hold of `merge`, for every call that returns:
@@ -88,9 +108,9 @@ These hold of `merge`, for every call that returns:
 - Every merged value is the exact text of that field in a record of its group, with that record's id
   and source. A field is only empty if it's blank in all of them. What counts as blank (nothing but
   spaces) is only tested.
-- A group's matches connect all of its records, and each match has evidence of a matching name or the
-  same e-mail address. So an address alone merges nothing. Comparing two records to get that
-  evidence is only tested.
+- A group's matches connect all of its records, and each match has evidence of a matching name or
+  the same e-mail address. So an address alone merges nothing. Comparing two records to get that
+  evidence, and telling a name from a stand-in, are only tested.
 - Input is refused exactly when an id or a source is listed twice, a record's source has no rank, or
   a known-different pair doesn't name two of the records.
 
@@ -100,6 +120,8 @@ in `updated`, are checked on every call.
 ## What's only tested
 Normalizing and comparing fields, that duplicates are found and merged at all, which value is best,
 that contradicting records stay apart, the doubts and warnings, and that the input's order doesn't
-matter. The search is tested against comparing every pair, and the Rust job on its sample and its bad
-inputs. The points were set by hand, and haven't been tuned on real customer data. Indexes and
-arithmetic are checked as it runs, and a failed check would come back to Rust as an error.
+matter. So is that a stand-in name with an address, or a name with a town and a postcode, merges
+nobody, and that a couple's record doesn't join its partners. The search is tested against comparing
+every pair, and the Rust job on its sample and its bad inputs. The points were set by hand, and
+haven't been tuned on real customer data. Indexes and arithmetic are checked as it runs, and a
+failed check would come back to Rust as an error.

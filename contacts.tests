@@ -499,3 +499,21 @@ test "a post office box is the same with and without its dots" {
   expect namesakes_at(box, written) == one_person
   expect namesakes_at(box, "P.O. Box 21, Dayton, OH 45402") == "apart"
 }
+
+test "the limits that README.md gives" {
+  for town in ["Sydney NSW 2000", "Leeds LS1", "Dayton OH45402", "10115 Berlin"] {
+    expect namesakes_at(town, town) == one_person
+  }
+
+  for house in ["Elm Road 12345", "Rose Cottage, Leeds LS1 4AB"] {
+    expect namesakes_at(house, house) == "too_weak at 60: name same, address partial"
+  }
+
+  for box in ["POB 12", "Box 12"] { expect namesakes_at("PO Box 12", box) == "apart" }
+  for name in ["Name Unknown", "Pet Owner"] { expect at_home(name, name) == one_person }
+  expect at_home("van Berg, M.D.", "van Berg, R.N.") == one_person
+  expect at_home("Robert Smith, MBA", "Robert Smith") == "apart"
+  expect at_home("Mr & Mrs Robert Smith", "Mary Smith") == "apart"
+  expect at_home("Robert & Mary Smith", "Mary & Robert Smith") == "apart"
+  expect at_home("Robert Smith, Jr. & Mary Smith", "Robert Smith Jr") == "apart"
+}
