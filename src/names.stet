@@ -18,6 +18,8 @@ pub data Name {
   generation: Text,
   // The name has an "and" in it, or had one between two titles.
   is_couple: Bool,
+  // If it has an "and" in it, the names that its partners may have.
+  partners: List<Name> = [],
 }
 
 table title_of(word: Str) -> Str? {
@@ -39,6 +41,12 @@ table generation_of(word: Str) -> Str? {
 
 // Reads "Dr. Robert J. Smith, Jr." or "Smith, Robert". Returns none if there's no name in `text`.
 pub fn parse(text: Str) -> Name? {
+  var name = try parse_whole(text)
+  if name.middle.has("and") { name.partners = find_partners(name) }
+  name
+}
+
+fn parse_whole(text: Str) -> Name? {
   var title = "", has_two_titles = false, sections = List<List<Text>>()
   for section in text.split(',') {
     var kept = words.split(section.replace("&", " and "))
@@ -111,6 +119,30 @@ fn degree_size(parts: [Text]) -> Int? {
   none
 }
 
+// Returns the names that a couple's partners may have. The words before an "and" may be given names
+// or a whole name, as in "Mary Ann & John Smith" and "Mary Jones & John Smith", so both are listed.
+fn find_partners(couple: Name) -> List<Name> {
+  all_words = couple.words()
+  var named =
+    all_words.split_where(word => word == "and").filter_map(part => parse_whole(part.join(" ")))
+  if edit named.first() is some(first) { first.title = couple.title }
+  for edit partner in named {
+    if partner.generation.is_empty() { partner.generation = couple.generation }
+  }
+
+  last = named.pop() else return []
+  var found: List<Name> = [last]
+  for partner in named {
+    has_family = not partner.family.is_empty() and not is_initial(partner.family)
+    if has_family or last.family.is_empty() { found.push(partner) }
+    if not last.family.is_empty() {
+      found.push(Name { ..partner, middle: partner.words()[1..], family: last.family })
+    }
+  }
+
+  found
+}
+
 // A Chinese, Japanese or Korean name starts with the family name, and its spaces are optional. The
 // first character stands in for the family name, so that it's split alike however it was spaced.
 fn split_unspaced(take parts: List<Text>) -> List<Text> {
@@ -144,41 +176,18 @@ pub fn Name.is_full(self) -> Bool {
 }
 
 pub fn compare(a: Name, b: Name) -> Agreement {
-  match (a.middle.has("and"), b.middle.has("and")) {
-    (true, false) => compare_with_partners(a, b)
-    (false, true) => compare_with_partners(b, a)
+  match (a.partners.is_empty(), b.partners.is_empty()) {
+    (false, true) => compare_with_partners(a, b)
+    (true, false) => compare_with_partners(b, a)
     else => compare_whole(a, b)
   }
 }
 
 // "John Smith" is only half of "John & Mary Smith", so they're partial at best.
 fn compare_with_partners(couple: Name, person: Name) -> Agreement {
-  agreements = partners(couple).map(partner => compare_whole(partner, person))
+  agreements = couple.partners.map(partner => compare_whole(partner, person))
   if agreements.any(agreement => agreement is not :lookalike | :different) { return :partial }
   if agreements.has(:lookalike) { :lookalike } else { :different }
-}
-
-// Returns the names that a couple's partners may have. The words before an "and" may be given names
-// or a whole name, as in "Mary Ann & John Smith" and "Mary Jones & John Smith", so both are listed.
-fn partners(couple: Name) -> List<Name> {
-  all_words = couple.words()
-  var named = all_words.split_where(word => word == "and").filter_map(part => parse(part.join(" ")))
-  if edit named.first() is some(first) { first.title = couple.title }
-  for edit partner in named {
-    if partner.generation.is_empty() { partner.generation = couple.generation }
-  }
-
-  last = named.pop() else return []
-  var found: List<Name> = [last]
-  for partner in named {
-    has_family = not partner.family.is_empty() and not is_initial(partner.family)
-    if has_family or last.family.is_empty() { found.push(partner) }
-    if not last.family.is_empty() {
-      found.push(Name { ..partner, middle: partner.words()[1..], family: last.family })
-    }
-  }
-
-  found
 }
 
 fn compare_whole(a: Name, b: Name) -> Agreement {
