@@ -79,7 +79,7 @@ Each field that both records have is normalized, compared and given points:
   longer gets them compared. Both are reported in `warnings`, along with placeholders such as "n/a"
   and values that can't be read.
 
-A million made-up records take about 15 seconds and 2.5 GB, including the caller's copy.
+A million made-up records take 15 to 20 seconds and 2.5 GB, including the caller's copy.
 
 ## Limits of reading names and addresses
 The rules, which NOTES.md lists, are simple ones. Nicknames, titles and street abbreviations are
