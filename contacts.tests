@@ -1,7 +1,10 @@
 import random
 import ./src/evidence { Evidence, Match }
+import ./src/input { Field }
+import ./src/plain
 import ./src/review { Reason }
 import ./src/samples { Sample }
+import ./src/scoring
 
 const options = Options { calling_code: 1 }
 
@@ -269,6 +272,106 @@ test "the order of the records changes only the order of the groups" (
       .map(group => Group { ..group, members: group.members.sorted() })
       .sorted_by(group => group.members[0][..])
     == first.groups
+}
+
+// Some of the drawn records are repeated, since exact copies take a path of their own.
+data Job { drawn: [Sample; 9], repeated: [Drawn; 3], apart: List<(Drawn, Drawn)>, is_crowded: Bool }
+
+fn Job.records(self) -> List<Record> {
+  samples.records(@repeated.map(at => @drawn[at % 9]) + @drawn).reversed()
+}
+
+fn Job.options(self) -> Options {
+  Options { ..options, max_sharing: if @is_crowded { 2 } else { 25 } }
+}
+
+fn Job.outcome(self) -> Outcome {
+  merge(@records(), samples.sources, pairs_of(@apart), @options())
+}
+
+fn Job.entries(self) -> List<plain.Entry> { plain.read(@records(), pairs_of(@apart), @options()) }
+
+fn Match.text(self) -> Text { "{@left} {@right} {@score}" }
+
+test "the groups, matches and values are those of a plain version" (job: Job) {
+  outcome = job.outcome()
+  (clusters, links) = plain.cluster(job.entries(), pairs_of(job.apart))
+  expect outcome.groups.size == clusters.size
+
+  for group in outcome.groups {
+    cluster = clusters.first_where(cluster => cluster.ids() == group.members.sorted())
+      else panic("the plain version has no such group")
+    expect group.matches.map(found => found.text())
+      == links.filter(link => cluster.entries.has(link.left)).map(link => link.text())
+
+    contact = group.contact
+    values = [contact.name, contact.email, contact.phone, contact.address, contact.birth_date]
+    expect values.map(value => value?.record)
+      == Field.all.map(field => cluster.best(field, samples.sources))
+  }
+
+  for entry in job.entries() {
+    crowded = outcome.warnings.filter(w => w.record == entry.record.id and w.issue == :too_common)
+    expect crowded.map(warning => warning.field) == entry.profile.too_common
+  }
+}
+
+test "the doubts are those of a plain version" (job: Job) {
+  (entries, known_different) = (job.entries(), pairs_of(job.apart))
+  (clusters, _) = plain.cluster(entries, known_different)
+  var doubts = job.outcome().doubts, asked = List<Set<Size>>()
+  for pair in plain.score_pairs(entries) {
+    (a, b) = (plain.position_of(pair.left, clusters), plain.position_of(pair.right, clusters))
+    comparison = pair.comparison
+    if a == b or comparison.score() < 55 or asked.has(Set.of([a, b])) { continue }
+
+    (first, second) = (clusters[a], clusters[b])
+    is_known = first.is_known_different_from(second, known_different)
+    ids = Set.of([pair.left.record.id, pair.right.record.id])
+    if is_known and comparison.verdict() != :merge { continue }
+    if known_different.any(known => Set.of([known.left, known.right]) == ids) { continue }
+
+    // Only a doubtful pair that has nothing alike but a birth date may be missed.
+    if doubts.first()?.pair.text() != pair.text() {
+      expect comparison.verdict() != :merge
+      expect not [comparison.name, comparison.email, comparison.phone, comparison.address].has(
+        :same
+      )
+      continue
+    }
+
+    asked.push(Set.of([a, b]))
+    match doubts.remove(0).reason {
+      :known_different(known) => {
+        expect is_known and (known_different.has(known) or known_different.has(flipped(known)))
+        expect spans(known, first, second)
+      }
+      :contradicted(clash) => {
+        [left, right] = entries.filter(entry => [clash.left, clash.right].has(entry.record.id))
+          else panic("a pair has two records")
+        expect not is_known and scoring.compare(left.profile, right.profile).is_contradicted()
+        expect spans(clash, first, second)
+      }
+      :too_weak => expect not is_known and not first.contradicts(second)
+    }
+  }
+
+  expect doubts.is_empty()
+}
+
+// An index of birth dates would find this pair, but would compare everyone who was born on one day.
+test "a doubtful pair is missed if only its birth date is spelled alike" {
+  a = Record { ..person("a", "Robret Smith", address: "Dayton"), birth_date: "1980-03-14" }
+  b = Record { ..person("b", "Robert Smiht", address: "Dayton, OH"), birth_date: "1980-03-14" }
+  expect scoring.compare(Profile.of(a, 1), Profile.of(b, 1)).verdict() == :too_weak
+  expect fate(a, b) == "apart"
+}
+
+fn flipped(pair: Pair) -> Pair { Pair { left: pair.right, right: pair.left } }
+
+// Returns whether the pair has a record from each of two groups.
+fn spans(pair: Pair, first: plain.Cluster, second: plain.Cluster) -> Bool {
+  [pair, flipped(pair)].any(p => first.ids().has(p.left) and second.ids().has(p.right))
 }
 
 // Says what becomes of two records, as in "too_weak at 60: name same, address partial".

@@ -1,7 +1,7 @@
 // Generated records, drawn from few enough values that they often match, or nearly do.
 
 import time
-import ./input { Record, Source }
+import ./input { Field, Record, Source }
 
 table SampleName | text: Str {
   robert         | "Robert Smith"
@@ -53,6 +53,13 @@ table SampleBirth | text: Str {
   father          | "1952-11-20"
 }
 
+table SampleDate | date: time.Date? {
+  undated        | none
+  early          | time.Date.of(1969, 7, 20)
+  recent         | time.Date.of(2026, 1, 1)
+  future         | time.Date.of(9999, 12, 31)
+}
+
 pub type Sample {
   name: SampleName,
   email: SampleEmail,
@@ -60,17 +67,25 @@ pub type Sample {
   address: SampleAddress,
   birth: SampleBirth,
   is_trusted: Bool,
-  is_dated: Bool,
+  updated: SampleDate,
 }
 
-pub const sources = [Source { name: "crm", rank: 1 }, Source { name: "shop", rank: 2 }]
+// The shop is trusted most for a phone, and as much as the other for a birth date.
+pub const sources = [
+  Source { name: "crm", rank: 1 },
+  Source {
+    name: "shop",
+    rank: 2,
+    field_ranks: Map.of_pairs([(Field.phone, 0), (Field.birth_date, 1)]),
+  },
+]
 
 // The records' ids are r0, r1 and so on.
 pub fn records(samples: [Sample]) -> List<Record> {
   List.filled_by(samples.size, at => Record {
     id: "r{at}",
     source: if samples[at].is_trusted { "crm" } else { "shop" },
-    updated: if samples[at].is_dated { time.Date.of(2026, 1, 1) } else { none },
+    updated: samples[at].updated.date,
     name: samples[at].name.text,
     email: samples[at].email.text,
     phone: samples[at].phone.text,
