@@ -585,6 +585,95 @@ test "a couple's records never bring its partners together" (couple: Couple, see
   expect outcome.groups.size == 2 and outcome.doubts.size == 1
 }
 
+// Many of these are close enough that they don't contradict each other.
+table Given | text: Str {
+  robert    | "Robert"
+  roberta   | "Roberta"
+  mary      | "Mary"
+  mario     | "Mario"
+  marco     | "Marco"
+  kate      | "Kate"
+  kathy     | "Kathy"
+  sam       | "Sam"
+  samuel    | "Samuel"
+}
+
+// In these, 1 and 2 stand for the partners' given names, and * for the family name of the second.
+table JointName | pattern: Str {
+  plain         | "1 & 2 *"
+  spelled_out   | "1 and 2 *"
+  family_first  | "*, 1 & 2"
+  whole_names   | "1 Smith and 2 *"
+  titled        | "Mr 1 & Mrs 2 *"
+  titles        | "Mr. and Mrs. 1 Smith"
+  only_titles   | "Mr & Mrs Smith"
+  only_given    | "1 & 2"
+}
+
+type OwnName = full | family_first | titled | title_only | initial | given_only | stand_in | blank
+
+// Whose e-mail address, phone or address a record has.
+type Owner = nobody | one | other | both
+
+type Writer = one(OwnName) | other(OwnName) | couple(JointName)
+data Entered { writer: Writer, email: Owner, phone: Owner, address: Owner, has_birth_date: Bool }
+
+fn own_name(style: OwnName, title: Str, given: Str, surname: Str) -> Text {
+  match style {
+    :full => "{given} {surname}"
+    :family_first => "{surname}, {given}"
+    :titled => "{title} {given} {surname}"
+    :title_only => "{title} {surname}"
+    :initial => "{given[..1]}. {surname}"
+    :given_only => given
+    :stand_in => "The Resident"
+    :blank => ""
+  }
+}
+
+// A partner's record may have what they share, but never what's the other's alone.
+table owner_for(writer: Writer, drawn: Owner) -> Owner {
+  :one(_)   | :other => :one
+  :other(_) | :one   => :other
+  _         | _      => drawn
+}
+
+fn Entered.record(self, id: Str, first: Given, second: Given, surname: Str) -> Record {
+  name = match @writer {
+    :one(style) => own_name(style, "Mr", first.text, "Smith")
+    :other(style) => own_name(style, "Mrs", second.text, surname)
+    :couple(joint) =>
+      joint.pattern.replace("1", first.text).replace("2", second.text).replace("*", surname)
+  }
+
+  (email, phone) = (owner_for(@writer, @email), owner_for(@writer, @phone))
+  address = owner_for(@writer, @address)
+
+  // If both partners gave one e-mail address, that would merge them with no help from the couple.
+  has_email = email != :nobody and (email != :both or @writer is not :other(_))
+  Record {
+    ..person(id, name),
+    email: if has_email { "{email}@example.com" } else { "" },
+    phone: if phone == :nobody { "" } else { "217-555-013{Int(phone)}" },
+    address: if address == :nobody { "" } else { "{Int(address)} Elm St" },
+    birth_date: if @has_birth_date { "1980-03-14" } else { "" },
+  }
+}
+
+test "no records of a couple, in any arrangement, bring its partners together" (
+  first: Given,
+  second: Given,
+  has_two_surnames: Bool,
+  entered: [Entered; 10],
+) {
+  surname = if has_two_surnames or first == second { "Jones" } else { "Smith" }
+  records = List.filled_by(entered.size, at => entered[at].record("{at}", first, second, surname))
+  for group in merged(records).groups {
+    writers = group.members.map(id => entered[id.to_int() else panic("an id is a position")].writer)
+    expect not (writers.any(w => w is :one(_)) and writers.any(w => w is :other(_)))
+  }
+}
+
 test "a couple's records do join two records with the very same full name" {
   outcome = merged([
     person("a", "Robert Smith", "one@example.com"),
