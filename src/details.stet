@@ -133,3 +133,9 @@ pub fn compare_birth_dates(a: time.Date, b: time.Date) -> Agreement {
   has_day_for_month = a.year == b.year and a.month == b.day and a.day == b.month
   if has_day_for_month or words.typo(a.text(), b.text()) is not none { :typo } else { :different }
 }
+
+pub proof fn birth_dates_are_symmetric(a: time.Date, b: time.Date) {
+  claim compare_birth_dates(a, b) == compare_birth_dates(b, a)
+
+  words.typo_is_symmetric(a.text(), b.text())
+}

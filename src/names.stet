@@ -1,5 +1,7 @@
 // Takes people's names apart, and compares them.
 
+part proofs/names
+
 import unicode
 import ./agreement { Agreement }
 import ./nicknames
@@ -20,7 +22,7 @@ pub data Name {
   is_couple: Bool,
   // If it has an "and" in it, the names that its partners may have.
   partners: List<Name> = [],
-}
+} where not given.is_empty()
 
 table title_of(word: Str) -> Str? {
   "mr" or "mister" or "sir"       => "mr"
@@ -262,6 +264,7 @@ fn compare_family(a: Name, b: Name) -> Agreement {
 // Given names are what tell a household apart, so a typo in one is trusted less.
 fn compare_given(a: Str, b: Str) -> Agreement {
   if a == b { return :same }
+  if is_initial(a) and is_initial(b) { return :different }
 
   first = nicknames.full_names(a)
   second = nicknames.full_names(b)

@@ -83,3 +83,13 @@ pub fn digits(text: Str) -> Text {
 
   found
 }
+
+pub proof fn typo_is_symmetric(a: Str, b: Str) {
+  claim if typo(a, b) returns one and typo(b, a) returns other { one == other }
+}
+
+pub proof fn misspelling_is_symmetric(a: Str, b: Str) {
+  claim if misspelling(a, b) returns one and misspelling(b, a) returns other { one == other }
+
+  typo_is_symmetric(a, b)
+}
