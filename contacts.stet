@@ -1,12 +1,10 @@
 // Groups duplicate customer records, and builds one combined record for each group.
 
 import ./src/choosing { Batch }
-import ./src/copies
-import ./src/crowds
 import ./src/groups { Group }
 import ./src/input { Options, Pair, Problem, Record, Source }
 import ./src/linking
-import ./src/profile { Profile }
+import ./src/reading { Reading }
 import ./src/review { Doubt }
 import ./src/search
 import ./src/warnings { Warning }
@@ -27,6 +25,8 @@ export fn merge(
   known_different: [Pair],
   options: Options,
 ) -> Outcome fails Problem uses nothing {
+  spec read = Reading.of(records, input.locate_pairs(records, known_different), options)
+
   claim succeeds
     == (input.have_unique_ids(records)
       and input.are_ranked(records, sources)
@@ -41,14 +41,12 @@ export fn merge(
     every group in result.groups { group.is_justified() }
   }
 
+  // The claims below are about each record's values as they were read.
+  claim if succeeds { reading.are_read_from(read.profiles, records, options) }
+
   rivals = input.locate_pairs(records, known_different)
   record_sources = input.locate_sources(records, sources)
-  var profiles = records.map(record => Profile.of(record, options.calling_code))
-
-  // Ids settle every tie, so that the order of the input doesn't.
-  by_id = List<Size>.filled_by(records.size, at => at).sorted_by(at => records[at].id[..])
-  sifted = copies.sift(profiles, by_id, rivals)
-  crowds.mark_too_common(edit profiles, sifted.originals, options.max_sharing)
+  Reading { profiles, sifted } = Reading.of(records, rivals, options)
   findings = search.find_candidates(profiles, sifted, options.max_namesakes)
   candidates = findings.candidates.sorted_by(
     c => (-c.comparison.score(), records[c.left].id[..], records[c.right].id[..])

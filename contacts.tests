@@ -2,6 +2,7 @@ import random
 import ./src/evidence { Evidence, Match }
 import ./src/input { Field }
 import ./src/plain
+import ./src/profile { Profile }
 import ./src/review { Reason }
 import ./src/samples { Sample }
 import ./src/scoring

@@ -6,6 +6,10 @@ import ./profile { Profile }
 
 // Marks each e-mail address, phone and address that more than `limit` of the `originals` have.
 pub fn mark_too_common(edit profiles: [Profile], originals: [Size], limit: Int) {
+  claim every at, profile in profiles {
+    profile == Profile { ..(old profiles)[at], too_common: profile.too_common }
+  }
+
   for field in [Field.email, Field.phone, Field.address] {
     var counts = Map<Text, Int>()
     for record in originals { counts.increment(profiles[record].text(field) else continue) }

@@ -19,13 +19,53 @@ pub data Profile {
 }
 
 pub fn Profile.of(record: Record, home: CallingCode?) -> Profile {
+  claim result.is_read_from(record, home) and result.too_common.is_empty()
+
   Profile {
-    name: names.parse(real_text(record, :name)),
-    email: details.normalize_email(real_text(record, :email)),
-    phone: details.normalize_phone(real_text(record, :phone), home),
-    address: details.normalize_address(real_text(record, :address)),
-    birth_date: details.normalize_birth_date(real_text(record, :birth_date)),
+    name: if is_real(:name, record.name) { names.parse(record.name) } else { none },
+    email: if is_real(:email, record.email) { details.normalize_email(record.email) } else { none },
+    phone: if is_real(:phone, record.phone) {
+      details.normalize_phone(record.phone, home)
+    } else {
+      none
+    },
+    address: if is_real(:address, record.address) {
+      details.normalize_address(record.address)
+    } else {
+      none
+    },
+    birth_date: if is_real(:birth_date, record.birth_date) {
+      details.normalize_birth_date(record.birth_date)
+    } else {
+      none
+    },
   }
+}
+
+// Each value is that of the record's own field, normalized. A blank or a placeholder has none.
+pub spec fn Profile.is_read_from(self, record: Record, home: CallingCode?) -> Bool {
+  opaque
+  (if is_real(:name, record.name) { @name == names.parse(record.name) } else { @name is none })
+    and (if is_real(:email, record.email) {
+      @email == details.normalize_email(record.email)
+    } else {
+      @email is none
+    })
+    and (if is_real(:phone, record.phone) {
+      @phone == details.normalize_phone(record.phone, home)
+    } else {
+      @phone is none
+    })
+    and (if is_real(:address, record.address) {
+      @address == details.normalize_address(record.address)
+    } else {
+      @address is none
+    })
+    and (if is_real(:birth_date, record.birth_date) {
+      @birth_date == details.normalize_birth_date(record.birth_date)
+    } else {
+      @birth_date is none
+    })
 }
 
 pub fn Profile.text(self, field: Field) -> Text? {
@@ -60,8 +100,8 @@ pub fn Profile.quality(self, record: Record, field: Field) -> Quality {
 
 pub fn is_blank(text: Str) -> Bool { unicode.trim(text).is_empty() }
 
-fn real_text(record: Record, field: Field) -> Str {
-  if is_placeholder(field, record.text(field)) { "" } else { record.text(field) }
+fn is_real(field: Field, text: Str) -> Bool {
+  not is_blank(text) and not is_placeholder(field, text)
 }
 
 // What people type to get past a form, without its spaces and punctuation.

@@ -1,0 +1,27 @@
+// Reads all of the records, before any two of them are compared.
+
+import ./copies { Sifted }
+import ./crowds
+import ./input { Options, Record }
+import ./profile { Profile }
+
+// Each profile is at its record's position.
+pub data Reading { profiles: List<Profile>, sifted: Sifted }
+
+pub fn Reading.of(records: [Record], rivals: [(Size, Size)], options: Options) -> Reading {
+  claim are_read_from(result.profiles, records, options)
+
+  var profiles = records.map(record => Profile.of(record, options.calling_code))
+
+  // Ids settle every tie, so that the order of the input doesn't.
+  by_id = List<Size>.filled_by(records.size, at => at).sorted_by(at => records[at].id[..])
+  sifted = copies.sift(profiles, by_id, rivals)
+  crowds.mark_too_common(edit profiles, sifted.originals, options.max_sharing)
+  Reading { profiles, sifted }
+}
+
+// Each profile has its own record's values.
+pub spec fn are_read_from(profiles: [Profile], records: [Record], options: Options) -> Bool {
+  profiles.size == records.size
+    and every at, record in records { profiles[at].is_read_from(record, options.calling_code) }
+}
