@@ -1,6 +1,7 @@
 // Groups duplicate customer records, and builds one combined record for each group.
 
 import ./src/choosing { Batch }
+import ./src/crowds
 import ./src/groups { Group }
 import ./src/input { Options, Pair, Problem, Record, Source }
 import ./src/linking
@@ -43,6 +44,13 @@ export fn merge(
 
   // The claims below are about each record's values as they were read.
   claim if succeeds { reading.are_read_from(read.profiles, records, options) }
+  claim if succeeds {
+    read.sifted.divides(range_list(0, records.size), read.profiles)
+  }
+
+  claim if succeeds {
+    crowds.are_marked(read.profiles, read.sifted.originals, options.max_sharing)
+  }
 
   rivals = input.locate_pairs(records, known_different)
   record_sources = input.locate_sources(records, sources)

@@ -78,6 +78,16 @@ pub fn Profile.text(self, field: Field) -> Text? {
   }
 }
 
+// The value of a field that a household or a crowd may share, and none for the other fields.
+pub spec fn Profile.detail(self, field: Field) -> Text? {
+  match field {
+    :email => @email
+    :phone => @phone
+    :address => @address
+    :name | :birth_date => none
+  }
+}
+
 // How useful a value is, from best to worst.
 pub type Quality = complete | incomplete | unreadable | placeholder | blank
 

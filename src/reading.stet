@@ -10,6 +10,9 @@ pub data Reading { profiles: List<Profile>, sifted: Sifted }
 
 pub fn Reading.of(records: [Record], rivals: [(Size, Size)], options: Options) -> Reading {
   claim are_read_from(result.profiles, records, options)
+  claim result.sifted.divides(range_list(0, records.size), result.profiles)
+  claim result.sifted.has_no_copy_in(rivals)
+  claim crowds.are_marked(result.profiles, result.sifted.originals, options.max_sharing)
 
   var profiles = records.map(record => Profile.of(record, options.calling_code))
 
