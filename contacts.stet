@@ -52,6 +52,10 @@ export fn merge(
     crowds.are_marked(read.profiles, read.sifted.originals, options.max_sharing)
   }
 
+  claim if succeeds {
+    groups.hold_no_contradiction(result.groups, records, read.profiles)
+  }
+
   rivals = input.locate_pairs(records, known_different)
   record_sources = input.locate_sources(records, sources)
   Reading { profiles, sifted } = Reading.of(records, rivals, options)

@@ -4,7 +4,8 @@ import ./choosing { Batch, Contact }
 import ./evidence { Match }
 import ./input { Field, Pair, Record }
 import ./linking { Linker }
-import ./profile
+import ./profile { Profile }
+import ./scoring
 import ./search { Candidate }
 
 // The records of one customer.
@@ -44,6 +45,23 @@ pub spec fn keep_apart(groups: [Group], pairs: [Pair]) -> Bool {
       not (group.members.has(pair.left) and group.members.has(pair.right))
     }
   }
+}
+
+// No group holds two records whose names or birth dates say that they're two people.
+pub spec fn hold_no_contradiction(groups: [Group], records: [Record], profiles: [Profile]) -> Bool {
+  require profiles.size == records.size
+
+  every a, first in records {
+    every b, second in records {
+      if a != b and are_together(groups, first.id, second.id) {
+        not scoring.contradict(profiles[a], profiles[b])
+      }
+    }
+  }
+}
+
+pub spec fn are_together(groups: [Group], a: Text, b: Text) -> Bool {
+  any group in groups { group.members.has(a) and group.members.has(b) }
 }
 
 // Each value is a member's, and a field is only none if it's blank in every member.

@@ -9,7 +9,7 @@ pub type Linker {
   pub readonly partition: Partition,
   // The candidates that joined two groups.
   pub readonly links: List<Candidate>,
-  profiles: [Profile],
+  pub readonly profiles: [Profile],
   // For each label, one record for each name and birth date in its group. A check against these
   // stays quick when a customer has thousands of records.
   identities: List<List<Size>>,
@@ -17,6 +17,31 @@ pub type Linker {
   claim every link in @links { link.comparison.verdict() == :merge }
   claim are_inside_groups(@links, @partition.labels)
   claim connect_groups(@links, @partition.labels)
+  claim @profiles.size == @partition.labels.size and @identities.size == @partition.labels.size
+  claim stand_for_groups(@identities, @partition.labels, @profiles)
+  claim hold_no_contradiction(@partition.labels, @profiles)
+
+// A group's identities are records of its own, and each of its records has one's name and birth
+// date.
+spec fn stand_for_groups(identities: [List<Size>], labels: [Size], profiles: [Profile]) -> Bool {
+  require identities.size == labels.size and profiles.size == labels.size
+
+  (every label, group in identities {
+    every record in group { record < labels.size and labels[record] == label }
+  })
+    and every record, label in labels {
+      label < labels.size
+        and any other in identities[label] { has_same_identity(profiles[record], profiles[other]) }
+    }
+}
+
+pub spec fn hold_no_contradiction(labels: [Size], profiles: [Profile]) -> Bool {
+  every a, first in profiles {
+    every b, second in profiles {
+      if a != b and labels.get(a) == labels.get(b) { not scoring.contradict(first, second) }
+    }
+  }
+}
 
 pub spec fn are_inside_groups(links: [Candidate], labels: [Size]) -> Bool {
   every link in links {
@@ -65,7 +90,7 @@ pub fn link(
     a < profiles.size and b < profiles.size and a != b
   }
 
-  claim result.partition.labels.size == profiles.size
+  claim result.profiles == profiles
   claim every (a, b) in known_different { result.partition.labels[a] != result.partition.labels[b] }
 
   var linker = Linker {
@@ -84,7 +109,7 @@ pub fn link(
 
 fn Linker.try_link(edit self, candidate: Candidate) {
   proved require candidate.comparison.verdict() == :merge
-  claim @partition.rivals == old @partition.rivals
+  claim @partition.rivals == old @partition.rivals and @profiles == old @profiles
 
   first = @partition.labels[candidate.left]
   second = @partition.labels[candidate.right]
@@ -96,10 +121,21 @@ fn Linker.try_link(edit self, candidate: Candidate) {
 
   label = @partition.join(first, second)
   @links.push(candidate)
-  for record in @identities[if label == first { second } else { first }].take() {
-    is_known =
-      @identities[label].any(other => has_same_identity(@profiles[record], @profiles[other]))
-    if not is_known { @identities[label].push(record) }
+  moved = @identities[if label == first { second } else { first }].take()
+  add_identities(edit @identities[label], moved, @profiles)
+}
+
+fn add_identities(edit kept: List<Size>, moved: [Size], profiles: [Profile]) {
+  proved require every record in kept + moved { record < profiles.size }
+  claim every record in kept { (old kept).has(record) or moved.has(record) }
+  claim every record in old kept { kept.has(record) }
+  claim every record in moved {
+    any other in kept { has_same_identity(profiles[record], profiles[other]) }
+  }
+
+  for record in moved {
+    is_known = kept.any(other => has_same_identity(profiles[record], profiles[other]))
+    if not is_known { kept.push(record) }
   }
 }
 
@@ -125,8 +161,32 @@ fn Linker.may_hold_two_partners(self, first: Size, second: Size) -> Bool {
 // Returns a record from each of two groups, if their names or birth dates say they're two people.
 // Without this, "R. Smith" would tie Robert to Rachel.
 pub fn Linker.contradiction(self, first: Size, second: Size) -> (Size, Size)? {
-  for a in @identities[first] {
-    for b in @identities[second] {
+  claim if result is some((a, b)) {
+    @partition.labels.get(a) == first
+      and @partition.labels.get(b) == second
+      and scoring.contradict(@profiles[a], @profiles[b])
+  }
+
+  claim if result is none {
+    every a, one in @profiles {
+      every b, other in @profiles {
+        if @partition.labels[a] == first and @partition.labels[b] == second {
+          not scoring.contradict(one, other)
+        }
+      }
+    }
+  }
+
+  for i, a in @identities[first] {
+    invariant every x in @identities[first][..i] {
+      every y in @identities[second] { not scoring.contradict(@profiles[x], @profiles[y]) }
+    }
+
+    for j, b in @identities[second] {
+      invariant every y in @identities[second][..j] {
+        not scoring.contradict(@profiles[a], @profiles[y])
+      }
+
       if scoring.compare(@profiles[a], @profiles[b]).is_contradicted() { return (a, b) }
     }
   }

@@ -1,9 +1,10 @@
 // Scores a pair of records, and decides whether they're one person.
 
+import time
 import ./agreement { Agreement }
 import ./details
 import ./input { Field }
-import ./names
+import ./names { Name }
 import ./profile { Profile }
 
 // How two records agree on each field. A field is none if either of them lacks it.
@@ -15,7 +16,38 @@ pub data Comparison {
   birth_date: Agreement? = none,
 }
 
+// Two records' names or birth dates say that they're two people, whichever is taken first.
+pub spec fn contradict(a: Profile, b: Profile) -> Bool {
+  names_clash(a.name, b.name)
+    or names_clash(b.name, a.name)
+    or dates_clash(a.birth_date, b.birth_date)
+    or dates_clash(b.birth_date, a.birth_date)
+}
+
+spec fn names_clash(a: Name?, b: Name?) -> Bool {
+  opaque
+  a is some(one)
+    and b is some(other)
+    and names.compare(one, other) returns _
+    and names.compare(one, other) is :lookalike | :different
+}
+
+spec fn dates_clash(a: time.Date?, b: time.Date?) -> Bool {
+  opaque
+  a is some(one)
+    and b is some(other)
+    and details.compare_birth_dates(one, other) returns _
+    and details.compare_birth_dates(one, other) == :different
+}
+
 pub fn compare(a: Profile, b: Profile) -> Comparison {
+  claim result.is_contradicted() == contradict(a, b) by {
+    if a.name is some(one) and b.name is some(other) { names.compare_is_symmetric(one, other) }
+    if a.birth_date is some(one) and b.birth_date is some(other) {
+      details.birth_dates_are_symmetric(one, other)
+    }
+  }
+
   email = if_both(a.email, b.email, (x, y) => details.compare_emails(x, y))
   phone = if_both(a.phone, b.phone, (x, y) => details.compare_phones(x, y))
   address = if_both(a.address, b.address, (x, y) => details.compare_addresses(x, y))
