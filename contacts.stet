@@ -56,6 +56,10 @@ export fn merge(
     groups.hold_no_contradiction(result.groups, records, read.profiles)
   }
 
+  claim if succeeds {
+    every group in result.groups { group.has_true_matches(records, read.profiles) }
+  }
+
   rivals = input.locate_pairs(records, known_different)
   record_sources = input.locate_sources(records, sources)
   Reading { profiles, sifted } = Reading.of(records, rivals, options)

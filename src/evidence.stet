@@ -3,7 +3,7 @@
 import ./agreement { Agreement }
 import ./input { Field, Record }
 import ./profile { Profile }
-import ./scoring
+import ./scoring { Comparison }
 import ./search { Candidate }
 
 // What one field says about a pair of records.
@@ -35,9 +35,53 @@ pub spec fn Match.rests_on_a_name_or_email(self) -> Bool {
   }
 }
 
+// The match names two of the records, and its evidence is what comparing their own values gives.
+pub spec fn Match.is_true_of(self, records: [Record], profiles: [Profile]) -> Bool {
+  any comparison: Comparison { @reports(comparison, records, profiles) }
+}
+
+pub spec fn Match.reports(
+  self,
+  comparison: Comparison,
+  records: [Record],
+  profiles: [Profile],
+) -> Bool {
+  opaque
+  any a, first in profiles {
+    any b, second in profiles {
+      a < records.size
+        and b < records.size
+        and records[a].id == @left
+        and records[b].id == @right
+        and comparison.is_of(first, second)
+        and @lists(comparison, first, second)
+    }
+  }
+}
+
+// There's an item for each field that was compared, and the score is the sum of their points.
+spec fn Match.lists(self, comparison: Comparison, left: Profile, right: Profile) -> Bool {
+  opaque
+  @score == comparison.score()
+    and (every item in @evidence { item.is_true_of(comparison, left, right) })
+    and (every field: Field {
+      comparison.get(field) is none or any item in @evidence { item.field == field }
+    })
+}
+
+spec fn Evidence.is_true_of(self, comparison: Comparison, left: Profile, right: Profile) -> Bool {
+  comparison.get(@field) == @agreement
+    and @points == scoring.points(@field, @agreement)
+    and left.text(@field) == @left
+    and right.text(@field) == @right
+}
+
 pub fn explain(candidate: Candidate, records: [Record], profiles: [Profile]) -> Match {
   claim result.left == records[candidate.left].id and result.right == records[candidate.right].id
   claim if candidate.comparison.verdict() == :merge { result.rests_on_a_name_or_email() }
+  claim if candidate.is_true_of(profiles) {
+    result.reports(candidate.comparison, records, profiles)
+  }
 
   Match {
     left: records[candidate.left].id,

@@ -5,7 +5,7 @@ import ./evidence { Match }
 import ./input { Field, Pair, Record }
 import ./linking { Linker }
 import ./profile { Profile }
-import ./scoring
+import ./scoring { Comparison }
 import ./search { Candidate }
 
 // The records of one customer.
@@ -86,6 +86,16 @@ pub spec fn Group.is_justified(self) -> Bool {
     and every side: List<Text> { @is_only_cut_at_a_match(side) }
 }
 
+// Each match is true of its two records, and is strong enough to merge them.
+pub spec fn Group.has_true_matches(self, records: [Record], profiles: [Profile]) -> Bool {
+  opaque
+  every found in @matches {
+    any comparison: Comparison {
+      comparison.verdict() == :merge and found.reports(comparison, records, profiles)
+    }
+  }
+}
+
 // If some members are in `side` and others aren't, a match crosses between them.
 spec fn Group.is_only_cut_at_a_match(self, side: [Text]) -> Bool {
   every a in @members {
@@ -100,7 +110,9 @@ spec fn Group.is_only_cut_at_a_match(self, side: [Text]) -> Bool {
 pub fn build(batch: Batch, linker: Linker) -> List<Group> {
   spec records = batch.records
   proved require input.have_unique_ids(records) and linker.partition.labels.size == records.size
+  proved require every link in linker.links { link.is_true_of(batch.profiles) }
   claim hold_each_record_once(result, records)
+  claim every group in result { group.has_true_matches(records, batch.profiles) }
   claim every group in result {
     group.takes_its_values_from(records) and group.is_justified()
   }
@@ -121,6 +133,7 @@ pub fn build(batch: Batch, linker: Linker) -> List<Group> {
   var built = List<Group>()
   for at, members in member_lists {
     invariant built.size == at
+    invariant every group in built { group.has_true_matches(records, batch.profiles) }
     invariant every done, group in built { group.lists(member_lists[done], records) }
     invariant every group in built {
       group.takes_its_values_from(records) and group.is_justified()
@@ -153,7 +166,8 @@ fn build_group(batch: Batch, members: [Size], links: [Candidate]) -> Group {
   }
 
   proved require linking.connect(links, members)
-  claim result.is_justified()
+  proved require every link in links { link.is_true_of(batch.profiles) }
+  claim result.is_justified() and result.has_true_matches(batch.records, batch.profiles)
   claim result.lists(members, batch.records)
   claim result.takes_its_values_from(batch.records)
 

@@ -91,6 +91,7 @@ pub fn link(
   }
 
   claim result.profiles == profiles
+  claim every link in result.links { candidates.has(link) }
   claim every (a, b) in known_different { result.partition.labels[a] != result.partition.labels[b] }
 
   var linker = Linker {
@@ -110,6 +111,7 @@ pub fn link(
 fn Linker.try_link(edit self, candidate: Candidate) {
   proved require candidate.comparison.verdict() == :merge
   claim @partition.rivals == old @partition.rivals and @profiles == old @profiles
+  claim @links == old @links or @links == old @links + [candidate]
 
   first = @partition.labels[candidate.left]
   second = @partition.labels[candidate.right]

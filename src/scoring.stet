@@ -60,6 +60,12 @@ pub fn compare(a: Profile, b: Profile) -> Comparison {
   }
 }
 
+// This is what comparing the two records gives.
+pub spec fn Comparison.is_of(self, a: Profile, b: Profile) -> Bool {
+  opaque
+  compare(a, b) returns _ and self == compare(a, b)
+}
+
 fn if_both<T>(a: T?, b: T?, by: fn(T, T) -> Agreement) -> Agreement? { by(try a, try b) }
 
 // To agree on a value that a crowd shares says little.

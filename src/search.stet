@@ -12,6 +12,12 @@ import ./words
 // Two records, by their positions in the input, that are worth merging or reviewing.
 pub data Candidate { left: Size, right: Size, comparison: Comparison }
 
+pub spec fn Candidate.is_true_of(self, profiles: [Profile]) -> Bool {
+  @left < profiles.size
+    and @right < profiles.size
+    and @comparison.is_of(profiles[@left], profiles[@right])
+}
+
 pub data Findings {
   // A pair's left record is the one that's earlier in the sifted records.
   candidates: List<Candidate>,
@@ -20,6 +26,8 @@ pub data Findings {
 }
 
 pub fn find_candidates(profiles: [Profile], sifted: Sifted, max_namesakes: Int) -> Findings {
+  claim every candidate in result.candidates { candidate.is_true_of(profiles) }
+
   var candidates = sifted.copies.filter_map(((left, right)) => consider(profiles, left, right))
   var found = Set<(Size, Size)>(), namesakes = Set<Size>()
   for index in Index.all {
@@ -43,6 +51,10 @@ pub fn find_candidates(profiles: [Profile], sifted: Sifted, max_namesakes: Int) 
 }
 
 fn consider(profiles: [Profile], left: Size, right: Size) -> Candidate? {
+  claim if result is some(candidate) {
+    candidate.left == left and candidate.right == right and candidate.is_true_of(profiles)
+  }
+
   comparison = scoring.compare(profiles[left], profiles[right])
   if comparison.verdict() == :unrelated { none } else { Candidate { left, right, comparison } }
 }
