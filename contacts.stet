@@ -60,6 +60,10 @@ export fn merge(
     every group in result.groups { group.has_true_matches(records, read.profiles) }
   }
 
+  claim if succeeds {
+    every group in result.groups { group.has_grounds(records, options.calling_code) }
+  }
+
   rivals = input.locate_pairs(records, known_different)
   record_sources = input.locate_sources(records, sources)
   Reading { profiles, sifted } = Reading.of(records, rivals, options)
@@ -69,8 +73,13 @@ export fn merge(
   )
 
   linker = linking.link(profiles, rivals, candidates)
+  built = groups.build(Batch { records, profiles, sources: record_sources }, linker)
+  prove every group in built { group.has_grounds(records, options.calling_code) } by {
+    groups.true_matches_have_grounds(group, records, profiles, options)
+  }
+
   Outcome {
-    groups: groups.build(Batch { records, profiles, sources: record_sources }, linker),
+    groups: built,
     doubts: review.find_doubts(candidates, linker, records, profiles),
     warnings: warnings.list(records, profiles, findings.namesakes),
   }

@@ -1,10 +1,13 @@
 // Builds the groups that the caller gets, and defines what `merge` claims of them.
 
 import ./choosing { Batch, Contact }
+import ./details { CallingCode }
 import ./evidence { Match }
-import ./input { Field, Pair, Record }
+import ./grounds
+import ./input { Field, Options, Pair, Record }
 import ./linking { Linker }
 import ./profile { Profile }
+import ./reading
 import ./scoring { Comparison }
 import ./search { Candidate }
 
@@ -93,6 +96,47 @@ pub spec fn Group.has_true_matches(self, records: [Record], profiles: [Profile])
     any comparison: Comparison {
       comparison.verdict() == :merge and found.reports(comparison, records, profiles)
     }
+  }
+}
+
+// The two records of each match have enough in common, going by their own fields.
+pub spec fn Group.has_grounds(self, records: [Record], home: CallingCode?) -> Bool {
+  every found in @matches {
+    any a in records {
+      any b in records {
+        a.id == found.left and b.id == found.right and grounds.are_enough(a, b, home)
+      }
+    }
+  }
+}
+
+pub proof fn true_matches_have_grounds(
+  group: Group,
+  records: [Record],
+  profiles: [Profile],
+  options: Options,
+) {
+  require reading.are_read_from(profiles, records, options)
+    and group.has_true_matches(records, profiles)
+  claim group.has_grounds(records, options.calling_code)
+
+  prove every a, first in profiles {
+    every b, second in profiles {
+      every comparison: Comparison {
+        if comparison.is_of(first, second) and comparison.verdict() == :merge {
+          grounds.are_enough(records[a], records[b], options.calling_code)
+        }
+      }
+    }
+  } by {
+    grounds.a_merge_has_enough(
+      records[a],
+      records[b],
+      options.calling_code,
+      first,
+      second,
+      comparison,
+    )
   }
 }
 

@@ -178,6 +178,13 @@ pub fn Name.is_full(self) -> Bool {
 }
 
 pub fn compare(a: Name, b: Name) -> Agreement {
+  // Only full names match, and a couple's never matches a person's.
+  claim if result is :same | :nickname | :typo {
+    a.is_full() and b.is_full() and a.is_couple == b.is_couple and a.generation == b.generation
+  }
+
+  claim if result == :same { a.given == b.given and a.family == b.family }
+
   match (a.partners.is_empty(), b.partners.is_empty()) {
     (false, true) => compare_with_partners(a, b)
     (true, false) => compare_with_partners(b, a)

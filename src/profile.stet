@@ -108,7 +108,12 @@ pub fn Profile.quality(self, record: Record, field: Field) -> Quality {
   if is_complete and not @too_common.has(field) { :complete } else { :incomplete }
 }
 
-pub fn is_blank(text: Str) -> Bool { unicode.trim(text).is_empty() }
+pub fn is_blank(text: Str) -> Bool {
+  claim if text.is_empty() { result }
+  tested claim result == every c in text.chars { c.is_space() }
+
+  unicode.trim(text).is_empty()
+}
 
 fn is_real(field: Field, text: Str) -> Bool {
   not is_blank(text) and not is_placeholder(field, text)
@@ -131,9 +136,21 @@ const stand_in_words = """
   neighbor neighbour guest user name not available withheld
   """
 
+// This repeats the list above, so that a word that's dropped from there breaks the proof.
+pub spec fn is_made_of_stand_ins(name: Str) -> Bool {
+  spec parts = words.split(name)
+  parts.size > 0 and every word in parts {
+    word is "the" | "or" | "our" | "current" | "valued" | "postal" | "resident" | "occupant"
+      | "occupier" | "homeowner" | "householder" | "customer" | "neighbor" | "neighbour" | "guest"
+      | "user" | "name" | "not" | "available" | "withheld"
+  }
+}
+
 const filler_dates: Set<Text> = Set.of(["0001-01-01", "1900-01-01", "9999-12-31"])
 
 fn is_placeholder(field: Field, text: Str) -> Bool {
+  claim if field == :name and is_made_of_stand_ins(text) { result }
+
   parts = words.split(if field == :email { text.cut('@').0 } else { text })
   if fillers.has(parts.join("")) { return true }
 

@@ -130,6 +130,11 @@ pub fn Comparison.verdict(self) -> Verdict {
     @email is some(:same | :typo) or @phone == :same or @address is some(:same | :typo | :partial)
   }
 
+  // Even if they're in one town.
+  claim if result == :merge {
+    @email == :same or @phone == :same or @address is some(:same | :typo) or @birth_date == :same
+  }
+
   // An address with nothing else in common isn't even worth a reviewer's time.
   claim if [@name, @email, @phone, @birth_date].all(other => other is none | some(:different)) {
     result == :unrelated
