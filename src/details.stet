@@ -92,8 +92,16 @@ pub fn normalize_address(text: Str) -> Text? {
   if parts.is_empty() { none } else { parts.join(" ") }
 }
 
+// A normalized address has no digits, or none but its postcode's.
+pub spec fn is_just_a_town(address: Str) -> Bool {
+  spec parts = address.words().list()
+  (every part in parts { not postcodes.has_digit(part) }) or postcodes.have_only_a_postcode(parts)
+}
+
 // Returns whether a normalized address could be one home's, and not just a town and a postcode.
 pub fn is_street_address(address: Str) -> Bool {
+  claim if is_just_a_town(address) { not result }
+
   parts = postcodes.set_aside(address.words().list())
   parts.any(part => part.chars.any(unicode.is_digit))
     and parts.any(part => part.chars.any(unicode.is_letter))

@@ -47,6 +47,8 @@ spec fn share_a_home(a: Str, b: Str) -> Bool {
   are_filled(a, b)
     and details.normalize_address(a) is some(one)
     and details.normalize_address(b) is some(other)
+    and not details.is_just_a_town(one)
+    and not details.is_just_a_town(other)
     and details.is_street_address(one)
     and details.is_street_address(other)
     and details.compare_addresses(one, other) is :same | :typo

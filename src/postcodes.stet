@@ -2,8 +2,50 @@
 
 import unicode
 
+// The only digits in these words are a postcode's, as in a town with its postcode.
+pub spec fn have_only_a_postcode(parts: [Str]) -> Bool {
+  opaque
+  any start in 0..parts.size {
+    any end in start + 1..=parts.size { is_only_postcode(parts, start, end) }
+  }
+}
+
+spec fn is_only_postcode(parts: [Str], start: Int, end: Int) -> Bool {
+  0 <= start < end <= parts.size
+    and is_postcode(parts.map(part => outline(part))[start..end], parts[..start])
+    and every at, part in parts { start <= at < end or not has_digit(part) }
+}
+
+// This repeats the shapes below, so that one that's dropped from there breaks the proof.
+spec fn is_postcode(shapes: [[u8]], before: [Str]) -> Bool {
+  is_lettered(shapes)
+    or (is_numeric(shapes) and before is not [] | [.., "box"] | [.., "box", "unit"])
+}
+
+spec fn is_lettered(shapes: [[u8]]) -> Bool {
+  shapes is ["a9" | "a99" | "aa9" | "aa99" | "a9a" | "aa9a", "9aa"]
+    | ["a9a", "9a9"]
+    | ["a99aa" | "a999aa" | "aa99aa" | "aa999aa" | "a9a9aa" | "aa9a9aa" | "a9a9a9"]
+}
+
+spec fn is_numeric(shapes: [[u8]]) -> Bool {
+  shapes is ["99999"] | ["99999", "9999"] | ["999999999"]
+}
+
+spec fn outline(word: Str) -> [u8] {
+  word.chars.remaining()
+    .map(c => if c is 'a'..='z' { 'a' } else if unicode.is_digit(c) { '9' } else { '?' })
+}
+
+pub spec fn has_digit(word: Str) -> Bool { word.chars.any(unicode.is_digit) }
+
 // Returns the words that are left when the postcode, if there is one, is set aside.
 pub fn set_aside(take parts: List<Str>) -> List<Str> {
+  claim every part in result { parts.has(part) }
+  claim if have_only_a_postcode(parts) {
+    every part in result { not has_digit(part) }
+  }
+
   shapes = parts.map(part => shape_of(part))
   if (find_lettered(shapes) else find_numeric(parts, shapes)) is some((start, end)) {
     parts.remove_range(start, end)
@@ -14,6 +56,9 @@ pub fn set_aside(take parts: List<Str>) -> List<Str> {
 
 // Writes each digit as 9 and each letter from a to z as a, so that "ls1" is "aa9".
 fn shape_of(word: Str) -> Text {
+  claim result == outline(word)
+  claim if not has_digit(word) { not result.has('9') }
+
   var shape = ""
   for c in word.chars {
     shape.push(if c is 'a'..='z' { 'a' } else if unicode.is_digit(c) { '9' } else { '?' })
@@ -31,6 +76,16 @@ table are_halves(first: Str, second: Str) -> Bool {
 
 // Returns where the last British or Canadian postcode starts and ends. Its space is optional.
 fn find_lettered(shapes: [Text]) -> (Int, Int)? {
+  claim if result is some((start, end)) {
+    0 <= start < end <= shapes.size and is_lettered(shapes[start..end])
+  }
+
+  claim if result is none {
+    every start in 0..shapes.size {
+      every end in start + 1..=shapes.size { not is_lettered(shapes[start..end]) }
+    }
+  }
+
   for at, shape in reverse shapes {
     second = shape.last_bytes(3)
     if are_halves(shape.trim_suffix(second), second) { return (at, at + 1) }
