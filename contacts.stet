@@ -27,6 +27,8 @@ export fn merge(
   options: Options,
 ) -> Outcome fails Problem uses nothing {
   spec read = Reading.of(records, input.locate_pairs(records, known_different), options)
+  spec ranked = input.locate_sources(records, sources)
+  spec batch = Batch { records, profiles: read.profiles, sources: ranked }
 
   claim succeeds
     == (input.have_unique_ids(records)
@@ -62,6 +64,11 @@ export fn merge(
 
   claim if succeeds {
     every group in result.groups { group.has_grounds(records, options.calling_code) }
+  }
+
+  claim if succeeds { input.are_sources_of(ranked, records, sources) }
+  claim if succeeds {
+    every group in result.groups { group.takes_the_best_values(batch) }
   }
 
   rivals = input.locate_pairs(records, known_different)

@@ -1,7 +1,7 @@
 // Builds a group's combined record, from the best value for each field.
 
 import ./input { Field, Record, Source }
-import ./profile { Profile }
+import ./profile { Profile, Quality }
 
 // A merged field, and where it came from.
 pub data Value {
@@ -49,6 +49,7 @@ pub data Batch { records: [Record], profiles: [Profile], sources: [read Source] 
 pub fn Batch.combine(self, members: [Size]) -> Contact {
   proved require every member in members { member < @records.size }
   claim every field: Field { is_drawn_from(result.get(field), @records, members, field) }
+  claim every field: Field { @is_best(result.get(field), members, field) }
 
   Contact {
     name: @best_value(members, :name),
@@ -73,21 +74,126 @@ pub spec fn is_drawn_from(
   }
 }
 
+// The value is from a member that beats each of the others in which the field isn't blank.
+pub spec fn Batch.is_best(self, chosen: Value?, members: [Size], field: Field) -> Bool {
+  require every member in members { member < @records.size }
+
+  value = chosen else return true
+  any best in members {
+    @records[best].id == value.record and every other in members { @is_as_good(best, other, field) }
+  }
+}
+
+// What a record's value is judged by.
+spec data Merit { quality: Quality, rank: Int, day: Int?, fullness: Int, id: Text }
+
+spec fn Batch.merit(self, at: Size, field: Field) -> Merit {
+  opaque
+
+  require at < @records.size
+
+  Merit {
+    quality: @profiles[at].quality(@records[at], field),
+    rank: @sources[at].field_ranks.get(field) else @sources[at].rank,
+    day: @records[at].updated?.day_number(),
+    fullness: @profiles[at].text(field)?.size else 0,
+    id: @records[at].id,
+  }
+}
+
+// The first part in which two values differ decides between them.
+spec fn Merit.is_as_good_as(self, other: Merit) -> Bool {
+  opaque
+  if @quality != other.quality { return standing(@quality) < standing(other.quality) }
+  if @rank != other.rank { return @rank < other.rank }
+  if @day != other.day { return is_newer(@day, other.day) }
+  if @fullness != other.fullness { return @fullness > other.fullness }
+  @id <= other.id
+}
+
+spec fn is_newer(a: Int?, b: Int?) -> Bool {
+  day = a else return false
+  other = b else return true
+  day > other
+}
+
+// Any value is as good as a blank.
+pub spec fn Batch.is_as_good(self, a: Size, b: Size, field: Field) -> Bool {
+  opaque
+
+  require a < @records.size and b < @records.size
+
+  profile.is_blank(original(@records[b], field)) or @merit(a, field).is_as_good_as(@merit(b, field))
+}
+
+// This repeats the order of `Quality`'s cases, so that a change there breaks the proof.
+spec fn standing(quality: Quality) -> Int {
+  match quality {
+    :complete => 1
+    :incomplete => 2
+    :unreadable => 3
+    :placeholder => 4
+    :blank => 5
+  }
+}
+
 fn Batch.best_value(self, members: [Size], field: Field) -> Value? {
   proved require every member in members { member < @records.size }
   claim is_drawn_from(result, @records, members, field)
+  claim @is_best(result, members, field)
 
   filled = members.filter(member => not profile.is_blank(@records[member].text(field)))
-  record = @records[try filled.min_by(member => @preference(member, field))]
+  best = try filled.min_by(member => @preference(member, field))
+  prove every other in filled { @preference(best, field) <= @preference(other, field) }
+  prove every other in filled { @is_as_good(best, other, field) } by {
+    a_lower_key_is_as_good(
+      @merit(best, field),
+      @merit(other, field),
+      @preference(best, field),
+      @preference(other, field),
+    )
+  }
+
+  prove every other in members {
+    filled.has(other) or profile.is_blank(original(@records[other], field))
+  }
+
+  prove every other in members { @is_as_good(best, other, field) } by { cases filled.has(other) }
+  prove members.has(best)
+
+  record = @records[best]
   Value { text: record.text(field), record: record.id, source: record.source }
 }
 
+type Preference = (Int, Int, Int, Int, Str)
+
 // The lowest wins: the best quality, and then the most trusted source, the newest record and the
 // fullest text. The id settles a tie, so that the order of the input doesn't.
-fn Batch.preference(self, member: Size, field: Field) -> (Int, Int, Int, Int, Str) {
+fn Batch.preference(self, member: Size, field: Field) -> Preference {
+  proved require member < @records.size
+  claim @merit(member, field).has_key(result)
+
   record = @records[member]
   quality = @profiles[member].quality(record, field)
   age = if record.updated is some(date) { -date.day_number() } else { Int.max_value() }
   fullness = (@profiles[member].text(field) else "").size
   (Int(quality), @sources[member].rank_for(field), age, -fullness, record.id)
+}
+
+spec fn Merit.has_key(self, key: Preference) -> Bool {
+  opaque
+  key.0 == Int(@quality)
+    and key.1 == @rank
+    and (if @day is some(day) {
+      -day == key.2 and key.2 < Int.max_value()
+    } else {
+      key.2 == Int.max_value()
+    })
+    and key.3 == -@fullness
+    and key.4 == @id
+}
+
+proof fn a_lower_key_is_as_good(a: Merit, b: Merit, first: Preference, second: Preference) {
+  require a.has_key(first) and b.has_key(second) and first <= second
+  claim a.is_as_good_as(b)
 }

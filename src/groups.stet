@@ -81,6 +81,20 @@ pub spec fn Group.takes_its_values_from(self, records: [Record]) -> Bool {
   }
 }
 
+// Each value is from the member that has the best one.
+pub spec fn Group.takes_the_best_values(self, batch: Batch) -> Bool {
+  opaque
+  every field: Field {
+    every a, chosen in batch.records {
+      every b, other in batch.records {
+        if @contact.get(field)?.record == chosen.id and @members.has(other.id) {
+          batch.is_as_good(a, b, field)
+        }
+      }
+    }
+  }
+}
+
 // The matches connect all of the members, and none of them rests on an address.
 pub spec fn Group.is_justified(self) -> Bool {
   opaque
@@ -156,6 +170,7 @@ pub fn build(batch: Batch, linker: Linker) -> List<Group> {
   proved require input.have_unique_ids(records) and linker.partition.labels.size == records.size
   proved require every link in linker.links { link.is_true_of(batch.profiles) }
   claim hold_each_record_once(result, records)
+  claim every group in result { group.takes_the_best_values(batch) }
   claim every group in result { group.has_true_matches(records, batch.profiles) }
   claim every group in result {
     group.takes_its_values_from(records) and group.is_justified()
@@ -177,6 +192,7 @@ pub fn build(batch: Batch, linker: Linker) -> List<Group> {
   var built = List<Group>()
   for at, members in member_lists {
     invariant built.size == at
+    invariant every group in built { group.takes_the_best_values(batch) }
     invariant every group in built { group.has_true_matches(records, batch.profiles) }
     invariant every done, group in built { group.lists(member_lists[done], records) }
     invariant every group in built {
@@ -213,7 +229,7 @@ fn build_group(batch: Batch, members: [Size], links: [Candidate]) -> Group {
   proved require every link in links { link.is_true_of(batch.profiles) }
   claim result.is_justified() and result.has_true_matches(batch.records, batch.profiles)
   claim result.lists(members, batch.records)
-  claim result.takes_its_values_from(batch.records)
+  claim result.takes_its_values_from(batch.records) and result.takes_the_best_values(batch)
 
   group = Group {
     members: members.map(member => batch.records[member].id),

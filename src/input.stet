@@ -105,10 +105,19 @@ pub spec fn name_two_records(pairs: [Pair], records: [Record]) -> Bool {
   }
 }
 
+// Each record has the caller's source of that name, with its ranks.
+pub spec fn are_sources_of(found: [read Source], records: [Record], sources: [Source]) -> Bool {
+  found.size == records.size and every at, record in records {
+    any source in sources {
+      source.name == record.source and identical(found[at], source)
+    }
+  }
+}
+
 // Returns each record's source.
 pub fn locate_sources(records: [Record], sources: [Source]) -> List<read Source> fails Problem {
   claim succeeds == are_ranked(records, sources)
-  claim if succeeds { result.size == records.size }
+  claim if succeeds { are_sources_of(result, records, sources) }
 
   var positions = Map<Text, Size>()
   for at, source in sources {
