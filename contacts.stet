@@ -1,6 +1,7 @@
 // Groups duplicate customer records, and builds one combined record for each group.
 
 import ./src/choosing { Batch }
+import ./src/couples
 import ./src/crowds
 import ./src/groups { Group }
 import ./src/input { Options, Pair, Problem, Record, Source }
@@ -71,6 +72,10 @@ export fn merge(
     every group in result.groups { group.takes_the_best_values(batch) }
   }
 
+  claim if succeeds {
+    couples.never_join_partners(result.groups, records, read.profiles, options.calling_code)
+  }
+
   rivals = input.locate_pairs(records, known_different)
   record_sources = input.locate_sources(records, sources)
   Reading { profiles, sifted } = Reading.of(records, rivals, options)
@@ -84,6 +89,10 @@ export fn merge(
   prove every group in built { group.has_grounds(records, options.calling_code) } by {
     groups.true_matches_have_grounds(group, records, profiles, options)
   }
+
+  proof couples.partners_stay_apart(
+    built, records, profiles, options, linker.links, linker.partition.labels,
+  )
 
   Outcome {
     groups: built,

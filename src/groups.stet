@@ -67,6 +67,15 @@ pub spec fn are_together(groups: [Group], a: Text, b: Text) -> Bool {
   any group in groups { group.members.has(a) and group.members.has(b) }
 }
 
+// Two records are in one group exactly if they have one label.
+pub spec fn follow(groups: [Group], records: [Record], labels: [Size]) -> Bool {
+  labels.size == records.size and every a, first in records {
+    every b, second in records {
+      are_together(groups, first.id, second.id) == (labels[a] == labels[b])
+    }
+  }
+}
+
 // Each value is a member's, and a field is only none if it's blank in every member.
 pub spec fn Group.takes_its_values_from(self, records: [Record]) -> Bool {
   opaque
@@ -170,20 +179,11 @@ pub fn build(batch: Batch, linker: Linker) -> List<Group> {
   proved require input.have_unique_ids(records) and linker.partition.labels.size == records.size
   proved require every link in linker.links { link.is_true_of(batch.profiles) }
   claim hold_each_record_once(result, records)
+  claim follow(result, records, linker.partition.labels)
   claim every group in result { group.takes_the_best_values(batch) }
   claim every group in result { group.has_true_matches(records, batch.profiles) }
   claim every group in result {
     group.takes_its_values_from(records) and group.is_justified()
-  }
-
-  claim every group in result {
-    every a, first in records {
-      every b, second in records {
-        if group.members.has(first.id) and group.members.has(second.id) {
-          linker.partition.labels[a] == linker.partition.labels[b]
-        }
-      }
-    }
   }
 
   labels = linker.partition.labels

@@ -1,5 +1,6 @@
 // Forms groups from the candidates, strongest first.
 
+import ./couples
 import ./partition { Partition }
 import ./profile { Profile }
 import ./scoring
@@ -20,6 +21,7 @@ pub type Linker {
   claim @profiles.size == @partition.labels.size and @identities.size == @partition.labels.size
   claim stand_for_groups(@identities, @partition.labels, @profiles)
   claim hold_no_contradiction(@partition.labels, @profiles)
+  claim couples.people_hold_together(@links, @partition.labels, @profiles)
 
 // A group's identities are records of its own, and each of its records has one's name and birth
 // date.
@@ -118,11 +120,25 @@ fn Linker.try_link(edit self, candidate: Candidate) {
   if first == second or @partition.obstacle(first, second) is not none { return }
   if @contradiction(first, second) is not none { return }
 
-  is_by_couple = is_couple(@profiles[candidate.left]) or is_couple(@profiles[candidate.right])
+  is_by_couple = @profiles[candidate.left].is_couple() or @profiles[candidate.right].is_couple()
   if is_by_couple and @may_hold_two_partners(first, second) { return }
+
+  prove couples.can_bridge(first, second, @links + [candidate], @partition.labels, @profiles) by {
+    cases is_by_couple
+  }
 
   label = @partition.join(first, second)
   @links.push(candidate)
+  proof couples.a_bridge_keeps_people_together(
+    first,
+    second,
+    label,
+    old @links,
+    @links,
+    old @partition.labels,
+    @partition.labels,
+    @profiles,
+  )
   moved = @identities[if label == first { second } else { first }].take()
   add_identities(edit @identities[label], moved, @profiles)
 }
@@ -145,13 +161,13 @@ fn has_same_identity(a: Profile, b: Profile) -> Bool {
   a.name == b.name and a.birth_date == b.birth_date
 }
 
-fn is_couple(profile: Profile) -> Bool { profile.name is some(name) and name.is_couple }
-
 // Returns whether each of two groups has a person's record, with no full name in common. Partners'
 // names needn't contradict each other, as "Robert Smith" and "Mrs Smith" don't.
 fn Linker.may_hold_two_partners(self, first: Size, second: Size) -> Bool {
-  ones = @identities[first].filter(record => not is_couple(@profiles[record]))
-  others = @identities[second].filter(record => not is_couple(@profiles[record]))
+  claim result or couples.can_bridge(first, second, [], @partition.labels, @profiles)
+
+  ones = @identities[first].filter(record => not @profiles[record].is_couple())
+  others = @identities[second].filter(record => not @profiles[record].is_couple())
   for a in ones {
     name = @profiles[a].name else continue
     if name.is_full() and others.any(b => @profiles[b].name == name) { return false }

@@ -43,6 +43,8 @@ table generation_of(word: Str) -> Str? {
 
 // Reads "Dr. Robert J. Smith, Jr." or "Smith, Robert". Returns none if there's no name in `text`.
 pub fn parse(text: Str) -> Name? {
+  claim if result is some(name) and name.middle.has("and") { name.is_couple }
+
   var name = try parse_whole(text)
   if name.middle.has("and") { name.partners = find_partners(name) }
   name

@@ -68,6 +68,8 @@ pub spec fn Profile.is_read_from(self, record: Record, home: CallingCode?) -> Bo
     })
 }
 
+pub fn Profile.is_couple(self) -> Bool { @name is some(name) and name.is_couple }
+
 pub fn Profile.text(self, field: Field) -> Text? {
   match field {
     :name => @name.map(name => name.text())
