@@ -90,6 +90,15 @@ pub spec fn Profile.detail(self, field: Field) -> Text? {
   }
 }
 
+// The same, but none if the value is too common.
+pub spec fn Profile.own_detail(self, field: Field) -> Text? {
+  if @too_common.has(field) { none } else { @detail(field) }
+}
+
+pub spec fn Profile.shares(self, other: Profile, field: Field) -> Bool {
+  @own_detail(field) is not none and @own_detail(field) == other.own_detail(field)
+}
+
 // How useful a value is, from best to worst.
 pub type Quality = complete | incomplete | unreadable | placeholder | blank
 
