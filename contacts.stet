@@ -9,6 +9,7 @@ import ./src/linking
 import ./src/reading { Reading }
 import ./src/review { Doubt }
 import ./src/search
+import ./src/settling { Grouping }
 import ./src/warnings { Warning }
 
 pub data Outcome {
@@ -27,7 +28,8 @@ export fn merge(
   known_different: [Pair],
   options: Options,
 ) -> Outcome fails Problem uses nothing {
-  spec read = Reading.of(records, input.locate_pairs(records, known_different), options)
+  spec apart = input.locate_pairs(records, known_different)
+  spec read = Reading.of(records, apart, options)
   spec ranked = input.locate_sources(records, sources)
   spec batch = Batch { records, profiles: read.profiles, sources: ranked }
 
@@ -76,10 +78,23 @@ export fn merge(
     couples.never_join_partners(result.groups, records, read.profiles, options.calling_code)
   }
 
+  claim if succeeds {
+    any grouping: Grouping {
+      grouping.profiles == read.profiles
+        and grouping.rivals == apart
+        and groups.follow(result.groups, records, grouping.labels)
+        and grouping.misses_no_match(
+          read.sifted,
+          records.map(record => warnings.report_namesakes(result.warnings, record)),
+        )
+    }
+  }
+
   rivals = input.locate_pairs(records, known_different)
   record_sources = input.locate_sources(records, sources)
   Reading { profiles, sifted } = Reading.of(records, rivals, options)
   findings = search.find_candidates(profiles, sifted, options.max_namesakes)
+  spec unsorted = findings.candidates
   candidates = findings.candidates.sorted_by(
     c => (-c.comparison.score(), records[c.left].id[..], records[c.right].id[..])
   )
@@ -94,9 +109,17 @@ export fn merge(
     built, records, profiles, options, linker.links, linker.partition.labels,
   )
 
+  warned = warnings.list(records, profiles, findings.namesakes)
+  spec settled = linker.grouping(rivals)
+  prove every pair in unsorted { settled.has_tried(pair) }
+  prove settled.misses_no_match(
+    sifted,
+    records.map(record => warnings.report_namesakes(warned, record)),
+  )
+
   Outcome {
     groups: built,
     doubts: review.find_doubts(candidates, linker, records, profiles),
-    warnings: warnings.list(records, profiles, findings.namesakes),
+    warnings: warned,
   }
 }

@@ -109,6 +109,7 @@ pub fn is_street_address(address: Str) -> Bool {
 
 pub fn compare_addresses(a: Str, b: Str) -> Agreement {
   claim if result is :same | :typo { is_street_address(a) and is_street_address(b) }
+  claim if a == b and is_street_address(a) { result == :same }
 
   first = a.words().list()
   second = b.words().list()

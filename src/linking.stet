@@ -5,6 +5,7 @@ import ./partition { Partition }
 import ./profile { Profile }
 import ./scoring
 import ./search { Candidate }
+import ./settling { Grouping }
 
 pub type Linker {
   pub readonly partition: Partition,
@@ -80,6 +81,10 @@ pub spec fn is_only_cut_at_a_link(members: [Size], links: [Candidate], side: [Bo
   }
 }
 
+pub spec fn Linker.grouping(self, known_different: [(Size, Size)]) -> Grouping {
+  Grouping { labels: @partition.labels, profiles: @profiles, rivals: known_different }
+}
+
 // Joins the groups of each candidate in turn that's strong enough, unless that would bring together
 // two records that are known to be different, that contradict each other, or that may be the two
 // partners of a couple whose record is the link.
@@ -93,6 +98,8 @@ pub fn link(
   }
 
   claim result.profiles == profiles
+  claim partition.lists_just(result.partition.rivals, known_different)
+  claim every candidate in candidates { result.grouping(known_different).has_tried(candidate) }
   claim every link in result.links { candidates.has(link) }
   claim every (a, b) in known_different { result.partition.labels[a] != result.partition.labels[b] }
 
@@ -103,8 +110,17 @@ pub fn link(
     identities: List.filled_by(profiles.size, record => [record]),
   }
 
-  for candidate in candidates {
+  for at, candidate in candidates {
+    invariant partition.lists_just(linker.partition.rivals, known_different)
+    invariant every done in candidates[..at] { linker.grouping(known_different).has_tried(done) }
+
+    spec before = linker.grouping(known_different)
     if candidate.comparison.verdict() == :merge { linker.try_link(candidate) }
+    spec after = linker.grouping(known_different)
+    prove after.has_tried(candidate)
+    prove every done in candidates[..at] { after.has_tried(done) } by {
+      settling.tried_matches_stay_tried(before, after, done)
+    }
   }
 
   linker
@@ -114,6 +130,15 @@ fn Linker.try_link(edit self, candidate: Candidate) {
   proved require candidate.comparison.verdict() == :merge
   claim @partition.rivals == old @partition.rivals and @profiles == old @profiles
   claim @links == old @links or @links == old @links + [candidate]
+  claim every a, label in old @partition.labels {
+    every b, other in old @partition.labels {
+      if label == other { @partition.labels[a] == @partition.labels[b] }
+    }
+  }
+
+  claim every pairs: List<(Size, Size)> {
+    if partition.lists_just(@partition.rivals, pairs) { @grouping(pairs).has_tried(candidate) }
+  }
 
   first = @partition.labels[candidate.left]
   second = @partition.labels[candidate.right]
@@ -165,6 +190,7 @@ fn has_same_identity(a: Profile, b: Profile) -> Bool {
 // names needn't contradict each other, as "Robert Smith" and "Mrs Smith" don't.
 fn Linker.may_hold_two_partners(self, first: Size, second: Size) -> Bool {
   claim result or couples.can_bridge(first, second, [], @partition.labels, @profiles)
+  claim if result { @holds_a_person(first) and @holds_a_person(second) }
 
   ones = @identities[first].filter(record => not @profiles[record].is_couple())
   others = @identities[second].filter(record => not @profiles[record].is_couple())
@@ -174,6 +200,10 @@ fn Linker.may_hold_two_partners(self, first: Size, second: Size) -> Bool {
   }
 
   not ones.is_empty() and not others.is_empty()
+}
+
+spec fn Linker.holds_a_person(self, label: Size) -> Bool {
+  any at, profile in @profiles { @partition.labels[at] == label and not profile.is_couple() }
 }
 
 // Returns a record from each of two groups, if their names or birth dates say they're two people.

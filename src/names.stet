@@ -186,6 +186,7 @@ pub fn compare(a: Name, b: Name) -> Agreement {
   }
 
   claim if result == :same { a.given == b.given and a.family == b.family }
+  claim if a == b and a.is_full() { result == :same }
 
   match (a.partners.is_empty(), b.partners.is_empty()) {
     (false, true) => compare_with_partners(a, b)

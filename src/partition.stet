@@ -25,7 +25,7 @@ pub fn Partition.new(size: Size, known_different: [(Size, Size)]) -> Partition {
   proved require every (a, b) in known_different { a < size and b < size and a != b }
   claim result.labels.size == size
   claim every record, label in result.labels { label == record }
-  claim every (a, b) in known_different { result.rivals[a].has(b) }
+  claim lists_just(result.rivals, known_different)
 
   var rivals = List.filled(size, List<Size>())
   for (a, b) in known_different {
@@ -38,6 +38,16 @@ pub fn Partition.new(size: Size, known_different: [(Size, Size)]) -> Partition {
     rivals,
     members: List.filled_by(size, record => [record]),
   }
+}
+
+// A record's rivals are just those that it's paired with.
+pub spec fn lists_just(rivals: [List<Size>], pairs: [(Size, Size)]) -> Bool {
+  (every (a, b) in pairs { a < rivals.size and rivals[a].has(b) })
+    and every record, others in rivals {
+      every other in others {
+        any (a, b) in pairs { (a == record and b == other) or (b == record and a == other) }
+      }
+    }
 }
 
 // Returns a known-different pair that has a record in each of two groups.

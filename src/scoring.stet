@@ -40,6 +40,16 @@ spec fn dates_clash(a: time.Date?, b: time.Date?) -> Bool {
     and details.compare_birth_dates(one, other) == :different
 }
 
+// Nothing contradicts it, and they have one e-mail address, or one full name with one phone or
+// street address. This doesn't mention points, so that a slip in those breaks the proof.
+spec fn are_plainly_one(a: Profile, b: Profile) -> Bool {
+  spec share_a_name = a.name is some(name) and name.is_full() and b.name == name
+  spec share_a_home =
+    a.shares(b, :address) and a.address is some(address) and details.is_street_address(address)
+  not contradict(a, b)
+    and (a.shares(b, :email) or (share_a_name and (a.shares(b, :phone) or share_a_home)))
+}
+
 pub fn compare(a: Profile, b: Profile) -> Comparison {
   claim result.is_contradicted() == contradict(a, b) by {
     if a.name is some(one) and b.name is some(other) { names.compare_is_symmetric(one, other) }
@@ -47,6 +57,8 @@ pub fn compare(a: Profile, b: Profile) -> Comparison {
       details.birth_dates_are_symmetric(one, other)
     }
   }
+
+  claim if are_plainly_one(a, b) { result.verdict() == :merge }
 
   email = if_both(a.email, b.email, (x, y) => details.compare_emails(x, y))
   phone = if_both(a.phone, b.phone, (x, y) => details.compare_phones(x, y))

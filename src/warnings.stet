@@ -16,7 +16,17 @@ pub type Issue =
 // `record` is an id.
 pub data Warning { record: Text, field: Field, issue: Issue }
 
+pub spec fn report_namesakes(warnings: [Warning], record: Record) -> Bool {
+  any warning in warnings {
+    warning.record == record.id and warning.issue == :many_namesakes
+  }
+}
+
 pub fn list(records: [Record], profiles: [Profile], namesakes: Set<Size>) -> List<Warning> {
+  claim every at, record in records {
+    if namesakes.has(at) { report_namesakes(result, record) }
+  }
+
   var found = List<Warning>()
   for at, record in records {
     if namesakes.has(at) {
