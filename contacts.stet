@@ -83,10 +83,8 @@ export fn merge(
       grouping.profiles == read.profiles
         and grouping.rivals == apart
         and groups.follow(result.groups, records, grouping.labels)
-        and grouping.misses_no_match(
-          read.sifted,
-          records.map(record => warnings.report_namesakes(result.warnings, record)),
-        )
+        and grouping.misses_no_pair(records, read.sifted, result.doubts, result.warnings)
+        and every doubt in result.doubts { grouping.justifies(doubt, records) }
     }
   }
 
@@ -109,17 +107,14 @@ export fn merge(
     built, records, profiles, options, linker.links, linker.partition.labels,
   )
 
+  doubts = review.find_doubts(candidates, linker, records)
   warned = warnings.list(records, profiles, findings.namesakes)
-  spec settled = linker.grouping(rivals)
-  prove every pair in unsorted { settled.has_tried(pair) }
-  prove settled.misses_no_match(
-    sifted,
-    records.map(record => warnings.report_namesakes(warned, record)),
-  )
-
-  Outcome {
-    groups: built,
-    doubts: review.find_doubts(candidates, linker, records, profiles),
-    warnings: warned,
+  spec settled = linker.grouping()
+  prove every pair in unsorted {
+    settled.has_tried(pair) and settled.has_asked(pair, records, doubts)
   }
+
+  prove settled.misses_no_pair(records, sifted, doubts, warned)
+
+  Outcome { groups: built, doubts, warnings: warned }
 }

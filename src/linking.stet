@@ -15,7 +15,9 @@ pub type Linker {
   // For each label, one record for each name and birth date in its group. A check against these
   // stays quick when a customer has thousands of records.
   identities: List<List<Size>>,
+  known_different: ProofOnly<List<(Size, Size)>>,
 }
+  claim partition.lists_just(@partition.rivals, @known_different)
   claim every link in @links { link.comparison.verdict() == :merge }
   claim are_inside_groups(@links, @partition.labels)
   claim connect_groups(@links, @partition.labels)
@@ -81,8 +83,13 @@ pub spec fn is_only_cut_at_a_link(members: [Size], links: [Candidate], side: [Bo
   }
 }
 
-pub spec fn Linker.grouping(self, known_different: [(Size, Size)]) -> Grouping {
-  Grouping { labels: @partition.labels, profiles: @profiles, rivals: known_different }
+// The labels of the groups that the candidate's two records are in.
+pub fn Linker.labels_of(self, candidate: Candidate) -> (Size, Size) {
+  (@partition.labels[candidate.left], @partition.labels[candidate.right])
+}
+
+pub spec fn Linker.grouping(self) -> Grouping {
+  Grouping { labels: @partition.labels, profiles: @profiles, rivals: @known_different }
 }
 
 // Joins the groups of each candidate in turn that's strong enough, unless that would bring together
@@ -98,8 +105,8 @@ pub fn link(
   }
 
   claim result.profiles == profiles
-  claim partition.lists_just(result.partition.rivals, known_different)
-  claim every candidate in candidates { result.grouping(known_different).has_tried(candidate) }
+  claim result.grouping().rivals == known_different
+  claim every candidate in candidates { result.grouping().has_tried(candidate) }
   claim every link in result.links { candidates.has(link) }
   claim every (a, b) in known_different { result.partition.labels[a] != result.partition.labels[b] }
 
@@ -108,15 +115,16 @@ pub fn link(
     links: [],
     profiles,
     identities: List.filled_by(profiles.size, record => [record]),
+    known_different: proof_only(known_different),
   }
 
   for at, candidate in candidates {
-    invariant partition.lists_just(linker.partition.rivals, known_different)
-    invariant every done in candidates[..at] { linker.grouping(known_different).has_tried(done) }
+    invariant linker.grouping().rivals == known_different
+    invariant every done in candidates[..at] { linker.grouping().has_tried(done) }
 
-    spec before = linker.grouping(known_different)
+    spec before = linker.grouping()
     if candidate.comparison.verdict() == :merge { linker.try_link(candidate) }
-    spec after = linker.grouping(known_different)
+    spec after = linker.grouping()
     prove after.has_tried(candidate)
     prove every done in candidates[..at] { after.has_tried(done) } by {
       settling.tried_matches_stay_tried(before, after, done)
@@ -136,12 +144,9 @@ fn Linker.try_link(edit self, candidate: Candidate) {
     }
   }
 
-  claim every pairs: List<(Size, Size)> {
-    if partition.lists_just(@partition.rivals, pairs) { @grouping(pairs).has_tried(candidate) }
-  }
+  claim @grouping().has_tried(candidate)
 
-  first = @partition.labels[candidate.left]
-  second = @partition.labels[candidate.right]
+  (first, second) = @labels_of(candidate)
   if first == second or @partition.obstacle(first, second) is not none { return }
   if @contradiction(first, second) is not none { return }
 

@@ -54,6 +54,11 @@ pub spec fn lists_just(rivals: [List<Size>], pairs: [(Size, Size)]) -> Bool {
 pub fn Partition.obstacle(self, first: Size, second: Size) -> (Size, Size)? {
   proved require first < @labels.size and second < @labels.size
   claim (result is none) == @can_join(first, second)
+  claim if result is some((a, b)) {
+    a < @labels.size
+      and @rivals[a].has(b)
+      and [(first, second), (second, first)].has((@labels[a], @labels[b]))
+  }
 
   (smaller, larger) = @by_size(first, second)
   for record in @members[smaller] {

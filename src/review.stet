@@ -3,7 +3,6 @@
 import ./evidence { Match }
 import ./input { Pair, Record }
 import ./linking { Linker }
-import ./profile { Profile }
 import ./search { Candidate }
 
 // Why a likely pair wasn't merged. A case's pair has a record from each of the two groups, and may
@@ -19,37 +18,67 @@ pub type Reason =
 // Two records in separate groups that may be one person.
 pub data Doubt { pair: Match, reason: Reason }
 
+pub spec fn Doubt.is_about(self, pair: Candidate, records: [Record]) -> Bool {
+  opaque
+  records.get(pair.left)?.id == @pair.left and records.get(pair.right)?.id == @pair.right
+}
+
 // Returns a doubt for the first candidate between any two groups, since one answer settles the
 // rest.
-pub fn find_doubts(
-  candidates: [Candidate],
-  linker: Linker,
-  records: [Record],
-  profiles: [Profile],
-) -> List<Doubt> {
-  partition = linker.partition
+pub fn find_doubts(candidates: [Candidate], linker: Linker, records: [Record]) -> List<Doubt> {
+  spec grouping = linker.grouping()
+  proved require every pair in candidates {
+    pair.is_true_of(linker.profiles) and pair.comparison.verdict() != :unrelated
+  }
+
+  claim every doubt in result { grouping.justifies(doubt, records) }
+  claim every pair in candidates { grouping.has_asked(pair, records, result) }
+
   var doubts = List<Doubt>(), asked = Set<(Size, Size)>()
-  for candidate in candidates {
-    (first, second) = (partition.labels[candidate.left], partition.labels[candidate.right])
-    groups = (min(first, second), max(first, second))
-    if first == second or asked.has(groups) { continue }
+  for at, candidate in candidates {
+    invariant every doubt in doubts { grouping.justifies(doubt, records) }
+    invariant every pair in candidates[..at] { grouping.has_asked(pair, records, doubts) }
+    invariant every groups in asked {
+      any doubt in doubts {
+        any pair: Candidate {
+          pair.is_true_of(linker.profiles)
+            and doubt.is_about(pair, records)
+            and groups_of(pair, linker) == groups
+        }
+      }
+    }
+
+    groups = groups_of(candidate, linker)
+    if groups.0 == groups.1 or asked.has(groups) { continue }
 
     reason = reason_for(candidate, linker, records) else continue
     asked.add(groups)
-    doubts.push(Doubt { pair: evidence.explain(candidate, records, profiles), reason })
+    doubt = Doubt { pair: evidence.explain(candidate, records, linker.profiles), reason }
+    prove doubt.is_about(candidate, records) and grouping.is_open(candidate)
+    prove grouping.justifies(doubt, records)
+    doubts.push(doubt)
   }
 
   doubts
 }
 
+// The labels of the candidate's two groups, lowest first.
+fn groups_of(candidate: Candidate, linker: Linker) -> (Size, Size) {
+  (first, second) = linker.labels_of(candidate)
+  (min(first, second), max(first, second))
+}
+
 // Returns none if the caller has already answered the question.
 fn reason_for(candidate: Candidate, linker: Linker, records: [Record]) -> Reason? {
-  partition = linker.partition
-  if partition.rivals[candidate.left].has(candidate.right) { return none }
+  proved require candidate.is_true_of(linker.profiles)
+  claim (result is none) == linker.grouping().is_answered(candidate)
+  claim if result is some(reason) { linker.grouping().bears_out(reason, candidate, records) }
 
-  (first, second) = (partition.labels[candidate.left], partition.labels[candidate.right])
+  if linker.partition.rivals[candidate.left].has(candidate.right) { return none }
+
+  (first, second) = linker.labels_of(candidate)
   verdict = candidate.comparison.verdict()
-  if partition.obstacle(first, second) is some((a, b)) {
+  if linker.partition.obstacle(first, second) is some((a, b)) {
     return if verdict == :merge { :known_different(pair_of(records[a], records[b])) } else { none }
   }
 

@@ -1,27 +1,41 @@
 // Says what has to become of a likely pair, so that `merge` can't meet its claims by doing nothing.
 // A record is its position in the input, and two are in one group if they have one label.
 
+import ./input { Pair, Record }
 import ./profile { Profile }
+import ./review { Doubt, Reason }
 import ./copies { Sifted }
 import ./scoring
 import ./search { Candidate }
+import ./warnings { Warning }
 
 // How the records were grouped, and the pairs that are known to be different.
 pub spec data Grouping { labels: List<Size>, profiles: List<Profile>, rivals: List<(Size, Size)> }
 
-// Each pair that's sought was compared. If it's strong enough, it's merged or has to be held back.
-pub spec fn Grouping.misses_no_match(self, sifted: Sifted, has_namesakes: [Bool]) -> Bool {
-  every a in 0..@profiles.size {
-    every b in 0..@profiles.size {
-      if search.are_sought(a, b, @profiles, sifted, has_namesakes.get(a) == true) {
+// Each pair that's sought was compared, and then merged or asked about as its verdict calls for.
+pub spec fn Grouping.misses_no_pair(
+  self,
+  records: [Record],
+  sifted: Sifted,
+  doubts: [Doubt],
+  warned: [Warning],
+) -> Bool {
+  @profiles.size == records.size and every a, record in records {
+    every b in 0..records.size {
+      if search.are_sought(a, b, @profiles, sifted, warnings.report_namesakes(warned, record)) {
         any pair: Candidate {
-          pair.is_between(a, b) and pair.is_true_of(@profiles) and @has_tried(pair)
+          pair.is_between(a, b)
+            and pair.is_true_of(@profiles)
+            and @has_tried(pair)
+            and @has_asked(pair, records, doubts)
         }
       }
     }
   }
 }
 
+// A strong match is merged, unless its groups are known to be different or contradict each other,
+// or it's with a couple's record and each of them has a person's.
 pub spec fn Grouping.has_tried(self, pair: Candidate) -> Bool {
   opaque
   pair.comparison.verdict() != :merge
@@ -35,6 +49,62 @@ pub spec fn Grouping.has_tried(self, pair: Candidate) -> Bool {
             or (@is_by_couple(pair) and not one.is_couple() and not other.is_couple()))
       }
     }
+}
+
+// A likely pair that's left in two groups has a doubt between them, unless the caller has answered
+// it.
+pub spec fn Grouping.has_asked(self, pair: Candidate, records: [Record], doubts: [Doubt]) -> Bool {
+  opaque
+  not @is_open(pair) or any doubt in doubts {
+    any asked: Candidate {
+      doubt.is_about(asked, records) and @spans(asked.left, asked.right, pair)
+    }
+  }
+}
+
+pub spec fn Grouping.is_open(self, pair: Candidate) -> Bool {
+  pair.comparison.verdict() != :unrelated
+    and not @are_together(pair.left, pair.right)
+    and not @is_answered(pair)
+}
+
+pub spec fn Grouping.is_answered(self, pair: Candidate) -> Bool {
+  opaque
+  (any (a, b) in @rivals { pair.is_between(a, b) })
+    or (@has_rivals_across(pair) and pair.comparison.verdict() != :merge)
+}
+
+// The doubt is an open question about two records, with their own evidence and a true reason.
+pub spec fn Grouping.justifies(self, doubt: Doubt, records: [Record]) -> Bool {
+  opaque
+  any pair: Candidate {
+    doubt.is_about(pair, records)
+      and doubt.pair.reports(pair.comparison, records, @profiles)
+      and @is_open(pair)
+      and @bears_out(doubt.reason, pair, records)
+  }
+}
+
+pub spec fn Grouping.bears_out(self, reason: Reason, pair: Candidate, records: [Record]) -> Bool {
+  opaque
+  match reason {
+    :known_different(named) => any (a, b) in @rivals {
+      @spans(a, b, pair) and is_pair_of(named, a, b, records)
+    }
+    :contradicted(named) => any a, one in @profiles {
+      any b, other in @profiles {
+        @spans(a, b, pair) and is_pair_of(named, a, b, records) and scoring.contradict(one, other)
+      }
+    }
+    :too_weak => not @has_rivals_across(pair) and every a, one in @profiles {
+      every b, other in @profiles { not (@spans(a, b, pair) and scoring.contradict(one, other)) }
+    }
+  }
+}
+
+spec fn is_pair_of(named: Pair, a: Int, b: Int, records: [Record]) -> Bool {
+  (one, other) = (records.get(a)?.id, records.get(b)?.id)
+  (one == named.left and other == named.right) or (one == named.right and other == named.left)
 }
 
 pub spec fn Grouping.are_together(self, a: Int, b: Int) -> Bool { @labels.get(a) == @labels.get(b) }
