@@ -64,5 +64,7 @@
 - A doubtful pair may be missed if no field of it is spelled exactly alike. A birth date doesn't count
   for that, and nor does a value that has a warning. A pair that would merge is only missed if its
   name has a `many_namesakes` warning.
+- `max_namesakes` also limits the records that have one given or family name together with one birth
+  date, or with the same digits in their addresses. Those get a `many_namesakes` warning too.
 - An exact copy of a record is only compared with that record, and isn't counted toward
   `max_sharing` or `max_namesakes`, unless either is in a known-different pair.

@@ -106,6 +106,17 @@ test "a match that was held back names the records that stopped it" {
     == [("c d", :known_different(Pair { left: "a", right: "d" }))]
 }
 
+test "a doubtful pair that contradicts itself is named as its own reason" {
+  outcome = merged([
+    person("a", "Robert Smith", phone: "217-555-0134"),
+    person("b", "Bob Smith", "smiths@example.com", "217-555-0134"),
+    person("c", "Anna Smith", "smiths@example.com"),
+  ])
+
+  expect outcome.summary() == "a b | c"
+  expect outcome.doubted() == [("b c", :contradicted(Pair { left: "b", right: "c" }))]
+}
+
 test "a pair that's known to be different isn't asked about again" {
   expect merged(chain, [Pair { left: "c", right: "b" }]).doubts.is_empty()
 
@@ -169,6 +180,30 @@ test "a very common name is still merged by what else its records share" {
 
   outcome = merge(records, samples.sources, [], Options { max_namesakes: 2 })
   expect outcome.summary() == "a b | c"
+  expect outcome.warned() == records.map(record => "{record.id} name many_namesakes")
+}
+
+test "namesakes are compared up to the limit, and reported past it" {
+  var records = List.filled_by(201, at => person("{at}", "John Smith", "js{at}@example.com"))
+  records[0].address = "Dayton"
+  records[1].address = "Dayton, OH"
+
+  at_limit = merged(records[..200])
+  expect at_limit.doubted() == [("0 1", :too_weak)] and at_limit.warnings.is_empty()
+
+  past_limit = merged(records)
+  expect past_limit.doubts.is_empty()
+  expect past_limit.warned() == records.map(record => "{record.id} name many_namesakes")
+}
+
+test "the limit also covers part of a name with a house number or a birth date" {
+  base = each(person("", "", address: "12 Elm St"), Record {
+    ..person("", ""),
+    birth_date: "1980-03-14",
+  })
+
+  records = ["Ann", "Raj", "Tom"].map(given => Record { ..base, id: given, name: "{given} Smith" })
+  outcome = merge(records, samples.sources, [], Options { max_namesakes: 2 })
   expect outcome.warned() == records.map(record => "{record.id} name many_namesakes")
 }
 
@@ -684,6 +719,17 @@ test "a couple's records do join two records with the very same full name" {
   ])
 
   expect outcome.summary() == "a b c d"
+}
+
+test "a couple's records don't join partners who have one initial" {
+  outcome = merged([
+    person("a", "R. Smith", "one@example.com"),
+    person("b", "Robert & Rachel Smith", "one@example.com", address: home),
+    person("c", "Robert & Rachel Smith", "other@example.com", address: home),
+    person("d", "R. Smith", "other@example.com"),
+  ])
+
+  expect outcome.summary() == "a b | c d" and outcome.doubted() == [("b c", :too_weak)]
 }
 
 test "a post office box is the same with and without its dots" {

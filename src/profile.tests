@@ -46,3 +46,27 @@ test "values that are incomplete, unreadable or blank" {
   expect quality_of(Record { ..empty, email: "bob at home" }, :email) == :unreadable
   expect quality_of(Record { ..empty, phone: " \t\u{a0}" }, :phone) == :blank
 }
+
+test "a value that's too common is incomplete" {
+  record = Record { ..empty, phone: "217-555-0134" }
+  profile = Profile { ..Profile.of(record, none), too_common: [:phone] }
+  expect profile.quality(record, :phone) == :incomplete
+}
+
+const typed_fillers = [
+  "N/A", "None", "NULL", "Unknown", "Not known", "Not provided", "TBD", "Test", "xxx", "No name",
+  "First", "Last", "First name", "Last name", "Anonymous", "Guest", "Customer", "Valued customer",
+  "Resident", "Current resident", "Occupant", "Current occupant", "The occupier", "Home owner",
+  "no.email", "no.mail", "no-reply", "do-not-reply", "No fixed address",
+]
+
+test "each filler is a placeholder" {
+  filler = each(typed_fillers)
+  record = Record { ..empty, name: filler, email: "{filler}@example.com", address: filler }
+  expect [Field.name, :email, :address].all(field => quality_of(record, field) == :placeholder)
+}
+
+test "a database's first and last dates are placeholders" {
+  record = Record { ..empty, birth_date: each("0001-01-01", "9999-12-31") }
+  expect quality_of(record, :birth_date) == :placeholder
+}

@@ -157,6 +157,13 @@ pub fn Comparison.verdict(self) -> Verdict {
     if @email == :same or @phone == :same or @address == :same { result == :merge }
   }
 
+  // These repeat README.md's two limits, so that a slip in the constants breaks the proof.
+  claim (result == :unrelated) == (@score() < 55)
+  claim (result == :merge)
+    == (@score() >= 75
+      and not @is_contradicted()
+      and (@name is some(:same | :nickname | :typo) or @email == :same))
+
   score = @score()
   if score < review_score { return :unrelated }
   if @is_contradicted() { return :contradicted }

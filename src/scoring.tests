@@ -45,3 +45,23 @@ test "a household isn't one person" {
     == :contradicted
   expect against_robert(Record { ..robert, birth_date: "1952-11-20" }) == :contradicted
 }
+
+// The proofs about evidence take the points as given.
+test "the points are those of README.md's table" {
+  rows = Field.all.map(field => Agreement.all.map(agreement => points(field, agreement)))
+  expect rows == [
+    [50, 45, 40, 25, 25, -25],
+    [80, 0, 10, 0, 0, 0],
+    [35, 0, 0, 0, 0, 0],
+    [35, 0, 30, 10, 0, 0],
+    [20, 0, 0, 0, 0, -20],
+  ]
+}
+
+test "an address that's a typo away from a crowd's is only partial" {
+  crowded = Profile { ..Profile.of(robert, 1), too_common: [:address] }
+  mistyped = Profile.of(Record { ..nobody, address: "12 Ellm St" }, 1)
+  expect compare(Profile.of(robert, 1), mistyped).address == :typo
+  expect compare(crowded, mistyped).address == :partial
+  expect compare(mistyped, crowded).address == :partial
+}

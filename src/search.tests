@@ -15,6 +15,20 @@ test "a pair is found though no field is spelled alike" {
   expect pairs_among([first, nobody, second]) == [(0, 2)]
 }
 
+test "a nickname is found with nothing but a town" {
+  records = [
+    Record { ..nobody, name: "Robert Smith", address: "Dayton" },
+    Record { ..nobody, name: "Bob Smith", address: "Dayton, OH" },
+  ]
+  expect pairs_among(records) == [(0, 1)]
+}
+
+test "a reversed name is found though both of its words are nicknames" {
+  records =
+    ["Bob Rich", "Rich Bob"].map(name => Record { ..nobody, name, birth_date: "1980-03-14" })
+  expect pairs_among(records) == [(0, 1)]
+}
+
 test "finds, once each, what comparing every pair would merge" (drawn: [Sample; 12]) {
   records = samples.records(drawn)
   found = pairs_among(records)
