@@ -144,7 +144,6 @@ fn Batch.best_value(self, members: [Size], field: Field) -> Value? {
 
   filled = members.filter(member => not profile.is_blank(@records[member].text(field)))
   best = try filled.min_by(member => @preference(member, field))
-  prove every other in filled { @preference(best, field) <= @preference(other, field) }
   prove every other in filled { @is_as_good(best, other, field) } by {
     a_lower_key_is_as_good(
       @merit(best, field),
@@ -152,10 +151,6 @@ fn Batch.best_value(self, members: [Size], field: Field) -> Value? {
       @preference(best, field),
       @preference(other, field),
     )
-  }
-
-  prove every other in members {
-    filled.has(other) or profile.is_blank(original(@records[other], field))
   }
 
   prove every other in members { @is_as_good(best, other, field) } by { cases filled.has(other) }

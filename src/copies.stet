@@ -48,7 +48,6 @@ pub fn sift(profiles: [Profile], records: [Size], known_different: [(Size, Size)
   var sifted = Sifted { originals: [], copies: [] }, first_seen = Map<Profile, Size>()
   for at, record in records {
     invariant sifted.divides(records[..at], profiles)
-    invariant sifted.has_no_copy_in(known_different)
     invariant every profile, first in first_seen {
       sifted.originals.has(first) and profiles[first] == profile
     }

@@ -147,6 +147,4 @@ pub fn compare_birth_dates(a: time.Date, b: time.Date) -> Agreement {
 
 pub proof fn birth_dates_are_symmetric(a: time.Date, b: time.Date) {
   claim compare_birth_dates(a, b) == compare_birth_dates(b, a)
-
-  words.typo_is_symmetric(a.text(), b.text())
 }

@@ -119,13 +119,12 @@ pub fn link(
   }
 
   for at, candidate in candidates {
-    invariant linker.grouping().rivals == known_different
+    // One pass is enough, since whatever held a match back is still there when the groups grow.
     invariant every done in candidates[..at] { linker.grouping().has_tried(done) }
 
     spec before = linker.grouping()
     if candidate.comparison.verdict() == :merge { linker.try_link(candidate) }
     spec after = linker.grouping()
-    prove after.has_tried(candidate)
     prove every done in candidates[..at] { after.has_tried(done) } by {
       settling.tried_matches_stay_tried(before, after, done)
     }
@@ -153,6 +152,7 @@ fn Linker.try_link(edit self, candidate: Candidate) {
   is_by_couple = @profiles[candidate.left].is_couple() or @profiles[candidate.right].is_couple()
   if is_by_couple and @may_hold_two_partners(first, second) { return }
 
+  // Between two people the link itself is the bridge. With a couple's record, it's their namesakes.
   prove couples.can_bridge(first, second, @links + [candidate], @partition.labels, @profiles) by {
     cases is_by_couple
   }

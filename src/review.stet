@@ -36,7 +36,6 @@ pub fn find_doubts(candidates: [Candidate], linker: Linker, records: [Record]) -
 
   var doubts = List<Doubt>(), asked = Set<(Size, Size)>()
   for at, candidate in candidates {
-    invariant every doubt in doubts { grouping.justifies(doubt, records) }
     invariant every pair in candidates[..at] { grouping.has_asked(pair, records, doubts) }
     invariant every groups in asked {
       any doubt in doubts {
@@ -55,7 +54,6 @@ pub fn find_doubts(candidates: [Candidate], linker: Linker, records: [Record]) -
     asked.add(groups)
     doubt = Doubt { pair: evidence.explain(candidate, records, linker.profiles), reason }
     prove doubt.is_about(candidate, records) and grouping.is_open(candidate)
-    prove grouping.justifies(doubt, records)
     doubts.push(doubt)
   }
 

@@ -53,9 +53,6 @@ spec fn are_plainly_one(a: Profile, b: Profile) -> Bool {
 pub fn compare(a: Profile, b: Profile) -> Comparison {
   claim result.is_contradicted() == contradict(a, b) by {
     if a.name is some(one) and b.name is some(other) { names.compare_is_symmetric(one, other) }
-    if a.birth_date is some(one) and b.birth_date is some(other) {
-      details.birth_dates_are_symmetric(one, other)
-    }
   }
 
   claim if are_plainly_one(a, b) { result.verdict() == :merge }

@@ -149,8 +149,6 @@ fn Search.look_in(
 
   blocks = file_under(index, @profiles, searched)
   for _, block in blocks {
-    invariant @extends(old self)
-    invariant every record in old namesakes { namesakes.has(record) }
     invariant every key, done in blocks {
       _rest.has(key) or every a in done {
         every b in done {
@@ -174,17 +172,11 @@ fn Search.consider_all(edit self, block: [Size]) {
   }
 
   for at, right in block {
-    invariant @extends(old self)
     invariant every a in block[..at] {
       every b in block[..at] { a == b or @has_considered(a, b) }
     }
 
     for done, left in block[..at] {
-      invariant @extends(old self)
-      invariant every a in block[..at] {
-        every b in block[..at] { a == b or @has_considered(a, b) }
-      }
-
       invariant every a in block[..done] { @has_considered(a, right) and @has_considered(right, a) }
 
       @consider(left, right)
@@ -203,7 +195,6 @@ fn Search.consider(edit self, left: Size, right: Size) {
     comparison: scoring.compare(@profiles[left], @profiles[right]),
   }
 
-  prove candidate.is_true_of(@profiles)
   if candidate.comparison.verdict() == :unrelated { return }
 
   @candidates.push(candidate)

@@ -134,10 +134,4 @@ pub proof fn tried_matches_stay_tried(before: Grouping, after: Grouping, pair: C
 
   require before.has_tried(pair)
   claim after.has_tried(pair)
-
-  prove every a: Int {
-    every b: Int {
-      if before.are_together(a, b) { after.are_together(a, b) }
-    }
-  }
 }

@@ -90,6 +90,4 @@ pub proof fn typo_is_symmetric(a: Str, b: Str) {
 
 pub proof fn misspelling_is_symmetric(a: Str, b: Str) {
   claim if misspelling(a, b) returns one and misspelling(b, a) returns other { one == other }
-
-  typo_is_symmetric(a, b)
 }

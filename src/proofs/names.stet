@@ -13,24 +13,12 @@ proof fn whole_is_symmetric(a: Name, b: Name) {
   claim if compare_whole(a, b) returns one and compare_whole(b, a) returns other { one == other }
 
   words_are_symmetric(a, b)
-  middle_is_symmetric(a.middle, b.middle)
-}
-
-proof fn middle_is_symmetric(a: [Text], b: [Text]) {
-  claim middle_names_clash(a, b) == middle_names_clash(b, a)
 }
 
 proof fn words_are_symmetric(a: Name, b: Name) {
   claim if compare_words(a, b) returns one and compare_words(b, a) returns other { one == other }
 
   given_is_symmetric(a.given, b.given)
-  family_is_symmetric(a, b)
-}
-
-proof fn family_is_symmetric(a: Name, b: Name) {
-  claim compare_family(a, b) == compare_family(b, a)
-
-  words.misspelling_is_symmetric(a.family, b.family)
 }
 
 proof fn given_is_symmetric(a: Str, b: Str) {
