@@ -79,7 +79,7 @@ Each field that both records have is normalized, compared and given points:
   longer gets them compared. Both are reported in `warnings`, along with placeholders such as "n/a"
   and values that can't be read.
 
-A million made-up records take 15 to 20 seconds and 2.5 GB, including the caller's copy.
+A million made-up records take 15 to 25 seconds and 2.5 GB, including the caller's copy.
 
 ## Limits of reading names and addresses
 The rules, which NOTES.md lists, are simple ones. Nicknames, titles and street abbreviations are
@@ -102,26 +102,67 @@ English.
   "Box" aren't.
 
 ## What's proved
-These hold of `merge`, for every call that returns:
+These hold of `merge`, for every call that returns. The proofs take two jobs as given, which are
+only tested: normalizing a field's text, and saying how alike two values are.
+
+**Groups**
 - Every input record is in exactly one group, once, and groups hold nothing else.
 - No group holds both records of a known-different pair.
-- Every merged value is the exact text of that field in a record of its group, with that record's id
-  and source. A field is only empty if it's blank in all of them. What counts as blank (nothing but
-  spaces) is only tested.
-- A group's matches connect all of its records, and each match has evidence of a matching name or
-  the same e-mail address. So an address alone merges nothing. Comparing two records to get that
-  evidence, and telling a name from a stand-in, are only tested.
-- Input is refused exactly when an id or a source is listed twice, a record's source has no rank, or
-  a known-different pair doesn't name two of the records.
+- No group holds two records whose names compare as different or lookalike, or whose birth dates
+  compare as different.
+- A couple's record is never what joins two people. However a group's other records are divided in
+  two, some two across the divide have enough in common, as below, or the very same full name.
+  Recognizing a couple's name in what was typed is only tested.
 
-The compiler also checks that `merge` reaches no file, network or clock. Ranges, such as a real date
-in `updated`, are checked on every call.
+**Matches**
+- A group's matches connect all of its records. Each one's evidence and score are what comparing its
+  own two records gives, and it has at least 75 points.
+- A match's two records have enough in common in their own fields: the same e-mail address, or else
+  matching full names with a phone, a street address or a birth date. So an address alone merges
+  nothing.
+- Neither of those names is made of stand-in words alone. Other placeholders, and a stand-in with a
+  title, are only tested.
+- Neither of those street addresses, once it's normalized, is a town with no number but its
+  postcode. That covers the postcodes that NOTES.md defines, with the limits above.
+
+**Finding duplicates**
+- A record is only set aside as a copy if its normalized fields are its original's, and those two
+  are compared. That every exact copy is set aside is only tested.
+- Any two records that weren't set aside are compared if they have the same e-mail address, phone or
+  address, unless more than `max_sharing` such records have it. So are two with the very same name,
+  unless they have a `many_namesakes` warning. When that warning is given, and finding pairs that
+  have none of those alike, are only tested.
+- If nothing contradicts it, the same e-mail address is enough to merge, and so is the very same
+  full name with the same phone or street address, unless that value is too common.
+- A compared pair that has enough to merge ends up in one group, unless its two groups hold a
+  known-different pair or contradict each other, or it has a couple's record and each group has a
+  person's. That the last kind is still merged if the two share a full name is only tested.
+
+**Doubts**
+- A compared pair with 55 points that ends up in two groups has a doubt between those groups, unless
+  you've answered it: it's a known-different pair, or isn't fit to merge and its groups hold one.
+- Every doubt is such a pair, with its own records' evidence and a reason that's true of its groups.
+
+**Values**
+- Every merged value is the exact text of that field in a record of its group, with that record's id
+  and source. A field is only empty if it's blank in all of them.
+- No record in the group has a better value: by quality, and then its source's rank for that field,
+  its date, its fullness and its id. Rating a value's quality, and what counts as blank (nothing but
+  spaces), are only tested.
+
+**Input** is refused exactly when an id or a source is listed twice, a record's source has no rank,
+or a known-different pair doesn't name two of the records.
+
+The compiler also checks that `merge` reaches no file, network or clock.
 
 ## What's only tested
-Normalizing and comparing fields, that duplicates are found and merged at all, which value is best,
-that contradicting records stay apart, the doubts and warnings, and that the input's order doesn't
-matter. So is that a stand-in name with an address, or a name with a town and a postcode, merges
-nobody, and that a couple's record doesn't join its partners. The search is tested against comparing
-every pair, and the Rust job on its sample and its bad inputs. The points were set by hand, and
-haven't been tuned on real customer data. Indexes and arithmetic are checked as it runs, and a
-failed check would come back to Rust as an error.
+Besides the jobs named above: each number in the table of points, the warnings, that the strongest
+match is taken first, that two groups get only their strongest doubt, and that the input's order
+doesn't matter. On drawn records, the groups, matches, values and doubts are tested against a plain
+version that compares every pair, and shares only the reading and scoring of records. The Rust job
+is tested on its sample and its bad inputs. The points were set by hand, and haven't been tuned on
+real customer data.
+
+## What's checked as it runs
+Ranges, such as a real date in `updated`, are checked on every call, and so are indexes and
+arithmetic. A failed check would come back to Rust as an error.

@@ -78,6 +78,8 @@ export fn merge(
     couples.never_join_partners(result.groups, records, read.profiles, options.calling_code)
   }
 
+  // No likely pair is dropped, and no doubt is made up. `grouping` is the result's groups as
+  // labels.
   claim if succeeds {
     any grouping: Grouping {
       grouping.profiles == read.profiles
