@@ -739,6 +739,27 @@ test "a post office box is the same with and without its dots" {
   expect namesakes_at(box, "P.O. Box 21, Dayton, OH 45402") == "apart"
 }
 
+test "a placeholder with a title, or in each of a form's boxes, merges nobody" {
+  name = each("Mr Home Owner", "Ms First Last", "NULL NULL NULL", "Name Unknown", "Test User")
+  outcome = merged([
+    person("a", name, "ann@example.com", address: home),
+    person("b", name, "raj@example.org", address: home),
+  ])
+
+  expect outcome.summary() == "a | b"
+  expect outcome.warned() == ["a name placeholder", "b name placeholder"]
+}
+
+test "a placeholder e-mail address with a label merges nobody" {
+  email = each("Shop <noreply@example.com>", "mailto:none@example.com")
+  expect fate(person("a", "Ann Lee", email), person("b", "Ann Jones", email)) == "apart"
+}
+
+test "a placeholder phone with an extension merges nobody" {
+  phone = "999-999-9999 x1"
+  expect fate(person("a", "Ann Lee", phone: phone), person("b", "Ann Lee", phone: phone)) == "apart"
+}
+
 test "the limits that README.md gives" {
   for town in ["Sydney NSW 2000", "Leeds LS1", "Dayton OH45402", "10115 Berlin"] {
     expect namesakes_at(town, town) == one_person
