@@ -70,3 +70,43 @@ test "a database's first and last dates are placeholders" {
   record = Record { ..empty, birth_date: each("0001-01-01", "9999-12-31") }
   expect quality_of(record, :birth_date) == :placeholder
 }
+
+// In these patterns, the placeholder goes where the * is.
+test "placeholders never make a full name, however many and whatever is around them" (
+  first: u8,
+  rest: [u8],
+) {
+  vocabulary = typed_fillers + stand_in_words.words().list()
+  boxes = ([first] + rest.first_items(3)).map(at => vocabulary[at % vocabulary.size])
+  for pattern in ["*", "Mr *", "Dr. *, M.D.", "* Jr", "Mr & Mrs *"] {
+    for separator in [" ", ", "] {
+      record = Record { ..empty, name: pattern.replace("*", boxes.join(separator)) }
+      expect quality_of(record, :name) != :complete
+    }
+
+    real = Record { ..empty, name: pattern.replace("*", "Ann {boxes.join(" ")} Lee") }
+    expect quality_of(real, :name) == :complete
+  }
+}
+
+test "only its mailbox makes an e-mail address a placeholder" {
+  filler = each(typed_fillers)
+  for pattern in ["mailto:*", "<*>", "Ann Lee <*>", "{filler} <mailto:*>"] {
+    for (mailbox, quality) in [
+      (filler.replace(" ", "."), Quality.placeholder),
+      ("ann", :complete),
+    ] {
+      email = pattern.replace("*", "{mailbox}@example.com")
+      expect quality_of(Record { ..empty, email }, :email) == quality
+    }
+  }
+}
+
+test "an extension doesn't change whether a phone is a placeholder" (extension: u32) {
+  for number in ["999-999-9999", "+1 555 555 5555", "123-456-7890", "217-555-0000"] {
+    for mark in ["x", " ext. ", " #"] {
+      expect quality_of(Record { ..empty, phone: "{number}{mark}{extension}" }, :phone)
+        == quality_of(Record { ..empty, phone: number }, :phone)
+    }
+  }
+}
