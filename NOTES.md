@@ -38,8 +38,11 @@
   too weak if nothing contradicts it.
 - A stand-in name is a placeholder such as "n/a", or one whose words are all among: the, or, our,
   current, valued, postal, resident, occupant, occupier, homeowner, householder, customer, neighbor,
-  neighbour, guest, user, name, not, available, withheld. With a title it takes two of those words,
-  so "Mr Valued Customer" is a placeholder and "Mr Guest" isn't.
+  neighbour, guest, user, name, not, available, withheld. So is a full name that has nothing but
+  placeholders and those words, whatever its title. "Mr Home Owner" and "Name Unknown" are
+  stand-ins, and "Mr Guest" isn't.
+- An e-mail address is a placeholder by its mailbox alone, and a phone by its number without any
+  extension.
 - MD, PhD, Esq, DDS, CPA and RN are ignored at the end of a name, or before one of its commas, if it
   has two other words besides its titles. Dots make no difference, and there may be several. In
   "Smith, M.D." they're initials, but MD, PhD and Esq without dots are ignored even there.

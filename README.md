@@ -89,8 +89,8 @@ English.
   "Leeds LS1", "Dayton OH45402" and "10115 Berlin" pass for homes, and namesakes there are merged.
   The other way round, a five-digit house number is taken for the postcode in "Elm Road 12345". A
   house with a name and no number is partial, like a town.
-- **A stand-in name is no evidence,** but only if it's made of listed words. "Name Unknown" and "Pet
-  Owner" pass for full names, and a real person called just "Guest" for a placeholder.
+- **A stand-in name is no evidence,** but only if it's made of listed words. "Pet Owner" and "NULL
+  Smith" pass for full names, and a real person called just "Guest" for a placeholder.
 - **MD, PhD, Esq, DDS, CPA and RN are ignored** after a name, but others, such as MBA, are read as
   part of it. Initials that spell one of the six are lost after two other words, as in "van Berg,
   M.D."

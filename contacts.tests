@@ -770,7 +770,7 @@ test "the limits that README.md gives" {
   }
 
   for box in ["POB 12", "Box 12"] { expect namesakes_at("PO Box 12", box) == "apart" }
-  for name in ["Name Unknown", "Pet Owner"] { expect at_home(name, name) == one_person }
+  for name in ["Pet Owner", "NULL Smith"] { expect at_home(name, name) == one_person }
   expect at_home("van Berg, M.D.", "van Berg, R.N.") == one_person
   expect at_home("Robert Smith, MBA", "Robert Smith") == "apart"
   expect at_home("Mr & Mrs Robert Smith", "Mary Smith") == "apart"

@@ -162,19 +162,29 @@ const filler_dates: Set<Text> = Set.of(["0001-01-01", "1900-01-01", "9999-12-31"
 fn is_placeholder(field: Field, text: Str) -> Bool {
   claim if field == :name and is_made_of_stand_ins(text) { result }
 
-  parts = words.split(if field == :email { text.cut('@').0 } else { text })
+  core = core_of(field, text)
+  parts = words.split(core)
   if fillers.has(parts.join("")) { return true }
 
   match field {
     :name => is_doubled_filler(parts) or is_stand_in(text, parts)
-    :phone => is_filler_phone(words.digits(text))
+    :phone => is_filler_phone(words.digits(core))
     :birth_date =>
       details.normalize_birth_date(text) is some(date) and filler_dates.has(date.text())
     :email | :address => false
   }
 }
 
-// A form with two boxes gives "Unknown Unknown", which would otherwise pass for a full name.
+// Returns an e-mail address's mailbox, a phone without its extension, or all of any other field.
+fn core_of(field: Field, text: Str) -> Text {
+  match field {
+    :email => (details.normalize_email(text) else text).cut('@').0
+    :phone => (details.normalize_phone(text, none) else text).cut('x').0
+    :name | :address | :birth_date => text
+  }
+}
+
+// A form with two boxes gives "Unknown Unknown" or "N/A N/A".
 fn is_doubled_filler(parts: [Text]) -> Bool {
   parts.size > 1
     and fillers.has(parts[..parts.size / 2].join(""))
@@ -183,12 +193,29 @@ fn is_doubled_filler(parts: [Text]) -> Bool {
 
 // `parts` are the words of `text`.
 fn is_stand_in(text: Str, parts: [Text]) -> Bool {
-  if not parts.any(word => stand_ins.has(word)) { return false }
-  if parts.all(word => stand_ins.has(word)) { return true }
+  if not parts.is_empty() and parts.all(word => stand_ins.has(word)) { return true }
 
   // "Mr Guest" may be somebody, but "Mr Valued Customer" mustn't pass for a full name.
   name = names.parse(text) else return false
-  name.is_full() and name.words().all(word => stand_ins.has(word))
+  name.is_full() and are_all_placeholders(name.words())
+}
+
+// As in "no fixed address".
+const most_words_in_a_filler = 3
+
+// Returns whether the words can be divided into fillers and stand-ins, with nothing left over.
+fn are_all_placeholders(parts: [Text]) -> Bool {
+  var can_end_at: List<Bool> = [true]
+  for at, word in parts {
+    var can_end = can_end_at[at] and stand_ins.has(word)
+    for start in max(0, at + 1 - most_words_in_a_filler)..=at {
+      if can_end_at[start] and fillers.has(parts[start..=at].join("")) { can_end = true }
+    }
+
+    can_end_at.push(can_end)
+  }
+
+  can_end_at[parts.size]
 }
 
 fn is_filler_phone(digits: Str) -> Bool {
