@@ -760,6 +760,15 @@ test "a placeholder phone with an extension merges nobody" {
   expect fate(person("a", "Ann Lee", phone: phone), person("b", "Ann Lee", phone: phone)) == "apart"
 }
 
+test "a son with a Jr after his given name isn't merged with his father" {
+  expect at_home("Robert Jr. Smith", "Robert Smith") == partly_one_person
+  expect at_home("Robert Smith Jr & Mary Smith", "Robert Smith & Mary Smith") == partly_one_person
+
+  email = "smiths@example.com"
+  outcome = merged([person("a", "Robert Jr. Smith", email), person("b", "Robert Smith Sr.", email)])
+  expect outcome.doubted() == [("a b", :contradicted(Pair { left: "a", right: "b" }))]
+}
+
 test "the limits that README.md gives" {
   for town in ["Sydney NSW 2000", "Leeds LS1", "Dayton OH45402", "10115 Berlin"] {
     expect namesakes_at(town, town) == one_person
