@@ -176,3 +176,39 @@ test "a couple is partial against those it names, and no one else" (
     expect agreement_of("Mr {joiner} Mrs Smith", "{title} {a} Smith") == :partial
   }
 }
+
+table Generation | text: Str {
+  unmarked       | ""
+  senior         | "Sr."
+  junior         | "Junior"
+  third          | "III"
+  fourth         | "IV"
+}
+
+// Puts the generation after any one of the name's words.
+fn with_generation(written: Str, generation: Generation, place: u8) -> Text {
+  var parts = written.words().list()
+  parts.insert(1 + place % parts.size, generation.text)
+  parts.join(" ")
+}
+
+test "a generation counts the same wherever it's written" (
+  a: Generation,
+  b: Generation,
+  places: (u8, u8),
+) {
+  expected: Agreement = if a == b {
+    :same
+  } else if a == :unmarked or b == :unmarked {
+    :partial
+  } else {
+    :lookalike
+  }
+
+  for written in ["Robert Smith", "Robert J. van Berg", "Smith,Robert J.", "Robert & Mary Smith"] {
+    expect agreement_of(
+      with_generation(written, a, places.0),
+      with_generation(written, b, places.1),
+    ) == expected
+  }
+}
