@@ -66,7 +66,7 @@ fn parse_whole(text: Str) -> Name? {
     sections.push(kept)
   }
 
-  generation = remove_suffixes(edit sections)
+  var generation = remove_suffixes(edit sections)
   sections.retain(section => not section.is_empty())
 
   // What stands before a comma is the family name.
@@ -77,6 +77,8 @@ fn parse_whole(text: Str) -> Name? {
 
   given = middle.remove(0)
   family = middle.pop() else ""
+  if generation.is_empty() { generation = remove_generation(edit middle) }
+
   is_couple = has_two_titles or middle.has("and")
   Name {
     title: if has_two_titles { "" } else { title },
@@ -110,6 +112,19 @@ fn remove_suffixes(edit sections: [List<Text>]) -> Text {
   }
 
   generation
+}
+
+// Removes and returns the last generation among the middle words, as in "Robert Jr. Smith".
+fn remove_generation(edit middle: List<Text>) -> Text {
+  for at in reverse 0..middle.size {
+    generation: Text = generation_of(middle[at]) else ""
+    if not generation.is_empty() {
+      middle.remove(at)
+      return generation
+    }
+  }
+
+  ""
 }
 
 // Returns how many of the last words spell a degree, since its dots split it into as many as three.
