@@ -769,6 +769,10 @@ test "a son with a Jr after his given name isn't merged with his father" {
   expect outcome.doubted() == [("a b", :contradicted(Pair { left: "a", right: "b" }))]
 }
 
+test "a typo doesn't settle whose nickname it is" {
+  expect at_home("Sam Smith", each("Samuel Smith", "Samule Smith")) == partly_one_person
+}
+
 test "the limits that README.md gives" {
   for town in ["Sydney NSW 2000", "Leeds LS1", "Dayton OH45402", "10115 Berlin"] {
     expect namesakes_at(town, town) == one_person
