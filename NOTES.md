@@ -27,8 +27,9 @@
   with the other is returned for review.
 - The same e-mail address is enough to merge, unless a name or a birth date contradicts it. So Anna
   Smith and Anna Jones with one mailbox are merged, as after a marriage.
-- A name is partial if it has an initial for a given or family name, is one word, has a nickname
-  with several meanings (Sam), or has a "Jr" that the other lacks, anywhere after its given name.
+- A name is partial if it has an initial for a given or family name, is one word, or has a "Jr" that
+  the other lacks, anywhere after its given name. A nickname with several meanings (Sam) is partial
+  against each of them, even a mistyped one.
 - A couple's name is partial against either partner that it names, nicknames included. It's a
   couple's if it has "and" or "&" between names, or between two titles, which are then no part of
   the name. So "Mr & Mrs Smith" is one word. "Mr & Mrs John Smith" is partial against "John & Mary

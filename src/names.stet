@@ -296,19 +296,21 @@ fn compare_given(a: Str, b: Str) -> Agreement {
   if is_initial(a) { return compare_initial(a, b, second) }
   if is_initial(b) { return compare_initial(b, a, first) }
 
+  // Sam may be Samuel, or his wife Samantha.
+  is_ambiguous = first.size != 1 or second.size != 1
   if first.any(name => second.has(name)) {
-    // Sam may be Samuel, or his wife Samantha.
-    return if first.size == 1 and second.size == 1 { :nickname } else { :partial }
+    return if is_ambiguous { :partial } else { :nickname }
   }
 
-  typo = words.misspelling(a, b)
+  direct = words.misspelling(a, b)
+  typo = direct
     else misspelling_of_any(a, second)
     else misspelling_of_any(b, first)
     else return :different
   if nicknames.is_listed(a) and nicknames.is_listed(b) { return :lookalike }
 
   match typo {
-    :swapped | :doubled => :typo
+    :swapped | :doubled => if is_ambiguous and direct is none { :partial } else { :typo }
     :inner => :partial  // Jonathon is Jonathan, but Marco isn't Mario.
     :outer => :lookalike
   }
