@@ -773,6 +773,14 @@ test "a typo doesn't settle whose nickname it is" {
   expect at_home("Sam Smith", each("Samuel Smith", "Samule Smith")) == partly_one_person
 }
 
+test "a space in a family name doesn't make it someone else's" {
+  expect at_home("Maria De La Cruz", "Maria Dela Cruz") == one_person
+}
+
+test "a comma in a Japanese name doesn't make it someone else's" {
+  expect at_home("山田, 太郎", "山田 太郎") == one_person
+}
+
 test "the limits that README.md gives" {
   for town in ["Sydney NSW 2000", "Leeds LS1", "Dayton OH45402", "10115 Berlin"] {
     expect namesakes_at(town, town) == one_person
