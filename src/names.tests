@@ -212,3 +212,23 @@ test "a generation counts the same wherever it's written" (
     ) == expected
   }
 }
+
+// Joins the parts, with a space after each one that's marked.
+fn spaced(parts: [Str], has_space: [Bool]) -> Text {
+  List.filled_by(parts.size, at => "{parts[at]}{if has_space[at] { " " } else { "" }}").join("")
+}
+
+test "a name matches itself however it's spaced, and with a comma" (a: [Bool; 3], b: [Bool; 3]) {
+  for family in [["De", "La", "Cruz"], ["van", "der", "Berg"], ["Abd", "El", "Rahman"]] {
+    (one, other) = (spaced(family, a), spaced(family, b))
+    for written in ["Anna {other}", "{other}, Anna"] {
+      expect agreement_of("Anna {one}", written) is :same | :typo
+    }
+  }
+
+  for parts in [["山田", "太", "郎"], ["王", "小", "明"], ["김", "민", "준"]] {
+    for written in [spaced(parts, b), "{parts[0]}, {spaced(parts[1..], b)}"] {
+      expect agreement_of(spaced(parts, a), written) == :same
+    }
+  }
+}
