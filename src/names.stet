@@ -69,8 +69,8 @@ fn parse_whole(text: Str) -> Name? {
   var generation = remove_suffixes(edit sections)
   sections.retain(section => not section.is_empty())
 
-  // What stands before a comma is the family name.
-  if sections.size > 1 { sections.rotate_left(1) }
+  // What stands before a comma is the family name, which stays first in an unspaced script.
+  if sections.size > 1 and not is_unspaced(sections.flatten()) { sections.rotate_left(1) }
 
   var middle = split_unspaced(sections.flatten())
   if not middle.any(word => word.chars.any(unicode.is_letter)) { return none }
@@ -165,12 +165,14 @@ fn find_partners(couple: Name) -> List<Name> {
 // A Chinese, Japanese or Korean name starts with the family name, and its spaces are optional. The
 // first character stands in for the family name, so that it's split alike however it was spaced.
 fn split_unspaced(take parts: List<Text>) -> List<Text> {
-  if not parts.all(part => part.chars.all(is_wide)) { return parts }
+  if not is_unspaced(parts) { return parts }
 
   joined = parts.join("")
   first = unicode.first_graphemes(joined, 1)
   if first == joined { parts } else { [joined[first.size..], first] }
 }
+
+fn is_unspaced(parts: [Text]) -> Bool { parts.all(part => part.chars.all(is_wide)) }
 
 fn is_wide(c: Char) -> Bool { unicode.char_width(c) == 2 }
 
@@ -221,7 +223,7 @@ fn compare_whole(a: Name, b: Name) -> Agreement {
   agreement = compare_words(a, b)
   if agreement == :different { return :different }
   if clash(a.title, b.title) or clash(a.generation, b.generation) { return :lookalike }
-  if agreement == :lookalike or middle_names_clash(a.middle, b.middle) { return :lookalike }
+  if agreement == :lookalike or middle_names_clash(a, b) { return :lookalike }
 
   // A plain "John Smith" may be "John Smith Jr" or his father. "Mr & Mrs John Smith" are two.
   is_like_for_like = a.generation == b.generation and a.is_couple == b.is_couple
@@ -231,7 +233,10 @@ fn compare_whole(a: Name, b: Name) -> Agreement {
 fn clash(a: Str, b: Str) -> Bool { a != b and not a.is_empty() and not b.is_empty() }
 
 // One record may leave out middle names that the other has, but they can't each have their own.
-fn middle_names_clash(a: [Text], b: [Text]) -> Bool { has_extra(a, b) and has_extra(b, a) }
+// "De La Cruz" and "Dela Cruz" only seem to.
+fn middle_names_clash(a: Name, b: Name) -> Bool {
+  has_extra(a.middle, b.middle) and has_extra(b.middle, a.middle) and a.letters() != b.letters()
+}
 
 fn has_extra(names: [Text], others: [Text]) -> Bool {
   names.any(name => others.all(other => compare_given(name, other) is :lookalike | :different))
