@@ -781,6 +781,23 @@ test "a comma in a Japanese name doesn't make it someone else's" {
   expect at_home("山田, 太郎", "山田 太郎") == one_person
 }
 
+test "a couple with a comma before its and doesn't bring its partners together" {
+  couple = "Robert Smith, Jr., and Mary Smith"
+  outcome = merged([
+    person("a", "Mr Smith", "one@example.com"),
+    person("b", couple, "one@example.com", address: home),
+    person("c", couple, "other@example.com", address: home),
+    person("d", "", "other@example.com"),
+  ])
+
+  expect outcome.summary() == "a b | c d"
+}
+
+test "a couple with commas in a partner's name is partial against that partner" {
+  couple = each("Robert Smith, Jr. & Mary Smith", "Smith, Robert & Jones, Mary")
+  expect at_home(couple, "Robert Smith Jr") == partly_one_person
+}
+
 test "the limits that README.md gives" {
   for town in ["Sydney NSW 2000", "Leeds LS1", "Dayton OH45402", "10115 Berlin"] {
     expect namesakes_at(town, town) == one_person
