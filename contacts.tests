@@ -644,6 +644,9 @@ table JointName | pattern: Str {
   titles        | "Mr. and Mrs. 1 Smith"
   only_titles   | "Mr & Mrs Smith"
   only_given    | "1 & 2"
+  with_commas   | "1 Smith, Jr., and 2 *"
+  both_reversed | "Smith, 1 & *, 2"
+  one_title     | "Dr. and 2 *"
 }
 
 type OwnName = full | family_first | titled | title_only | initial | given_only | stand_in | blank

@@ -232,3 +232,44 @@ test "a name matches itself however it's spaced, and with a comma" (a: [Bool; 3]
     }
   }
 }
+
+// In these, 1 stands for a title, 2 for a given name and 3 for a family name.
+table Style     | pattern: Str {
+  plain         | "2 3"
+  titled        | "1 2 3"
+  family_first  | "3, 2"
+  title_inside  | "3, 1 2"
+  junior        | "2 3, Jr."
+  junior_last   | "3, 2, Jr."
+  junior_inside | "3, Jr., 2"
+  degrees       | "1 2 3, M.D., Ph.D."
+}
+
+fn Style.write(self, title: Str, given: Given, family: Str) -> Text {
+  @pattern.replace("1", title).replace("2", given.full).replace("3", family)
+}
+
+test "any two names with an and between them are a couple of those two" (
+  first: Given,
+  second: Given,
+  styles: (Style, Style),
+) {
+  for family in ["Smith", "Jones"] {
+    (one, other) = (styles.0.write("Mr", first, "Smith"), styles.1.write("Mrs", second, family))
+    for joiner in [" and ", " & ", "&", ", and ", ", & "] {
+      couple = "{one}{joiner}{other}"
+      expect name(couple).is_couple
+      expect agreement_of(couple, one) == :partial and agreement_of(couple, other) == :partial
+      expect agreement_of(couple, "Anna {family}") == :different
+    }
+  }
+}
+
+test "a title with an and after it stands for a partner" (given: Given) {
+  for couple in ["Dr. and {given.full} Smith", "Smith, Mr. & {given.full}"] {
+    expect name(couple).is_couple and agreement_of(couple, "Ms {given.full} Smith") == :partial
+  }
+}
+
+expect agreement_of(each("MD & Mary Smith", "Smith, M.D. & Mary"), "Mary Smith") == :partial
+expect agreement_of(each("R.N. & Mary Smith", "Smith, R.N. & Mary"), "Robert Smith") == :partial
