@@ -31,9 +31,9 @@
   the other lacks, anywhere after its given name. A nickname with several meanings (Sam) is partial
   against each of them, even a mistyped one.
 - A couple's name is partial against either partner that it names, nicknames included. It's a
-  couple's if it has "and" or "&" between names, or between two titles, which are then no part of
-  the name. So "Mr & Mrs Smith" is one word. "Mr & Mrs John Smith" is partial against "John & Mary
-  Smith".
+  couple's if it has "and" or "&" between names, or after a title, and then its titles are no part
+  of the name. So "Mr & Mrs Smith" is one word. "Mr & Mrs John Smith" is partial against "John &
+  Mary Smith".
 - A match with a couple's record doesn't join two groups that each have a record that isn't a
   couple's, unless two of those have the very same full name and title. It's returned for review, as
   too weak if nothing contradicts it.

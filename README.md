@@ -95,9 +95,9 @@ English.
   part of it. Initials that spell one of the six are lost after two other words, as in "van Berg,
   M.D."
 - **A couple is partial against each partner that it names.** "Mr & Mrs Robert Smith" doesn't name
-  Mary Smith, so they're different. So are "Robert & Mary Smith" and "Mary & Robert Smith". A comma
-  within one partner's name, as in "Robert Smith, Jr. & Mary Smith", is misread. Partners who share
-  an e-mail address are still merged by that, unless their names or birth dates contradict.
+  Mary Smith, so they're different. So are "Robert & Mary Smith" and "Mary & Robert Smith". Partners
+  who share an e-mail address are still merged by that, unless their names or birth dates
+  contradict.
 - **"P.O. Box", "P O Box", "Post Office Box" and "PO Box" are the same,** but "POB" and a plain
   "Box" aren't.
 

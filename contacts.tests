@@ -793,7 +793,7 @@ test "a couple with a comma before its and doesn't bring its partners together" 
     person("d", "", "other@example.com"),
   ])
 
-  expect outcome.summary() == "a b | c d"
+  expect outcome.summary() == "a b c | d"
 }
 
 test "a couple with commas in a partner's name is partial against that partner" {
@@ -816,5 +816,4 @@ test "the limits that README.md gives" {
   expect at_home("Robert Smith, MBA", "Robert Smith") == "apart"
   expect at_home("Mr & Mrs Robert Smith", "Mary Smith") == "apart"
   expect at_home("Robert & Mary Smith", "Mary & Robert Smith") == "apart"
-  expect at_home("Robert Smith, Jr. & Mary Smith", "Robert Smith Jr") == "apart"
 }

@@ -18,7 +18,7 @@ pub data Name {
   family: Text,
   // "sr", "jr", "iii" or "iv", or empty.
   generation: Text,
-  // The name has an "and" in it, or had one between two titles.
+  // The name has an "and" in it, or had one after a title.
   is_couple: Bool,
   // If it has an "and" in it, the names that its partners may have.
   partners: List<Name> = [],
@@ -51,37 +51,24 @@ pub fn parse(text: Str) -> Name? {
 }
 
 fn parse_whole(text: Str) -> Name? {
-  var title = "", has_two_titles = false, sections = List<List<Text>>()
-  for section in text.split(',') {
-    var kept = words.split(section.replace("&", " and "))
-    while kept.first() is some(word) and title_of(word) is some(found) {
-      if not found.is_empty() { title = found }
-      kept.remove(0)
-      if kept is ["and", next, ..] and title_of(next) is not none {
-        has_two_titles = true
-        kept.remove(0)
-      }
-    }
+  var sections = text.split(',').map(section => words.split(section.replace("&", " and ")))
+  (title, has_unnamed_partner) = remove_titles(edit sections)
+  (spoken, last_generation) = put_in_order(split_at_and(sections))
 
-    sections.push(kept)
-  }
-
-  var generation = remove_suffixes(edit sections)
-  sections.retain(section => not section.is_empty())
-
-  // What stands before a comma is the family name, which stays first in an unspaced script.
-  if sections.size > 1 and not is_unspaced(sections.flatten()) { sections.rotate_left(1) }
-
-  var middle = split_unspaced(sections.flatten())
+  var middle = split_unspaced(spoken)
   if not middle.any(word => word.chars.any(unicode.is_letter)) { return none }
 
   given = middle.remove(0)
   family = middle.pop() else ""
-  if generation.is_empty() { generation = remove_generation(edit middle) }
+  generation = if last_generation.is_empty() {
+    remove_generation(edit middle)
+  } else {
+    last_generation
+  }
 
-  is_couple = has_two_titles or middle.has("and")
+  is_couple = has_unnamed_partner or middle.has("and")
   Name {
-    title: if has_two_titles { "" } else { title },
+    title: if has_unnamed_partner { "" } else { title },
     given,
     middle,
     family,
@@ -90,9 +77,84 @@ fn parse_whole(text: Str) -> Name? {
   }
 }
 
+// The words between a name's commas.
+type Section = List<Text>
+
+// Removes the first person's titles, and returns the last. Also returns whether a title was all of
+// one partner's name, as in "Mr & Mrs Smith".
+fn remove_titles(edit sections: [Section]) -> (Text, Bool) {
+  var title = "", has_unnamed_partner = false
+  for edit section in sections {
+    while section.first() is some(word) and title_of(word) is some(found) {
+      if not found.is_empty() { title = found }
+      section.remove(0)
+      if section is ["and", _, ..] {
+        has_unnamed_partner = true
+        section.remove(0)
+      }
+    }
+
+    if section.has("and") { break }
+  }
+
+  (title, has_unnamed_partner)
+}
+
+// Returns the sections of each person that's named.
+fn split_at_and(take sections: List<Section>) -> List<List<Section>> {
+  if not sections.any(section => section.has("and")) { return [sections] }
+
+  var people = List<List<Section>>(), person = List<Section>()
+  for section in sections {
+    for at, part in section.split_where(word => word == "and") {
+      if at > 0 { people.push(person.take()) }
+      person.push(part)
+    }
+  }
+
+  people + [person]
+}
+
+// One person's words. `family` is what stood before a comma, if anything did.
+data Written { family: List<Text>, rest: List<Text>, generation: Text }
+
+// Returns the people's words in the order in which they're said, and the last one's generation.
+fn put_in_order(take people: List<List<Section>>) -> (List<Text>, Text) {
+  has_several = people.size > 1
+  var written = List<Written>(), word_count = 0
+  for edit sections in people {
+    word_count += sections.sum(section => section.size)
+    is_lone_word = has_several and word_count == 1  // In "MD & Mary Smith" it's no suffix.
+    generation: Text = if is_lone_word {
+      ""
+    } else {
+      remove_suffixes(edit sections, edit word_count)
+    }
+
+    sections.retain(section => not section.is_empty())
+
+    // In an unspaced script, the family name stays first.
+    has_comma = sections.size > 1 and not is_unspaced(sections.flatten())
+    family = if has_comma { sections.remove(0) } else { [] }
+    written.push(Written { family, rest: sections.flatten(), generation })
+  }
+
+  var last = written.pop() else panic("a name has a person")
+  var spoken = List<Text>()
+  for edit partner in written {
+    if last.family.is_empty() { last.family = partner.family.take() }  // "Smith, John & Mary"
+    spoken.append(partner.rest + partner.family)
+    if not partner.generation.is_empty() { spoken.push(partner.generation) }
+    spoken.push("and")
+  }
+
+  (spoken + last.rest + last.family, last.generation)
+}
+
 // Removes the generations and degrees that end each section, and returns the generation.
-fn remove_suffixes(edit sections: [List<Text>]) -> Text {
-  var generation = "", word_count = sections.sum(section => section.size)
+// `word_count` is how many words the name has, up to the end of these.
+fn remove_suffixes(edit sections: [Section], edit word_count: Int) -> Text {
+  var generation = ""
   for edit section in reverse sections {
     var own_generation = ""
     while section.last() is some(word) {
