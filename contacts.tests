@@ -801,6 +801,14 @@ test "a couple with commas in a partner's name is partial against that partner" 
   expect at_home(couple, "Robert Smith Jr") == partly_one_person
 }
 
+test "full-width punctuation means what it does in ASCII" {
+  expect at_home("Robert ＆ Mary Smith", "Robert Smith") == partly_one_person
+  expect fate(
+    person("a", "山田太郎", phone: "＋８１ ３ ５５５０ １２３４"),
+    person("b", "山田太郎", phone: "+81 3 5550 1234"),
+  ) == "merged at 85: name same, phone same"
+}
+
 test "the limits that README.md gives" {
   for town in ["Sydney NSW 2000", "Leeds LS1", "Dayton OH45402", "10115 Berlin"] {
     expect namesakes_at(town, town) == one_person
