@@ -33,7 +33,7 @@ const fewest_phone_digits = 7
 // Returns the digits without a trunk prefix, after a "+" if the number is in another country than
 // `home`. An extension follows an "x", since it's what tells colleagues apart.
 pub fn normalize_phone(text: Str, home: CallingCode?) -> Text? {
-  plain = text.lower_ascii().replace("(0)", "").replace("#", "x")
+  plain = words.fold(text).replace("(0)", "").replace("#", "x")
   (number, rest) = plain.cut('x')
   digits = words.digits(number)
   if digits.trim_chars("0").is_empty() or digits.size < fewest_phone_digits { return none }
@@ -79,7 +79,7 @@ table spelled_out(word: Str) -> Str? {
 // Returns the address's words, with abbreviations spelled out.
 pub fn normalize_address(text: Str) -> Text? {
   var parts = List<Text>()
-  for word in words.split(text.replace("#", " unit ")) {
+  for word in words.split(words.fold(text).replace("#", " unit ")) {
     if word == "box" and parts is [.., "p", "o"] | [.., "post", "office"] {
       parts.truncate(parts.size - 2)
       parts.push("po")
@@ -132,7 +132,8 @@ pub fn compare_addresses(a: Str, b: Str) -> Agreement {
 
 // The year has to come first, since 03/04/1980 is in March in one country and in April in another.
 pub fn normalize_birth_date(text: Str) -> time.Date? {
-  parts = words.split(text.cut('T').0)  // A database may add a time, after a T or a space.
+  // A database may add a time, after a T or a space.
+  parts = words.split(words.fold(text).cut('t').0)
   [year, month, day, ..] = parts else return none
   if year.size != 4 { return none }
   time.Date.of(try year.to_int(), try month.to_int(), try day.to_int())

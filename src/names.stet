@@ -51,7 +51,8 @@ pub fn parse(text: Str) -> Name? {
 }
 
 fn parse_whole(text: Str) -> Name? {
-  var sections = text.split(',').map(section => words.split(section.replace("&", " and ")))
+  plain = words.fold(text).replace("&", " and ")
+  var sections = plain.split(',').map(section => words.split(section))
   (title, has_unnamed_partner) = remove_titles(edit sections)
   (spoken, last_generation) = put_in_order(split_at_and(sections))
 

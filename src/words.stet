@@ -19,7 +19,8 @@ pub fn split(text: Str) -> List<Text> {
   found
 }
 
-fn fold(text: Str) -> Text {
+// Returns `text` in lower case, without accents, and with full-width characters as ASCII.
+pub fn fold(text: Str) -> Text {
   if text.is_ascii() { text.lower_ascii() } else { text_search.fold(unicode.nfkc(text)) }
 }
 
