@@ -809,6 +809,11 @@ test "full-width punctuation means what it does in ASCII" {
   ) == "merged at 85: name same, phone same"
 }
 
+test "a home is the same with and without the gap in its postcode" {
+  expect namesakes_at("1 High St, Leeds LS1 4AB", "1 High St, Leeds LS14AB") == one_person
+  expect namesakes_at("{home}-1234", "{home}1234") == one_person
+}
+
 test "the limits that README.md gives" {
   for town in ["Sydney NSW 2000", "Leeds LS1", "Dayton OH45402", "10115 Berlin"] {
     expect namesakes_at(town, town) == one_person
