@@ -506,6 +506,21 @@ test "namesakes in any postcode are only merged at a house or a box" (
   }
 }
 
+fn without_gap(code: Str) -> Text { code.replace(" ", "").replace("-", "") }
+
+test "two homes are the same exactly if their postcodes are, gaps aside" (
+  digits: [Digit; 10],
+  letters: [Letter; 10],
+  drawn: u8,
+) {
+  codes = postcode_patterns.map(pattern => fill(pattern, digits, letters))
+  code = codes[drawn % codes.size]
+  for other in codes + codes.map(spaced => without_gap(spaced)) {
+    outcome = namesakes_at("1 High St, Newtown {code}, UK", "1 High St, Newtown {other}, UK")
+    expect (outcome == one_person) == (without_gap(code) == without_gap(other))
+  }
+}
+
 test "people with no name aren't merged by their address" {
   name = each("The Resident", "Postal Customer", "Our Neighbor", "Not Available")
   outcome = merged([
