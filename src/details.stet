@@ -76,7 +76,7 @@ table spelled_out(word: Str) -> Str? {
   else          => none
 }
 
-// Returns the address's words, with abbreviations spelled out.
+// Returns the address's words, with abbreviations spelled out and a gap in its postcode.
 pub fn normalize_address(text: Str) -> Text? {
   var parts = List<Text>()
   for word in words.split(words.fold(text).replace("#", " unit ")) {
@@ -89,7 +89,7 @@ pub fn normalize_address(text: Str) -> Text? {
     if part != "unit" or parts.last() != "unit" { parts.push(part) }  // As in "Apt #4".
   }
 
-  if parts.is_empty() { none } else { parts.join(" ") }
+  if parts.is_empty() { none } else { postcodes.join_with_gap(parts.map(part => part[..])) }
 }
 
 // A normalized address has no digits, or none but its postcode's.

@@ -47,11 +47,28 @@ pub fn set_aside(take parts: List<Str>) -> List<Str> {
   }
 
   shapes = parts.map(part => shape_of(part))
-  if (find_lettered(shapes) else find_numeric(parts, shapes)) is some((start, end)) {
-    parts.remove_range(start, end)
-  }
+  if find(parts, shapes) is some((start, end)) { parts.remove_range(start, end) }
 
   parts
+}
+
+// Joins the words, with a space between the postcode's two halves even if it was typed without one.
+pub fn join_with_gap(take parts: List<Str>) -> Text {
+  shapes = parts.map(part => shape_of(part))
+  if find(parts, shapes) is some((start, end)) and end == start + 1 and shapes[start] != "99999" {
+    code = parts[start]
+    first_size = if shapes[start] == "999999999" { 5 } else { shapes[start].size - 3 }
+    first = unicode.first_graphemes(code, first_size)
+    parts[start] = first
+    parts.insert(end, code[first.size..])
+  }
+
+  parts.join(" ")
+}
+
+// Returns where the postcode starts and ends.
+fn find(parts: [Str], shapes: [Text]) -> (Int, Int)? {
+  find_lettered(shapes) else find_numeric(parts, shapes)
 }
 
 // Writes each digit as 9 and each letter from a to z as a, so that "ls1" is "aa9".
