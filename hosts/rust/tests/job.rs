@@ -40,3 +40,19 @@ fn names_the_line_that_it_cannot_read() {
     let complaint = refusal("bad_rank", "sources.tsv", "name\trank\taddress_rank\ncrm\ttop\t1\n");
     assert!(complaint.ends_with("sources.tsv:2: \"top\" isn't a number\n"), "{complaint}");
 }
+
+#[cfg(unix)]
+#[test]
+fn an_argument_need_not_be_utf8() {
+    use std::{ffi::OsStr, os::unix::ffi::OsStrExt};
+
+    let latin1 = OsStr::from_bytes(b"M\xfcller");
+    for (args, complaint) in [
+        ([latin1, OsStr::new("1")], "records.tsv: No such file"),
+        ([OsStr::new("sample"), latin1], "isn't a calling code"),
+    ] {
+        let output = Command::new(env!("CARGO_BIN_EXE_import-job")).args(args).output().unwrap();
+        assert_eq!(output.status.code(), Some(1));
+        assert!(String::from_utf8(output.stderr).unwrap().contains(complaint));
+    }
+}
