@@ -4,11 +4,12 @@
 mod read;
 mod report;
 
-use std::{error::Error, io, path::Path, process::ExitCode};
+use std::{error::Error, ffi::OsString, io, path::Path, process::ExitCode};
 use stet_contacts::{merge, Options};
 
-fn run(folder: &Path, calling_code: Option<&String>) -> Result<(), Box<dyn Error>> {
+fn run(folder: &Path, calling_code: Option<&OsString>) -> Result<(), Box<dyn Error>> {
     let calling_code = calling_code
+        .map(|code| code.to_string_lossy())
         .map(|code| code.parse().map_err(|_| format!("{code:?} isn't a calling code")))
         .transpose()?;
     let options = Options { calling_code, ..Options::default() };
@@ -21,7 +22,7 @@ fn run(folder: &Path, calling_code: Option<&String>) -> Result<(), Box<dyn Error
 }
 
 fn main() -> ExitCode {
-    let args: Vec<String> = std::env::args().skip(1).collect();
+    let args: Vec<OsString> = std::env::args_os().skip(1).collect();
     if !(1..=2).contains(&args.len()) {
         eprintln!("usage: import-job FOLDER [CALLING_CODE]");
         return ExitCode::from(2);
