@@ -1,6 +1,6 @@
 //! Merges large lists whose right answer is known. Set CUSTOMERS to try another size.
 
-use std::time::Instant;
+use std::{sync::mpsc, thread, time::Duration, time::Instant};
 use stet_contacts::{merge, Options, Outcome, Record, Source};
 
 const GIVEN: [(&str, &str); 8] = [
@@ -99,4 +99,21 @@ fn any_number_of_copies_become_one_group() {
     let copy = |number| Record { id: format!("{number}"), ..customer(0) };
     let records: Vec<Record> = (0..customer_count()).map(copy).collect();
     assert_eq!(timed_merge(&records).groups.len(), 1);
+}
+
+/// Merges a record with its copy. The limit is far above linear time, and far below quadratic.
+fn merges_with_its_copy_in_time(record: Record) -> bool {
+    let records = [Record { id: "copy".into(), ..record.clone() }, record];
+    let (sender, receiver) = mpsc::channel();
+    thread::spawn(move || sender.send(timed_merge(&records).groups.len()));
+    receiver.recv_timeout(Duration::from_secs(30)) == Ok(1)
+}
+
+fn long_text() -> String {
+    (0..40_000).map(|number| format!("{}{} ", word(number), word(number / 10_000))).collect()
+}
+
+#[test]
+fn a_long_text_in_a_name_does_not_stall_the_job() {
+    assert!(merges_with_its_copy_in_time(Record { name: long_text(), ..customer(0) }));
 }
