@@ -117,3 +117,19 @@ fn long_text() -> String {
 fn a_long_text_in_a_name_does_not_stall_the_job() {
     assert!(merges_with_its_copy_in_time(Record { name: long_text(), ..customer(0) }));
 }
+
+#[test]
+fn no_word_that_is_read_specially_stalls_the_job_when_it_is_repeated() {
+    for piece in ["Mr ", "Mr & ", "Al & ", "Jr ", "M.D. ", "Al, ", "n/a ", "P O Box #", "LS1 4AB "]
+    {
+        let text = format!("{} Ann Lee", piece.repeat(300_000));
+        let record = Record {
+            name: text.clone(),
+            phone: text.clone(),
+            address: text.clone(),
+            birth_date: text,
+            ..customer(0)
+        };
+        assert!(merges_with_its_copy_in_time(record), "{piece:?} takes too long");
+    }
+}
