@@ -86,15 +86,17 @@ type Section = List<Text>
 fn remove_titles(edit sections: [Section]) -> (Text, Bool) {
   var title = "", has_unnamed_partner = false
   for edit section in sections {
-    while section.first() is some(word) and title_of(word) is some(found) {
+    var end = 0
+    while section.get(end) is some(word) and title_of(word) is some(found) {
       if not found.is_empty() { title = found }
-      section.remove(0)
-      if section is ["and", _, ..] {
+      end += 1
+      if section[end..] is ["and", _, ..] {
         has_unnamed_partner = true
-        section.remove(0)
+        end += 1
       }
     }
 
+    section.remove_range(0, end)
     if section.has("and") { break }
   }
 
@@ -302,7 +304,11 @@ fn middle_names_clash(a: Name, b: Name) -> Bool {
 }
 
 fn has_extra(names: [Text], others: [Text]) -> Bool {
-  names.any(name => others.all(other => compare_given(name, other) is :lookalike | :different))
+  // Words that both have are set aside first, or a long text in a name would take quadratic time.
+  exact = Set.of(others)
+  names
+    .filter(name => not exact.has(name))
+    .any(name => others.all(other => compare_given(name, other) is :lookalike | :different))
 }
 
 fn compare_words(a: Name, b: Name) -> Agreement {
