@@ -829,6 +829,52 @@ test "a home is the same with and without the gap in its postcode" {
   expect namesakes_at("{home}-1234", "{home}1234") == one_person
 }
 
+// The pieces that reading a field treats specially, and some that take several bytes.
+const pieces = [
+  " ",
+  ",",
+  "&",
+  " and ",
+  " Mr ",
+  " Jr ",
+  " M.D. ",
+  "MD",
+  "Ann",
+  "n/a",
+  "山",
+  "\u{301}",
+  "٤٥٤٠٢",
+  "1234",
+  "45402",
+  "LS1",
+  "4AB",
+  " Box ",
+  "#",
+  "x",
+  "+",
+  "<",
+  "@",
+  ".",
+  "1980-03-14",
+  "T",
+]
+
+test "a record with any text in its fields is merged with its copy" (
+  drawn: [u8; 8],
+  size: u8,
+  text: Text,
+) {
+  pieced = drawn.first_items(size % 9).map(at => pieces[at % pieces.size]).join("")
+  for typed in [pieced, text, pieced + text] {
+    records = ["a", "b"].map(id => Record {
+      ..person(id, typed, "ann@example.com", typed, typed),
+      birth_date: typed,
+    })
+
+    expect merged(records + [person("c", "", typed)]).groups[0].members[..2] == ["a", "b"]
+  }
+}
+
 test "the limits that README.md gives" {
   for town in ["Sydney NSW 2000", "Leeds LS1", "Dayton OH45402", "10115 Berlin"] {
     expect namesakes_at(town, town) == one_person
