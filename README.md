@@ -79,7 +79,10 @@ Each field that both records have is normalized, compared and given points:
   longer gets them compared. Both are reported in `warnings`, along with placeholders such as "n/a"
   and values that can't be read.
 
-A million made-up records take 15 to 25 seconds and 2.5 GB, including the caller's copy.
+A million made-up records take 20 to 30 seconds and 2.5 GB, including the caller's copy. Namesakes
+with just a town cost far more, since every two are a doubt: 10,000 records, 200 to a name, give a
+million doubts and take 1.2 GB. Lower `max_namesakes` for such a list. Forming a group takes time
+with the square of the different names in it, about 10 seconds for 4,000.
 
 ## Limits of reading names and addresses
 The rules, which NOTES.md lists, are simple ones. Nicknames, titles and street abbreviations are
@@ -102,8 +105,12 @@ English.
   "Box" aren't.
 
 ## What's proved
-These hold of `merge`, for every call that returns. The proofs take two jobs as given, which are
-only tested: normalizing a field's text, and saying how alike two values are.
+These hold of `merge`, for every call that returns. The proofs take these jobs as given, and they're
+only tested:
+- normalizing a field's text, and saying how alike two values are
+- saying which names are full, so that "R. Smith" isn't
+- not taking a real value for a placeholder, or a street address for a town. Code that threw away
+  every e-mail address would still meet the claims on finding duplicates.
 
 **Groups**
 - Every input record is in exactly one group, once, and groups hold nothing else.
@@ -151,7 +158,8 @@ only tested: normalizing a field's text, and saying how alike two values are.
   spaces), are only tested.
 
 **Input** is refused exactly when an id or a source is listed twice, a record's source has no rank,
-or a known-different pair doesn't name two of the records.
+or a known-different pair doesn't name two of the records. Which of those the error names is only
+tested, and a value that's out of range is refused before `merge` starts.
 
 The compiler also checks that `merge` reaches no file, network or clock.
 

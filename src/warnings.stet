@@ -10,7 +10,8 @@ pub type Issue =
   | placeholder
   // More than `Options.max_sharing` records have it, so it's little or no evidence.
   | too_common
-  // More than `Options.max_namesakes` records have the name, so they weren't all compared.
+  // More than `Options.max_namesakes` records have the name, or part of it with one birth date or
+  // house number, so they weren't all compared.
   | many_namesakes
 
 // `record` is an id.
