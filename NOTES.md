@@ -3,7 +3,28 @@
 ## Open questions
 - **Should "10115 Berlin" count as a street address?** A number that begins an address is never its
   postcode, so that "12345 Broadway" is a home. So a town that follows its postcode, with nothing
-  before them, passes for a home too, and two namesakes there are merged in spite of rule 8.
+  before them, passes for a home too, and two namesakes there are merged in spite of rule 8. So are
+  those in "Sydney NSW 2000". The alternative is to take a leading five-digit number, or a last
+  four-digit one, for the postcode, which would send "12345 Broadway" to review.
+- **Should an address that lacks words in its middle be partial?** One name at "12 Elm St, Dayton"
+  and at "12 Elm St Apt 4, Dayton" is neither merged nor reviewed. If they were partial, it would be
+  reviewed, or merged if the birth dates were the same too.
+- **Should more ways of naming a spouse be recognized?** At one address, "Robert Smith" is merged
+  with "Mrs Robert Smith", "Robert/Mary Smith" and "Robert + Mary Smith", and "Mrs De Luca" with "Dr
+  De Luca". Telling them apart takes more marks of a couple, and lists of men's names and of words
+  such as "De".
+- **Should the caller be able to add placeholders?** "Pet Owner" at one address merges strangers, and
+  so can no@email.com, until it's too common. No fixed list will have them all.
+- **Should other forms of birth date be read?** A father and son with one name and address are merged
+  in spite of "11/20/1952" and "03/14/1980", with only a warning. The years alone could tell them
+  apart, or each source could give its order.
+- **Should many namesakes in one town all be reviewed?** 200 of them give 19,900 doubts. The
+  alternative is a warning in place of those, as there is for 201.
+- **Should copies in known-different pairs count toward the limits?** If each of a customer's 26
+  identical records is known to differ from someone else's, her e-mail address is too common, and
+  they stay 26 groups, with warnings. The alternative is to count them once, and compare every two.
+- **Should a doubtful pair be found by its birth date alone?** It's missed today. Finding it means
+  comparing everyone who was born on one day.
 
 ## Rules that must always hold
 1. No customer is lost or counted twice: every input record is in exactly one group.
@@ -50,8 +71,8 @@
 - A typo is one added, dropped, replaced or swapped character, in a word of four or more, and never
   in the digits of an address or a mailbox. In a given name, only a swap or a doubled letter counts
   in full. The same goes for the last word of a name that seems to be written family name first.
-- A birth date has to have its year first. One wrong digit, a swap of two, or a swap of the day and
-  month counts neither for a match nor against it.
+- A birth date has to have its year first. One wrong digit, a swap of two that stand together, or a
+  swap of the day and month counts neither for a match nor against it.
 - An address is only a street address if it has a digit and a letter besides its postcode. Any other
   is partial at best, and incomplete. Postcodes still count in telling two addresses apart.
 - A postcode is the last full British or Canadian one, with or without its space. Or else it's the
@@ -71,4 +92,5 @@
 - `max_namesakes` also limits the records that have one given or family name together with one birth
   date, or with the same digits in their addresses. Those get a `many_namesakes` warning too.
 - An exact copy of a record is only compared with that record, and isn't counted toward
-  `max_sharing` or `max_namesakes`, unless either is in a known-different pair.
+  `max_sharing` or `max_namesakes`, unless either is in a known-different pair. A copy is exact once
+  it's normalized, and its placeholders and unreadable values are left out.

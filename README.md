@@ -84,25 +84,32 @@ with just a town cost far more, since every two are a doubt: 10,000 records, 200
 million doubts and take 1.2 GB. Lower `max_namesakes` for such a list. Forming a group takes time
 with the square of the different names in it, about 10 seconds for 4,000.
 
-## Limits of reading names and addresses
+## Limits of reading the fields
 The rules, which NOTES.md lists, are simple ones. Nicknames, titles and street abbreviations are
 English.
 - **A town with its postcode isn't a home,** but only British, Canadian and five-digit postcodes are
   recognized, as words of their own, and a five-digit one not at the start. So "Sydney NSW 2000",
   "Leeds LS1", "Dayton OH45402" and "10115 Berlin" pass for homes, and namesakes there are merged.
   The other way round, a five-digit house number is taken for the postcode in "Elm Road 12345". A
-  house with a name and no number is partial, like a town.
+  house with a name and no number is partial, like a town, and a bare "Apt 4" passes for a home.
+- **A shorter address is partial** only if it's the start of the longer one. With a unit or a state
+  missing from the middle, the two are different.
+- **Any two words pass for a full name,** so "Mrs De Luca" matches "Dr De Luca". A title only tells
+  two names apart if both have one, so "Mrs Robert Smith" matches "Robert Smith".
 - **A stand-in name is no evidence,** but only if it's made of listed words. "Pet Owner" and "NULL
   Smith" pass for full names, and a real person called just "Guest" for a placeholder.
 - **MD, PhD, Esq, DDS, CPA and RN are ignored** after a name, but others, such as MBA, are read as
-  part of it. Initials that spell one of the six are lost after two other words, as in "van Berg,
-  M.D."
+  part of it, which makes "R. Smith, MBA" a full name. Initials that spell one of the six are lost
+  after two other words, as in "van Berg, M.D."
 - **A couple is partial against each partner that it names.** "Mr & Mrs Robert Smith" doesn't name
   Mary Smith, so they're different. So are "Robert & Mary Smith" and "Mary & Robert Smith". Partners
   who share an e-mail address are still merged by that, unless their names or birth dates
-  contradict.
+  contradict. Only "and" or "&" marks a couple, so "Robert/Mary Smith" is taken for Robert.
 - **"P.O. Box", "P O Box", "Post Office Box" and "PO Box" are the same,** but "POB" and a plain
   "Box" aren't.
+- **A phone's country follows "+" or "00",** and not America's "011".
+- **A birth date needs its year first, and separators.** "03/14/1980" and "19800314" get a warning,
+  and don't tell a father from his son.
 
 ## What's proved
 These hold of `merge`, for every call that returns. The proofs take these jobs as given, and they're

@@ -890,4 +890,25 @@ test "the limits that README.md gives" {
   expect at_home("Robert Smith, MBA", "Robert Smith") == "apart"
   expect at_home("Mr & Mrs Robert Smith", "Mary Smith") == "apart"
   expect at_home("Robert & Mary Smith", "Mary & Robert Smith") == "apart"
+  expect at_home("Robert/Mary Smith", "Robert Smith") == one_person
+  expect at_home("Mrs Robert Smith", "Robert Smith") == one_person
+  expect at_home("Mrs De Luca", "Dr De Luca") == one_person
+  expect at_home("R. Smith, MBA", "Rachel Smith, MBA") == one_person
+
+  for other in ["12 Elm St Apt 4, Dayton, OH 45402", "12 Elm St, Dayton 45402"] {
+    expect namesakes_at(home, other) == "apart"
+  }
+
+  expect namesakes_at("Apt 4", "Apt 4") == one_person
+  expect fate(
+    person("a", "Ann Lee", phone: "011 44 20 7946 0958"),
+    person("b", "Ann Lee", phone: "+44 20 7946 0958"),
+  ) == "apart"
+
+  for (son, father) in [("03/14/1980", "11/20/1952"), ("19800314", "19521120")] {
+    expect fate(
+      Record { ..person("a", "Robert Smith", address: home), birth_date: son },
+      Record { ..person("b", "Robert Smith", address: home), birth_date: father },
+    ) == one_person
+  }
 }
