@@ -13,11 +13,11 @@
   with "Mrs Robert Smith", "Robert/Mary Smith" and "Robert + Mary Smith", and "Mrs De Luca" with "Dr
   De Luca". Telling them apart takes more marks of a couple, and lists of men's names and of words
   such as "De".
-- **Should the caller be able to add placeholders?** "Pet Owner" at one address merges strangers, and
-  so can no@email.com, until it's too common. No fixed list will have them all.
-- **Should other forms of birth date be read?** A father and son with one name and address are merged
-  in spite of "11/20/1952" and "03/14/1980", with only a warning. The years alone could tell them
-  apart, or each source could give its order.
+- **Should the caller be able to add placeholders?** "Pet Owner" at one address merges strangers,
+  and so can no@email.com, until it's too common. No fixed list will have them all.
+- **Should other forms of birth date be read?** A father and son with one name and address are
+  merged in spite of "11/20/1952" and "03/14/1980", with only a warning. The years alone could tell
+  them apart, or each source could give its order.
 - **Should many namesakes in one town all be reviewed?** 200 of them give 19,900 doubts. The
   alternative is a warning in place of those, as there is for 201.
 - **Should copies in known-different pairs count toward the limits?** If each of a customer's 26
@@ -86,9 +86,9 @@
 - A record with no `updated` is the oldest. The library has no clock, so a future date is the
   newest.
 - A known-different pair is never returned as a doubt, and nor is a weak match between their groups.
-- A doubtful pair may be missed if no field of it is spelled exactly alike. A birth date doesn't count
-  for that, and nor does a value that has a warning. A pair that would merge is only missed if its
-  name has a `many_namesakes` warning.
+- A doubtful pair may be missed if no field of it is spelled exactly alike. A birth date doesn't
+  count for that, and nor does a value that has a warning. A pair that would merge is only missed if
+  its name has a `many_namesakes` warning.
 - `max_namesakes` also limits the records that have one given or family name together with one birth
   date, or with the same digits in their addresses. Those get a `many_namesakes` warning too.
 - An exact copy of a record is only compared with that record, and isn't counted toward
