@@ -912,3 +912,31 @@ test "the limits that README.md gives" {
     ) == one_person
   }
 }
+
+// Says what becomes of two records, followed by any warnings.
+fn full_fate(a: Record, b: Record) -> Text { ([fate(a, b)] + merged([a, b]).warned()).join("; ") }
+
+fn robert(id: Str, birth_date: Str = "", address: Str = home) -> Record {
+  Record { ..person(id, "Robert Smith"), address, birth_date }
+}
+
+fn roberts_born(a: Str, b: Str) -> Text { full_fate(robert("a", a), robert("b", b)) }
+
+test "a father and son are told apart by birth dates whose years come last" {
+  outcome = merged([robert("a", "11/20/1952"), robert("b", "03/14/1980")])
+  expect outcome.summary() == "a | b" and outcome.warnings.is_empty()
+  expect outcome.doubted() == [("a b", :contradicted(Pair { left: "a", right: "b" }))]
+  expect outcome.doubts[0].pair.score == 65
+}
+
+test "a birth date whose year comes last is like any other" {
+  expect roberts_born("1980-03-14", each("3/14/1980", "14.03.1980", "03/14/1980 00:00:00"))
+    == "merged at 105: name same, address same, birth_date same"
+  expect roberts_born("1980-03-14", "01/01/1900") == "{one_person}; b birth_date placeholder"
+  expect roberts_born("1980-04-03", "03/04/1980") == one_person
+}
+
+test "other forms of birth date are unreadable" {
+  typed = each("3/14/80", "02/30/1980", "13/13/1980", "14 Mar 1980", "March 14, 1980", "03141980")
+  expect roberts_born("1980-03-14", typed) == "{one_person}; b birth_date unreadable"
+}
