@@ -1,4 +1,5 @@
 import random
+import time
 import ./src/evidence { Evidence, Match }
 import ./src/input { Field }
 import ./src/plain
@@ -939,4 +940,34 @@ test "a birth date whose year comes last is like any other" {
 test "other forms of birth date are unreadable" {
   typed = each("3/14/80", "02/30/1980", "13/13/1980", "14 Mar 1980", "March 14, 1980", "03141980")
   expect roberts_born("1980-03-14", typed) == "{one_person}; b birth_date unreadable"
+}
+
+type DateOrder = year_first | month_first | day_first
+data DateStyle { order: DateOrder, is_padded: Bool, separator: u8, ending: u8 }
+
+// A day that could be a month is never written first.
+fn DateStyle.write(self, date: time.Date) -> Text {
+  width = if @is_padded { 2 } else { 1 }
+  (year, month, day) = (date.year.zero_pad(4), date.month.zero_pad(width), date.day.zero_pad(width))
+  numbers = match @order {
+    :year_first => [year, month, day]
+    :day_first if date.day > 12 => [day, month, year]
+    :day_first | :month_first => [month, day, year]
+  }
+
+  numbers.join(["-", "/", ".", " "][@separator % 4])
+    + ["", " 00:00:00", "T08:30:00Z", " 1:05 PM EST"][@ending % 4]
+}
+
+test "how two birth dates are written never changes what becomes of their records" (
+  date: time.Date,
+  drawn: time.Date,
+  styles: (DateStyle, DateStyle),
+) {
+  fixed = ["0001-01-01", "1900-01-01", "9999-12-31", "1980-12-01", "1980-01-13", "2000-02-29"]
+  for other in fixed.filter_map(text => time.Date.parse(text)) + [date, drawn] {
+    typed = styles.1.write(other)
+    expect roberts_born(styles.0.write(date), typed) == roberts_born(date.text(), other.text())
+    expect roberts_born(other.text(), typed) == roberts_born(other.text(), other.text())
+  }
 }
