@@ -15,9 +15,6 @@
   such as "De".
 - **Should the caller be able to add placeholders?** "Pet Owner" at one address merges strangers,
   and so can no@email.com, until it's too common. No fixed list will have them all.
-- **Should other forms of birth date be read?** A father and son with one name and address are
-  merged in spite of "11/20/1952" and "03/14/1980", with only a warning. The years alone could tell
-  them apart, or each source could give its order.
 - **Should many namesakes in one town all be reviewed?** 200 of them give 19,900 doubts. The
   alternative is a warning in place of those, as there is for 201.
 - **Should copies in known-different pairs count toward the limits?** If each of a customer's 26
@@ -37,6 +34,8 @@
 8. A name with only a town and a postcode, as defined below, never merges two records.
 9. Records that share only an address and a stand-in name, as defined below, are never merged.
 10. A couple's record never brings its two partners into one group.
+11. Two records whose birth dates contradict never share a group, whether the year is written first
+    or last.
 
 ## Other rules that a user would notice
 - A full name with a street address is enough to merge. So a parent and child with one name and one
@@ -71,8 +70,11 @@
 - A typo is one added, dropped, replaced or swapped character, in a word of four or more, and never
   in the digits of an address or a mailbox. In a given name, only a swap or a doubled letter counts
   in full. The same goes for the last word of a name that seems to be written family name first.
-- A birth date has to have its year first. One wrong digit, a swap of two that stand together, or a
-  swap of the day and month counts neither for a match nor against it.
+- A birth date is three numbers with separators, and may have a time after it. Its year has four
+  digits, and comes first or last. The month comes before the day, unless the year is last and the
+  first number is over 12. Any other date, or an impossible one, is unreadable.
+- In a birth date, one wrong digit, a swap of two that stand together, or a swap of the day and
+  month counts neither for a match nor against it.
 - An address is only a street address if it has a digit and a letter besides its postcode. Any other
   is partial at best, and incomplete. Postcodes still count in telling two addresses apart.
 - A postcode is the last full British or Canadian one, with or without its space. Or else it's the

@@ -108,8 +108,10 @@ English.
 - **"P.O. Box", "P O Box", "Post Office Box" and "PO Box" are the same,** but "POB" and a plain
   "Box" aren't.
 - **A phone's country follows "+" or "00",** and not America's "011".
-- **A birth date needs its year first, and separators.** "03/14/1980" and "19800314" get a warning,
-  and don't tell a father from his son.
+- **A birth date whose year comes last is read month first,** unless its first number is over 12. So
+  "04/03/1980" is April 3, even in a list that writes the day first, and contradicts "14/03/1980".
+- **A birth date needs a four-digit year, a month in digits, and separators.** "3/14/80", "14 Mar
+  1980" and "19800314" get a warning, and don't tell a father from his son.
 
 ## What's proved
 These hold of `merge`, for every call that returns. The proofs take these jobs as given, and they're

@@ -906,12 +906,15 @@ test "the limits that README.md gives" {
     person("b", "Ann Lee", phone: "+44 20 7946 0958"),
   ) == "apart"
 
-  for (son, father) in [("03/14/1980", "11/20/1952"), ("19800314", "19521120")] {
+  for (son, father) in [("03/14/80", "11/20/52"), ("19800314", "19521120")] {
     expect fate(
       Record { ..person("a", "Robert Smith", address: home), birth_date: son },
       Record { ..person("b", "Robert Smith", address: home), birth_date: father },
     ) == one_person
   }
+
+  expect roberts_born("04/03/1980", "1980-04-03").starts_with("merged at 105")
+  expect roberts_born("04/03/1980", "14/03/1980").starts_with("contradicted")
 }
 
 // Says what becomes of two records, followed by any warnings.

@@ -130,13 +130,16 @@ pub fn compare_addresses(a: Str, b: Str) -> Agreement {
   if is_street_address(a) and is_street_address(b) { :typo } else { :partial }
 }
 
-// The year has to come first, since 03/04/1980 is in March in one country and in April in another.
+// The year has four digits, and comes first or last. The month comes before the day, unless the
+// date starts with a day that's over 12.
 pub fn normalize_birth_date(text: Str) -> time.Date? {
   // A database may add a time, after a T or a space.
   parts = words.split(words.fold(text).cut('t').0)
-  [year, month, day, ..] = parts else return none
-  if year.size != 4 { return none }
-  time.Date.of(try year.to_int(), try month.to_int(), try day.to_int())
+  [first, second, third, ..] = parts else return none
+  (a, b, c) = (try first.to_int(), try second.to_int(), try third.to_int())
+  if first.size == 4 { return time.Date.of(a, b, c) }
+  if third.size != 4 { return none }
+  if a > 12 { time.Date.of(c, b, a) } else { time.Date.of(c, a, b) }
 }
 
 pub fn compare_birth_dates(a: time.Date, b: time.Date) -> Agreement {

@@ -67,7 +67,8 @@ test "birth dates" {
   expect normalize_birth_date(each("1980-03-04", "1980/3/4", " 1980.03.04")) == born("1980-03-04")
   expect normalize_birth_date(each("1980-03-04T00:00:00Z", "1980-03-04 00:00"))
     == born("1980-03-04")
-  expect normalize_birth_date(each("03/04/1980", "80-03-04", "1981-02-29", "1980")) is none
+  expect normalize_birth_date("03/04/1980") == born("1980-03-04")
+  expect normalize_birth_date(each("80-03-04", "1981-02-29", "1980")) is none
 }
 
 test "a birth date may have a wrong digit, or its day and month swapped" {

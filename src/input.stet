@@ -20,7 +20,7 @@ pub data Record {
   phone: Text = "",
   // The whole postal address. It's one field so that two addresses are never mixed.
   address: Text = "",
-  // The year comes first, as in "1980-03-14".
+  // As in "1980-03-14" or "03/14/1980". The day is only read first if it's over 12.
   birth_date: Text = "",
 }
 
