@@ -974,3 +974,26 @@ test "how two birth dates are written never changes what becomes of their record
     expect roberts_born(other.text(), typed) == roberts_born(other.text(), other.text())
   }
 }
+
+fn roberts_at(a: Str, b: Str, birth_date: Str = "") -> Text {
+  full_fate(robert("a", birth_date, a), robert("b", birth_date, b))
+}
+
+const in_one_town = "too_weak at 60: name same, address partial"
+
+test "namesakes at a lone number with no street word are left for review" {
+  town = each("10115 Berlin", "Sydney NSW 2000", "45402, USA", "45402-1234, USA", "1600 Broadway")
+  expect roberts_at(town, town) == in_one_town
+}
+
+test "a street word or a second number makes it a home" {
+  address = each(
+    "12345 Elm St",
+    "1600 Elm Pkwy",
+    "PO Box 2000",
+    "1600 Broadway, New York, NY 10019",
+    "Hauptstraße 5, 10115 Berlin",
+  )
+
+  expect roberts_at(address, address) == one_person
+}
