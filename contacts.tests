@@ -997,3 +997,28 @@ test "a street word or a second number makes it a home" {
 
   expect roberts_at(address, address) == one_person
 }
+
+const street_words = """
+  Street St. Str Road Rd Avenue Ave Av Boulevard Blvd Drive Dr Lane Ln Court Ct Place Pl Square Sq
+  Highway Hwy Unit Apt Apartment Flat Suite Ste # Way Parkway Pkwy Circle Cir Terrace Trail Box
+  """
+
+test "any number that may be a postcode needs a street word, and no other does" (
+  digits: [Digit; 12],
+) {
+  for pattern in ["9999", "99999", "99999-9999", "99999 9999", "999999999"] {
+    number = fill(pattern, digits, [])
+    for town in ["{number} Broadway", "Streetly {number}", "CH-{number} Boxberg, Switzerland"] {
+      expect roberts_at(town, town) == in_one_town
+    }
+
+    for word in street_words.words() {
+      expect roberts_at("{number} Elm {word}", "{number} Elm {word}") == one_person
+    }
+  }
+
+  for pattern in ["9", "999", "999999", "9999A", "9999-9999", "9999 99999", "99999 A 9999"] {
+    house = "{fill(pattern, digits, ['B'; 12])} Broadway"
+    expect roberts_at(house, house) == one_person
+  }
+}

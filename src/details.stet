@@ -92,10 +92,21 @@ pub fn normalize_address(text: Str) -> Text? {
   if parts.is_empty() { none } else { postcodes.join_with_gap(parts.map(part => part[..])) }
 }
 
-// A normalized address has no digits, or none but its postcode's.
+// A normalized address has no digits, none but its postcode's, or a lone number and no street word.
 pub spec fn is_just_a_town(address: Str) -> Bool {
   spec parts = address.words().list()
-  (every part in parts { not postcodes.has_digit(part) }) or postcodes.have_only_a_postcode(parts)
+  (every part in parts { not postcodes.has_digit(part) })
+    or postcodes.have_only_a_postcode(parts)
+    or (postcodes.have_only_a_lone_number(parts) and have_no_street_word(parts))
+}
+
+// This has its own list, so that a word that's added to the code's breaks the proof.
+spec fn have_no_street_word(parts: [Str]) -> Bool {
+  every part in parts {
+    part is not "street" | "road" | "avenue" | "boulevard" | "drive" | "lane" | "court" | "place"
+      | "square" | "highway" | "unit" | "way" | "parkway" | "pkwy" | "circle" | "cir" | "terrace"
+      | "trail" | "box"
+  }
 }
 
 // Returns whether a normalized address could be one home's, and not just a town and a postcode.

@@ -16,6 +16,21 @@ spec fn is_only_postcode(parts: [Str], start: Int, end: Int) -> Bool {
     and every at, part in parts { start <= at < end or not has_digit(part) }
 }
 
+// The only digits in these words are one number of four or five digits, or one ZIP+4.
+pub spec fn have_only_a_lone_number(parts: [Str]) -> Bool {
+  opaque
+  any start in 0..parts.size {
+    any end in start + 1..=parts.size { is_lone_number(parts, start, end) }
+  }
+}
+
+spec fn is_lone_number(parts: [Str], start: Int, end: Int) -> Bool {
+  spec shapes = parts.map(part => outline(part))
+  0 <= start < end <= parts.size
+    and (shapes[start..end] is ["9999"] or is_numeric(shapes[start..end]))
+    and every at, part in parts { start <= at < end or not has_digit(part) }
+}
+
 // This repeats the shapes below, so that one that's dropped from there breaks the proof.
 spec fn is_postcode(shapes: [[u8]], before: [Str]) -> Bool {
   is_lettered(shapes)
