@@ -1,11 +1,6 @@
 # Notes
 
 ## Open questions
-- **Should "10115 Berlin" count as a street address?** A number that begins an address is never its
-  postcode, so that "12345 Broadway" is a home. So a town that follows its postcode, with nothing
-  before them, passes for a home too, and two namesakes there are merged in spite of rule 8. So are
-  those in "Sydney NSW 2000". The alternative is to take a leading five-digit number, or a last
-  four-digit one, for the postcode, which would send "12345 Broadway" to review.
 - **Should an address that lacks words in its middle be partial?** One name at "12 Elm St, Dayton"
   and at "12 Elm St Apt 4, Dayton" is neither merged nor reviewed. If they were partial, it would be
   reviewed, or merged if the birth dates were the same too.
@@ -77,6 +72,10 @@
   month counts neither for a match nor against it.
 - An address is only a street address if it has a digit and a letter besides its postcode. Any other
   is partial at best, and incomplete. Postcodes still count in telling two addresses apart.
+- If an address's only digits are one number of four or five digits, or one ZIP+4, hyphen or not,
+  standing apart from its words, it's a town unless it has a street word. Those are street, road,
+  avenue, boulevard, drive, lane, court, place, square, highway and unit, in any spelling that's
+  read as them, and way, parkway, pkwy, circle, cir, terrace, trail and box.
 - A postcode is the last full British or Canadian one, with or without its space. Or else it's the
   last number of five digits, with any four-digit extension, hyphen or not, unless that number
   begins the address or follows "Box" or "Box #".

@@ -88,10 +88,13 @@ with the square of the different names in it, about 10 seconds for 4,000.
 The rules, which NOTES.md lists, are simple ones. Nicknames, titles and street abbreviations are
 English.
 - **A town with its postcode isn't a home,** but only British, Canadian and five-digit postcodes are
-  recognized, as words of their own, and a five-digit one not at the start. So "Sydney NSW 2000",
-  "Leeds LS1", "Dayton OH45402" and "10115 Berlin" pass for homes, and namesakes there are merged.
-  The other way round, a five-digit house number is taken for the postcode in "Elm Road 12345". A
-  house with a name and no number is partial, like a town, and a bare "Apt 4" passes for a home.
+  recognized, as words of their own. So "Leeds LS1", "Dayton OH45402" and "Mumbai 400001" pass for
+  homes, and namesakes there are merged. The other way round, a five-digit house number is taken for
+  the postcode in "Elm Road 12345". A house with a name and no number is partial, like a town, and a
+  bare "Apt 4" passes for a home.
+- **A lone number of four or five digits, or a lone ZIP+4, needs a street word** to make a home. So
+  "10115 Berlin" and "Sydney NSW 2000" are towns, but a bare "1600 Broadway" goes to review too, and
+  "St Kilda VIC 3182" passes for a home.
 - **A shorter address is partial** only if it's the start of the longer one. With a unit or a state
   missing from the middle, the two are different.
 - **Any two words pass for a full name,** so "Mrs De Luca" matches "Dr De Luca". A title only tells
@@ -139,7 +142,8 @@ only tested:
 - Neither of those names is made of stand-in words alone. Other placeholders, and a stand-in with a
   title, are only tested.
 - Neither of those street addresses, once it's normalized, is a town with no number but its
-  postcode. That covers the postcodes that NOTES.md defines, with the limits above.
+  postcode, or has a lone number of four or five digits or a lone ZIP+4, and no street word. That
+  covers the postcodes and street words that NOTES.md defines, with the limits above.
 
 **Finding duplicates**
 - A record is only set aside as a copy if its normalized fields are its original's, and those two

@@ -877,11 +877,11 @@ test "a record with any text in its fields is merged with its copy" (
 }
 
 test "the limits that README.md gives" {
-  for town in ["Sydney NSW 2000", "Leeds LS1", "Dayton OH45402", "10115 Berlin"] {
+  for town in ["St Kilda VIC 3182", "Leeds LS1", "Dayton OH45402", "Mumbai 400001"] {
     expect namesakes_at(town, town) == one_person
   }
 
-  for house in ["Elm Road 12345", "Rose Cottage, Leeds LS1 4AB"] {
+  for house in ["1600 Broadway", "Elm Road 12345", "Rose Cottage, Leeds LS1 4AB"] {
     expect namesakes_at(house, house) == "too_weak at 60: name same, address partial"
   }
 

@@ -109,11 +109,21 @@ spec fn have_no_street_word(parts: [Str]) -> Bool {
   }
 }
 
+fn is_street_word(word: Str) -> Bool {
+  word is "street" | "road" | "avenue" | "boulevard" | "drive" | "lane" | "court" | "place"
+    | "square" | "highway" | "unit" | "way" | "parkway" | "pkwy" | "circle" | "cir" | "terrace"
+    | "trail" | "box"
+}
+
 // Returns whether a normalized address could be one home's, and not just a town and a postcode.
 pub fn is_street_address(address: Str) -> Bool {
   claim if is_just_a_town(address) { not result }
 
-  parts = postcodes.set_aside(address.words().list())
+  all_parts = address.words().list()
+  has_street_word = all_parts.any(part => is_street_word(part))
+  if not has_street_word and postcodes.has_only_an_ambiguous_number(all_parts) { return false }
+
+  parts = postcodes.set_aside(all_parts)
   parts.any(part => part.chars.any(unicode.is_digit))
     and parts.any(part => part.chars.any(unicode.is_letter))
 }

@@ -67,6 +67,16 @@ pub fn set_aside(take parts: List<Str>) -> List<Str> {
   parts
 }
 
+// Returns whether the only digits are one number that may be a postcode, or may be a house's.
+pub fn has_only_an_ambiguous_number(parts: [Str]) -> Bool {
+  claim if have_only_a_lone_number(parts) { result }
+
+  start = parts.find_where(part => part.chars.any(unicode.is_digit)) else return false
+  last = parts.find_last_where(part => part.chars.any(unicode.is_digit)) else return false
+  parts[start..=last].map(part => shape_of(part)) is ["9999" | "99999" | "999999999"]
+    | ["99999", "9999"]
+}
+
 // Joins the words, with a space between the postcode's two halves even if it was typed without one.
 pub fn join_with_gap(take parts: List<Str>) -> Text {
   shapes = parts.map(part => shape_of(part))
