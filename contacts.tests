@@ -1022,3 +1022,21 @@ test "any number that may be a postcode needs a street word, and no other does" 
     expect roberts_at(house, house) == one_person
   }
 }
+
+test "an address that lacks a part is partial" {
+  other = each(
+    "12 Elm St Apt 4, Dayton, OH 45402",
+    "Flat 4, 12 Elm St, Dayton, OH 45402",
+    "12 Elm Street, 45402",
+    "Dayton, OH 45402",
+  )
+
+  expect roberts_at(home, other) == in_one_town
+  expect roberts_at(home, other, "1980-03-14")
+    == "merged at 80: name same, address partial, birth_date same"
+}
+
+test "another unit, or a part with no digit, isn't partial" {
+  expect roberts_at("12 Elm St Apt 4, Dayton", "12 Elm St Apt 5, Dayton") == "apart"
+  expect roberts_at(home, "Dayton") == "apart"
+}
