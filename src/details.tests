@@ -114,3 +114,31 @@ test "two boxes are the same exactly if their numbers are" (
     }
   }
 }
+
+// Lists all that's left of an address when any of its words are dropped.
+fn remnants(address: Str) -> List<Text> {
+  var found: List<Text> = [""]
+  for word in address.words() { found.append(found.map(start => "{start} {word}")) }
+  found.map(remnant => "{remnant.trim()}")
+}
+
+fn is_shortened(address: Str, whole: Str) -> Bool {
+  has_digit = not words.digits(address).is_empty()
+  whole.starts_with("{address} ") or (has_digit and remnants(whole).has(address))
+}
+
+test "two addresses are partial exactly if one is the other shortened, for all of up to four words" {
+  vocabulary: List<Text> = ["1", "12", "elm", "oak"]
+  var all = copy vocabulary, longest = copy vocabulary
+  for _ in 2..=4 {
+    longest = longest.flat_map(start => vocabulary.map(word => "{start} {word}"))
+    all.extend(longest)
+  }
+
+  for at, a in all {
+    for b in all[..at] {
+      is_partial = is_shortened(a, b) or is_shortened(b, a)
+      expect addresses(a, b) == if is_partial { :partial } else { :different }
+    }
+  }
+}

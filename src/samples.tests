@@ -40,6 +40,7 @@ table SampleAddress | text: Str {
   home              | "12 Maple St"
   typo              | "12 Mapel Street"
   longer            | "12 Maple St, Springfield"
+  with_unit         | "12 Maple St Apt 4, Springfield, IL 62704"
   previous          | "9 Oak Rd"
   town              | "Springfield"
   postcode          | "Springfield, IL 62704"
