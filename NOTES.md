@@ -1,9 +1,6 @@
 # Notes
 
 ## Open questions
-- **Should an address that lacks words in its middle be partial?** One name at "12 Elm St, Dayton"
-  and at "12 Elm St Apt 4, Dayton" is neither merged nor reviewed. If they were partial, it would be
-  reviewed, or merged if the birth dates were the same too.
 - **Should more ways of naming a spouse be recognized?** At one address, "Robert Smith" is merged
   with "Mrs Robert Smith", "Robert/Mary Smith" and "Robert + Mary Smith", and "Mrs De Luca" with "Dr
   De Luca". Telling them apart takes more marks of a couple, and lists of men's names and of words
@@ -31,6 +28,7 @@
 10. A couple's record never brings its two partners into one group.
 11. Two records whose birth dates contradict never share a group, whether the year is written first
     or last.
+12. A name with only a partial address never merges two records.
 
 ## Other rules that a user would notice
 - A full name with a street address is enough to merge. So a parent and child with one name and one
@@ -79,6 +77,8 @@
 - A postcode is the last full British or Canadian one, with or without its space. Or else it's the
   last number of five digits, with any four-digit extension, hyphen or not, unless that number
   begins the address or follows "Box" or "Box #".
+- Two addresses are partial if one is the start of the other, or if the one with fewer words has a
+  digit, and all of its words are in the other in the same order.
 - "P.O. Box", "P O Box", "Post Office Box" and "PO Box" are the same.
 - Dots and "+tags" in an e-mail address, and a phone's extension, are part of it.
 - A value that's incomplete or too common, unreadable, or a placeholder is merged only if the group

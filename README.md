@@ -95,8 +95,10 @@ English.
 - **A lone number of four or five digits, or a lone ZIP+4, needs a street word** to make a home. So
   "10115 Berlin" and "Sydney NSW 2000" are towns, but a bare "1600 Broadway" goes to review too, and
   "St Kilda VIC 3182" passes for a home.
-- **A shorter address is partial** only if it's the start of the longer one. With a unit or a state
-  missing from the middle, the two are different.
+- **A shorter address is partial** if it's the start of the longer one, or if it has a digit and all
+  of its words are in the longer one, in order. So "4 Elm St" is partial against "Flat 4, 12 Elm
+  St", which is another house, and namesakes there with one birth date are merged. If each address
+  has a part that the other lacks, or their parts are in another order, they're different.
 - **Any two words pass for a full name,** so "Mrs De Luca" matches "Dr De Luca". A title only tells
   two names apart if both have one, so "Mrs Robert Smith" matches "Robert Smith".
 - **A stand-in name is no evidence,** but only if it's made of listed words. "Pet Owner" and "NULL
@@ -108,8 +110,8 @@ English.
   Mary Smith, so they're different. So are "Robert & Mary Smith" and "Mary & Robert Smith". Partners
   who share an e-mail address are still merged by that, unless their names or birth dates
   contradict. Only "and" or "&" marks a couple, so "Robert/Mary Smith" is taken for Robert.
-- **"P.O. Box", "P O Box", "Post Office Box" and "PO Box" are the same,** but "POB" and a plain
-  "Box" aren't.
+- **"P.O. Box", "P O Box", "Post Office Box" and "PO Box" are the same,** but a plain "Box" is only
+  partial against them, and "POB" is different.
 - **A phone's country follows "+" or "00",** and not America's "011".
 - **A birth date whose year comes last is read month first,** unless its first number is over 12. So
   "04/03/1980" is April 3, even in a list that writes the day first, and contradicts "14/03/1980".

@@ -885,7 +885,8 @@ test "the limits that README.md gives" {
     expect namesakes_at(house, house) == "too_weak at 60: name same, address partial"
   }
 
-  for box in ["POB 12", "Box 12"] { expect namesakes_at("PO Box 12", box) == "apart" }
+  expect namesakes_at("PO Box 12", "POB 12") == "apart"
+  expect namesakes_at("PO Box 12", "Box 12") == in_one_town
   for name in ["Pet Owner", "NULL Smith"] { expect at_home(name, name) == one_person }
   expect at_home("van Berg, M.D.", "van Berg, R.N.") == one_person
   expect at_home("Robert Smith, MBA", "Robert Smith") == "apart"
@@ -896,10 +897,11 @@ test "the limits that README.md gives" {
   expect at_home("Mrs De Luca", "Dr De Luca") == one_person
   expect at_home("R. Smith, MBA", "Rachel Smith, MBA") == one_person
 
-  for other in ["12 Elm St Apt 4, Dayton, OH 45402", "12 Elm St, Dayton 45402"] {
+  for other in ["12 Elm St Apt 4, Dayton", "Dayton, 12 Elm St"] {
     expect namesakes_at(home, other) == "apart"
   }
 
+  expect namesakes_at("4 Elm St", "Flat 4, 12 Elm St") == in_one_town
   expect namesakes_at("Apt 4", "Apt 4") == one_person
   expect fate(
     person("a", "Ann Lee", phone: "011 44 20 7946 0958"),

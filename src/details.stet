@@ -142,6 +142,7 @@ pub fn compare_addresses(a: Str, b: Str) -> Agreement {
 
   // One of them lacks its unit, town or postcode.
   if at == first.size or at == second.size { return :partial }
+  if is_part_of(first, second) or is_part_of(second, first) { return :partial }
 
   is_typo = first.size == second.size
     and first[at + 1..] == second[at + 1..]
@@ -149,6 +150,16 @@ pub fn compare_addresses(a: Str, b: Str) -> Agreement {
     and words.misspelling(first[at], second[at]) is not none
   if not is_typo { return :different }
   if is_street_address(a) and is_street_address(b) { :typo } else { :partial }
+}
+
+// Returns whether `parts` has a digit, and is what's left of `whole` when some words are dropped.
+fn is_part_of(parts: [Str], whole: [Str]) -> Bool {
+  var found = 0
+  for word in whole {
+    if parts.get(found) == word { found += 1 }
+  }
+
+  found == parts.size and parts.any(part => part.chars.any(unicode.is_digit))
 }
 
 // The year has four digits, and comes first or last. The month comes before the day, unless the
