@@ -1,7 +1,7 @@
 import random
 import time
 import ./src/evidence { Evidence, Match }
-import ./src/input { Field }
+import ./src/input { Field, Placeholder }
 import ./src/plain
 import ./src/profile { Profile }
 import ./src/review { Reason }
@@ -1041,4 +1041,34 @@ test "an address that lacks a part is partial" {
 test "another unit, or a part with no digit, isn't partial" {
   expect roberts_at("12 Elm St Apt 4, Dayton", "12 Elm St Apt 5, Dayton") == "apart"
   expect roberts_at(home, "Dayton") == "apart"
+}
+
+fn merged_without(records: [Record], placeholders: [Placeholder]) -> Outcome {
+  merge(records, samples.sources, [], Options { ..options, placeholders })
+}
+
+const vets_placeholders = [
+  Placeholder { field: :name, text: "Pet Owner" },
+  Placeholder { field: :email, text: "no@email.com" },
+]
+
+test "a name that the caller listed merges nobody" {
+  records = [person("a", "Pet Owner", address: home), person("b", "Mr PET OWNER", address: home)]
+  outcome = merged_without(records, vets_placeholders)
+  expect outcome.summary() == "a | b" and outcome.doubts.is_empty()
+  expect outcome.warned() == ["a name placeholder", "b name placeholder"]
+}
+
+test "an e-mail address that the caller listed merges nobody" {
+  records = [person("a", "Ann Lee", "no@email.com"), person("b", "Ann Jones", "NO@Email.com")]
+  outcome = merged_without(records, vets_placeholders)
+  expect outcome.summary() == "a | b" and outcome.doubts.is_empty()
+  expect outcome.warned() == ["a email placeholder", "b email placeholder"]
+}
+
+test "a mailbox that the caller listed still counts at another domain" {
+  records = [person("a", "Ann Lee", "no@example.com"), person("b", "Ann Jones", "no@example.com")]
+  outcome = merged_without(records, vets_placeholders)
+  expect outcome.summary() == "a b" and outcome.warnings.is_empty()
+  expect outcome.groups[0].matches[0].score == 105
 }

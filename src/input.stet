@@ -48,6 +48,9 @@ pub fn Source.rank_for(self, field: Field) -> Int { @field_ranks.get(field) else
 // The ids of two records, in either order.
 pub data Pair { left: Text, right: Text }
 
+// What a list holds where it has no real value, such as the name "Pet Owner".
+pub data Placeholder { field: Field, text: Text }
+
 pub data Options {
   // The country of phone numbers that are written without one. If this is none, such a number
   // doesn't match the same one with its country.
@@ -57,6 +60,9 @@ pub data Options {
   max_sharing: Crowd = 25,
   // If more records have one name, they're only compared where they share something else too.
   max_namesakes: Crowd = 200,
+  // Placeholders besides the built-in ones. A value is one if it equals an entry for its field once
+  // both are normalized, a name's titles aside. An entry that's blank or unreadable has no effect.
+  placeholders: List<Placeholder> = [],
 }
 
 // A number of records. The work of comparing them grows with its square.
