@@ -47,6 +47,16 @@ export fn merge(
     every group in result.groups { group.is_justified() }
   }
 
+  claim if succeeds {
+    every group in result.groups {
+      every found in group.matches { found.cites_nothing_listed(records, options) }
+    }
+  }
+
+  claim if succeeds {
+    every doubt in result.doubts { doubt.pair.cites_nothing_listed(records, options) }
+  }
+
   // The claims below are about each record's values as they were read.
   claim if succeeds { reading.are_read_from(read.profiles, records, options) }
   claim if succeeds {

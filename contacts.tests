@@ -1072,3 +1072,58 @@ test "a mailbox that the caller listed still counts at another domain" {
   expect outcome.summary() == "a b" and outcome.warnings.is_empty()
   expect outcome.groups[0].matches[0].score == 105
 }
+
+// What a caller may list, and the drawn records' values that it covers, with a ; between them.
+table Listing | field: Field | text: Str                      | covered: Str {
+  name        | :name        | "SMITH, Dr. Robert"            | spellings_of_robert
+  junior      | :name        | "Robert Smith, Junior"         | "Robert Smith Jr"
+  couple      | :name        | "Mr Robert and Mrs Anna Smith" | "Robert & Anna Smith"
+  email       | :email       | "Bob <ROBERT@example.com>"     | "robert@example.com"
+  phone       | :phone       | "+1 (217) 555 0134"            | "217-555-0134"
+  national    | :phone       | "2175550199"                   | "+1 217 555 0199"
+  address     | :address     | "12 MAPLE STREET."             | "12 Maple St"
+  birth_date  | :birth_date  | "14.03.1980"                   | "1980-03-14"
+  domain      | :email       | "smiths@example.com"           | ""
+  extension   | :phone       | "217-555-0134 x1"              | ""
+  other_field | :address     | "Anna Smith"                   | ""
+  unreadable  | :email       | "robert at home"               | ""
+  blank       | :phone       | " "                            | ""
+}
+
+const spellings_of_robert = "Robert Smith;Robert Smith, M.D.;Mr & Mrs Robert Smith"
+
+// Returns the field's text, or a built-in placeholder if one of the listings covers it.
+fn masked(record: Record, field: Field, listings: [Listing]) -> Text {
+  text = record.text(field)
+  is_covered = listings.any(listing => listing.covered.split(';').has(text))
+  if is_covered and not text.is_empty() { "n/a" } else { text }
+}
+
+// Writes each group's members and matches, and the records that its values are from.
+fn Outcome.decisions(self) -> List<Text> {
+  @groups.map(group => {
+    contact = group.contact
+    values = [contact.name, contact.email, contact.phone, contact.address, contact.birth_date]
+    "{group.members} {group.matches} {values.map(value => value?.record else "-")}"
+  })
+}
+
+test "any records fare the same with a listed placeholder as with a built-in one" (
+  drawn: [Sample; 10],
+  listings: [Listing; 3],
+) {
+  records = samples.records(drawn)
+  expected = merged(records.map(record => Record {
+    ..record,
+    name: masked(record, :name, listings),
+    email: masked(record, :email, listings),
+    phone: masked(record, :phone, listings),
+    address: masked(record, :address, listings),
+    birth_date: masked(record, :birth_date, listings),
+  }))
+
+  entries = listings.map(listing => Placeholder { field: listing.field, text: listing.text })
+  outcome = merged_without(records, entries)
+  expect outcome.decisions() == expected.decisions()
+  expect outcome.doubts == expected.doubts and outcome.warnings == expected.warnings
+}

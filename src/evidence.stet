@@ -1,7 +1,8 @@
 // Explains a match in terms of the caller's records.
 
 import ./agreement { Agreement }
-import ./input { Field, Record }
+import ./input { Field, Options, Record }
+import ./placeholders
 import ./profile { Profile }
 import ./scoring { Comparison }
 import ./search { Candidate }
@@ -32,6 +33,18 @@ pub spec fn Match.rests_on_a_name_or_email(self) -> Bool {
   any item in @evidence {
     (item.field == :name and item.agreement is :same | :nickname | :typo)
       or (item.field == :email and item.agreement == :same)
+  }
+}
+
+// No field is in the evidence if either record's text for it is one of the caller's placeholders.
+pub spec fn Match.cites_nothing_listed(self, records: [Record], options: Options) -> Bool {
+  opaque
+  every item in @evidence {
+    every record in records {
+      if record.id == @left or record.id == @right {
+        not placeholders.is_listed(item.field, record.text(item.field), options)
+      }
+    }
   }
 }
 

@@ -248,6 +248,17 @@ pub fn Name.text(self) -> Text {
   parts.filter(part => not part.is_empty()).join(" ")
 }
 
+// A second partner's titles are left out too, though they're among the name's words.
+pub fn Name.text_without_titles(self) -> Text {
+  var kept = List<Text>()
+  for word in @words() {
+    if kept.last() != "and" or title_of(word) is none { kept.push(word) }
+  }
+
+  if not @generation.is_empty() { kept.push(@generation) }
+  kept.join(" ")
+}
+
 // The name's words in order, without its title and generation.
 pub fn Name.words(self) -> List<Text> {
   [[@given], @middle, [@family]].flatten().filter(word => not word.is_empty())
