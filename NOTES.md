@@ -5,8 +5,6 @@
   with "Mrs Robert Smith", "Robert/Mary Smith" and "Robert + Mary Smith", and "Mrs De Luca" with "Dr
   De Luca". Telling them apart takes more marks of a couple, and lists of men's names and of words
   such as "De".
-- **Should the caller be able to add placeholders?** "Pet Owner" at one address merges strangers,
-  and so can no@email.com, until it's too common. No fixed list will have them all.
 - **Should many namesakes in one town all be reviewed?** 200 of them give 19,900 doubts. The
   alternative is a warning in place of those, as there is for 201.
 - **Should copies in known-different pairs count toward the limits?** If each of a customer's 26
@@ -29,6 +27,7 @@
 11. Two records whose birth dates contradict never share a group, whether the year is written first
     or last.
 12. A name with only a partial address never merges two records.
+13. A placeholder that the caller listed is never evidence in a match or a doubt.
 
 ## Other rules that a user would notice
 - A full name with a street address is enough to merge. So a parent and child with one name and one
@@ -55,8 +54,9 @@
   neighbour, guest, user, name, not, available, withheld. So is a full name that has nothing but
   placeholders and those words, whatever its title. "Mr Home Owner" and "Name Unknown" are
   stand-ins, and "Mr Guest" isn't.
-- An e-mail address is a placeholder by its mailbox alone, and a phone by its number without any
-  extension.
+- An e-mail address is a built-in placeholder by its mailbox alone, and a phone by its number
+  without any extension. The caller's entries are compared whole, so a listed switchboard doesn't
+  cover its extensions, and "Pet Owner" doesn't cover "Pet Owner Jr".
 - MD, PhD, Esq, DDS, CPA and RN are ignored at the end of a name, or before one of its commas, if it
   has two other words besides its titles. Dots make no difference, and there may be several. In
   "Smith, M.D." they're initials, but MD, PhD and Esq without dots are ignored even there.

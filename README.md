@@ -78,6 +78,11 @@ Each field that both records have is normalized, compared and given points:
   It then only counts as partial. If more than `max_namesakes` (200) have one name, that alone no
   longer gets them compared. Both are reported in `warnings`, along with placeholders such as "n/a"
   and values that can't be read.
+- **You can add your list's own placeholders** to the options' `placeholders`, each a field and a
+  text, as in `Placeholder { field: Field::Name, text: "Pet Owner".into() }`. A value of that field
+  is one if it equals the text once both are normalized, a name's titles aside. An e-mail entry means
+  that whole address. Like a built-in placeholder, it's no evidence, gets a warning, and is only
+  chosen if its group has nothing better. An entry that's blank or unreadable has no effect.
 
 A million made-up records take 20 to 30 seconds and 2.5 GB, including the caller's copy. Namesakes
 with just a town cost far more, since every two are a doubt: 10,000 records, 200 to a name, give a
@@ -101,8 +106,9 @@ English.
   has a part that the other lacks, or their parts are in another order, they're different.
 - **Any two words pass for a full name,** so "Mrs De Luca" matches "Dr De Luca". A title only tells
   two names apart if both have one, so "Mrs Robert Smith" matches "Robert Smith".
-- **A stand-in name is no evidence,** but only if it's made of listed words. "Pet Owner" and "NULL
-  Smith" pass for full names, and a real person called just "Guest" for a placeholder.
+- **A stand-in name is no evidence,** but only if it's made of known words. "Pet Owner" and "NULL
+  Smith" pass for full names unless you list them, and a real person called just "Guest" for a
+  placeholder.
 - **MD, PhD, Esq, DDS, CPA and RN are ignored** after a name, but others, such as MBA, are read as
   part of it, which makes "R. Smith, MBA" a full name. Initials that spell one of the six are lost
   after two other words, as in "van Berg, M.D."
@@ -141,8 +147,8 @@ only tested:
 - A match's two records have enough in common in their own fields: the same e-mail address, or else
   matching full names with a phone, a street address or a birth date. So an address alone merges
   nothing.
-- Neither of those names is made of stand-in words alone. Other placeholders, and a stand-in with a
-  title, are only tested.
+- Neither of those names is made of stand-in words alone. Other built-in placeholders, and a
+  stand-in with a title, are only tested.
 - Neither of those street addresses, once it's normalized, is a town with no number but its
   postcode, or has a lone number of four or five digits or a lone ZIP+4, and no street word. That
   covers the postcodes and street words that NOTES.md defines, with the limits above.
@@ -164,6 +170,11 @@ only tested:
 - A compared pair with 55 points that ends up in two groups has a doubt between those groups, unless
   you've answered it: it's a known-different pair, or isn't fit to merge and its groups hold one.
 - Every doubt is such a pair, with its own records' evidence and a reason that's true of its groups.
+
+**Your placeholders**
+- No match or doubt has evidence from a field in which either record has a placeholder that you
+  listed. Setting a name's titles aside, the warning, and rating the value as a placeholder are only
+  tested.
 
 **Values**
 - Every merged value is the exact text of that field in a record of its group, with that record's id

@@ -3,6 +3,7 @@
 import ./src/choosing { Batch }
 import ./src/couples
 import ./src/crowds
+import ./src/evidence
 import ./src/groups { Group }
 import ./src/input { Options, Pair, Problem, Record, Source }
 import ./src/linking
@@ -127,6 +128,15 @@ export fn merge(
   }
 
   prove settled.misses_no_pair(records, sifted, doubts, warned)
+  prove every group in built {
+    every found in group.matches { found.cites_nothing_listed(records, options) }
+  } by {
+    evidence.a_true_match_cites_nothing_listed(found, records, profiles, options)
+  }
+
+  prove every doubt in doubts { doubt.pair.cites_nothing_listed(records, options) } by {
+    evidence.a_true_match_cites_nothing_listed(doubt.pair, records, profiles, options)
+  }
 
   Outcome { groups: built, doubts, warnings: warned }
 }

@@ -174,7 +174,7 @@ pub proof fn partners_stay_apart(
     grounds.a_merge_has_enough(
       records[link.left],
       records[link.right],
-      options.calling_code,
+      options,
       profiles[link.left],
       profiles[link.right],
       link.comparison,

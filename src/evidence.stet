@@ -4,6 +4,7 @@ import ./agreement { Agreement }
 import ./input { Field, Options, Record }
 import ./placeholders
 import ./profile { Profile }
+import ./reading
 import ./scoring { Comparison }
 import ./search { Candidate }
 
@@ -87,6 +88,17 @@ spec fn Evidence.is_true_of(self, comparison: Comparison, left: Profile, right: 
     and @points == scoring.points(@field, @agreement)
     and left.text(@field) == @left
     and right.text(@field) == @right
+}
+
+pub proof fn a_true_match_cites_nothing_listed(
+  found: Match,
+  records: [Record],
+  profiles: [Profile],
+  options: Options,
+) {
+  require input.have_unique_ids(records) and reading.are_read_from(profiles, records, options)
+  require found.is_true_of(records, profiles)
+  claim found.cites_nothing_listed(records, options)
 }
 
 pub fn explain(candidate: Candidate, records: [Record], profiles: [Profile]) -> Match {

@@ -2,7 +2,7 @@
 // It doesn't mention points or the evidence's labels, so that a slip in those breaks the proof.
 
 import ./details { CallingCode }
-import ./input { Record }
+import ./input { Options, Record }
 import ./names
 import ./profile { Profile }
 import ./scoring { Comparison }
@@ -63,12 +63,18 @@ spec fn share_a_birth_date(a: Str, b: Str) -> Bool {
 pub proof fn a_merge_has_enough(
   a: Record,
   b: Record,
-  home: CallingCode?,
+  options: Options,
   first: Profile,
   second: Profile,
   comparison: Comparison,
 ) {
-  require first.is_read_from(a, home) and second.is_read_from(b, home)
+  require first.is_read_from(a, options) and second.is_read_from(b, options)
   require comparison.is_of(first, second) and comparison.verdict() == :merge
-  claim are_enough(a, b, home)
+  claim are_enough(a, b, options.calling_code)
+
+  prove if comparison.name is some(:same | :nickname | :typo) { share_a_name(a.name, b.name) }
+  prove if comparison.email == :same { share_an_email(a.email, b.email) }
+  prove if comparison.phone == :same { share_a_phone(a.phone, b.phone, options.calling_code) }
+  prove if comparison.address is some(:same | :typo) { share_a_home(a.address, b.address) }
+  prove if comparison.birth_date == :same { share_a_birth_date(a.birth_date, b.birth_date) }
 }

@@ -152,14 +152,7 @@ pub proof fn true_matches_have_grounds(
       }
     }
   } by {
-    grounds.a_merge_has_enough(
-      records[a],
-      records[b],
-      options.calling_code,
-      first,
-      second,
-      comparison,
-    )
+    grounds.a_merge_has_enough(records[a], records[b], options, first, second, comparison)
   }
 }
 

@@ -3,8 +3,9 @@
 import time
 import unicode
 import ./details { CallingCode }
-import ./input { Field, Record }
+import ./input { Field, Options, Record }
 import ./names { Name }
+import ./placeholders { Listed }
 import ./words
 
 // A field is none if it's no evidence of who someone is.
@@ -18,23 +19,32 @@ pub data Profile {
   too_common: List<Field> = [],
 }
 
-pub fn Profile.of(record: Record, home: CallingCode?) -> Profile {
-  claim result.is_read_from(record, home) and result.too_common.is_empty()
+pub fn Profile.of(record: Record, home: CallingCode?, listed: Listed = Listed {}) -> Profile {
+  claim result.too_common.is_empty()
+  claim every options: Options {
+    if home == options.calling_code and listed.is_of(options) {
+      result.is_read_from(record, options)
+    }
+  }
 
   Profile {
-    name: if is_real(:name, record.name) { names.parse(record.name) } else { none },
-    email: if is_real(:email, record.email) { details.normalize_email(record.email) } else { none },
-    phone: if is_real(:phone, record.phone) {
+    name: if is_real(:name, record.name, home, listed) { names.parse(record.name) } else { none },
+    email: if is_real(:email, record.email, home, listed) {
+      details.normalize_email(record.email)
+    } else {
+      none
+    },
+    phone: if is_real(:phone, record.phone, home, listed) {
       details.normalize_phone(record.phone, home)
     } else {
       none
     },
-    address: if is_real(:address, record.address) {
+    address: if is_real(:address, record.address, home, listed) {
       details.normalize_address(record.address)
     } else {
       none
     },
-    birth_date: if is_real(:birth_date, record.birth_date) {
+    birth_date: if is_real(:birth_date, record.birth_date, home, listed) {
       details.normalize_birth_date(record.birth_date)
     } else {
       none
@@ -43,29 +53,46 @@ pub fn Profile.of(record: Record, home: CallingCode?) -> Profile {
 }
 
 // Each value is that of the record's own field, normalized. A blank or a placeholder has none.
-pub spec fn Profile.is_read_from(self, record: Record, home: CallingCode?) -> Bool {
+pub spec fn Profile.is_read_from(self, record: Record, options: Options) -> Bool {
   opaque
-  (if is_real(:name, record.name) { @name == names.parse(record.name) } else { @name is none })
-    and (if is_real(:email, record.email) {
+  (if counts(:name, record.name, options) {
+    @name == names.parse(record.name)
+  } else {
+    @name is none
+  })
+    and (if counts(:email, record.email, options) {
       @email == details.normalize_email(record.email)
     } else {
       @email is none
     })
-    and (if is_real(:phone, record.phone) {
-      @phone == details.normalize_phone(record.phone, home)
+    and (if counts(:phone, record.phone, options) {
+      @phone == details.normalize_phone(record.phone, options.calling_code)
     } else {
       @phone is none
     })
-    and (if is_real(:address, record.address) {
+    and (if counts(:address, record.address, options) {
       @address == details.normalize_address(record.address)
     } else {
       @address is none
     })
-    and (if is_real(:birth_date, record.birth_date) {
+    and (if counts(:birth_date, record.birth_date, options) {
       @birth_date == details.normalize_birth_date(record.birth_date)
     } else {
       @birth_date is none
     })
+}
+
+// The text is neither blank nor a placeholder, going by the caller's entries as they were given.
+spec fn counts(field: Field, text: Str, options: Options) -> Bool {
+  opaque
+
+  claim if result {
+    not is_blank(text) and not (field == :name and is_made_of_stand_ins(text))
+  }
+
+  not is_blank(text)
+    and not is_placeholder(field, text)
+    and not placeholders.is_listed(field, text, options)
 }
 
 pub fn Profile.is_couple(self) -> Bool { @name is some(name) and name.is_couple }
@@ -107,7 +134,10 @@ pub fn Profile.quality(self, record: Record, field: Field) -> Quality {
   text = @text(field) else {
     typed = record.text(field)
     if is_blank(typed) { return :blank }
-    return if is_placeholder(field, typed) { :placeholder } else { :unreadable }
+    if is_placeholder(field, typed) { return :placeholder }
+
+    // If it can be read, it was left out because the caller listed it.
+    return if placeholders.is_readable(field, typed) { :placeholder } else { :unreadable }
   }
 
   is_complete = match field {
@@ -126,8 +156,14 @@ pub fn is_blank(text: Str) -> Bool {
   unicode.trim(text).is_empty()
 }
 
-fn is_real(field: Field, text: Str) -> Bool {
-  not is_blank(text) and not is_placeholder(field, text)
+fn is_real(field: Field, text: Str, home: CallingCode?, listed: Listed) -> Bool {
+  claim every options: Options {
+    if home == options.calling_code and listed.is_of(options) {
+      result == counts(field, text, options)
+    }
+  }
+
+  not is_blank(text) and not is_placeholder(field, text) and not listed.has(field, text, home)
 }
 
 // What people type to get past a form, without its spaces and punctuation.

@@ -3,6 +3,7 @@
 import ./copies { Sifted }
 import ./crowds
 import ./input { Options, Record }
+import ./placeholders { Listed }
 import ./profile { Profile }
 
 // Each profile is at its record's position.
@@ -14,7 +15,8 @@ pub fn Reading.of(records: [Record], rivals: [(Size, Size)], options: Options) -
   claim result.sifted.has_no_copy_in(rivals)
   claim crowds.are_marked(result.profiles, result.sifted.originals, options.max_sharing)
 
-  var profiles = records.map(record => Profile.of(record, options.calling_code))
+  listed = Listed.of(options)
+  var profiles = records.map(record => Profile.of(record, options.calling_code, listed))
 
   // Ids settle every tie, so that the order of the input doesn't.
   by_id = List<Size>.filled_by(records.size, at => at).sorted_by(at => records[at].id[..])
@@ -26,5 +28,5 @@ pub fn Reading.of(records: [Record], rivals: [(Size, Size)], options: Options) -
 // Each profile has its own record's values.
 pub spec fn are_read_from(profiles: [Profile], records: [Record], options: Options) -> Bool {
   profiles.size == records.size
-    and every at, record in records { profiles[at].is_read_from(record, options.calling_code) }
+    and every at, record in records { profiles[at].is_read_from(record, options) }
 }
