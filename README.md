@@ -54,6 +54,9 @@ the crate is built, this runs it on its sample, with 1 as the phones' country:
 
     cargo run --manifest-path hosts/rust/Cargo.toml -- hosts/rust/sample 1
 
+The folder may have a fourth file, placeholders.tsv, with your own placeholders. Its columns are
+`field` and `text`, and a field is `name`, `email`, `phone`, `address` or `birth_date`.
+
 ## How it decides
 Each field that both records have is normalized, compared and given points:
 

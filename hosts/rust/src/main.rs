@@ -12,11 +12,12 @@ fn run(folder: &Path, calling_code: Option<&OsString>) -> Result<(), Box<dyn Err
         .map(|code| code.to_string_lossy())
         .map(|code| code.parse().map_err(|_| format!("{code:?} isn't a calling code")))
         .transpose()?;
-    let options = Options { calling_code, ..Options::default() };
 
     let records = read::records(&folder.join("records.tsv"))?;
     let sources = read::sources(&folder.join("sources.tsv"))?;
     let known_different = read::pairs(&folder.join("different.tsv"))?;
+    let placeholders = read::placeholders(&folder.join("placeholders.tsv"))?;
+    let options = Options { calling_code, placeholders, ..Options::default() };
     let outcome = merge(&records, &sources, &known_different, &options)?;
     Ok(report::write(io::BufWriter::new(io::stdout().lock()), &outcome)?)
 }

@@ -1,7 +1,7 @@
 //! Reads the job's tab-separated files into the library's types.
 
 use std::{collections::BTreeMap, fs, path::Path};
-use stet_contacts::{Field, Pair, Record, Source, TimeDate};
+use stet_contacts::{Field, Pair, Placeholder, Record, Source, TimeDate};
 
 pub fn records(path: &Path) -> Result<Vec<Record>, String> {
     let header = ["id", "source", "updated", "name", "email", "phone", "address", "birth_date"];
@@ -20,6 +20,15 @@ pub fn sources(path: &Path) -> Result<Vec<Source>, String> {
 
 pub fn pairs(path: &Path) -> Result<Vec<Pair>, String> {
     rows(path, ["left", "right"], |[left, right]| Ok(Pair { left, right }))
+}
+
+/// This file is optional.
+pub fn placeholders(path: &Path) -> Result<Vec<Placeholder>, String> {
+    if let Ok(false) = path.try_exists() {
+        return Ok(Vec::new());
+    }
+
+    rows(path, ["field", "text"], |[name, text]| Ok(Placeholder { field: field(&name)?, text }))
 }
 
 /// Checks a file's header, and converts each row below it. Empty cells at a row's end may be left out.
@@ -48,6 +57,17 @@ fn rows<T, const N: usize>(
         .filter(|(_, line)| !line.is_empty())
         .map(|(number, line)| row(line).map_err(|why| format!("{file}:{number}: {why}")))
         .collect()
+}
+
+fn field(name: &str) -> Result<Field, String> {
+    match name {
+        "name" => Ok(Field::Name),
+        "email" => Ok(Field::Email),
+        "phone" => Ok(Field::Phone),
+        "address" => Ok(Field::Address),
+        "birth_date" => Ok(Field::BirthDate),
+        _ => Err(format!("{name:?} isn't name, email, phone, address or birth_date")),
+    }
 }
 
 fn number(text: &str) -> Result<i64, String> {
