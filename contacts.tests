@@ -1127,3 +1127,12 @@ test "any records fare the same with a listed placeholder as with a built-in one
   expect outcome.decisions() == expected.decisions()
   expect outcome.doubts == expected.doubts and outcome.warnings == expected.warnings
 }
+
+test "a couple with a slash or a plus isn't merged with one partner" {
+  couple = person("a", each("Robert/Mary Smith", "Robert + Mary Smith"), address: home)
+  for partner in ["Robert Smith", "Mary Smith"] {
+    expect full_fate(couple, person("b", partner, address: home)) == partly_one_person
+  }
+
+  expect full_fate(couple, person("b", "Robert & Mary Smith", address: home)) == one_person
+}
