@@ -654,6 +654,8 @@ table Given | text: Str {
 table JointName | pattern: Str {
   plain         | "1 & 2 *"
   spelled_out   | "1 and 2 *"
+  with_slash    | "1/2 *"
+  with_plus     | "1 + 2 *"
   family_first  | "*, 1 & 2"
   whole_names   | "1 Smith and 2 *"
   titled        | "Mr 1 & Mrs 2 *"

@@ -273,3 +273,45 @@ test "a title with an and after it stands for a partner" (given: Given) {
 
 expect agreement_of(each("MD & Mary Smith", "Smith, M.D. & Mary"), "Mary Smith") == :partial
 expect agreement_of(each("R.N. & Mary Smith", "Smith, R.N. & Mary"), "Robert Smith") == :partial
+
+test "a slash or a plus is an ampersand between words of two letters, and else a space" (
+  first: Given,
+  second: Given,
+) {
+  // Each text comes with whether its word beside the mark has two letters.
+  (a, b) = (first.full, second.full)
+  starts: List<(Text, Bool)> = [
+    (a, true),
+    ("Smith, {a}", true),
+    ("{a} Smith, Jr.,", true),
+    ("Mr.", true),
+    ("Al", true),
+    ("太郎", true),
+    ("c/o {a}", true),
+    ("{a} J.", false),
+    ("{a} Smith c", false),
+    ("Я", false),
+    ("{a} 12", false),
+    ("", false),
+  ]
+  ends: List<(Text, Bool)> = [
+    ("{b} Smith", true),
+    ("Mrs {b} Smith", true),
+    ("Jo", true),
+    ("D'Arcy Smith", true),
+    ("{b}/Al Smith", true),
+    ("o {b} Smith", false),
+    ("É. Smith", false),
+    ("44", false),
+    ("", false),
+  ]
+
+  for (start, is_start_long) in starts {
+    for (end, is_end_long) in ends {
+      expected = parse("{start}{if is_start_long and is_end_long { " & " } else { " " }}{end}")
+      for mark in ["/", "+", " / ", " + ", "/ ", "//", "\u{ff0f}", "＋"] {
+        expect parse("{start}{mark}{end}") == expected
+      }
+    }
+  }
+}

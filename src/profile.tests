@@ -79,7 +79,7 @@ test "placeholders never make a full name, however many and whatever is around t
   vocabulary = typed_fillers + stand_in_words.words().list()
   boxes = ([first] + rest.first_items(3)).map(at => vocabulary[at % vocabulary.size])
   for pattern in ["*", "Mr *", "Dr. *, M.D.", "* Jr", "Mr & Mrs *"] {
-    for separator in [" ", ", "] {
+    for separator in [" ", ", ", "/", " ＋ "] {
       record = Record { ..empty, name: pattern.replace("*", boxes.join(separator)) }
       expect quality_of(record, :name) != :complete
     }
