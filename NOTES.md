@@ -1,10 +1,6 @@
 # Notes
 
 ## Open questions
-- **Should more ways of naming a spouse be recognized?** At one address, "Robert Smith" is merged
-  with "Mrs Robert Smith", "Robert/Mary Smith" and "Robert + Mary Smith", and "Mrs De Luca" with "Dr
-  De Luca". Telling them apart takes more marks of a couple, and lists of men's names and of words
-  such as "De".
 - **Should many namesakes in one town all be reviewed?** 200 of them give 19,900 doubts. The
   alternative is a warning in place of those, as there is for 201.
 - **Should copies in known-different pairs count toward the limits?** If each of a customer's 26
@@ -46,6 +42,8 @@
   couple's if it has "and" or "&" between names, or after a title, and then its titles are no part
   of the name. So "Mr & Mrs Smith" is one word. "Mr & Mrs John Smith" is partial against "John &
   Mary Smith".
+- In a name, "/" or "+" is read as "&" if the word on each side has two letters or more. Several in
+  a row count as one. They never turn a stand-in, such as "Mr Resident/Occupant", into a couple.
 - A match with a couple's record doesn't join two groups that each have a record that isn't a
   couple's, unless two of those have the very same full name and title. It's returned for review, as
   too weak if nothing contradicts it.

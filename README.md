@@ -118,7 +118,10 @@ English.
 - **A couple is partial against each partner that it names.** "Mr & Mrs Robert Smith" doesn't name
   Mary Smith, so they're different. So are "Robert & Mary Smith" and "Mary & Robert Smith". Partners
   who share an e-mail address are still merged by that, unless their names or birth dates
-  contradict. Only "and" or "&" marks a couple, so "Robert/Mary Smith" is taken for Robert.
+  contradict.
+- **"/" and "+" are read as "&" between two words of two letters or more.** So "c/o" marks no couple,
+  but "Robert J./Mary Smith" is taken for Robert, and "Robert Smith, MD/PhD" is only partial against
+  him.
 - **"P.O. Box", "P O Box", "Post Office Box" and "PO Box" are the same,** but a plain "Box" is only
   partial against them, and "POB" is different.
 - **A phone's country follows "+" or "00",** and not America's "011".

@@ -761,7 +761,14 @@ test "a post office box is the same with and without its dots" {
 }
 
 test "a placeholder with a title, or in each of a form's boxes, merges nobody" {
-  name = each("Mr Home Owner", "Ms First Last", "NULL NULL NULL", "Name Unknown", "Test User")
+  name = each(
+    "Mr Home Owner",
+    "Ms First Last",
+    "NULL NULL NULL",
+    "Name Unknown",
+    "Test User",
+    "Test/User",
+  )
   outcome = merged([
     person("a", name, "ann@example.com", address: home),
     person("b", name, "raj@example.org", address: home),
@@ -894,7 +901,8 @@ test "the limits that README.md gives" {
   expect at_home("Robert Smith, MBA", "Robert Smith") == "apart"
   expect at_home("Mr & Mrs Robert Smith", "Mary Smith") == "apart"
   expect at_home("Robert & Mary Smith", "Mary & Robert Smith") == "apart"
-  expect at_home("Robert/Mary Smith", "Robert Smith") == one_person
+  expect at_home("Robert J./Mary Smith", "Robert Smith") == one_person
+  expect at_home("Robert Smith, MD/PhD", "Robert Smith") == partly_one_person
   expect at_home("Mrs Robert Smith", "Robert Smith") == one_person
   expect at_home("Mrs De Luca", "Dr De Luca") == one_person
   expect at_home("R. Smith, MBA", "Rachel Smith, MBA") == one_person

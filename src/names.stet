@@ -51,7 +51,7 @@ pub fn parse(text: Str) -> Name? {
 }
 
 fn parse_whole(text: Str) -> Name? {
-  plain = words.fold(text).replace("&", " and ")
+  plain = spell_out_and(words.fold(text))
   var sections = plain.split(',').map(section => words.split(section))
   (title, has_unnamed_partner) = remove_titles(edit sections)
   (spoken, last_generation) = put_in_order(split_at_and(sections))
@@ -77,6 +77,28 @@ fn parse_whole(text: Str) -> Name? {
     is_couple,
   }
 }
+
+// These mean "and" in "Robert/Mary", but not in "c/o".
+pub const couple_marks = ascii_set("/+")
+
+// Writes "and" for each "&", and for a mark between two words of two letters or more.
+fn spell_out_and(text: Str) -> Text {
+  pieces = text.split_in(couple_marks).filter(piece => not piece.is_blank())
+  var spelled = ""
+  for at, piece in pieces {
+    if at > 0 {
+      (before, after) = (words.split(pieces[at - 1]), words.split(piece))
+      is_and = has_two_letters(before.last() else "") and has_two_letters(after.first() else "")
+      spelled.add(if is_and { "&" } else { " " })
+    }
+
+    spelled.add(piece)
+  }
+
+  spelled.replace("&", " and ")
+}
+
+fn has_two_letters(word: Str) -> Bool { word.char_list().count(unicode.is_letter) >= 2 }
 
 // The words between a name's commas.
 type Section = List<Text>

@@ -232,7 +232,8 @@ fn is_stand_in(text: Str, parts: [Text]) -> Bool {
   if not parts.is_empty() and parts.all(word => stand_ins.has(word)) { return true }
 
   // "Mr Guest" may be somebody, but "Mr Valued Customer" mustn't pass for a full name.
-  name = names.parse(text) else return false
+  // Nor may "Test/User" pass for a couple's, so its marks are read as spaces here.
+  name = names.parse(words.fold(text).split_in(names.couple_marks).join(" ")) else return false
   name.is_full() and are_all_placeholders(name.words())
 }
 
