@@ -1,14 +1,5 @@
 # Notes
 
-## Open questions
-- **Should many namesakes in one town all be reviewed?** 200 of them give 19,900 doubts. The
-  alternative is a warning in place of those, as there is for 201.
-- **Should copies in known-different pairs count toward the limits?** If each of a customer's 26
-  identical records is known to differ from someone else's, her e-mail address is too common, and
-  they stay 26 groups, with warnings. The alternative is to count them once, and compare every two.
-- **Should a doubtful pair be found by its birth date alone?** It's missed today. Finding it means
-  comparing everyone who was born on one day.
-
 ## Rules that must always hold
 1. No customer is lost or counted twice: every input record is in exactly one group.
 2. Records known to be different never end up together, even through a chain of other matches.
@@ -88,8 +79,6 @@
 - A doubtful pair may be missed if no field of it is spelled exactly alike. A birth date doesn't
   count for that, and nor does a value that has a warning. A pair that would merge is only missed if
   its name has a `many_namesakes` warning.
-- `max_namesakes` also limits the records that have one given or family name together with one birth
-  date, or with the same digits in their addresses. Those get a `many_namesakes` warning too.
 - An exact copy of a record is only compared with that record, and isn't counted toward
   `max_sharing` or `max_namesakes`, unless either is in a known-different pair. A copy is exact once
   it's normalized, and its placeholders and unreadable values are left out.

@@ -83,14 +83,24 @@ Each field that both records have is normalized, compared and given points:
   and values that can't be read.
 - **You can add your list's own placeholders** to the options' `placeholders`, each a field and a
   text, as in `Placeholder { field: Field::Name, text: "Pet Owner".into() }`. A value of that field
-  is one if it equals the text once both are normalized, a name's titles aside. An e-mail entry means
-  that whole address. Like a built-in placeholder, it's no evidence, gets a warning, and is only
-  chosen if its group has nothing better. An entry that's blank or unreadable has no effect.
+  is one if it equals the text once both are normalized, a name's titles aside. An e-mail entry
+  means that whole address. Like a built-in placeholder, it's no evidence, gets a warning, and is
+  only chosen if its group has nothing better. An entry that's blank or unreadable has no effect.
 
-A million made-up records take 20 to 30 seconds and 2.5 GB, including the caller's copy. Namesakes
-with just a town cost far more, since every two are a doubt: 10,000 records, 200 to a name, give a
-million doubts and take 1.2 GB. Lower `max_namesakes` for such a list. Forming a group takes time
-with the square of the different names in it, about 10 seconds for 4,000.
+A million made-up records take 20 to 30 seconds and 2.5 GB, including the caller's copy. Forming a
+group takes time with the square of the different names in it, about 10 seconds for 4,000.
+
+## Limits of finding pairs
+- **Namesakes with just a town are costly,** since every two are a doubt: 10,000 records, 200 to a
+  name, give a million doubts and take 1.2 GB. Lower `max_namesakes` for such a list.
+- **`max_namesakes` also limits part of a name:** the records that have one given or family name
+  together with one birth date, or with the same digits in their addresses. Those get a
+  `many_namesakes` warning too.
+- **Copies that are in known-different pairs each count toward the limits.** If each of a customer's
+  26 identical records is known to differ from someone else's, her e-mail address is too common, and
+  no longer merges them.
+- **A doubtful pair may be missed if only its birth date is spelled alike.** Finding it would mean
+  comparing everyone who was born on one day.
 
 ## Limits of reading the fields
 The rules, which NOTES.md lists, are simple ones. Nicknames, titles and street abbreviations are
@@ -109,9 +119,9 @@ English.
   has a part that the other lacks, or their parts are in another order, they're different.
 - **Any two words pass for a full name,** so "Mrs De Luca" matches "Dr De Luca". A title only tells
   two names apart if both have one, so "Mrs Robert Smith" matches "Robert Smith".
-- **A stand-in name is no evidence,** but only if it's made of known words. "Pet Owner" and "NULL
-  Smith" pass for full names unless you list them, and a real person called just "Guest" for a
-  placeholder.
+- **A stand-in name is no evidence,** but only if it's made of known words. "Pet Owner", "NULL
+  Smith" and "Resident and Occupant" pass for full names unless you list them, and a real person
+  called just "Guest" for a placeholder.
 - **MD, PhD, Esq, DDS, CPA and RN are ignored** after a name, but others, such as MBA, are read as
   part of it, which makes "R. Smith, MBA" a full name. Initials that spell one of the six are lost
   after two other words, as in "van Berg, M.D."
@@ -119,9 +129,9 @@ English.
   Mary Smith, so they're different. So are "Robert & Mary Smith" and "Mary & Robert Smith". Partners
   who share an e-mail address are still merged by that, unless their names or birth dates
   contradict.
-- **"/" and "+" are read as "&" between two words of two letters or more.** So "c/o" marks no couple,
-  but "Robert J./Mary Smith" is taken for Robert, and "Robert Smith, MD/PhD" is only partial against
-  him.
+- **"/" and "+" are read as "&" between two words of two letters or more.** So "c/o" marks no
+  couple, but "Robert J./Mary Smith" is taken for Robert, and "Robert Smith, MD/PhD" is only partial
+  against him.
 - **"P.O. Box", "P O Box", "Post Office Box" and "PO Box" are the same,** but a plain "Box" is only
   partial against them, and "POB" is different.
 - **A phone's country follows "+" or "00",** and not America's "011".
@@ -142,7 +152,7 @@ only tested:
 - Every input record is in exactly one group, once, and groups hold nothing else.
 - No group holds both records of a known-different pair.
 - No group holds two records whose names compare as different or lookalike, or whose birth dates
-  compare as different.
+  compare as different. Reading a date, with its year first or last, is only tested.
 - A couple's record is never what joins two people. However a group's other records are divided in
   two, some two across the divide have enough in common, as below, or the very same full name.
   Recognizing a couple's name in what was typed is only tested.
@@ -152,7 +162,7 @@ only tested:
   own two records gives, and it has at least 75 points.
 - A match's two records have enough in common in their own fields: the same e-mail address, or else
   matching full names with a phone, a street address or a birth date. So an address alone merges
-  nothing.
+  nothing, and nor does a name with only a partial address.
 - Neither of those names is made of stand-in words alone. Other built-in placeholders, and a
   stand-in with a title, are only tested.
 - Neither of those street addresses, once it's normalized, is a town with no number but its

@@ -161,6 +161,14 @@ test "an e-mail address that a crowd shares identifies nobody" {
   expect outcome.warned() == records.map(record => "{record.id} email too_common")
 }
 
+test "copies that are each in a known-different pair count as a crowd" {
+  copies = List.filled_by(26, at => person("{at}", "Ann Lee", "ann@example.com"))
+  pairs = copies.map(record => Pair { left: record.id, right: "other" })
+  outcome = merged(copies + [person("other", "Raj Patel")], pairs)
+  expect outcome.groups.size == 27
+  expect outcome.warned() == copies.map(record => "{record.id} email too_common")
+}
+
 test "namesakes at a crowded address are left for review" {
   records = [
     person("a", "Robert Smith", address: "1 Tower Plaza"),
@@ -896,7 +904,10 @@ test "the limits that README.md gives" {
 
   expect namesakes_at("PO Box 12", "POB 12") == "apart"
   expect namesakes_at("PO Box 12", "Box 12") == in_one_town
-  for name in ["Pet Owner", "NULL Smith"] { expect at_home(name, name) == one_person }
+  for name in ["Pet Owner", "NULL Smith", "Resident and Occupant"] {
+    expect at_home(name, name) == one_person
+  }
+
   expect at_home("van Berg, M.D.", "van Berg, R.N.") == one_person
   expect at_home("Robert Smith, MBA", "Robert Smith") == "apart"
   expect at_home("Mr & Mrs Robert Smith", "Mary Smith") == "apart"
