@@ -128,12 +128,15 @@ export fn merge(
   }
 
   prove settled.misses_no_pair(records, sifted, doubts, warned)
+
+  // A match takes its evidence from the profiles, which hold nothing listed.
   prove every group in built {
     every found in group.matches { found.cites_nothing_listed(records, options) }
   } by {
     evidence.a_true_match_cites_nothing_listed(found, records, profiles, options)
   }
 
+  // A doubt's pair is a match too.
   prove every doubt in doubts { doubt.pair.cites_nothing_listed(records, options) } by {
     evidence.a_true_match_cites_nothing_listed(doubt.pair, records, profiles, options)
   }
