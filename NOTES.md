@@ -4,17 +4,24 @@
 1. No customer is lost or counted twice: every input record is in exactly one group.
 2. Records known to be different never end up together, even through a chain of other matches.
 3. Nothing is made up: every merged value is the exact text of a record in its group, and names it.
-4. A shared address alone never justifies a merge.
+4. A shared address alone never justifies a merge: only a confirmed pair can be joined on so little.
 5. No merge is unexplained: a group's matches connect all of its records, each with its evidence.
 6. A field is only left empty if it's blank in every record of the group.
 7. Only the caller changes the database: the library reads and writes nothing outside the call.
-8. A name with only a town and a postcode, as defined below, never merges two records.
-9. Records that share only an address and a stand-in name, as defined below, are never merged.
-10. A couple's record never brings its two partners into one group.
-11. Two records whose birth dates contradict never share a group, whether the year is written first
-    or last.
-12. A name with only a partial address never merges two records.
+8. A name with only a town and a postcode, as defined below, never merges two records, unless
+   they're a confirmed pair.
+9. Records that share only an address and a stand-in name, as defined below, are never merged,
+   except through confirmed pairs.
+10. A couple's record never brings its two partners into one group, unless confirmed pairs alone
+    connect a record of one partner with a record of the other.
+11. Two records whose names or birth dates contradict only share a group if confirmed pairs alone
+    connect them. It makes no difference whether a date's year is written first or last.
+12. A name with only a partial address never merges two records, unless they're a confirmed pair.
 13. A placeholder that the caller listed is never evidence in a match or a doubt.
+14. Unless the call is refused, every confirmed pair shares a group. It's refused if confirmed pairs
+    connect two records that are known to be different, so rule 2 never gives way.
+15. A match is only marked as confirmed if the caller listed its pair. Every other match has enough
+    in common: an e-mail address, or a full name with a phone, a street address or a birth date.
 
 ## Other rules that a user would notice
 - A full name with a street address is enough to merge. So a parent and child with one name and one
@@ -35,7 +42,7 @@
   Mary Smith".
 - In a name, "/" or "+" is read as "&" if the word on each side has two letters or more. Several in
   a row count as one. They never turn a stand-in, such as "Mr Resident/Occupant", into a couple.
-- A match with a couple's record doesn't join two groups that each have a record that isn't a
+- A scored match with a couple's record doesn't join two groups that each have a record that isn't a
   couple's, unless two of those have the very same full name and title. It's returned for review, as
   too weak if nothing contradicts it.
 - A stand-in name is a placeholder such as "n/a", or one whose words are all among: the, or, our,
@@ -82,3 +89,13 @@
 - An exact copy of a record is only compared with that record, and isn't counted toward
   `max_sharing` or `max_namesakes`, unless either is in a known-different pair. A copy is exact once
   it's normalized, and its placeholders and unreadable values are left out.
+- Confirmed pairs are taken with the id that sorts first on the left, by left id and then by right.
+  One that's already in one group adds no match, but its two records still count as confirmed for
+  the `overruled` warning.
+- Confirmed pairs don't change which records are copies, which values are too common, or any warning
+  but `overruled`. Confirming a record doesn't confirm its copies.
+- Confirmed pairs are checked after the rest of the input, in the order that they're taken. So the
+  id or the chain that a refusal names doesn't depend on how they were listed.
+- If confirmed pairs connect known-different pairs, the error has the first of those in the caller's
+  list, as it was written, and a shortest chain from its left id to its right.
+- A record's warnings are in the order of their fields, with at most one `overruled` for each.
