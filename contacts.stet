@@ -1,6 +1,7 @@
 // Groups duplicate customer records, and builds one combined record for each group.
 
 import ./src/choosing { Batch }
+import ./src/confirming { Confirmed }
 import ./src/couples
 import ./src/crowds
 import ./src/evidence
@@ -37,7 +38,9 @@ export fn merge(
   claim succeeds
     == (input.have_unique_ids(records)
       and input.are_ranked(records, sources)
-      and input.name_two_records(known_different, records))
+      and input.name_two_records(known_different, records)
+      and input.name_two_records(options.confirmed, records)
+      and confirming.connect_none_of(options.confirmed, known_different))
   claim if succeeds { groups.hold_each_record_once(result.groups, records) }
   claim if succeeds { groups.keep_apart(result.groups, known_different) }
   claim if succeeds {
@@ -103,6 +106,8 @@ export fn merge(
 
   rivals = input.locate_pairs(records, known_different)
   record_sources = input.locate_sources(records, sources)
+  confirmed = Confirmed.of(records, options.confirmed)
+  confirmed.check_against(rivals, records)
   Reading { profiles, sifted } = Reading.of(records, rivals, options)
   findings = search.find_candidates(profiles, sifted, options.max_namesakes)
   spec unsorted = findings.candidates

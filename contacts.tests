@@ -1,7 +1,7 @@
 import random
 import time
 import ./src/evidence { Evidence, Match }
-import ./src/input { Field, Placeholder }
+import ./src/input { Conflict, Field, Placeholder }
 import ./src/plain
 import ./src/profile { Profile }
 import ./src/review { Reason }
@@ -1156,4 +1156,38 @@ test "a couple with a slash or a plus isn't merged with one partner" {
   }
 
   expect full_fate(couple, person("b", "Robert & Mary Smith", address: home)) == one_person
+}
+
+// Merges with a reviewer's answers, which are written as "ab cd".
+fn reviewed(records: [Record], confirmed: Str, known_different: Str = "") -> Outcome {
+  merge(records, samples.sources, samples.pairs_in(known_different), Options {
+    ..options,
+    confirmed: samples.pairs_in(confirmed),
+  })
+}
+
+const robert_and_initial = [robert("a"), person("b", "R. Smith", "", "217-555-0134", home)]
+const four_blanks = ["a", "b", "c", "d"].map(id => person(id, ""))
+
+test "a confirmed pair has to name two records" {
+  expect reviewed(robert_and_initial, "az") fails :unknown_confirmed_id("z")
+  expect reviewed(robert_and_initial, "aa") fails :confirmed_with_itself("a")
+}
+
+test "confirmed pairs may not connect two records that are known to be different" {
+  expect reviewed(robert_and_initial, "ab", "ab") fails :conflicting_answers(Conflict {
+    pair: Pair { left: "a", right: "b" },
+    chain: ["a", "b"],
+  })
+
+  expect reviewed(four_blanks, "ab cb cd", "ad") fails :conflicting_answers(Conflict {
+    pair: Pair { left: "a", right: "d" },
+    chain: ["a", "b", "c", "d"],
+  })
+}
+
+test "confirmed pairs are checked after the rest, and their ids before any conflict" {
+  expect reviewed(robert_and_initial, "az", "by") fails :unknown_id("y")
+  expect reviewed([Record { id: "a", source: "web" }], "az") fails :unknown_source("web")
+  expect reviewed(robert_and_initial, "ab bz", "ab") fails :unknown_confirmed_id("z")
 }

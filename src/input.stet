@@ -63,18 +63,31 @@ pub data Options {
   // Placeholders besides the built-in ones. A value is one if it equals an entry for its field once
   // both are normalized, a name's titles aside. An entry that's blank or unreadable has no effect.
   placeholders: List<Placeholder> = [],
+  // Pairs that a reviewer says are one customer. They're joined whatever their records hold. Their
+  // order, the order within a pair and repeats make no difference.
+  confirmed: List<Pair> = [],
 }
 
 // A number of records. The work of comparing them grows with its square.
 pub type Crowd = Int where 2 <= it
 
-// Why the input was refused. Each case holds the id or the source's name that's at fault.
+// A known-different pair that confirmed pairs connect, so one of those answers is wrong.
+pub data Conflict {
+  pair: Pair,
+  // The ids from the pair's left to its right. Each was confirmed with the next.
+  chain: List<Text>,
+}
+
+// Why the input was refused. Each case holds the id, the source's name or the answers at fault.
 pub type Problem =
   | duplicate_id(Text)
   | duplicate_source(Text)
   | unknown_source(Text)
   | unknown_id(Text)
   | different_from_itself(Text)
+  | unknown_confirmed_id(Text)
+  | confirmed_with_itself(Text)
+  | conflicting_answers(Conflict)
 
 Problem is Shown {
   fn text(self) -> Text {
@@ -84,6 +97,11 @@ Problem is Shown {
       :unknown_source(name) => "the source \"{name}\" has no rank"
       :unknown_id(id) => "a known-different pair names \"{id}\", but no record has that id"
       :different_from_itself(id) => "the record \"{id}\" is said to be different from itself"
+      :unknown_confirmed_id(id) => "a confirmed pair names \"{id}\", but no record has that id"
+      :confirmed_with_itself(id) => "a confirmed pair names the record \"{id}\" twice"
+      :conflicting_answers(Conflict { pair, chain }) =>
+        "\"{pair.left}\" and \"{pair.right}\" are known to be different, but confirmed pairs "
+          + "connect them: \"{chain.join("\", \"")}\""
     }
   }
 }
@@ -168,7 +186,8 @@ pub fn locate_pairs(records: [Record], pairs: [Pair]) -> List<(Size, Size)> fail
   found
 }
 
-fn index_ids(records: [Record]) -> Map<Text, Size> fails Problem {
+// Returns each id's position in `records`.
+pub fn index_ids(records: [Record]) -> Map<Text, Size> fails Problem {
   claim succeeds == have_unique_ids(records)
   claim if succeeds {
     every at, record in records { result.get(record.id) == at }

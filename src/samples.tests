@@ -1,7 +1,7 @@
 // Generated records, drawn from few enough values that they often match, or nearly do.
 
 import time
-import ./input { Field, Record, Source }
+import ./input { Field, Pair, Record, Source }
 
 table SampleName | text: Str {
   robert         | "Robert Smith"
@@ -93,4 +93,9 @@ pub fn records(samples: [Sample]) -> List<Record> {
     address: samples[at].address.text,
     birth_date: samples[at].birth.text,
   })
+}
+
+// Reads pairs of one-letter ids, such as "ab cd".
+pub fn pairs_in(text: Str) -> List<Pair> {
+  text.words().map(word => Pair { left: word[..1], right: word[1..] })
 }

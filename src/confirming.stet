@@ -1,0 +1,125 @@
+// Checks the pairs that a reviewer confirmed, and finds the records that they connect.
+
+import graph { Graph }
+import ./input { Conflict, Pair, Problem, Record }
+import ./partition { Partition }
+
+// The confirmed pairs. A record is its position in the input.
+pub type Confirmed {
+  // In the order that they're joined, each with the id that sorts first on its left.
+  pub readonly pairs: List<(Size, Size)>,
+  // For each record, the label of its circle: the records that confirmed pairs alone connect it to.
+  pub readonly circles: List<Size>,
+}
+  claim every (a, b) in @pairs {
+    a < @circles.size and b < @circles.size and @circles[a] == @circles[b]
+  }
+
+// The two ids are one of the pairs, either way round.
+pub spec fn include(pairs: [Pair], a: Text, b: Text) -> Bool {
+  any pair in pairs {
+    (pair.left == a and pair.right == b) or (pair.left == b and pair.right == a)
+  }
+}
+
+// A chain of the pairs leads from one id to the other: no division parts the two without parting a
+// pair.
+pub spec fn connect(pairs: [Pair], a: Text, b: Text) -> Bool {
+  opaque
+  every side: List<Text> {
+    if parts_no_pair(side, pairs) { side.has(a) == side.has(b) }
+  }
+}
+
+spec fn parts_no_pair(side: [Text], pairs: [Pair]) -> Bool {
+  every pair in pairs { side.has(pair.left) == side.has(pair.right) }
+}
+
+pub spec fn connect_none_of(pairs: [Pair], others: [Pair]) -> Bool {
+  every other in others { not connect(pairs, other.left, other.right) }
+}
+
+// It has just the listed pairs, and two records are in one circle exactly if those connect them.
+pub spec fn Confirmed.is_of(self, records: [Record], listed: [Pair]) -> Bool {
+  are_positions_of(@pairs, records, listed) and are_circles_of(@circles, records, listed)
+}
+
+spec fn are_positions_of(pairs: [(Size, Size)], records: [Record], listed: [Pair]) -> Bool {
+  (every (a, b) in pairs {
+    a < records.size and b < records.size and include(listed, records[a].id, records[b].id)
+  })
+    and every pair in listed {
+      any (a, b) in pairs { include([pair], records[a].id, records[b].id) }
+    }
+}
+
+pub spec fn are_circles_of(circles: [Size], records: [Record], listed: [Pair]) -> Bool {
+  circles.size == records.size and every a, first in records {
+    every b, second in records {
+      (circles[a] == circles[b]) == connect(listed, first.id, second.id)
+    }
+  }
+}
+
+pub fn Confirmed.of(records: [Record], listed: [Pair]) -> Confirmed fails Problem {
+  proved require input.have_unique_ids(records)
+  claim succeeds == input.name_two_records(listed, records)
+  claim if succeeds { result.is_of(records, listed) }
+
+  pairs = locate(records, listed)
+  var circles = Partition.new(records.size, [])
+  for (a, b) in pairs {
+    (first, second) = (circles.labels[a], circles.labels[b])
+    if first != second { _ = circles.join(first, second) }
+  }
+
+  Confirmed { pairs, circles: circles.labels }
+}
+
+fn locate(records: [Record], listed: [Pair]) -> List<(Size, Size)> fails Problem {
+  proved require input.have_unique_ids(records)
+  claim succeeds == input.name_two_records(listed, records)
+  claim if succeeds { are_positions_of(result, records, listed) }
+
+  if listed.is_empty() { return [] }  // This saves indexing the ids.
+
+  positions = input.index_ids(records)
+
+  // They're sorted first, so that not even a refusal depends on how they were listed.
+  sorted = listed.map(pair => in_order(pair)).sorted_by(pair => (pair.left[..], pair.right[..]))
+  var found = List<(Size, Size)>()
+  for pair in sorted {
+    left = positions.get(pair.left) else fail :unknown_confirmed_id(pair.left)
+    right = positions.get(pair.right) else fail :unknown_confirmed_id(pair.right)
+    if left == right { fail :confirmed_with_itself(pair.left) }
+    found.push((left, right))
+  }
+
+  found
+}
+
+fn in_order(pair: Pair) -> Pair {
+  if pair.right < pair.left { Pair { left: pair.right, right: pair.left } } else { pair }
+}
+
+// Fails with the first known-different pair that's within one circle.
+pub fn Confirmed.check_against(self, known_different: [(Size, Size)], records: [Record])
+    fails Problem {
+  proved require every (a, b) in known_different { a < @circles.size and b < @circles.size }
+  claim succeeds == every (a, b) in known_different { @circles[a] != @circles[b] }
+
+  for (a, b) in known_different {
+    if @circles[a] == @circles[b] {
+      fail :conflicting_answers(Conflict {
+        pair: Pair { left: records[a].id, right: records[b].id },
+        chain: @shortest_chain(a, b).map(at => records[at].id),
+      })
+    }
+  }
+}
+
+fn Confirmed.shortest_chain(self, from: Size, to: Size) -> List<Int> {
+  edges = @pairs.flat_map(((a, b)) => [(Int(a), Int(b)), (Int(b), Int(a))])
+  both_ways = Graph.from_edges(@circles.size, edges) else panic("a pair has two of the records")
+  both_ways.shortest_path(from, at => at == to) else panic("a circle is connected")
+}
