@@ -43,6 +43,15 @@ export fn merge(
       and confirming.connect_none_of(options.confirmed, known_different))
   claim if succeeds { groups.hold_each_record_once(result.groups, records) }
   claim if succeeds { groups.keep_apart(result.groups, known_different) }
+  claim if succeeds { groups.keep_together(result.groups, options.confirmed) }
+  claim if succeeds {
+    every group in result.groups { group.confirms_only(options.confirmed) }
+  }
+
+  claim if succeeds {
+    every doubt in result.doubts { not doubt.pair.is_confirmed }
+  }
+
   claim if succeeds {
     every group in result.groups { group.takes_its_values_from(records) }
   }
@@ -72,7 +81,7 @@ export fn merge(
   }
 
   claim if succeeds {
-    groups.hold_no_contradiction(result.groups, records, read.profiles)
+    groups.hold_no_contradiction(result.groups, records, read.profiles, options.confirmed)
   }
 
   claim if succeeds {
@@ -89,7 +98,9 @@ export fn merge(
   }
 
   claim if succeeds {
-    couples.never_join_partners(result.groups, records, read.profiles, options.calling_code)
+    couples.never_join_partners(
+      result.groups, records, read.profiles, options.calling_code, options.confirmed,
+    )
   }
 
   // No likely pair is dropped, and no doubt is made up. `grouping` is the result's groups as
@@ -115,14 +126,14 @@ export fn merge(
     c => (-c.comparison.score(), records[c.left].id[..], records[c.right].id[..])
   )
 
-  linker = linking.link(profiles, rivals, candidates)
+  linker = linking.link(profiles, rivals, confirmed, candidates)
   built = groups.build(Batch { records, profiles, sources: record_sources }, linker)
   prove every group in built { group.has_grounds(records, options.calling_code) } by {
     groups.true_matches_have_grounds(group, records, profiles, options)
   }
 
   proof couples.partners_stay_apart(
-    built, records, profiles, options, linker.links, linker.partition.labels,
+    built, records, profiles, options, linker.links, linker.partition.labels, confirmed.circles,
   )
 
   doubts = review.find_doubts(candidates, linker, records)

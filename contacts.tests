@@ -1191,3 +1191,113 @@ test "confirmed pairs are checked after the rest, and their ids before any confl
   expect reviewed([Record { id: "a", source: "web" }], "az") fails :unknown_source("web")
   expect reviewed(robert_and_initial, "ab bz", "ab") fails :unknown_confirmed_id("z")
 }
+
+// Writes each match as "ab 60 confirmed" or "ac 80".
+fn Outcome.matched(self) -> List<Text> {
+  @groups.flat_map(group => group.matches).map(found => {
+    "{found.left}{found.right} {found.score}{if found.is_confirmed { " confirmed" } else { "" }}"
+  })
+}
+
+// Writes the groups, matches, doubts and warnings, as in "a b | c; ab 60 confirmed".
+fn Outcome.told(self) -> Text {
+  doubts = @doubts.map(doubt => {
+    why = match doubt.reason {
+      :too_weak => "too weak"
+      :contradicted(pair) => "contradicted by {pair.left}{pair.right}"
+      :known_different(pair) => "known different {pair.left}{pair.right}"
+    }
+
+    "doubt {doubt.pair.left}{doubt.pair.right} {doubt.pair.score} {why}"
+  })
+
+  ([@summary()] + @matched() + doubts + @warned()).join("; ")
+}
+
+test "a confirmed pair is joined, with its own evidence and the best of its values" {
+  expect merged(robert_and_initial).told() == "a | b; doubt ab 60 too weak"
+
+  outcome = reviewed(robert_and_initial, "ba ba")
+  expect outcome.told() == "a b; ab 60 confirmed"
+  group = outcome.groups[0]
+  expect describe(group.matches[0]) == "60: name partial, address same"
+  expect group.contact.name?.record == "a" and group.contact.phone?.record == "b"
+}
+
+test "a confirmed pair needs nothing in common, and doesn't bring its copies along" {
+  records = [person("a", "Ann Lee"), person("b", "Ann Lee"), person("c", "", "al@example.com")]
+  outcome = reviewed(records, "bc")
+  expect outcome.told() == "a | b c; bc 0 confirmed"
+  expect outcome.groups[1].matches[0].evidence.is_empty()
+
+  expect reviewed([person("a", "Ann Lee"), person("b", "Raj Patel")], "ab").told()
+    == "a b; ab -25 confirmed"
+  expect reviewed(four_blanks, "ab cb cd").told()
+    == "a b c d; ab 0 confirmed; bc 0 confirmed; cd 0 confirmed"
+}
+
+test "a contradiction inside a group holds nothing back, but one between two groups does" {
+  roberts = [robert("a", "1952-11-20"), robert("b", "1980-03-14")]
+  bob = person("c", "Bob Smith", address: home)
+  expect reviewed(roberts[..] + [bob], "ab").told() == "a b c; ab 65 confirmed; ac 80"
+  expect reviewed(roberts[..] + [Record { ..bob, birth_date: "1980-03-14" }], "ab").told()
+    == "a b | c; ab 65 confirmed; doubt bc 100 contradicted by ac"
+}
+
+const robert_and_mailbox = [robert("a"), person("b", "R. Smith", "rs@example.com", address: home)]
+
+test "a confirmed pair is joined before a stronger match" {
+  records = robert_and_mailbox[..] + [person("c", "Rachel Smith", "rs@example.com")]
+  expect merged(records).matched() == ["bc 105"]
+  expect reviewed(records, "ab").told()
+    == "a b | c; ab 60 confirmed; doubt bc 105 contradicted by ac"
+}
+
+test "a known-different pair holds a match back from a confirmed group" {
+  records = robert_and_mailbox[..] + [person("c", "Robert Smith", "rs@example.com")]
+  expect reviewed(records, "ab", "ac").told()
+    == "a b | c; ab 60 confirmed; doubt bc 105 known different ac"
+}
+
+const smiths = [
+  person("a", "Mary Smith", address: home),
+  person("b", "Robert & Mary Smith", address: home),
+  robert("c"),
+]
+
+test "a couple's record that's confirmed with one partner doesn't bring in the other" {
+  expect reviewed(smiths, "ab").told() == "a b | c; ab 60 confirmed; doubt bc 60 contradicted by ac"
+
+  // These two names don't contradict, so only the rule on couples keeps them apart.
+  records = [
+    person("a", "Mrs Smith"),
+    person("b", "Robert & Mary Smith", "smiths@example.com"),
+    person("c", "Robert Smith", "smiths@example.com"),
+  ]
+
+  expect merged(records).matched() == ["bc 105"]
+  expect reviewed(records, "ab").told() == "a b | c; ab 25 confirmed; doubt bc 105 too weak"
+}
+
+test "a confirmed pair that's already in one group adds nothing" {
+  expect reviewed(smiths, "cb ca ba").told() == "a b c; ab 60 confirmed; ac 10 confirmed"
+}
+
+test "a confirmed pair's evidence leaves out placeholders, and discounts what a crowd shares" {
+  records =
+    ["a", "b", "c"].map(id => person(id, "Resident", "{id.repeat(5)}@example.com", address: home))
+  outcome = merge(records, samples.sources, [], Options {
+    max_sharing: 2,
+    confirmed: samples.pairs_in("ab"),
+  })
+
+  expect describe(outcome.groups[0].matches[0]) == "10: address partial"
+  expect outcome.warnings
+    == merge(records, samples.sources, [], Options { max_sharing: 2 }).warnings
+}
+
+test "copies that a confirmed pair keeps from their original are each left for review" {
+  records = ["a", "b", "c"].map(id => robert(id)) + [person("d", "Mary Jones")]
+  expect reviewed(records, "ad").told()
+    == "a d | b | c; ad -25 confirmed; doubt ab 85 contradicted by bd; doubt ac 85 contradicted by cd"
+}

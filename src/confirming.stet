@@ -102,11 +102,17 @@ fn in_order(pair: Pair) -> Pair {
   if pair.right < pair.left { Pair { left: pair.right, right: pair.left } } else { pair }
 }
 
+pub spec fn Confirmed.keeps_apart(self, pairs: [(Size, Size)]) -> Bool {
+  every (a, b) in pairs {
+    a < @circles.size and b < @circles.size and @circles[a] != @circles[b]
+  }
+}
+
 // Fails with the first known-different pair that's within one circle.
 pub fn Confirmed.check_against(self, known_different: [(Size, Size)], records: [Record])
     fails Problem {
   proved require every (a, b) in known_different { a < @circles.size and b < @circles.size }
-  claim succeeds == every (a, b) in known_different { @circles[a] != @circles[b] }
+  claim succeeds == @keeps_apart(known_different)
 
   for (a, b) in known_different {
     if @circles[a] == @circles[b] {

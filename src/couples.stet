@@ -1,21 +1,24 @@
-// Says that a couple's record is never what holds two people's records in one group.
+// Says that a couple's record is never what holds two people's records in one group,
+// unless confirmed pairs alone connect them.
 
+import ./confirming
 import ./details { CallingCode }
 import ./grounds
 import ./groups { Group }
-import ./input { Options, Record }
+import ./input { Options, Pair, Record }
 import ./profile { Profile }
 import ./reading
 import ./search { Candidate }
 
 // Leave the couples' records out, and say that the rest of those on one `side` are one partner's.
 // If a group has one of them and someone else's, then it has two such that have enough in common to
-// be merged by themselves, or have the very same full name.
+// be merged by themselves, have the very same full name, or are connected by confirmed pairs alone.
 pub spec fn never_join_partners(
   found: [Group],
   records: [Record],
   profiles: [Profile],
   home: CallingCode?,
+  confirmed: [Pair],
 ) -> Bool {
   opaque
 
@@ -32,7 +35,8 @@ pub spec fn never_join_partners(
                 and groups.are_together(found, records[a].id, records[x].id)
                 and groups.are_together(found, records[a].id, records[y].id)
                 and (grounds.are_enough(records[x], records[y], home)
-                  or are_namesakes(profiles[x], profiles[y]))
+                  or are_namesakes(profiles[x], profiles[y])
+                  or confirming.connect(confirmed, records[x].id, records[y].id))
             }
           }
         }
@@ -55,13 +59,18 @@ spec fn are_namesakes(a: Profile, b: Profile) -> Bool {
 }
 
 // The same of the groups as they form, where a link is what shows that two records have enough.
-pub spec fn people_hold_together(links: [Candidate], labels: [Size], profiles: [Profile]) -> Bool {
+pub spec fn people_hold_together(
+  links: [Candidate],
+  labels: [Size],
+  circles: [Size],
+  profiles: [Profile],
+) -> Bool {
   opaque
   every side: List<Bool> {
     every a in 0..profiles.size {
       every b in 0..profiles.size {
         if are_cut(a, b, side, labels, profiles) {
-          has_cut_tie(labels[a], side, links, labels, profiles)
+          has_cut_tie(labels[a], side, links, labels, circles, profiles)
         }
       }
     }
@@ -73,13 +82,14 @@ spec fn has_cut_tie(
   side: [Bool],
   links: [Candidate],
   labels: [Size],
+  circles: [Size],
   profiles: [Profile],
 ) -> Bool {
   any a in 0..profiles.size {
     any b in 0..profiles.size {
       are_cut(a, b, side, labels, profiles)
         and labels[a] == label
-        and are_tied(a, b, links, profiles)
+        and are_tied(a, b, links, circles, profiles)
     }
   }
 }
@@ -89,11 +99,12 @@ spec fn are_cut(a: Int, b: Int, side: [Bool], labels: [Size], profiles: [Profile
   labels.size == profiles.size and are_opposite(a, b, side, profiles) and labels[a] == labels[b]
 }
 
-spec fn are_tied(a: Int, b: Int, links: [Candidate], profiles: [Profile]) -> Bool {
+spec fn are_tied(a: Int, b: Int, links: [Candidate], circles: [Size], profiles: [Profile]) -> Bool {
   require 0 <= a < profiles.size and 0 <= b < profiles.size
 
   (any link in links { link.left == a and link.right == b })
     or are_namesakes(profiles[a], profiles[b])
+    or circles.get(a) == circles.get(b)
 }
 
 // One of two groups has only couples' records, or else two people's records tie them together.
@@ -102,6 +113,7 @@ pub spec fn can_bridge(
   second: Size,
   links: [Candidate],
   labels: [Size],
+  circles: [Size],
   profiles: [Profile],
 ) -> Bool {
   require labels.size == profiles.size
@@ -114,7 +126,7 @@ pub spec fn can_bridge(
           and labels[b] == second
           and not one.is_couple()
           and not other.is_couple()
-          and are_tied(a, b, links, profiles)
+          and are_tied(a, b, links, circles, profiles)
       }
     }
 }
@@ -127,6 +139,7 @@ pub proof fn a_bridge_keeps_people_together(
   more: [Candidate],
   before: [Size],
   after: [Size],
+  circles: [Size],
   profiles: [Profile],
 ) {
   require before.size == profiles.size and after.size == profiles.size
@@ -136,15 +149,15 @@ pub proof fn a_bridge_keeps_people_together(
   }
 
   require every link in links { more.has(link) }
-  require people_hold_together(links, before, profiles)
-  require can_bridge(first, second, more, before, profiles)
-  claim people_hold_together(more, after, profiles)
+  require people_hold_together(links, before, circles, profiles)
+  require can_bridge(first, second, more, before, circles, profiles)
+  claim people_hold_together(more, after, circles, profiles)
 
   prove every side: List<Bool> {
     every a in 0..profiles.size {
       every b in 0..profiles.size {
         if are_cut(a, b, side, before, profiles) {
-          has_cut_tie(after[a], side, more, after, profiles)
+          has_cut_tie(after[a], side, more, after, circles, profiles)
         }
       }
     }
@@ -158,18 +171,23 @@ pub proof fn partners_stay_apart(
   options: Options,
   links: [Candidate],
   labels: [Size],
+  circles: [Size],
 ) {
   require reading.are_read_from(profiles, records, options)
     and groups.follow(found, records, labels)
+  require confirming.are_circles_of(circles, records, options.confirmed)
   require every link in links {
-    link.is_true_of(profiles) and link.comparison.verdict() == :merge
+    link.is_true_of(profiles)
+      and (link.comparison.verdict() == :merge or circles[link.left] == circles[link.right])
   }
 
-  require people_hold_together(links, labels, profiles)
-  claim never_join_partners(found, records, profiles, options.calling_code)
+  require people_hold_together(links, labels, circles, profiles)
+  claim never_join_partners(found, records, profiles, options.calling_code, options.confirmed)
 
   prove every link in links {
-    grounds.are_enough(records[link.left], records[link.right], options.calling_code)
+    if link.comparison.verdict() == :merge {
+      grounds.are_enough(records[link.left], records[link.right], options.calling_code)
+    }
   } by {
     grounds.a_merge_has_enough(
       records[link.left],

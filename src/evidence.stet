@@ -28,6 +28,8 @@ pub data Match {
   score: Int,
   // An item for each field that both records have.
   evidence: List<Evidence>,
+  // They were joined because the caller confirmed the pair, whatever the score.
+  is_confirmed: Bool,
 }
 
 pub spec fn Match.rests_on_a_name_or_email(self) -> Bool {
@@ -103,6 +105,7 @@ pub proof fn a_true_match_cites_nothing_listed(
 
 pub fn explain(candidate: Candidate, records: [Record], profiles: [Profile]) -> Match {
   claim result.left == records[candidate.left].id and result.right == records[candidate.right].id
+  claim result.is_confirmed == candidate.is_confirmed
   claim if candidate.comparison.verdict() == :merge { result.rests_on_a_name_or_email() }
   claim if candidate.is_true_of(profiles) {
     result.reports(candidate.comparison, records, profiles)
@@ -113,6 +116,7 @@ pub fn explain(candidate: Candidate, records: [Record], profiles: [Profile]) -> 
     right: records[candidate.right].id,
     score: candidate.comparison.score(),
     evidence: Field.all.filter_map(field => evidence_of(field, candidate, profiles)),
+    is_confirmed: candidate.is_confirmed,
   }
 }
 

@@ -1,6 +1,7 @@
 // Builds the groups that the caller gets, and defines what `merge` claims of them.
 
 import ./choosing { Batch, Contact }
+import ./confirming
 import ./details { CallingCode }
 import ./evidence { Match }
 import ./grounds
@@ -16,7 +17,8 @@ pub data Group {
   // The records' ids, in the order of the input.
   members: List<Text>,
   contact: Contact,
-  // The matches that tie the members together, strongest first. There's one fewer than members.
+  // The matches that tie the members together: the confirmed ones in the order of their ids, and
+  // then the rest, strongest first. There's one fewer than members.
   matches: List<Match>,
 }
 
@@ -50,14 +52,25 @@ pub spec fn keep_apart(groups: [Group], pairs: [Pair]) -> Bool {
   }
 }
 
-// No group holds two records whose names or birth dates say that they're two people.
-pub spec fn hold_no_contradiction(groups: [Group], records: [Record], profiles: [Profile]) -> Bool {
+pub spec fn keep_together(groups: [Group], pairs: [Pair]) -> Bool {
+  every pair in pairs { are_together(groups, pair.left, pair.right) }
+}
+
+// No group holds two records whose names or birth dates say that they're two people, unless
+// confirmed pairs alone connect them.
+pub spec fn hold_no_contradiction(
+  groups: [Group],
+  records: [Record],
+  profiles: [Profile],
+  confirmed: [Pair],
+) -> Bool {
   require profiles.size == records.size
 
   every a, first in records {
     every b, second in records {
       if a != b and are_together(groups, first.id, second.id) {
         not scoring.contradict(profiles[a], profiles[b])
+          or confirming.connect(confirmed, first.id, second.id)
       }
     }
   }
@@ -104,28 +117,38 @@ pub spec fn Group.takes_the_best_values(self, batch: Batch) -> Bool {
   }
 }
 
-// The matches connect all of the members, and none of them rests on an address.
+// The matches connect all of the members, and only a confirmed one may rest on an address.
 pub spec fn Group.is_justified(self) -> Bool {
   opaque
-  (every found in @matches { found.rests_on_a_name_or_email() })
+  (every found in @matches { found.is_confirmed or found.rests_on_a_name_or_email() })
     and (every found in @matches { @members.has(found.left) and @members.has(found.right) })
     and every side: List<Text> { @is_only_cut_at_a_match(side) }
 }
 
-// Each match is true of its two records, and is strong enough to merge them.
+// Each match is true of its two records, and is confirmed or strong enough to merge them.
 pub spec fn Group.has_true_matches(self, records: [Record], profiles: [Profile]) -> Bool {
   opaque
   every found in @matches {
     any comparison: Comparison {
-      comparison.verdict() == :merge and found.reports(comparison, records, profiles)
+      (found.is_confirmed or comparison.verdict() == :merge)
+        and found.reports(comparison, records, profiles)
     }
   }
 }
 
-// The two records of each match have enough in common, going by their own fields.
+// A match is only marked as confirmed if its pair is one of these.
+pub spec fn Group.confirms_only(self, confirmed: [Pair]) -> Bool {
+  opaque
+  every found in @matches {
+    if found.is_confirmed { confirming.include(confirmed, found.left, found.right) }
+  }
+}
+
+// The two records of each match that isn't confirmed have enough in common, going by their own
+// fields.
 pub spec fn Group.has_grounds(self, records: [Record], home: CallingCode?) -> Bool {
   every found in @matches {
-    any a in records {
+    found.is_confirmed or any a in records {
       any b in records {
         a.id == found.left and b.id == found.right and grounds.are_enough(a, b, home)
       }
@@ -173,6 +196,7 @@ pub fn build(batch: Batch, linker: Linker) -> List<Group> {
   proved require every link in linker.links { link.is_true_of(batch.profiles) }
   claim hold_each_record_once(result, records)
   claim follow(result, records, linker.partition.labels)
+  claim every group in result { group.marks_only(linker.links, records) }
   claim every group in result { group.takes_the_best_values(batch) }
   claim every group in result { group.has_true_matches(records, batch.profiles) }
   claim every group in result {
@@ -185,6 +209,7 @@ pub fn build(batch: Batch, linker: Linker) -> List<Group> {
   var built = List<Group>()
   for at, members in member_lists {
     invariant built.size == at
+    invariant every group in built { group.marks_only(linker.links, records) }
     invariant every group in built { group.takes_the_best_values(batch) }
     invariant every group in built { group.has_true_matches(records, batch.profiles) }
     invariant every done, group in built { group.lists(member_lists[done], records) }
@@ -206,6 +231,17 @@ pub fn build(batch: Batch, linker: Linker) -> List<Group> {
   built
 }
 
+// Each match that's marked as confirmed is one of the links that are.
+pub spec fn Group.marks_only(self, links: [Candidate], records: [Record]) -> Bool {
+  every found in @matches {
+    not found.is_confirmed or any link in links {
+      link.is_confirmed
+        and records.get(link.left)?.id == found.left
+        and records.get(link.right)?.id == found.right
+    }
+  }
+}
+
 spec fn Group.lists(self, members: [Size], records: [Record]) -> Bool {
   @members.size == members.size
     and every at, member in members { member < records.size and @members[at] == records[member].id }
@@ -215,13 +251,13 @@ fn build_group(batch: Batch, members: [Size], links: [Candidate]) -> Group {
   proved require input.have_unique_ids(batch.records)
   proved require every member in members { member < batch.records.size }
   proved require every link in links {
-    link.comparison.verdict() == :merge and members.has(link.left) and members.has(link.right)
+    link.is_fit_to_join() and members.has(link.left) and members.has(link.right)
   }
 
   proved require linking.connect(links, members)
   proved require every link in links { link.is_true_of(batch.profiles) }
   claim result.is_justified() and result.has_true_matches(batch.records, batch.profiles)
-  claim result.lists(members, batch.records)
+  claim result.lists(members, batch.records) and result.marks_only(links, batch.records)
   claim result.takes_its_values_from(batch.records) and result.takes_the_best_values(batch)
 
   group = Group {

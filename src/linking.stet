@@ -1,5 +1,6 @@
-// Forms groups from the candidates, strongest first.
+// Forms groups from the confirmed pairs, and then from the candidates, strongest first.
 
+import ./confirming { Confirmed }
 import ./couples
 import ./partition { Partition }
 import ./profile { Profile }
@@ -16,15 +17,17 @@ pub type Linker {
   // stays quick when a customer has thousands of records.
   identities: List<List<Size>>,
   known_different: ProofOnly<List<(Size, Size)>>,
+  // For each record, a label for the records that confirmed pairs alone connect it to.
+  circles: ProofOnly<List<Size>>,
 }
   claim partition.lists_just(@partition.rivals, @known_different)
-  claim every link in @links { link.comparison.verdict() == :merge }
+  claim every link in @links { link.is_fit_to_join() }
   claim are_inside_groups(@links, @partition.labels)
   claim connect_groups(@links, @partition.labels)
   claim @profiles.size == @partition.labels.size and @identities.size == @partition.labels.size
   claim stand_for_groups(@identities, @partition.labels, @profiles)
-  claim hold_no_contradiction(@partition.labels, @profiles)
-  claim couples.people_hold_together(@links, @partition.labels, @profiles)
+  claim hold_no_contradiction(@partition.labels, @circles, @profiles)
+  claim couples.people_hold_together(@links, @partition.labels, @circles, @profiles)
 
 // A group's identities are records of its own, and each of its records has one's name and birth
 // date.
@@ -40,10 +43,13 @@ spec fn stand_for_groups(identities: [List<Size>], labels: [Size], profiles: [Pr
     }
 }
 
-pub spec fn hold_no_contradiction(labels: [Size], profiles: [Profile]) -> Bool {
+// Two records in one group only contradict each other if they're in one circle.
+pub spec fn hold_no_contradiction(labels: [Size], circles: [Size], profiles: [Profile]) -> Bool {
   every a, first in profiles {
     every b, second in profiles {
-      if a != b and labels.get(a) == labels.get(b) { not scoring.contradict(first, second) }
+      if labels.get(a) == labels.get(b) and circles.get(a) != circles.get(b) {
+        not scoring.contradict(first, second)
+      }
     }
   }
 }
@@ -92,32 +98,24 @@ pub spec fn Linker.grouping(self) -> Grouping {
   Grouping { labels: @partition.labels, profiles: @profiles, rivals: @known_different }
 }
 
-// Joins the groups of each candidate in turn that's strong enough, unless that would bring together
-// two records that are known to be different, that contradict each other, or that may be the two
-// partners of a couple whose record is the link.
+// Joins the confirmed pairs. Then it joins the groups of each candidate in turn that's strong
+// enough, unless that would bring together two records that are known to be different, that
+// contradict each other, or that may be the two partners of a couple whose record is the link.
 pub fn link(
   profiles: [Profile],
   known_different: [(Size, Size)],
+  confirmed: Confirmed,
   candidates: [Candidate],
 ) -> Linker {
-  proved require every (a, b) in known_different {
-    a < profiles.size and b < profiles.size and a != b
-  }
-
-  claim result.profiles == profiles
+  proved require confirmed.circles.size == profiles.size and confirmed.keeps_apart(known_different)
+  claim result.profiles == profiles and result.circles == confirmed.circles
   claim result.grouping().rivals == known_different
   claim every candidate in candidates { result.grouping().has_tried(candidate) }
-  claim every link in result.links { candidates.has(link) }
+  claim every link in result.links { candidates.has(link) or is_one_of(link, confirmed, profiles) }
   claim every (a, b) in known_different { result.partition.labels[a] != result.partition.labels[b] }
+  claim every (a, b) in confirmed.pairs { result.partition.labels[a] == result.partition.labels[b] }
 
-  var linker = Linker {
-    partition: Partition.new(profiles.size, known_different),
-    links: [],
-    profiles,
-    identities: List.filled_by(profiles.size, record => [record]),
-    known_different: proof_only(known_different),
-  }
-
+  var linker = link_confirmed(profiles, known_different, confirmed)
   for at, candidate in candidates {
     // One pass is enough, since whatever held a match back is still there when the groups grow.
     invariant every done in candidates[..at] { linker.grouping().has_tried(done) }
@@ -133,9 +131,46 @@ pub fn link(
   linker
 }
 
+// The link is a confirmed pair, with what comparing its two records gives.
+pub spec fn is_one_of(link: Candidate, confirmed: Confirmed, profiles: [Profile]) -> Bool {
+  link.is_confirmed and link.is_true_of(profiles) and confirmed.pairs.has((link.left, link.right))
+}
+
+fn link_confirmed(
+  profiles: [Profile],
+  known_different: [(Size, Size)],
+  confirmed: Confirmed,
+) -> Linker {
+  proved require confirmed.circles.size == profiles.size and confirmed.keeps_apart(known_different)
+  claim result.profiles == profiles and result.circles == confirmed.circles
+  claim result.known_different == known_different
+  claim every link in result.links { is_one_of(link, confirmed, profiles) }
+  claim every (a, b) in confirmed.pairs { result.partition.labels[a] == result.partition.labels[b] }
+
+  var linker = Linker {
+    partition: Partition.new(profiles.size, known_different),
+    links: [],
+    profiles,
+    identities: List.filled_by(profiles.size, record => [record]),
+    known_different: proof_only(known_different),
+    circles: proof_only(confirmed.circles),
+  }
+
+  for (left, right) in confirmed.pairs {
+    (first, second) = (linker.partition.labels[left], linker.partition.labels[right])
+    if first == second { continue }
+
+    comparison = scoring.compare(profiles[left], profiles[right])
+    linker.join(first, second, Candidate { left, right, comparison, is_confirmed: true })
+  }
+
+  linker
+}
+
 fn Linker.try_link(edit self, candidate: Candidate) {
   proved require candidate.comparison.verdict() == :merge
-  claim @partition.rivals == old @partition.rivals and @profiles == old @profiles
+  claim @known_different == old @known_different and @circles == old @circles
+  claim @profiles == old @profiles
   claim @links == old @links or @links == old @links + [candidate]
   claim every a, label in old @partition.labels {
     every b, other in old @partition.labels {
@@ -153,8 +188,49 @@ fn Linker.try_link(edit self, candidate: Candidate) {
   if is_by_couple and @may_hold_two_partners(first, second) { return }
 
   // Between two people the link itself is the bridge. With a couple's record, it's their namesakes.
-  prove couples.can_bridge(first, second, @links + [candidate], @partition.labels, @profiles) by {
+  prove couples.can_bridge(
+    first,
+    second,
+    @links + [candidate],
+    @partition.labels,
+    @circles,
+    @profiles,
+  ) by {
     cases is_by_couple
+  }
+
+  @join(first, second, candidate)
+}
+
+// Makes the candidate's two groups one.
+fn Linker.join(edit self, first: Size, second: Size, candidate: Candidate) {
+  spec labels = (old @partition).labels
+  proved require labels.get(candidate.left) == first and labels.get(candidate.right) == second
+  proved require first != second and candidate.is_fit_to_join()
+  proved require @partition.can_join(first, second)
+  proved require every a, one in @profiles {
+    every b, other in @profiles {
+      if labels[a] == first and labels[b] == second and @circles.get(a) != @circles.get(b) {
+        not scoring.contradict(one, other)
+      }
+    }
+  }
+
+  proved require couples.can_bridge(
+    first,
+    second,
+    @links + [candidate],
+    labels,
+    @circles,
+    @profiles,
+  )
+
+  claim @known_different == old @known_different and @circles == old @circles
+  claim @profiles == old @profiles and @links == old @links + [candidate]
+  claim @partition.labels[candidate.left] == first or @partition.labels[candidate.left] == second
+  claim every record, label in old @partition.labels {
+    @partition.labels[record]
+      == if label == first or label == second { @partition.labels[candidate.left] } else { label }
   }
 
   label = @partition.join(first, second)
@@ -167,6 +243,7 @@ fn Linker.try_link(edit self, candidate: Candidate) {
     @links,
     old @partition.labels,
     @partition.labels,
+    @circles,
     @profiles,
   )
   moved = @identities[if label == first { second } else { first }].take()
@@ -194,7 +271,7 @@ fn has_same_identity(a: Profile, b: Profile) -> Bool {
 // Returns whether each of two groups has a person's record, with no full name in common. Partners'
 // names needn't contradict each other, as "Robert Smith" and "Mrs Smith" don't.
 fn Linker.may_hold_two_partners(self, first: Size, second: Size) -> Bool {
-  claim result or couples.can_bridge(first, second, [], @partition.labels, @profiles)
+  claim result or couples.can_bridge(first, second, [], @partition.labels, @circles, @profiles)
   claim if result { @holds_a_person(first) and @holds_a_person(second) }
 
   ones = @identities[first].filter(record => not @profiles[record].is_couple())

@@ -32,6 +32,10 @@ pub fn find_doubts(candidates: [Candidate], linker: Linker, records: [Record]) -
   }
 
   claim every doubt in result { grouping.justifies(doubt, records) }
+  claim if every pair in candidates { not pair.is_confirmed } {
+    every doubt in result { not doubt.pair.is_confirmed }
+  }
+
   claim every pair in candidates { grouping.has_asked(pair, records, result) }
 
   var doubts = List<Doubt>(), asked = Set<(Size, Size)>()

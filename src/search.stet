@@ -10,12 +10,22 @@ import ./scoring { Comparison }
 import ./words
 
 // Two records, by their positions in the input, that are worth merging or reviewing.
-pub data Candidate { left: Size, right: Size, comparison: Comparison }
+pub data Candidate {
+  left: Size,
+  right: Size,
+  comparison: Comparison,
+  // A reviewer said that they're one customer. The search never sets this.
+  is_confirmed: Bool = false,
+}
 
 pub spec fn Candidate.is_true_of(self, profiles: [Profile]) -> Bool {
   @left < profiles.size
     and @right < profiles.size
     and @comparison.is_of(profiles[@left], profiles[@right])
+}
+
+pub spec fn Candidate.is_fit_to_join(self) -> Bool {
+  @is_confirmed or @comparison.verdict() == :merge
 }
 
 pub data Findings {
@@ -69,6 +79,7 @@ pub spec fn were_considered(
 pub fn find_candidates(profiles: [Profile], sifted: Sifted, max_namesakes: Int) -> Findings {
   claim every candidate in result.candidates { candidate.is_true_of(profiles) }
   claim every candidate in result.candidates { candidate.comparison.verdict() != :unrelated }
+  claim every candidate in result.candidates { not candidate.is_confirmed }
   claim every a in 0..profiles.size {
     every b in 0..profiles.size {
       if are_sought(a, b, profiles, sifted, result.namesakes.has(a)) {
@@ -111,6 +122,7 @@ type Search {
   claim every candidate in @candidates {
     candidate.is_true_of(@profiles) and candidate.comparison.verdict() != :unrelated
   }
+  claim every candidate in @candidates { not candidate.is_confirmed }
   claim every (a, b) in @found { were_considered(a, b, @profiles, @candidates) }
 
 spec fn Search.has_considered(self, a: Size, b: Size) -> Bool {
