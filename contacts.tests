@@ -320,7 +320,13 @@ test "the order of the records changes only the order of the groups" (
 }
 
 // Some of the drawn records are repeated, since exact copies take a path of their own.
-data Job { drawn: [Sample; 9], repeated: [Drawn; 3], apart: List<(Drawn, Drawn)>, is_crowded: Bool }
+data Job {
+  drawn: [Sample; 9],
+  repeated: [Drawn; 3],
+  apart: List<(Drawn, Drawn)>,
+  same: [(Drawn, Drawn); 4],
+  is_crowded: Bool,
+}
 
 fn Job.records(self) -> List<Record> {
   samples.records(@repeated.map(at => @drawn[at % 9]) + @drawn).reversed()
@@ -330,17 +336,32 @@ fn Job.options(self) -> Options {
   Options { ..options, max_sharing: if @is_crowded { 2 } else { 25 } }
 }
 
-fn Job.outcome(self) -> Outcome {
-  merge(@records(), samples.sources, pairs_of(@apart), @options())
+// Leaves out each pair that would get the call refused, which confirming.tests draws instead.
+fn Job.confirmed(self) -> List<Pair> {
+  entries = @entries()
+  var kept = List<Pair>()
+  for pair in pairs_of(@same) {
+    (circles, _) = plain.join_confirmed(entries, kept + [pair])
+    if not circles.any(circle => circle.is_known_different_from(circle, pairs_of(@apart))) {
+      kept.push(pair)
+    }
+  }
+
+  kept
+}
+
+fn Job.outcome(self, confirmed: [Pair]) -> Outcome {
+  merge(@records(), samples.sources, pairs_of(@apart), Options { ..@options(), confirmed })
 }
 
 fn Job.entries(self) -> List<plain.Entry> { plain.read(@records(), pairs_of(@apart), @options()) }
 
-fn Match.text(self) -> Text { "{@left} {@right} {@score}" }
+fn Match.text(self) -> Text { "{@left} {@right} {@score} {@is_confirmed}" }
 
 test "the groups, matches and values are those of a plain version" (job: Job) {
-  outcome = job.outcome()
-  (clusters, links) = plain.cluster(job.entries(), pairs_of(job.apart))
+  confirmed = job.confirmed().first_items(each(0, 4))
+  outcome = job.outcome(confirmed)
+  (clusters, links) = plain.cluster(job.entries(), pairs_of(job.apart), confirmed)
   expect outcome.groups.size == clusters.size
 
   for group in outcome.groups {
@@ -363,8 +384,9 @@ test "the groups, matches and values are those of a plain version" (job: Job) {
 
 test "the doubts are those of a plain version" (job: Job) {
   (entries, known_different) = (job.entries(), pairs_of(job.apart))
-  (clusters, _) = plain.cluster(entries, known_different)
-  var doubts = job.outcome().doubts, asked = List<Set<Size>>()
+  confirmed = job.confirmed().first_items(each(0, 4))
+  (clusters, _) = plain.cluster(entries, known_different, confirmed)
+  var doubts = job.outcome(confirmed).doubts, asked = List<Set<Size>>()
   for pair in plain.score_pairs(entries) {
     (a, b) = (plain.position_of(pair.left, clusters), plain.position_of(pair.right, clusters))
     comparison = pair.comparison
@@ -1300,4 +1322,42 @@ test "copies that a confirmed pair keeps from their original are each left for r
   records = ["a", "b", "c"].map(id => robert(id)) + [person("d", "Mary Jones")]
   expect reviewed(records, "ad").told()
     == "a d | b | c; ad -25 confirmed; doubt ab 85 contradicted by bd; doubt ac 85 contradicted by cd"
+}
+
+test "no order of the records or the confirmed pairs, and no repeat, changes an answer" (
+  job: Job,
+  seed: u64,
+) {
+  confirmed = job.confirmed()
+  var relisted = confirmed.map(flipped) + confirmed.first_items(2), records = job.records()
+  var rng = random.new(seed)
+  rng.shuffle(edit relisted)
+  first = job.outcome(confirmed)
+  expect job.outcome(relisted) == first
+
+  rng.shuffle(edit records)
+  second =
+    merge(records, samples.sources, pairs_of(job.apart), Options { ..job.options(), confirmed })
+  expect second.doubts == first.doubts
+  expect Set.of(second.groups.map(group => group.matches))
+    == Set.of(first.groups.map(group => group.matches))
+}
+
+test "a couple's records that are confirmed with one partner's never bring in the other" (
+  first: Given,
+  second: Given,
+  entered: [Entered; 10],
+  same: [(Drawn, Drawn); 4],
+) {
+  surname = if first == second { "Jones" } else { "Smith" }
+  records = List.filled_by(entered.size, at => entered[at].record("r{at}", first, second, surname))
+  writer_of = Map.of_pairs(List.filled_by(records.size, at => (records[at].id, entered[at].writer)))
+  confirmed = pairs_of(same).filter(pair => {
+    writer_of[pair.left] is not :other(_) and writer_of[pair.right] is not :other(_)
+  })
+
+  for group in merge(records, samples.sources, [], Options { ..options, confirmed }).groups {
+    writers = group.members.map(id => writer_of[id])
+    expect not (writers.any(w => w is :one(_)) and writers.any(w => w is :other(_)))
+  }
 }

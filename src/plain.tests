@@ -8,9 +8,11 @@ import ./scoring { Comparison }
 // A record, with all that's needed to judge it.
 pub data Entry { record: Record, profile: Profile, copy_of: Text? }
 
-pub data Scored { left: Entry, right: Entry, comparison: Comparison }
+pub data Scored { left: Entry, right: Entry, comparison: Comparison, is_confirmed: Bool = false }
 
-pub fn Scored.text(self) -> Text { "{@left.record.id} {@right.record.id} {@comparison.score()}" }
+pub fn Scored.text(self) -> Text {
+  "{@left.record.id} {@right.record.id} {@comparison.score()} {@is_confirmed}"
+}
 
 // Returns the entries in the order of their ids.
 pub fn read(records: [Record], known_different: [Pair], options: Options) -> List<Entry> {
@@ -78,9 +80,36 @@ pub fn position_of(entry: Entry, clusters: [Cluster]) -> Size {
   clusters.find_where(cluster => cluster.entries.has(entry)) else panic("no entry is lost")
 }
 
-// Returns the groups, and the pairs that joined them.
-pub fn cluster(entries: [Entry], known_different: [Pair]) -> (List<Cluster>, List<Scored>) {
+pub fn are_listed(a: Entry, b: Entry, pairs: [Pair]) -> Bool {
+  pairs.any(pair => Set.of([pair.left, pair.right]) == Set.of([a.record.id, b.record.id]))
+}
+
+// Returns the groups that the confirmed pairs alone make, and the pairs that joined them.
+pub fn join_confirmed(entries: [Entry], confirmed: [Pair]) -> (List<Cluster>, List<Scored>) {
   var clusters = entries.map(entry => Cluster { entries: [entry] }), links = List<Scored>()
+  for at, left in entries {
+    for right in entries[at + 1..].filter(right => are_listed(left, right, confirmed)) {
+      (a, b) = (position_of(left, clusters), position_of(right, clusters))
+      if a == b { continue }
+
+      moved = clusters[b].entries
+      clusters[a].entries.extend(moved)
+      clusters.remove(b)
+      comparison = scoring.compare(left.profile, right.profile)
+      links.push(Scored { left, right, comparison, is_confirmed: true })
+    }
+  }
+
+  (clusters, links)
+}
+
+// Returns the groups, and the pairs that joined them.
+pub fn cluster(
+  entries: [Entry],
+  known_different: [Pair],
+  confirmed: [Pair],
+) -> (List<Cluster>, List<Scored>) {
+  var (clusters, links) = join_confirmed(entries, confirmed)
   for pair in score_pairs(entries) {
     (a, b) = (position_of(pair.left, clusters), position_of(pair.right, clusters))
     if a == b or pair.comparison.verdict() != :merge { continue }
