@@ -8,6 +8,7 @@ import ./src/evidence
 import ./src/groups { Group }
 import ./src/input { Options, Pair, Problem, Record, Source }
 import ./src/linking
+import ./src/overruling
 import ./src/reading { Reading }
 import ./src/review { Doubt }
 import ./src/search
@@ -85,6 +86,12 @@ export fn merge(
   }
 
   claim if succeeds {
+    groups.hide_no_contradiction(
+      result.groups, records, read.profiles, options.confirmed, result.warnings,
+    )
+  }
+
+  claim if succeeds {
     every group in result.groups { group.has_true_matches(records, read.profiles) }
   }
 
@@ -137,7 +144,8 @@ export fn merge(
   )
 
   doubts = review.find_doubts(candidates, linker, records)
-  warned = warnings.list(records, profiles, findings.namesakes)
+  overruled = overruling.find(confirmed, profiles)
+  warned = warnings.list(records, profiles, findings.namesakes, overruled)
   spec settled = linker.grouping()
   prove every pair in unsorted {
     settled.has_tried(pair) and settled.has_asked(pair, records, doubts)

@@ -1361,3 +1361,46 @@ test "a couple's records that are confirmed with one partner's never bring in th
     expect not (writers.any(w => w is :one(_)) and writers.any(w => w is :other(_)))
   }
 }
+
+test "a couple's record that's confirmed with each partner gets both of them a warning" {
+  expect reviewed(smiths, "ab bc").told()
+    == "a b c; ab 60 confirmed; bc 60 confirmed; a name overruled; c name overruled"
+}
+
+test "a record gets one overruled warning for each field, among its others" {
+  records = [
+    Record { ..robert("a", "1952-11-20"), phone: "12" },
+    person("b", ""),
+    Record { ..person("c", "Mary Jones"), birth_date: "1980-03-14" },
+    Record { ..person("d", "Raj Patel"), birth_date: "1980-03-14" },
+  ]
+
+  expect reviewed(records, "ab bc bd ac").warned() == [
+    "a name overruled",
+    "a phone unreadable",
+    "a birth_date overruled",
+    "c name overruled",
+    "d name overruled",
+    "d birth_date overruled",
+  ]
+}
+
+test "a record isn't let off a warning because its copy was confirmed" {
+  records = [robert("a"), robert("b"), person("c", "Mary Jones")]
+  expect reviewed(records, "ab ac").warned() == ["b name overruled", "c name overruled"]
+}
+
+test "confirmed pairs add the overruled warnings of a plain version, and change no others" (
+  job: Job,
+) {
+  (entries, confirmed) = (job.entries(), job.confirmed())
+  (clusters, _) = plain.cluster(entries, pairs_of(job.apart), confirmed)
+  warned = job.outcome(confirmed).warnings
+  expect warned.filter(warning => warning.issue != :overruled) == job.outcome([]).warnings
+
+  for entry in entries {
+    own = warned.filter(w => w.record == entry.record.id and w.issue == :overruled)
+    expect own.map(warning => warning.field)
+      == clusters[plain.position_of(entry, clusters)].overruled(entry, confirmed)
+  }
+}

@@ -11,6 +11,7 @@ import ./profile { Profile }
 import ./reading
 import ./scoring { Comparison }
 import ./search { Candidate }
+import ./warnings { Warning }
 
 // The records of one customer.
 pub data Group {
@@ -71,6 +72,31 @@ pub spec fn hold_no_contradiction(
       if a != b and are_together(groups, first.id, second.id) {
         not scoring.contradict(profiles[a], profiles[b])
           or confirming.connect(confirmed, first.id, second.id)
+      }
+    }
+  }
+}
+
+// A record's field has an `overruled` warning exactly if it contradicts another record of its
+// group, and those two weren't confirmed as a pair.
+pub spec fn hide_no_contradiction(
+  groups: [Group],
+  records: [Record],
+  profiles: [Profile],
+  confirmed: [Pair],
+  warned: [Warning],
+) -> Bool {
+  opaque
+
+  require profiles.size == records.size
+
+  every a, first in records {
+    every field: Field {
+      warnings.report_overruled(warned, first, field) == any b, second in records {
+        a != b
+          and are_together(groups, first.id, second.id)
+          and not confirming.include(confirmed, first.id, second.id)
+          and scoring.contradict_in(field, profiles[a], profiles[b])
       }
     }
   }

@@ -130,6 +130,18 @@ pub fn cluster(
   (clusters, links)
 }
 
+// Returns the fields in which an entry contradicts another that it wasn't confirmed with.
+pub fn Cluster.overruled(self, entry: Entry, confirmed: [Pair]) -> List<Field> {
+  comparisons = @entries
+    .filter(other => other != entry and not are_listed(entry, other, confirmed))
+    .map(other => scoring.compare(entry.profile, other.profile))
+
+  var fields = List<Field>()
+  if comparisons.any(found => found.name is some(:lookalike | :different)) { fields.push(:name) }
+  if comparisons.any(found => found.birth_date == :different) { fields.push(:birth_date) }
+  fields
+}
+
 // Returns the id of the record with the best value. Each sort is stable, so the last counts most.
 pub fn Cluster.best(self, field: Field, sources: [Source]) -> Text? {
   var ranked = @entries.filter(entry => entry.profile.quality(entry.record, field) != :blank)

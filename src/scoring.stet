@@ -24,6 +24,16 @@ pub spec fn contradict(a: Profile, b: Profile) -> Bool {
     or dates_clash(b.birth_date, a.birth_date)
 }
 
+// The same of one field.
+pub spec fn contradict_in(field: Field, a: Profile, b: Profile) -> Bool {
+  match field {
+    :name => names_clash(a.name, b.name) or names_clash(b.name, a.name)
+    :birth_date =>
+      dates_clash(a.birth_date, b.birth_date) or dates_clash(b.birth_date, a.birth_date)
+    :email | :phone | :address => false
+  }
+}
+
 spec fn names_clash(a: Name?, b: Name?) -> Bool {
   opaque
   a is some(one)
@@ -52,6 +62,12 @@ spec fn are_plainly_one(a: Profile, b: Profile) -> Bool {
 
 pub fn compare(a: Profile, b: Profile) -> Comparison {
   claim result.is_contradicted() == contradict(a, b) by {
+    if a.name is some(one) and b.name is some(other) { names.compare_is_symmetric(one, other) }
+  }
+
+  claim every field: Field {
+    result.is_contradicted_in(field) == contradict_in(field, a, b)
+  } by {
     if a.name is some(one) and b.name is some(other) { names.compare_is_symmetric(one, other) }
   }
 
@@ -120,7 +136,15 @@ pub fn Comparison.score(self) -> Int {
 
 // Returns whether a name or a birth date says that these are two people.
 pub fn Comparison.is_contradicted(self) -> Bool {
-  @name is some(:lookalike | :different) or @birth_date == :different
+  @is_contradicted_in(:name) or @is_contradicted_in(:birth_date)
+}
+
+pub fn Comparison.is_contradicted_in(self, field: Field) -> Bool {
+  match field {
+    :name => @name is some(:lookalike | :different)
+    :birth_date => @birth_date == :different
+    :email | :phone | :address => false
+  }
 }
 
 // A household shares its address, its phone and its family name, and twins their birth date too.

@@ -1,4 +1,4 @@
-// Tells the caller about the values that matching couldn't make full use of.
+// Tells the caller about the values that matching couldn't make full use of, or had to overrule.
 
 import ./input { Field, Record }
 import ./profile { Profile }
@@ -13,6 +13,9 @@ pub type Issue =
   // More than `Options.max_namesakes` records have the name, or part of it with one birth date or
   // house number, so they weren't all compared.
   | many_namesakes
+  // The name or birth date contradicts another record in its group. Confirmed pairs connect the
+  // two, but they weren't confirmed as a pair themselves, so one of those answers may be wrong.
+  | overruled
 
 // `record` is an id.
 pub data Warning { record: Text, field: Field, issue: Issue }
@@ -23,9 +26,28 @@ pub spec fn report_namesakes(warnings: [Warning], record: Record) -> Bool {
   }
 }
 
-pub fn list(records: [Record], profiles: [Profile], namesakes: Set<Size>) -> List<Warning> {
+pub spec fn report_overruled(warnings: [Warning], record: Record, field: Field) -> Bool {
+  any warning in warnings {
+    warning.record == record.id and warning.field == field and warning.issue == :overruled
+  }
+}
+
+pub fn list(
+  records: [Record],
+  profiles: [Profile],
+  namesakes: Set<Size>,
+  overruled: Set<(Size, Field)>,
+) -> List<Warning> {
   claim every at, record in records {
     if namesakes.has(at) { report_namesakes(result, record) }
+  }
+
+  claim if input.have_unique_ids(records) {
+    every at, record in records {
+      every field: Field {
+        report_overruled(result, record, field) == overruled.has((at, field))
+      }
+    }
   }
 
   var found = List<Warning>()
@@ -35,6 +57,10 @@ pub fn list(records: [Record], profiles: [Profile], namesakes: Set<Size>) -> Lis
     }
 
     for field in Field.all {
+      if overruled.has((at, field)) {
+        found.push(Warning { record: record.id, field, issue: :overruled })
+      }
+
       issue = issue_with(field, record, profiles[at]) else continue
       found.push(Warning { record: record.id, field, issue })
     }
