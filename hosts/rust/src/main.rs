@@ -16,8 +16,9 @@ fn run(folder: &Path, calling_code: Option<&OsString>) -> Result<(), Box<dyn Err
     let records = read::records(&folder.join("records.tsv"))?;
     let sources = read::sources(&folder.join("sources.tsv"))?;
     let known_different = read::pairs(&folder.join("different.tsv"))?;
-    let placeholders = read::placeholders(&folder.join("placeholders.tsv"))?;
-    let options = Options { calling_code, placeholders, ..Options::default() };
+    let placeholders = read::optional(&folder.join("placeholders.tsv"), read::placeholders)?;
+    let confirmed = read::optional(&folder.join("confirmed.tsv"), read::pairs)?;
+    let options = Options { calling_code, placeholders, confirmed, ..Options::default() };
     let outcome = merge(&records, &sources, &known_different, &options)?;
     Ok(report::write(io::BufWriter::new(io::stdout().lock()), &outcome)?)
 }

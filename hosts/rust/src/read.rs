@@ -22,13 +22,20 @@ pub fn pairs(path: &Path) -> Result<Vec<Pair>, String> {
     rows(path, ["left", "right"], |[left, right]| Ok(Pair { left, right }))
 }
 
-/// This file is optional.
 pub fn placeholders(path: &Path) -> Result<Vec<Placeholder>, String> {
+    rows(path, ["field", "text"], |[name, text]| Ok(Placeholder { field: field(&name)?, text }))
+}
+
+/// Reads a file that needn't be there.
+pub fn optional<T>(
+    path: &Path,
+    read: impl Fn(&Path) -> Result<Vec<T>, String>,
+) -> Result<Vec<T>, String> {
     if let Ok(false) = path.try_exists() {
         return Ok(Vec::new());
     }
 
-    rows(path, ["field", "text"], |[name, text]| Ok(Placeholder { field: field(&name)?, text }))
+    read(path)
 }
 
 /// Checks a file's header, and converts each row below it. Empty cells at a row's end may be left out.

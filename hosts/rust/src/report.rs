@@ -57,5 +57,7 @@ fn describe(found: &Match) -> String {
             format!("{:?} {:?} {:+}", item.field, item.agreement, item.points).to_lowercase()
         })
         .collect();
-    format!("{} {} scores {}: {}", found.left, found.right, found.score, evidence.join(", "))
+    let evidence = if evidence.is_empty() { "no evidence".into() } else { evidence.join(", ") };
+    let mark = if found.is_confirmed { " is confirmed, and" } else { "" };
+    format!("{} {}{mark} scores {}: {evidence}", found.left, found.right, found.score)
 }

@@ -6,15 +6,21 @@ fn job(args: &[&str]) -> Output {
     Command::new(env!("CARGO_BIN_EXE_import-job")).args(args).output().unwrap()
 }
 
-/// Runs the job on the sample with one file replaced or added.
-fn job_with(case: &str, file: &str, contents: &str) -> Output {
+/// Runs the job on the sample with some files replaced or added.
+fn job_with_all(case: &str, files: &[(&str, &str)]) -> Output {
     let folder = Path::new(env!("CARGO_TARGET_TMPDIR")).join(case);
     fs::create_dir_all(&folder).unwrap();
     for name in ["records.tsv", "sources.tsv", "different.tsv"] {
         fs::copy(Path::new("sample").join(name), folder.join(name)).unwrap();
     }
-    fs::write(folder.join(file), contents).unwrap();
+    for (file, contents) in files {
+        fs::write(folder.join(file), contents).unwrap();
+    }
     job(&[folder.to_str().unwrap()])
+}
+
+fn job_with(case: &str, file: &str, contents: &str) -> Output {
+    job_with_all(case, &[(file, contents)])
 }
 
 /// The same, for a file that it has to refuse. Returns its complaint.
@@ -71,6 +77,62 @@ fn a_blank_or_unreadable_placeholder_has_no_effect() {
 fn refuses_a_placeholder_for_an_unknown_field() {
     let complaint = refusal("bad_field", "placeholders.tsv", "field\ttext\nmail\tno@email.com\n");
     assert!(complaint.contains("placeholders.tsv:2: \"mail\" isn't name, email"), "{complaint}");
+}
+
+fn report_with_confirmed(case: &str, rows: &str) -> String {
+    let output = job_with(case, "confirmed.tsv", &format!("left\tright\n{rows}"));
+    assert!(output.status.success());
+    String::from_utf8(output.stdout).unwrap()
+}
+
+#[test]
+fn marks_a_confirmed_match_and_does_not_ask_about_it_again() {
+    let report = report_with_confirmed("confirmed", "s3\tc2\n");
+    let line = "  match   c2 s3 is confirmed, and scores 60: name partial +25, address same +35\n";
+    assert!(report.contains("group c2 s3\n") && report.contains(line), "{report}");
+    assert_eq!(report.matches("confirmed").count(), 1, "{report}");
+    assert!(!report.contains("review c2 s3"), "{report}");
+}
+
+#[test]
+fn says_so_if_a_confirmed_match_has_no_evidence() {
+    let header = "id\tsource\tupdated\tname\temail\tphone\taddress\tbirth_date";
+    let records = format!("{header}\nc3\tcrm\nc4\tcrm\nc5\tcrm\n");
+    let output = job_with_all(
+        "no_evidence",
+        &[("records.tsv", &records), ("confirmed.tsv", "left\tright\nc4\tc5\n")],
+    );
+    assert_eq!(
+        String::from_utf8(output.stdout).unwrap(),
+        "group c3\ngroup c4 c5\n  match   c4 c5 is confirmed, and scores 0: no evidence\n"
+    );
+}
+
+#[test]
+fn shows_the_records_that_were_overruled() {
+    let report = report_with_confirmed("overruled", "c2\ts3\ns3\tc3\n");
+    let warnings = "warning c2: name overruled\nwarning c3: name overruled\n";
+    assert!(report.ends_with(warnings), "{report}");
+}
+
+#[test]
+fn refuses_confirmed_pairs_that_cannot_be_right() {
+    for (rows, complaint) in [
+        ("c1\tc9", r#"a confirmed pair names "c9", but no record has that id"#),
+        ("c1\tc1", r#"a confirmed pair names the record "c1" twice"#),
+        (
+            "c4\ts4\nc3\ts4",
+            concat!(
+                r#""c3" and "c4" are known to be different, "#,
+                r#"but confirmed pairs connect them: "c3", "s4", "c4""#
+            ),
+        ),
+    ] {
+        assert_eq!(
+            refusal("bad_confirmed", "confirmed.tsv", &format!("left\tright\n{rows}\n")),
+            format!("import-job: {complaint}\n")
+        );
+    }
 }
 
 #[cfg(unix)]

@@ -43,6 +43,20 @@ fn bad_input_is_a_typed_failure() {
 }
 
 #[test]
+fn conflicting_answers_come_with_their_pair_and_chain() {
+    let records = ["a", "b", "c"].map(|id| record(id, "", ""));
+    let pair = |left: &str, right: &str| Pair { left: left.into(), right: right.into() };
+    let options = Options { confirmed: vec![pair("c", "b"), pair("a", "b")], ..Options::default() };
+    let error = merge(&records, &crm(), &[pair("a", "c")], &options).unwrap_err();
+
+    let stet::Error::Failed(Problem::ConflictingAnswers(conflict)) = error else {
+        panic!("{error}")
+    };
+    assert_eq!(conflict.pair, pair("a", "c"));
+    assert_eq!(conflict.chain, ["a", "b", "c"]);
+}
+
+#[test]
 fn a_value_outside_its_range_is_rejected() {
     let updated = Some(TimeDate { year: 2026, month: 2, day: 30 });
     let records = [Record { updated, ..record("a", "", "") }];
