@@ -1,7 +1,7 @@
 //! Merges large lists whose right answer is known. Set CUSTOMERS to try another size.
 
 use std::{sync::mpsc, thread, time::Duration, time::Instant};
-use stet_contacts::{merge, Options, Outcome, Record, Source};
+use stet_contacts::{merge, Issue, Options, Outcome, Pair, Record, Source};
 
 const GIVEN: [(&str, &str); 8] = [
     ("Robert", "Bob"),
@@ -61,11 +61,16 @@ fn duplicate(number: usize) -> Record {
 }
 
 fn timed_merge(records: &[Record]) -> Outcome {
+    timed_merge_with(records, Vec::new())
+}
+
+fn timed_merge_with(records: &[Record], confirmed: Vec<Pair>) -> Outcome {
     let sources = [Source::with_defaults("crm".into(), 1), Source::with_defaults("shop".into(), 2)];
-    let options = Options { calling_code: Some(1), ..Options::default() };
+    let options = Options { calling_code: Some(1), confirmed, ..Options::default() };
     let start = Instant::now();
     let outcome = merge(records, &sources, &[], &options).unwrap();
-    println!("merged {} records in {:.1?}", records.len(), start.elapsed());
+    let (count, pairs) = (records.len(), options.confirmed.len());
+    println!("merged {count} records with {pairs} confirmed pairs in {:.1?}", start.elapsed());
     outcome
 }
 
@@ -79,6 +84,50 @@ fn every_customer_of_two_lists_becomes_one_group() {
     for (number, group) in outcome.groups.iter().enumerate() {
         assert_eq!(group.members, [format!("{number}/crm"), format!("{number}/shop")]);
     }
+}
+
+/// Some housemates are confirmed as one customer, by a chain through their four records.
+#[test]
+fn confirmed_pairs_in_small_groups_join_just_their_own_records() {
+    let count = customer_count();
+    let records: Vec<Record> = (0..count).map(customer).chain((0..count).map(duplicate)).collect();
+    let homes = count.div_ceil(15);
+    let confirmed = (0..homes).map(|home| home * 14).flat_map(|one| {
+        let chain = [one + count, one, one + 1, one + 1 + count].map(|at| &records[at]);
+        [0, 1, 2].map(|at| pair(chain[at], chain[at + 1]))
+    });
+    let outcome = timed_merge_with(&records, confirmed.collect());
+
+    assert_eq!(outcome.groups.len(), count - homes);
+    let matches = outcome.groups.iter().flat_map(|group| &group.matches);
+    assert_eq!(matches.filter(|found| found.is_confirmed).count(), 3 * homes);
+    let overruled = outcome.warnings.iter().filter(|warning| warning.issue == Issue::Overruled);
+    assert_eq!(overruled.count(), 4 * homes);
+}
+
+fn pair(left: &Record, right: &Record) -> Pair {
+    Pair { left: left.id.clone(), right: right.id.clone() }
+}
+
+/// Confirms each record with the next, and returns how many warnings that gives.
+fn warnings_in_a_chain_of(records: &[Record]) -> usize {
+    let chain = records.windows(2).map(|two| pair(&two[0], &two[1])).collect();
+    let outcome = timed_merge_with(records, chain);
+    assert_eq!(outcome.groups.len(), 1);
+    outcome.warnings.len()
+}
+
+#[test]
+fn any_number_of_copies_can_be_confirmed_in_one_chain() {
+    let copy = |number| Record { id: format!("{number}"), ..customer(0) };
+    assert_eq!(warnings_in_a_chain_of(&(0..customer_count()).map(copy).collect::<Vec<_>>()), 0);
+}
+
+/// A file with one column out of step would do this.
+#[test]
+fn a_chain_of_strangers_gets_each_of_them_two_warnings() {
+    let records: Vec<Record> = (0..customer_count() / 5).map(customer).collect();
+    assert_eq!(warnings_in_a_chain_of(&records), 2 * records.len());
 }
 
 #[test]
