@@ -129,6 +129,7 @@ export fn merge(
   Reading { profiles, sifted } = Reading.of(records, rivals, options)
   findings = search.find_candidates(profiles, sifted, options.max_namesakes)
   spec unsorted = findings.candidates
+  spec namesakes = findings.namesakes
   candidates = findings.candidates.sorted_by(
     c => (-c.comparison.score(), records[c.left].id[..], records[c.right].id[..])
   )
@@ -146,12 +147,17 @@ export fn merge(
   doubts = review.find_doubts(candidates, linker, records)
   overruled = overruling.find(confirmed, profiles)
   warned = warnings.list(records, profiles, findings.namesakes, overruled)
+  proof overruling.every_contradiction_is_reported(
+    built, records, profiles, options.confirmed, confirmed, linker.partition.labels, warned,
+  )
   spec settled = linker.grouping()
   prove every pair in unsorted {
     settled.has_tried(pair) and settled.has_asked(pair, records, doubts)
   }
 
-  prove settled.misses_no_pair(records, sifted, doubts, warned)
+  proof settling.no_sought_pair_is_missed(
+    settled, records, sifted, namesakes, unsorted, doubts, warned,
+  )
 
   // A match takes its evidence from the profiles, which hold nothing listed.
   prove every group in built {

@@ -14,6 +14,18 @@ pub type Confirmed {
   claim every (a, b) in @pairs {
     a < @circles.size and b < @circles.size and @circles[a] == @circles[b]
   }
+  claim leave_the_rest_alone(@pairs, @circles)
+
+// A record that's in no pair has a circle to itself.
+spec fn leave_the_rest_alone(pairs: [(Size, Size)], circles: [Size]) -> Bool {
+  every record, circle in circles {
+    every other, same in circles {
+      if record != other and circle == same {
+        any (a, b) in pairs { a == record or b == record }
+      }
+    }
+  }
+}
 
 // The two ids are one of the pairs, either way round.
 pub spec fn include(pairs: [Pair], a: Text, b: Text) -> Bool {
@@ -44,7 +56,7 @@ pub spec fn Confirmed.is_of(self, records: [Record], listed: [Pair]) -> Bool {
   are_positions_of(@pairs, records, listed) and are_circles_of(@circles, records, listed)
 }
 
-spec fn are_positions_of(pairs: [(Size, Size)], records: [Record], listed: [Pair]) -> Bool {
+pub spec fn are_positions_of(pairs: [(Size, Size)], records: [Record], listed: [Pair]) -> Bool {
   (every (a, b) in pairs {
     a < records.size and b < records.size and include(listed, records[a].id, records[b].id)
   })
@@ -68,12 +80,51 @@ pub fn Confirmed.of(records: [Record], listed: [Pair]) -> Confirmed fails Proble
 
   pairs = locate(records, listed)
   var circles = Partition.new(records.size, [])
-  for (a, b) in pairs {
+  for at, (a, b) in pairs {
+    invariant circles.labels.size == records.size
+    invariant every (x, y) in pairs[..at] { circles.labels[x] == circles.labels[y] }
+    invariant every x, first in records {
+      every y, second in records {
+        if circles.labels[x] == circles.labels[y] { connect(listed, first.id, second.id) }
+      }
+    }
+
+    prove connect(listed, records[a].id, records[b].id)
     (first, second) = (circles.labels[a], circles.labels[b])
     if first != second { _ = circles.join(first, second) }
   }
 
+  prove every a, first in records {
+    every b, second in records {
+      if connect(listed, first.id, second.id) { circles.labels[a] == circles.labels[b] }
+    }
+  } by {
+    a_chain_keeps_its_label(a, b, circles.labels, pairs, records, listed)
+  }
+
   Confirmed { pairs, circles: circles.labels }
+}
+
+// If each pair has one label, so has a chain, since the ids with a label are a side that parts no
+// pair.
+pub proof fn a_chain_keeps_its_label(
+  from: Size,
+  to: Size,
+  labels: [Size],
+  pairs: [(Size, Size)],
+  records: [Record],
+  listed: [Pair],
+) {
+  require input.have_unique_ids(records) and labels.size == records.size
+  require from < records.size and to < records.size and are_positions_of(pairs, records, listed)
+  require every (a, b) in pairs { labels[a] == labels[b] }
+  require connect(listed, records[from].id, records[to].id)
+  claim labels[from] == labels[to]
+
+  spec side =
+    range_list(0, records.size).filter(at => labels[at] == labels[from]).map(at => records[at].id)
+  prove every at, record in records { side.has(record.id) == (labels[at] == labels[from]) }
+  prove parts_no_pair(side, listed)
 }
 
 fn locate(records: [Record], listed: [Pair]) -> List<(Size, Size)> fails Problem {
@@ -100,6 +151,46 @@ fn locate(records: [Record], listed: [Pair]) -> List<(Size, Size)> fails Problem
 
 fn in_order(pair: Pair) -> Pair {
   if pair.right < pair.left { Pair { left: pair.right, right: pair.left } } else { pair }
+}
+
+// These are all of the records in one circle.
+pub spec fn Confirmed.is_a_circle(self, members: [Size]) -> Bool {
+  every record in members {
+    record < @circles.size
+      and every other, label in @circles { members.has(other) == (label == @circles[record]) }
+  }
+}
+
+// Lists the records of each circle that has more than one.
+pub fn Confirmed.shared_circles(self) -> List<List<Size>> {
+  claim every members in result { @is_a_circle(members) }
+  claim every record, label in @circles {
+    every other, same in @circles {
+      if record != other and label == same {
+        any members in result { members.has(record) }
+      }
+    }
+  }
+
+  var paired = Set<Size>()
+  for (a, b) in @pairs {
+    paired.add(a)
+    paired.add(b)
+  }
+
+  prove every (a, b) in @pairs { paired.has(a) and paired.has(b) }
+  prove every record in paired { record < @circles.size }
+  by_label = paired.keys().group_by(record => @circles[record])
+  prove every label, members in by_label {
+    every record in members { paired.has(record) and @circles[record] == label }
+  }
+
+  prove every record in paired {
+    by_label.get(@circles[record]) is some(members) and members.has(record)
+  }
+
+  prove every _, members in by_label { @is_a_circle(members) }
+  by_label.values()
 }
 
 pub spec fn Confirmed.keeps_apart(self, pairs: [(Size, Size)]) -> Bool {

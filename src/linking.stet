@@ -156,7 +156,21 @@ fn link_confirmed(
     circles: proof_only(confirmed.circles),
   }
 
-  for (left, right) in confirmed.pairs {
+  for at, (left, right) in confirmed.pairs {
+    // So far no group goes beyond a circle, so nothing can hold a pair back.
+    invariant every a, label in linker.partition.labels {
+      every b, other in linker.partition.labels {
+        if label == other { confirmed.circles[a] == confirmed.circles[b] }
+      }
+    }
+
+    invariant linker.profiles == profiles and linker.circles == confirmed.circles
+    invariant linker.known_different == known_different
+    invariant every link in linker.links { is_one_of(link, confirmed, profiles) }
+    invariant every (a, b) in confirmed.pairs[..at] {
+      linker.partition.labels[a] == linker.partition.labels[b]
+    }
+
     (first, second) = (linker.partition.labels[left], linker.partition.labels[right])
     if first == second { continue }
 

@@ -135,3 +135,32 @@ pub proof fn tried_matches_stay_tried(before: Grouping, after: Grouping, pair: C
   require before.has_tried(pair)
   claim after.has_tried(pair)
 }
+
+pub proof fn no_sought_pair_is_missed(
+  grouping: Grouping,
+  records: [Record],
+  sifted: Sifted,
+  namesakes: Set<Size>,
+  candidates: [Candidate],
+  doubts: [Doubt],
+  warned: [Warning],
+) {
+  require grouping.profiles.size == records.size
+  require every a in 0..records.size {
+    every b in 0..records.size {
+      if search.are_sought(a, b, grouping.profiles, sifted, namesakes.has(a)) {
+        search.were_considered(a, b, grouping.profiles, candidates)
+      }
+    }
+  }
+
+  require every at, record in records {
+    if namesakes.has(at) { warnings.report_namesakes(warned, record) }
+  }
+
+  require every pair in candidates {
+    grouping.has_tried(pair) and grouping.has_asked(pair, records, doubts)
+  }
+
+  claim grouping.misses_no_pair(records, sifted, doubts, warned)
+}

@@ -52,11 +52,20 @@ pub fn list(
 
   var found = List<Warning>()
   for at, record in records {
+    invariant are_from(found, overruled, records)
+    invariant every done in 0..at {
+      every field: Field {
+        if overruled.has((done, field)) { report_overruled(found, records[done], field) }
+      }
+    }
+
     if namesakes.has(at) {
       found.push(Warning { record: record.id, field: :name, issue: :many_namesakes })
     }
 
     for field in Field.all {
+      invariant are_from(found, overruled, records)
+
       if overruled.has((at, field)) {
         found.push(Warning { record: record.id, field, issue: :overruled })
       }
@@ -69,7 +78,17 @@ pub fn list(
   found
 }
 
+spec fn are_from(warnings: [Warning], overruled: Set<(Size, Field)>, records: [Record]) -> Bool {
+  every warning in warnings {
+    warning.issue != :overruled or any at, record in records {
+      record.id == warning.record and overruled.has((at, warning.field))
+    }
+  }
+}
+
 fn issue_with(field: Field, record: Record, profile: Profile) -> Issue? {
+  claim result != :overruled
+
   if profile.too_common.has(field) { return :too_common }
 
   match profile.quality(record, field) {
