@@ -80,9 +80,7 @@ pub fn Confirmed.of(records: [Record], listed: [Pair]) -> Confirmed fails Proble
 
   pairs = locate(records, listed)
   var circles = Partition.new(records.size, [])
-  for at, (a, b) in pairs {
-    invariant circles.labels.size == records.size
-    invariant every (x, y) in pairs[..at] { circles.labels[x] == circles.labels[y] }
+  for (a, b) in pairs {
     invariant every x, first in records {
       every y, second in records {
         if circles.labels[x] == circles.labels[y] { connect(listed, first.id, second.id) }

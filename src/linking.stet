@@ -17,7 +17,7 @@ pub type Linker {
   // stays quick when a customer has thousands of records.
   identities: List<List<Size>>,
   known_different: ProofOnly<List<(Size, Size)>>,
-  // For each record, a label for the records that confirmed pairs alone connect it to.
+  // For each record, the label of its circle: the records that confirmed pairs alone connect it to.
   circles: ProofOnly<List<Size>>,
 }
   claim partition.lists_just(@partition.rivals, @known_different)
@@ -156,19 +156,12 @@ fn link_confirmed(
     circles: proof_only(confirmed.circles),
   }
 
-  for at, (left, right) in confirmed.pairs {
+  for (left, right) in confirmed.pairs {
     // So far no group goes beyond a circle, so nothing can hold a pair back.
     invariant every a, label in linker.partition.labels {
       every b, other in linker.partition.labels {
         if label == other { confirmed.circles[a] == confirmed.circles[b] }
       }
-    }
-
-    invariant linker.profiles == profiles and linker.circles == confirmed.circles
-    invariant linker.known_different == known_different
-    invariant every link in linker.links { is_one_of(link, confirmed, profiles) }
-    invariant every (a, b) in confirmed.pairs[..at] {
-      linker.partition.labels[a] == linker.partition.labels[b]
     }
 
     (first, second) = (linker.partition.labels[left], linker.partition.labels[right])
@@ -201,7 +194,6 @@ fn Linker.try_link(edit self, candidate: Candidate) {
   is_by_couple = @profiles[candidate.left].is_couple() or @profiles[candidate.right].is_couple()
   if is_by_couple and @may_hold_two_partners(first, second) { return }
 
-  // Between two people the link itself is the bridge. With a couple's record, it's their namesakes.
   prove couples.can_bridge(
     first,
     second,
@@ -210,6 +202,7 @@ fn Linker.try_link(edit self, candidate: Candidate) {
     @circles,
     @profiles,
   ) by {
+    // Between two people the link is the bridge. With a couple's record, it's their namesakes.
     cases is_by_couple
   }
 

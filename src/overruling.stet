@@ -150,6 +150,7 @@ pub proof fn every_contradiction_is_reported(
 
   claim groups.hide_no_contradiction(found, records, profiles, listed, warned)
 
+  // Each circle is inside one group.
   prove every a, circle in confirmed.circles {
     every b, other in confirmed.circles {
       if circle == other { labels[a] == labels[b] }

@@ -61,9 +61,7 @@ spec fn are_plainly_one(a: Profile, b: Profile) -> Bool {
 }
 
 pub fn compare(a: Profile, b: Profile) -> Comparison {
-  claim result.is_contradicted() == contradict(a, b) by {
-    if a.name is some(one) and b.name is some(other) { names.compare_is_symmetric(one, other) }
-  }
+  claim result.is_contradicted() == contradict(a, b)
 
   claim every field: Field {
     result.is_contradicted_in(field) == contradict_in(field, a, b)

@@ -52,7 +52,6 @@ pub fn list(
 
   var found = List<Warning>()
   for at, record in records {
-    invariant are_from(found, overruled, records)
     invariant every done in 0..at {
       every field: Field {
         if overruled.has((done, field)) { report_overruled(found, records[done], field) }
