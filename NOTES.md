@@ -85,7 +85,7 @@
 - A known-different pair is never returned as a doubt, and nor is a weak match between their groups.
 - A doubtful pair may be missed if no field of it is spelled exactly alike. A birth date doesn't
   count for that, and nor does a value that has a warning. A pair that would merge is only missed if
-  its name has a `many_namesakes` warning.
+  its name has a `many_namesakes` warning, or one of the two is a copy, as below.
 - An exact copy of a record is only compared with that record, and isn't counted toward
   `max_sharing` or `max_namesakes`, unless either is in a known-different pair. A copy is exact once
   it's normalized, and its placeholders and unreadable values are left out.

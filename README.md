@@ -2,7 +2,8 @@
 
 A library for Rust that groups duplicate customer records, and builds one combined record for each
 group. Every field names the record it came from, every match comes with its evidence, and doubtful
-pairs are returned for review. It only computes: changing the database is up to you.
+pairs are returned for review. You pass the reviewer's answers back on the next run. It only
+computes: changing the database is up to you.
 
 ## Using it
 Build the crate, and add `stet_contacts = { path = "dist/rust" }` to your dependencies:
@@ -55,7 +56,54 @@ the crate is built, this runs it on its sample, with 1 as the phones' country:
     cargo run --manifest-path hosts/rust/Cargo.toml -- hosts/rust/sample 1
 
 The folder may have a fourth file, placeholders.tsv, with your own placeholders. Its columns are
-`field` and `text`, and a field is `name`, `email`, `phone`, `address` or `birth_date`.
+`field` and `text`, and a field is `name`, `email`, `phone`, `address` or `birth_date`. It may
+also have confirmed.tsv, whose columns are `left` and `right`, like those of different.tsv.
+
+## A round of review
+The library remembers nothing, so keep the reviewer's answers, and pass all of them to every run. A
+"no" is a known-different pair, and a "yes" goes in the options' `confirmed`.
+
+1. **Run.** On its sample, the job's report has two doubts:
+
+       review c3 s4 scores 80: name nickname +45, phone same +35
+         not merged, because c3 and c4 are known to be different
+       review c2 s3 scores 60: name partial +25, address same +35
+         not merged, because the evidence is too weak
+
+2. **Review.** Say that c3 and s4 are two people, and that c2 and s3 are one.
+3. **Pass both answers back,** here in a copy of the sample:
+
+       mkdir -p tmp && cp -R hosts/rust/sample tmp/round
+       printf 'c3\ts4\n' >> tmp/round/different.tsv
+       printf 'left\tright\nc2\ts3\n' > tmp/round/confirmed.tsv
+
+4. **Run again,** on tmp/round. No doubt is left, and the new group names its sources as usual:
+
+       group c2 s3
+         name    Anna Smith                   from c2 (crm)
+         email   anna@example.com             from c2 (crm)
+         address 12 Elm St., Springfield      from s3 (shop)
+         match   c2 s3 is confirmed, and scores 60: name partial +25, address same +35
+
+In Rust, with `known_different` in a `Vec`, steps 2 to 4 are:
+
+```rust
+for doubt in outcome.doubts {
+    let pair = Pair { left: doubt.pair.left, right: doubt.pair.right };
+    if is_one_customer(&pair) { options.confirmed.push(pair) } else { known_different.push(pair) }
+}
+let outcome = merge(&records, &sources, &known_different, &options)?;
+```
+
+Answers that each look right can be wrong together, as when a couple's record is confirmed with each
+partner:
+- **Two records that contradict each other get `Overruled` warnings,** for the name, the birth date
+  or both, if they're in one group and weren't themselves confirmed as a pair. Take back the wrong
+  answer, or confirm those two as well.
+- **The call is refused if confirmed pairs connect a known-different pair.** `ConflictingAnswers`
+  has the first such pair in your list, and the ids along a chain between its two records.
+- **It's also refused if a confirmed pair names an id that no record has,** or one record twice. So
+  when you delete a record, drop its answers too.
 
 ## How it decides
 Each field that both records have is normalized, compared and given points:
@@ -68,12 +116,16 @@ Each field that both records have is normalized, compared and given points:
 | Address | 35 | | 30 | 10 | | 0 |
 | Birth date | 20 | | 0 | | | -20 |
 
-- **A pair is merged** at 75 points, if it has the same e-mail address or a full name in common (up
-  to a nickname or a typo), and nothing contradicts it. A different birth date does, and so does a
-  different or lookalike name, such as Mario and Maria, or Jr and Sr.
-- **Groups form** from the strongest match down. A match is held back if any two records in the
-  joined group would be known to be different, or would contradict each other. So is a match in
-  which a couple's record would tie together two people who may be its partners.
+- **Confirmed pairs are joined first,** in the order of their ids, whatever their records hold. Each
+  join is a match with `is_confirmed` set, and with the evidence and score that its two records
+  give, even if that's none, or below zero. A pair that's already in one group adds nothing.
+- **Any other pair is merged** at 75 points, if it has the same e-mail address or a full name in
+  common (up to a nickname or a typo), and nothing contradicts it. A different birth date does, and
+  so does a different or lookalike name, such as Mario and Maria, or Jr and Sr.
+- **Groups then grow** from the strongest match down. A match is held back if a record of one group
+  is known to be different from a record of the other, or contradicts it. So is a match in which a
+  couple's record would tie together two people who may be its partners. A contradiction inside one
+  group holds nothing back.
 - **A pair is doubtful** if it has 55 points and its records end up in separate groups.
 - **The best value** is a complete, readable one, from the most trusted source, and then the newest.
   A source can have its own rank for a field.
@@ -87,8 +139,10 @@ Each field that both records have is normalized, compared and given points:
   means that whole address. Like a built-in placeholder, it's no evidence, gets a warning, and is
   only chosen if its group has nothing better. An entry that's blank or unreadable has no effect.
 
-A million made-up records take 20 to 30 seconds and 2.5 GB, including the caller's copy. Forming a
-group takes time with the square of the different names in it, about 10 seconds for 4,000.
+A million made-up records take 15 to 30 seconds and 2.5 GB, including the caller's copy. 100,000
+confirmed pairs in small groups add about a second. Forming a group takes time with the square of
+the different names in it: about 10 seconds for 4,000, or a minute for 100,000 strangers who are
+confirmed in one chain.
 
 ## Limits of finding pairs
 - **Namesakes with just a town are costly,** since every two are a doubt: 10,000 records, 200 to a
@@ -99,6 +153,9 @@ group takes time with the square of the different names in it, about 10 seconds 
 - **Copies that are in known-different pairs each count toward the limits.** If each of a customer's
   26 identical records is known to differ from someone else's, her e-mail address is too common, and
   no longer merges them.
+- **A copy is only compared with its original,** which is the one whose id sorts first. If confirmed
+  pairs keep copies out of their original's group, each is a doubt with the original, and they
+  aren't merged with each other.
 - **A doubtful pair may be missed if only its birth date is spelled alike.** Finding it would mean
   comparing everyone who was born on one day.
 
@@ -151,18 +208,25 @@ only tested:
 **Groups**
 - Every input record is in exactly one group, once, and groups hold nothing else.
 - No group holds both records of a known-different pair.
-- No group holds two records whose names compare as different or lookalike, or whose birth dates
-  compare as different. Reading a date, with its year first or last, is only tested.
-- A couple's record is never what joins two people. However a group's other records are divided in
-  two, some two across the divide have enough in common, as below, or the very same full name.
-  Recognizing a couple's name in what was typed is only tested.
+- Both records of every confirmed pair are in one group.
+- Two records contradict if their names compare as different or lookalike, or their birth dates as
+  different. They only share a group if confirmed pairs alone connect them. Reading a date, with its
+  year first or last, is only tested.
+- A record's field has an overruled warning exactly if it contradicts that of another record in its
+  group, and those two aren't a confirmed pair. That there's only one such warning is only tested.
+- A couple's record is never what joins two people, except in a chain of confirmed pairs. However a
+  group's other records are divided in two, some two across the divide have enough in common, as
+  below, or the very same full name, or are connected by confirmed pairs alone. Recognizing a
+  couple's name in what was typed is only tested.
 
 **Matches**
 - A group's matches connect all of its records. Each one's evidence and score are what comparing its
-  own two records gives, and it has at least 75 points.
-- A match's two records have enough in common in their own fields: the same e-mail address, or else
-  matching full names with a phone, a street address or a birth date. So an address alone merges
-  nothing, and nor does a name with only a partial address.
+  own two records gives.
+- A match is only marked as confirmed if you listed its pair, and a doubt never is.
+- Every other match has at least 75 points, and its two records have enough in common in their own
+  fields: the same e-mail address, or else matching full names with a phone, a street address or a
+  birth date. So unless you confirm the pair, an address alone merges nothing, and nor does a name
+  with only a partial address.
 - Neither of those names is made of stand-in words alone. Other built-in placeholders, and a
   stand-in with a title, are only tested.
 - Neither of those street addresses, once it's normalized, is a town with no number but its
@@ -200,18 +264,20 @@ only tested:
   spaces), are only tested.
 
 **Input** is refused exactly when an id or a source is listed twice, a record's source has no rank,
-or a known-different pair doesn't name two of the records. Which of those the error names is only
-tested, and a value that's out of range is refused before `merge` starts.
+a known-different or confirmed pair doesn't name two of the records, or confirmed pairs connect a
+known-different pair. What the error names, its chain included, is only tested, and a value that's
+out of range is refused before `merge` starts.
 
 The compiler also checks that `merge` reaches no file, network or clock.
 
 ## What's only tested
-Besides the jobs named above: each number in the table of points, the warnings, that the strongest
-match is taken first, that two groups get only their strongest doubt, and that the input's order
-doesn't matter. On drawn records, the groups, matches, values and doubts are tested against a plain
-version that compares every pair, and shares only the reading and scoring of records. The Rust job
-is tested on its sample and its bad inputs. The points were set by hand, and haven't been tuned on
-real customer data.
+Besides the jobs named above: each number in the table of points, the other warnings, that confirmed
+pairs are joined first, in order, and marked, that the strongest match is taken next, that two
+groups get only their strongest doubt, and that the input's order doesn't matter. On drawn records,
+with confirmed pairs and without, the groups, matches, values, doubts and overruled warnings are
+tested against a plain version that compares every pair, and shares only the reading and scoring of
+records. The Rust job is tested on its sample, the round of review above and its bad inputs. The
+points were set by hand, and haven't been tuned on real customer data.
 
 ## What's checked as it runs
 Ranges, such as a real date in `updated`, are checked on every call, and so are indexes and

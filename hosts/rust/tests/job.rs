@@ -94,6 +94,23 @@ fn marks_a_confirmed_match_and_does_not_ask_about_it_again() {
     assert!(!report.contains("review c2 s3"), "{report}");
 }
 
+/// This is README.md's round of review.
+#[test]
+fn no_doubt_is_left_once_both_kinds_of_answer_are_passed_back() {
+    let answers = [
+        ("different.tsv", "left\tright\nc3\tc4\nc3\ts4\n"),
+        ("confirmed.tsv", "left\tright\nc2\ts3\n"),
+    ];
+    let report = String::from_utf8(job_with_all("round", &answers).stdout).unwrap();
+    let group = "group c2 s3
+  name    Anna Smith                   from c2 (crm)
+  email   anna@example.com             from c2 (crm)
+  address 12 Elm St., Springfield      from s3 (shop)
+  match   c2 s3 is confirmed, and scores 60: name partial +25, address same +35
+";
+    assert!(report.contains(group) && !report.contains("review"), "{report}");
+}
+
 #[test]
 fn says_so_if_a_confirmed_match_has_no_evidence() {
     let header = "id\tsource\tupdated\tname\temail\tphone\taddress\tbirth_date";
