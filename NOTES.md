@@ -1,5 +1,10 @@
 # Notes
 
+## Open question
+- Should "1600 Fifth" be a home, as "1600 5th" is? With no street word and no ZIP code, it's a town
+  as defined below, like "86043 Second Mesa". So rules 8 and 16 clash there. Rule 8 is kept, and the
+  two spellings go to review.
+
 ## Rules that must always hold
 1. No customer is lost or counted twice: every input record is in exactly one group.
 2. Records known to be different never end up together, even through a chain of other matches.
@@ -22,6 +27,9 @@
     connect two records that are known to be different, so rule 2 never gives way.
 15. A match is only marked as confirmed if the caller listed its pair. Every other match has enough
     in common: an e-mail address, or a full name with a phone, a street address or a birth date.
+16. Two addresses of one house that differ only in the spellings below are the same address, unless
+    one of them is a town, as in rule 8.
+17. Those spellings never make two different house numbers, numbered streets or states the same.
 
 ## Other rules that a user would notice
 - A full name with a street address is enough to merge. So a parent and child with one name and one
@@ -68,18 +76,28 @@
   is partial at best, and incomplete. Postcodes still count in telling two addresses apart.
 - If an address's only digits are one number of four or five digits, or one ZIP+4, hyphen or not,
   standing apart from its words, it's a town unless it has a street word. Those are street, road,
-  avenue, boulevard, drive, lane, court, place, square, highway and unit, in any spelling that's
-  read as them, and way, parkway, pkwy, circle, cir, terrace, trail and box.
+  avenue, boulevard, drive, lane, court, place, square, highway, unit, way, parkway, circle,
+  terrace, trail and box, in any spelling that's read as them.
 - A postcode is the last full British or Canadian one, with or without its space. Or else it's the
   last number of five digits, with any four-digit extension, hyphen or not, unless that number
   begins the address or follows "Box" or "Box #".
 - Two addresses are partial if one is the start of the other, or if the one with fewer words has a
-  digit, and all of its words are in the other in the same order.
+  digit or a numbered street, and all of its words are in the other in the same order.
+- Pkwy, Cir, Ter and Trl are Parkway, Circle, Terrace and Trail. NE, NW, SE and SW are Northeast,
+  Northwest, Southeast and Southwest. First to Twentieth are 1st to 20th.
+- The name of a US state, or "District of Columbia", is its two-letter code just before a number of
+  five or nine digits. There, CT is both Court and Connecticut, and NE both Northeast and Nebraska.
+  "West Virginia" is WV, unless a comma parts its two words.
+- A typo or a missing part may be in either of those spellings. So "Ohoi 45402" is a typo for "OH
+  45402", and "Dayton, Ohio" is the start of "Dayton, OH 45402". VA is never a part of WV.
+- "Fifth" isn't a digit in deciding what's a street address. If two addresses differ only in such a
+  word, and just one is a street address, they're partial and aren't copies. They're still one value
+  for `max_sharing` and for the caller's placeholders.
 - "P.O. Box", "P O Box", "Post Office Box" and "PO Box" are the same.
 - Dots and "+tags" in an e-mail address, and a phone's extension, are part of it.
 - A value that's incomplete or too common, unreadable, or a placeholder is merged only if the group
   has nothing better, in that order. After rank and date, the fuller text wins, and then the first
-  id.
+  id. An address is measured with its words written out.
 - A record with no `updated` is the oldest. The library has no clock, so a future date is the
   newest.
 - A known-different pair is never returned as a doubt, and nor is a weak match between their groups.
