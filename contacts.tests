@@ -1045,7 +1045,7 @@ test "a street word or a second number makes it a home" {
 
 const street_words = """
   Street St. Str Road Rd Avenue Ave Av Boulevard Blvd Drive Dr Lane Ln Court Ct Place Pl Square Sq
-  Highway Hwy Unit Apt Apartment Flat Suite Ste # Way Parkway Pkwy Circle Cir Terrace Trail Box
+  Highway Hwy Unit Apt Apartment Flat Suite Ste # Way Parkway Pkwy Circle Cir Terrace Ter Trail Trl Box
   """
 
 test "any number that may be a postcode needs a street word, and no other does" (
@@ -1403,4 +1403,16 @@ test "confirmed pairs add the overruled warnings of a plain version, and change 
     expect own.map(warning => warning.field)
       == clusters[plain.position_of(entry, clusters)].overruled(entry, confirmed)
   }
+}
+
+test "a street word is the same abbreviated and written out" {
+  (short, long) =
+    each(("Pkwy", "Parkway"), ("Cir.", "Circle"), ("Ter", "Terrace"), ("Trl", "Trail"))
+  house = each("12 Elm", "1600 Elm")
+  expect roberts_at("{house} {short}", "{house} {long}") == one_person
+}
+
+test "a direction is the same abbreviated and written out" {
+  expect roberts_at("12 Elm St NW", "12 Elm St Northwest") == one_person
+  expect roberts_at("12 Elm St NW", "12 Elm St Northeast") == "apart"
 }

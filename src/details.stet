@@ -5,6 +5,7 @@ import time
 import unicode
 import ./agreement { Agreement }
 import ./postcodes
+import ./spellings
 import ./words
 
 // Dots and "+tags" are kept, since at many providers they name another mailbox.
@@ -68,10 +69,18 @@ table spelled_out(word: Str) -> Str? {
   "pl"          => "place"
   "sq"          => "square"
   "hwy"         => "highway"
+  "pkwy"        => "parkway"
+  "cir"         => "circle"
+  "ter"         => "terrace"
+  "trl"         => "trail"
   "n"           => "north"
   "s"           => "south"
   "e"           => "east"
   "w"           => "west"
+  "ne"          => "northeast"
+  "nw"          => "northwest"
+  "se"          => "southeast"
+  "sw"          => "southwest"
   "apt" or "apartment" or "flat" or "suite" or "ste" => "unit"
   else          => none
 }
@@ -104,15 +113,13 @@ pub spec fn is_just_a_town(address: Str) -> Bool {
 spec fn have_no_street_word(parts: [Str]) -> Bool {
   every part in parts {
     part is not "street" | "road" | "avenue" | "boulevard" | "drive" | "lane" | "court" | "place"
-      | "square" | "highway" | "unit" | "way" | "parkway" | "pkwy" | "circle" | "cir" | "terrace"
-      | "trail" | "box"
+      | "square" | "highway" | "unit" | "way" | "parkway" | "circle" | "terrace" | "trail" | "box"
   }
 }
 
 fn is_street_word(word: Str) -> Bool {
   word is "street" | "road" | "avenue" | "boulevard" | "drive" | "lane" | "court" | "place"
-    | "square" | "highway" | "unit" | "way" | "parkway" | "pkwy" | "circle" | "cir" | "terrace"
-    | "trail" | "box"
+    | "square" | "highway" | "unit" | "way" | "parkway" | "circle" | "terrace" | "trail" | "box"
 }
 
 // Returns whether a normalized address could be one home's, and not just a town and a postcode.
@@ -138,6 +145,29 @@ pub fn compare_addresses(a: Str, b: Str) -> Agreement {
     return if is_street_address(a) { :same } else { :partial }
   }
 
+  if have_other_numbers(first, second) { return :different }
+
+  // A typo may only show in one spelling, as in "Terr" or "Terace".
+  agreement = compare_unequal(spellings.short(first), spellings.short(second))
+    else compare_unequal(first, second)
+    else return :different
+  if agreement == :typo and is_street_address(a) and is_street_address(b) {
+    :typo
+  } else {
+    :partial
+  }
+}
+
+// Each starts with a number that the other lacks. That settles most pairs, in any spelling.
+fn have_other_numbers(first: [Str], second: [Str]) -> Bool {
+  ([one, ..], [other, ..]) = (first, second) else return false
+  [one, other].all(word => word.bytes.all(byte => byte.is_digit()))
+    and not second.has(one)
+    and not first.has(other)
+}
+
+// Returns :partial or :typo, or none if the two addresses are further apart than that.
+fn compare_unequal(first: [Str], second: [Str]) -> Agreement? {
   at = first.common_prefix(second).size
 
   // One of them lacks its unit, town or postcode.
@@ -148,8 +178,7 @@ pub fn compare_addresses(a: Str, b: Str) -> Agreement {
     and first[at + 1..] == second[at + 1..]
     and words.digits(first[at]).is_empty()  // 1204A isn't a slip for 1204B.
     and words.misspelling(first[at], second[at]) is not none
-  if not is_typo { return :different }
-  if is_street_address(a) and is_street_address(b) { :typo } else { :partial }
+  if is_typo { :typo } else { none }
 }
 
 // Returns whether `parts` has a digit, and is what's left of `whole` when some words are dropped.

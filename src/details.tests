@@ -142,3 +142,50 @@ test "two addresses are partial exactly if one is the other shortened, for all o
     }
   }
 }
+
+// Puts each spelling of each thing at the * in `pattern`, and compares every two such addresses.
+fn expect_same_only_if_one_thing(pattern: Str, things: [(Text, Text)]) {
+  written = things.map(((short, long)) => {
+    ["{short}", "{short.lower_ascii()}.", "{long}", "{long.upper_ascii()}."].map(
+      spelling => pattern.replace("*", spelling)
+    )
+  })
+
+  for at, ones in written {
+    for other_at, others in written[at..] {
+      for one in ones {
+        expected: Agreement = if other_at == 0 { :same } else { :different }
+        for other in others { expect addresses(one, other) == expected }
+      }
+    }
+  }
+}
+
+const street_words: List<(Text, Text)> = [
+  ("Pkwy", "Parkway"),
+  ("Cir", "Circle"),
+  ("Ter", "Terrace"),
+  ("Trl", "Trail"),
+  ("Ct", "Court"),
+]
+
+const directions: List<(Text, Text)> = [
+  ("NE", "Northeast"),
+  ("NW", "Northwest"),
+  ("SE", "Southeast"),
+  ("SW", "Southwest"),
+  ("N", "North"),
+  ("S", "South"),
+  ("E", "East"),
+  ("W", "West"),
+]
+
+test "two street words or directions are the same exactly if they mean the same" {
+  pattern = each("12 Elm *", "12 * Elm St", "12 Elm * 45402", "12 Elm *, Dayton, OH 45402")
+  expect_same_only_if_one_thing(pattern, street_words + directions)
+}
+
+test "a typo may be in either spelling of a street word" {
+  expect addresses(each("12 Elm Ter", "12 Elm Terrace"), each("12 Elm Terr", "12 Elm Terace"))
+    == :typo
+}

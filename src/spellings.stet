@@ -1,0 +1,11 @@
+// The short and the long way to write the words of a normalized address.
+
+table abbreviated(word: Str) -> Str? {
+  "parkway" => "pkwy"
+  "circle"  => "cir"
+  "terrace" => "ter"
+  "trail"   => "trl"
+  else      => none
+}
+
+pub fn short(parts: [Str]) -> List<Str> { parts.map(part => abbreviated(part) else part) }
