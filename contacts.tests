@@ -1416,3 +1416,21 @@ test "a direction is the same abbreviated and written out" {
   expect roberts_at("12 Elm St NW", "12 Elm St Northwest") == one_person
   expect roberts_at("12 Elm St NW", "12 Elm St Northeast") == "apart"
 }
+
+test "a numbered street is the same in words and in digits" {
+  expect roberts_at("12 W 11th St", "12 West Eleventh Street") == one_person
+  expect roberts_at("350 5th Ave", "350 Sixth Ave") == "apart"
+}
+
+test "a number in words doesn't make a home of a town, or of a whole street" {
+  (in_words, in_digits) = each(
+    ("Second Mesa, AZ 86043", "2nd Mesa, AZ 86043"),
+    ("86043 Second Mesa", "86043 2nd Mesa"),
+    ("Fifth Avenue, New York, NY 10118", "5th Avenue, New York, NY 10118"),
+    ("1600 Fifth", "1600 5th"),
+  )
+
+  expect roberts_at(in_words, in_words) == in_one_town
+  expect roberts_at(in_words, in_digits) == in_one_town
+  expect roberts_at(in_digits, in_digits) == one_person
+}

@@ -4,6 +4,7 @@
 import time
 import unicode
 import ./agreement { Agreement }
+import ./ordinals
 import ./postcodes
 import ./spellings
 import ./words
@@ -85,7 +86,8 @@ table spelled_out(word: Str) -> Str? {
   else          => none
 }
 
-// Returns the address's words, with abbreviations spelled out and a gap in its postcode.
+// Returns the address's words, with abbreviations spelled out, a numbered street in digits, and a
+// gap in its postcode.
 pub fn normalize_address(text: Str) -> Text? {
   var parts = List<Text>()
   for word in words.split(words.fold(text).replace("#", " unit ")) {
@@ -98,7 +100,14 @@ pub fn normalize_address(text: Str) -> Text? {
     if part != "unit" or parts.last() != "unit" { parts.push(part) }  // As in "Apt #4".
   }
 
-  if parts.is_empty() { none } else { postcodes.join_with_gap(parts.map(part => part[..])) }
+  if parts.is_empty() { return none }
+
+  address = postcodes.join_with_gap(parts.map(part => part[..]))
+  if not parts.any(part => ordinals.is_word(part)) { return address }
+
+  // A digit mustn't make a home of a town, such as "Second Mesa, AZ 86043".
+  numbered = postcodes.join_with_gap(parts.map(part => ordinals.in_digits(part)))
+  if is_street_address(numbered) == is_street_address(address) { numbered } else { address }
 }
 
 // A normalized address has no digits, none but its postcode's, or a lone number and no street word.
@@ -147,9 +156,9 @@ pub fn compare_addresses(a: Str, b: Str) -> Agreement {
 
   if have_other_numbers(first, second) { return :different }
 
-  // A typo may only show in one spelling, as in "Terr" or "Terace".
+  // A typo may only show in one spelling, as in "Terr" or "Fifht".
   agreement = compare_unequal(spellings.short(first), spellings.short(second))
-    else compare_unequal(first, second)
+    else compare_unequal(spellings.long(first), spellings.long(second))
     else return :different
   if agreement == :typo and is_street_address(a) and is_street_address(b) {
     :typo
@@ -181,14 +190,15 @@ fn compare_unequal(first: [Str], second: [Str]) -> Agreement? {
   if is_typo { :typo } else { none }
 }
 
-// Returns whether `parts` has a digit, and is what's left of `whole` when some words are dropped.
+// Returns whether `parts` has a number, and is what's left of `whole` when some words are dropped.
 fn is_part_of(parts: [Str], whole: [Str]) -> Bool {
   var found = 0
   for word in whole {
     if parts.get(found) == word { found += 1 }
   }
 
-  found == parts.size and parts.any(part => part.chars.any(unicode.is_digit))
+  found == parts.size
+    and parts.any(part => part.chars.any(unicode.is_digit) or ordinals.is_word(part))
 }
 
 // The year has four digits, and comes first or last. The month comes before the day, unless the

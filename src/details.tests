@@ -189,3 +189,42 @@ test "a typo may be in either spelling of a street word" {
   expect addresses(each("12 Elm Ter", "12 Elm Terrace"), each("12 Elm Terr", "12 Elm Terace"))
     == :typo
 }
+
+const numbered_streets: List<(Text, Text)> = [
+  ("1st", "First"),
+  ("2nd", "Second"),
+  ("3rd", "Third"),
+  ("4th", "Fourth"),
+  ("5th", "Fifth"),
+  ("6th", "Sixth"),
+  ("7th", "Seventh"),
+  ("8th", "Eighth"),
+  ("9th", "Ninth"),
+  ("10th", "Tenth"),
+  ("11th", "Eleventh"),
+  ("12th", "Twelfth"),
+  ("13th", "Thirteenth"),
+  ("14th", "Fourteenth"),
+  ("15th", "Fifteenth"),
+  ("16th", "Sixteenth"),
+  ("17th", "Seventeenth"),
+  ("18th", "Eighteenth"),
+  ("19th", "Nineteenth"),
+  ("20th", "Twentieth"),
+]
+
+test "two numbered streets are the same exactly if their numbers are" {
+  pattern = each("1 * St", "1600 W *, Dayton, OH 45402", "12 Elm St B2, * Floor, OH 454021234")
+  expect_same_only_if_one_thing(pattern, numbered_streets)
+}
+
+test "a street's number doesn't run into another number" {
+  expect addresses("1 First St", each("11st St", "11 1st St", "1 11th St")) == :different
+  expect addresses("12 Twenty-First St", each("12 20th St", "12 Twenty-Second St")) == :different
+}
+
+test "a typo or a missing part may be in either spelling of a numbered street" {
+  home = each("12 5th Ave", "12 Fifth Ave")
+  expect addresses(home, "12 Fifht Ave") == :typo
+  expect addresses(home, each("5th Ave", "Fifth Ave", "12 Fifth Ave, Dayton")) == :partial
+}

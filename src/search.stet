@@ -5,6 +5,7 @@ import ./copies { Sifted }
 import ./input { Field }
 import ./names { Name }
 import ./nicknames
+import ./ordinals
 import ./profile { Profile }
 import ./scoring { Comparison }
 import ./words
@@ -307,8 +308,8 @@ fn name_part_keys(name: Name, detail: Str) -> List<Text> {
   parts.map(part => "{part} {detail}")
 }
 
-// A typo in an address is never in its digits.
+// A typo in an address is never in its digits, but it may be in a numbered street's word.
 fn house_numbers(address: Str) -> Text? {
-  digits = words.digits(address)
-  if digits.is_empty() { none } else { digits }
+  if words.digits(address).is_empty() { return none }
+  words.digits(address.words().map(part => ordinals.in_words(part)).join(""))
 }

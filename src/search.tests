@@ -15,6 +15,13 @@ test "a pair is found though no field is spelled alike" {
   expect pairs_among([first, nobody, second]) == [(0, 2)]
 }
 
+test "a pair is found though a typo hides a street's number" {
+  (street, mistyped) = each(("12 5th Ave", "12 Fifht Ave"), ("5th & 6th", "5th & Sixht"))
+  first = Record { ..nobody, name: "Robert Smith", address: street, email: "rs@example.com" }
+  second = Record { ..nobody, name: "Robert Smiht", address: mistyped, email: "rs@exmaple.com" }
+  expect pairs_among([first, second]) == [(0, 1)]
+}
+
 test "a nickname is found with nothing but a town" {
   records = [
     Record { ..nobody, name: "Robert Smith", address: "Dayton" },

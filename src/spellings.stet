@@ -1,5 +1,7 @@
 // The short and the long way to write the words of a normalized address.
 
+import ./ordinals
+
 table abbreviated(word: Str) -> Str? {
   "parkway" => "pkwy"
   "circle"  => "cir"
@@ -8,4 +10,8 @@ table abbreviated(word: Str) -> Str? {
   else      => none
 }
 
-pub fn short(parts: [Str]) -> List<Str> { parts.map(part => abbreviated(part) else part) }
+pub fn short(parts: [Str]) -> List<Str> {
+  parts.map(part => abbreviated(part) else ordinals.in_digits(part))
+}
+
+pub fn long(parts: [Str]) -> List<Str> { parts.map(part => ordinals.in_words(part)) }
