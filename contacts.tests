@@ -1434,3 +1434,24 @@ test "a number in words doesn't make a home of a town, or of a whole street" {
   expect roberts_at(in_words, in_digits) == in_one_town
   expect roberts_at(in_digits, in_digits) == one_person
 }
+
+const home_in_full = "12 Elm Street, Dayton, Ohio 45402"
+
+test "a state is the same by its name and by its code" {
+  (short, long) = each(
+    (home, home_in_full),
+    ("12 Elm St, Charleston, WV 25301-1234", "12 Elm St, Charleston, West Virginia 25301-1234"),
+    ("12 Elm St, Washington, DC 20001", "12 Elm St, Washington, District of Columbia 20001"),
+    ("350 5th Ave, New York, NY 10118", "350 Fifth Avenue, New York, New York 10118"),
+    ("12 Elm Ct, Hartford, CT 06103", "12 Elm Court, Hartford, Connecticut 06103"),
+    ("12 Elm St NE, Omaha, NE 68102", "12 Elm St Northeast, Omaha, Nebraska 68102"),
+  )
+
+  expect roberts_at(short, long) == one_person
+}
+
+test "a typo or a missing part still shows when a state is written out" {
+  expect roberts_at("12 Washington St, Dayton, OH 45402", "12 Washingotn St, Dayton, Ohio 45402")
+    == "merged at 80: name same, address typo"
+  expect roberts_at(home, "12 Elm St Apt 4, Dayton, Ohio 45402") == in_one_town
+}

@@ -7,6 +7,7 @@ import ./agreement { Agreement }
 import ./ordinals
 import ./postcodes
 import ./spellings
+import ./states
 import ./words
 
 // Dots and "+tags" are kept, since at many providers they name another mailbox.
@@ -86,18 +87,22 @@ table spelled_out(word: Str) -> Str? {
   else          => none
 }
 
-// Returns the address's words, with abbreviations spelled out, a numbered street in digits, and a
-// gap in its postcode.
+// Returns the address's words, with abbreviations spelled out, a numbered street in digits, a state
+// as its code, and a gap in its postcode.
 pub fn normalize_address(text: Str) -> Text? {
-  var parts = List<Text>()
-  for word in words.split(words.fold(text).replace("#", " unit ")) {
-    if word == "box" and parts is [.., "p", "o"] | [.., "post", "office"] {
-      parts.truncate(parts.size - 2)
-      parts.push("po")
-    }
+  var parts = List<Text>(), last_follows_comma = false
+  for clause in words.fold(text).replace("#", " unit ").split(',') {
+    for at, word in words.split(clause) {
+      if postcodes.may_be_zip(word) { states.abbreviate_last(edit parts, last_follows_comma) }
+      if word == "box" and parts is [.., "p", "o"] | [.., "post", "office"] {
+        parts.truncate(parts.size - 2)
+        parts.push("po")
+      }
 
-    part = spelled_out(word) else word
-    if part != "unit" or parts.last() != "unit" { parts.push(part) }  // As in "Apt #4".
+      part = spelled_out(word) else word
+      if part != "unit" or parts.last() != "unit" { parts.push(part) }  // As in "Apt #4".
+      last_follows_comma = at == 0
+    }
   }
 
   if parts.is_empty() { return none }
@@ -156,9 +161,10 @@ pub fn compare_addresses(a: Str, b: Str) -> Agreement {
 
   if have_other_numbers(first, second) { return :different }
 
-  // A typo may only show in one spelling, as in "Terr" or "Fifht".
+  // A typo or a missing part may only show in one spelling, as in "Terr", "Fifht" or an "Ohio" that
+  // has lost its ZIP code.
   agreement = compare_unequal(spellings.short(first), spellings.short(second))
-    else compare_unequal(spellings.long(first), spellings.long(second))
+    else compare_written_out(first, second)
     else return :different
   if agreement == :typo and is_street_address(a) and is_street_address(b) {
     :typo
@@ -173,6 +179,11 @@ fn have_other_numbers(first: [Str], second: [Str]) -> Bool {
   [one, other].all(word => word.bytes.all(byte => byte.is_digit()))
     and not second.has(one)
     and not first.has(other)
+}
+
+fn compare_written_out(first: [Str], second: [Str]) -> Agreement? {
+  if spellings.are_in_the_two_virginias(first, second) { return none }
+  compare_unequal(spellings.long(first), spellings.long(second))
 }
 
 // Returns :partial or :typo, or none if the two addresses are further apart than that.

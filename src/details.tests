@@ -228,3 +228,115 @@ test "a typo or a missing part may be in either spelling of a numbered street" {
   expect addresses(home, "12 Fifht Ave") == :typo
   expect addresses(home, each("5th Ave", "Fifth Ave", "12 Fifth Ave, Dayton")) == :partial
 }
+
+const us_states: List<(Text, Text)> = [
+  ("AK", "Alaska"),
+  ("AL", "Alabama"),
+  ("AR", "Arkansas"),
+  ("AZ", "Arizona"),
+  ("CA", "California"),
+  ("CO", "Colorado"),
+  ("CT", "Connecticut"),
+  ("DC", "District of Columbia"),
+  ("DE", "Delaware"),
+  ("FL", "Florida"),
+  ("GA", "Georgia"),
+  ("HI", "Hawaii"),
+  ("IA", "Iowa"),
+  ("ID", "Idaho"),
+  ("IL", "Illinois"),
+  ("IN", "Indiana"),
+  ("KS", "Kansas"),
+  ("KY", "Kentucky"),
+  ("LA", "Louisiana"),
+  ("MA", "Massachusetts"),
+  ("MD", "Maryland"),
+  ("ME", "Maine"),
+  ("MI", "Michigan"),
+  ("MN", "Minnesota"),
+  ("MO", "Missouri"),
+  ("MS", "Mississippi"),
+  ("MT", "Montana"),
+  ("NC", "North Carolina"),
+  ("ND", "North Dakota"),
+  ("NE", "Nebraska"),
+  ("NH", "New Hampshire"),
+  ("NJ", "New Jersey"),
+  ("NM", "New Mexico"),
+  ("NV", "Nevada"),
+  ("NY", "New York"),
+  ("OH", "Ohio"),
+  ("OK", "Oklahoma"),
+  ("OR", "Oregon"),
+  ("PA", "Pennsylvania"),
+  ("RI", "Rhode Island"),
+  ("SC", "South Carolina"),
+  ("SD", "South Dakota"),
+  ("TN", "Tennessee"),
+  ("TX", "Texas"),
+  ("UT", "Utah"),
+  ("VA", "Virginia"),
+  ("VT", "Vermont"),
+  ("WA", "Washington"),
+  ("WI", "Wisconsin"),
+  ("WV", "West Virginia"),
+  ("WY", "Wyoming"),
+]
+
+expect us_states.size == 51
+
+test "two states are the same exactly if their codes are" {
+  pattern = each(
+    "12 Elm St, Dayton, * 45402",
+    "12 Elm St Dayton * 45402-1234 USA",
+    "12 Elm St West, *, 454021234",
+  )
+
+  expect_same_only_if_one_thing(pattern, us_states)
+}
+
+test "a typo or a missing part may be in either spelling of a state" {
+  (code, name) = each(us_states)
+  for state in [code, name] {
+    home = "12 5th St, Dayton, {state} 45402"
+    expect addresses(home, "12 5th St, Dayton, {name}x 45402") == :typo
+    for written in [code, name] {
+      expect addresses(home, "12 5th St, Daytno, {written} 45402") == :typo
+      for part in ["12 5th St, Dayton, *", "5th St, *", "12 5th St, * 45402", "Dayton, * 45402"] {
+        expect addresses(home, part.replace("*", written)) == :partial
+      }
+    }
+  }
+}
+
+test "a state's name is only its code just before a ZIP code" {
+  pattern =
+    each("12 * St, Dayton 45402", "12 Elm St, *", "12 Elm St, * 4540", "12 Elm St, * 454021")
+  expect addresses(pattern.replace("*", "Ohio"), pattern.replace("*", "OH")) == :different
+}
+
+test "a town or a street that has a state's name may come just before the ZIP code" {
+  expect addresses("12 Elm St, Washington 20001", "12 Elm St, Washington, DC 20001") == :partial
+  expect addresses("12 Elm St, New York 10118", "12 Elm St, New York, NY 10118") == :partial
+  expect addresses("12 Washington 45402", "12 Washington St 45402") == :partial
+}
+
+test "a state's direction may be abbreviated" {
+  expect addresses("12 Elm St, W. Virginia 25301", "12 Elm St, WV 25301") == :same
+  expect addresses("12 Elm St, N. Dakota 58102", "12 Elm St, ND 58102") == :same
+}
+
+test "a street's West doesn't turn Virginia into West Virginia" {
+  virginia = "12 Elm St {each("W", "West")}, {each("VA", "Virginia")} 24001"
+  expect addresses(virginia, "12 Elm St, {each("WV", "West Virginia")} 24001") == :different
+}
+
+test "CT and NE keep their other meanings before a ZIP code" {
+  (short, long) = each(("Ct", "Court"), ("NE", "Northeast"))
+  home = "12 Elm {each(short, long)} 45402"
+  expect addresses(home, "12 Elm {long}x 45402") == :typo
+  expect addresses(home, each("12 Elm {long}", "12 Elm {short}, Dayton, Ohio 45402")) == :partial
+}
+
+expect normalize_address("12 Elm Ct NE, Hartford, Connecticut 06103")
+  == "12 elm court northeast hartford ct 06103"

@@ -77,6 +77,11 @@ pub fn has_only_an_ambiguous_number(parts: [Str]) -> Bool {
     | ["99999", "9999"]
 }
 
+// Returns whether the word has the shape of a ZIP code, or of a ZIP+4 with no gap.
+pub fn may_be_zip(word: Str) -> Bool {
+  word.chars.all(unicode.is_digit) and word.char_count() is 5 | 9
+}
+
 // Joins the words, with a space between the postcode's two halves even if it was typed without one.
 pub fn join_with_gap(take parts: List<Str>) -> Text {
   shapes = parts.map(part => shape_of(part))
