@@ -1455,3 +1455,41 @@ test "a typo or a missing part still shows when a state is written out" {
     == "merged at 80: name same, address typo"
   expect roberts_at(home, "12 Elm St Apt 4, Dayton, Ohio 45402") == in_one_town
 }
+
+test "every spelling of an address counts toward its being too common" {
+  house = each("12 ", "")
+  records = [
+    person("a", "Robert Smith", address: "{house}5th Pkwy"),
+    person("b", "Ann Lee", address: "{house}Fifth Pkwy"),
+    person("c", "Raj Patel", address: "{house}5th Parkway"),
+  ]
+
+  outcome = merge(records, samples.sources, [], Options { ..options, max_sharing: 2 })
+  expect outcome.summary() == "a | b | c" and outcome.doubts.is_empty()
+  expect outcome.warned() == ["a", "b", "c"].map(id => "{id} address too_common")
+}
+
+test "an address that the caller listed is a placeholder in every spelling" {
+  (listed, address) = each(
+    (home, home_in_full),
+    (home_in_full, home),
+    ("Fifth Avenue", "5th Ave"),
+    ("5th Ave", "Fifth Avenue"),
+  )
+
+  records = ["a", "b"].map(id => robert(id, address: address))
+  outcome = merged_without(records, [Placeholder { field: :address, text: listed }])
+  expect outcome.summary() == "a | b" and outcome.doubts.is_empty()
+  expect outcome.warned() == ["a address placeholder", "b address placeholder"]
+}
+
+test "records that only spell their address differently are copies, and no crowd" {
+  records = [
+    robert("a", address: "12 5th Pkwy NW, Dayton, OH 45402"),
+    robert("b", address: "12 Fifth Parkway Northwest, Dayton, Ohio 45402"),
+    robert("c", address: "12 Fifth Pkwy NW, Dayton, OH 45402"),
+  ]
+
+  outcome = merge(records, samples.sources, [], Options { ..options, max_sharing: 2 })
+  expect outcome.summary() == "a b c" and outcome.warnings.is_empty()
+}

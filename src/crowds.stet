@@ -7,7 +7,7 @@ import ./profile { Profile }
 // A value is marked as too common exactly if more than `limit` of the `originals` have it.
 pub spec fn are_marked(profiles: [Profile], originals: [Size], limit: Int) -> Bool {
   every field: Field {
-    spec values = profiles.map(profile => profile.detail(field))
+    spec values = profiles.map(profile => profile.crowd_key(field))
     every at, profile in profiles {
       profile.too_common.has(field) == is_crowded(values[at], values, originals, limit)
     }
@@ -45,14 +45,15 @@ pub fn mark_too_common(edit profiles: [Profile], originals: [Size], limit: Int) 
 
 fn mark(edit profiles: [Profile], field: Field, originals: [Size], limit: Int) {
   spec before = old profiles
-  spec values = before.map(profile => profile.detail(field))
+  spec values = before.map(profile => profile.crowd_key(field))
   proved require field is :email | :phone | :address
   claim every at, profile in profiles {
     is_marked_from(profile, before[at], field, is_crowded(values[at], values, originals, limit))
   }
 
   claim every other: Field {
-    profiles.map(profile => profile.detail(other)) == before.map(profile => profile.detail(other))
+    profiles.map(profile => profile.crowd_key(other))
+      == before.map(profile => profile.crowd_key(other))
   }
 
   var counts = Map<Text, Int>()
@@ -61,7 +62,7 @@ fn mark(edit profiles: [Profile], field: Field, originals: [Size], limit: Int) {
       (counts.get(text) else 0) == count_with(text, values, originals[..done])
     }
 
-    counts.increment(profiles[record].text(field) else continue)
+    counts.increment(profiles[record].crowd_key(field) else continue)
   }
 
   for done, edit profile in profiles {
@@ -74,7 +75,7 @@ fn mark(edit profiles: [Profile], field: Field, originals: [Size], limit: Int) {
       )
     }
 
-    text = profile.text(field) else continue
+    text = profile.crowd_key(field) else continue
     count = counts.get(text) else panic("a copy has its original's values")
     if count > limit { profile.too_common.push(field) }
   }

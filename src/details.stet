@@ -115,6 +115,11 @@ pub fn normalize_address(text: Str) -> Text? {
   if is_street_address(numbered) == is_street_address(address) { numbered } else { address }
 }
 
+// Returns one text for all spellings of a normalized address, even if only some pass for a home.
+pub fn address_key(address: Str) -> Text {
+  address.words().map(part => ordinals.in_digits(part)).join(" ")
+}
+
 // A normalized address has no digits, none but its postcode's, or a lone number and no street word.
 pub spec fn is_just_a_town(address: Str) -> Bool {
   spec parts = address.words().list()

@@ -67,7 +67,7 @@ fn key_of(field: Field, text: Str, home: CallingCode?) -> Text? {
     :name => names.parse(text)?.text_without_titles()
     :email => details.normalize_email(text)
     :phone => details.normalize_phone(text, home)
-    :address => details.normalize_address(text)
+    :address => details.address_key(try details.normalize_address(text))
     :birth_date => details.normalize_birth_date(text)?.text()
   }
 }

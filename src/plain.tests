@@ -30,8 +30,8 @@ pub fn read(records: [Record], known_different: [Pair], options: Options) -> Lis
   originals = entries.filter(entry => entry.copy_of is none)
   for edit entry in entries {
     for field in [Field.email, Field.phone, Field.address] {
-      text = entry.profile.text(field) else continue
-      sharing = originals.count(other => other.profile.text(field) == text)
+      text = entry.profile.crowd_key(field) else continue
+      sharing = originals.count(other => other.profile.crowd_key(field) == text)
       if sharing > options.max_sharing { entry.profile.too_common.push(field) }
     }
   }

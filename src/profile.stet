@@ -117,7 +117,17 @@ pub spec fn Profile.detail(self, field: Field) -> Text? {
   }
 }
 
-// The same, but none if the value is too common.
+// The same, as it's counted to find a crowd.
+pub fn Profile.crowd_key(self, field: Field) -> Text? {
+  match field {
+    :email => @email
+    :phone => @phone
+    :address => details.address_key(try @address)
+    :name | :birth_date => none
+  }
+}
+
+// The field's `detail`, but none if the value is too common.
 pub spec fn Profile.own_detail(self, field: Field) -> Text? {
   if @too_common.has(field) { none } else { @detail(field) }
 }
