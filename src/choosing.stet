@@ -96,7 +96,7 @@ spec fn Batch.merit(self, at: Size, field: Field) -> Merit {
     quality: @profiles[at].quality(@records[at], field),
     rank: @sources[at].field_ranks.get(field) else @sources[at].rank,
     day: @records[at].updated?.day_number(),
-    fullness: @profiles[at].text(field)?.size else 0,
+    fullness: @profiles[at].fullness(field),
     id: @records[at].id,
   }
 }
@@ -171,7 +171,7 @@ fn Batch.preference(self, member: Size, field: Field) -> Preference {
   record = @records[member]
   quality = @profiles[member].quality(record, field)
   age = if record.updated is some(date) { -date.day_number() } else { Int.max_value() }
-  fullness = (@profiles[member].text(field) else "").size
+  fullness = @profiles[member].fullness(field)
   (Int(quality), @sources[member].rank_for(field), age, -fullness, record.id)
 }
 

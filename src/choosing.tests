@@ -60,3 +60,18 @@ test "the fuller text settles a tie, and then the id" {
 
   expect contact.name?.record == "b" and contact.phone?.record == "a"
 }
+
+test "an address isn't less full for being abbreviated" {
+  (lesser, fuller) = each(
+    ("12 Elm St, Boston, Massachusetts", "12 Elm St, Boston, Massachusetts 02101"),
+    ("12 Elm St, Boston, Massachusetts", "12 Elm St, Boston, MA 02101"),
+    ("12 Elevnth St", "12 Eleventh St"),
+  )
+
+  contact = combined(
+    Record { ..trusted, id: "a", address: lesser },
+    Record { ..trusted, id: "b", address: fuller },
+  )
+
+  expect contact.address?.text == fuller
+}

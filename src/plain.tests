@@ -4,6 +4,7 @@
 import ./input { Field, Options, Pair, Record, Source }
 import ./profile { Profile }
 import ./scoring { Comparison }
+import ./spellings
 
 // A record, with all that's needed to judge it.
 pub data Entry { record: Record, profile: Profile, copy_of: Text? }
@@ -146,12 +147,17 @@ pub fn Cluster.overruled(self, entry: Entry, confirmed: [Pair]) -> List<Field> {
 pub fn Cluster.best(self, field: Field, sources: [Source]) -> Text? {
   var ranked = @entries.filter(entry => entry.profile.quality(entry.record, field) != :blank)
   ranked.sort_by(entry => entry.record.id[..])
-  ranked.sort_by(entry => -(entry.profile.text(field) else "").size)
+  ranked.sort_by(entry => -written_out(entry.profile, field).size)
   ranked.sort_by(entry => -(entry.record.updated?.day_number() else 0))
   ranked.sort_by(entry => entry.record.updated is none)
   ranked.sort_by(entry => rank_of(entry.record, field, sources))
   ranked.sort_by(entry => Int(entry.profile.quality(entry.record, field)))
   ranked.first()?.record.id
+}
+
+fn written_out(profile: Profile, field: Field) -> Text {
+  text = profile.text(field) else ""
+  if field == :address { spellings.long(text.words().list()).join(" ") } else { text }
 }
 
 fn rank_of(record: Record, field: Field, sources: [Source]) -> Int {

@@ -6,6 +6,7 @@ import ./details { CallingCode }
 import ./input { Field, Options, Record }
 import ./names { Name }
 import ./placeholders { Listed }
+import ./spellings
 import ./words
 
 // A field is none if it's no evidence of who someone is.
@@ -105,6 +106,13 @@ pub fn Profile.text(self, field: Field) -> Text? {
     :address => @address
     :birth_date => @birth_date.map(date => date.text())
   }
+}
+
+// The size of a field's text. An address is written out, so that "Massachusetts" with no ZIP code
+// isn't fuller than "MA 02101".
+pub fn Profile.fullness(self, field: Field) -> Int {
+  text = @text(field) else return 0
+  if field == :address { spellings.long(text.words().list()).join(" ").size } else { text.size }
 }
 
 // The value of a field that a household or a crowd may share, and none for the other fields.

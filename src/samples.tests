@@ -41,6 +41,10 @@ table SampleAddress | text: Str {
   typo              | "12 Mapel Street"
   longer            | "12 Maple St, Springfield"
   with_unit         | "12 Maple St Apt 4, Springfield, IL 62704"
+  written_out       | "12 Maple Street Unit 4, Springfield, Illinois 62704"
+  without_zip       | "12 Maple St Apt 4, Springfield, Illinois"
+  numbered          | "12 5th Pkwy NE"
+  numbered_typo     | "12 Fifht Parkway Northeast"
   previous          | "9 Oak Rd"
   town              | "Springfield"
   postcode          | "Springfield, IL 62704"
