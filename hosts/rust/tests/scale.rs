@@ -86,6 +86,31 @@ fn every_customer_of_two_lists_becomes_one_group() {
     }
 }
 
+#[test]
+fn a_list_that_abbreviates_its_addresses_matches_one_that_writes_them_out() {
+    let places = [
+        ["5th Pkwy NW, Dayton, OH 45402", "Fifth Parkway Northwest, Dayton, Ohio 45402"],
+        ["Elm Ct, Hartford, CT 06103", "Elm Court, Hartford, Connecticut 06103"],
+        ["Oak Trl, Ona, WV 25545-1234", "Oak Trail, Ona, West Virginia 25545-1234"],
+    ];
+    let in_list = |list: usize| {
+        move |number: usize| Record {
+            name: customer(number).name,
+            address: format!("{} {}", number / 2 + 1, places[number / 2 % 3][list]),
+            phone: format!("{}", 2_010_000_000 + 2 * number + list), // So that they aren't copies.
+            ..Record::with_defaults(format!("{number}/{list}"), "crm".into())
+        }
+    };
+    let count = customer_count();
+    let records: Vec<Record> = (0..2).flat_map(|list| (0..count).map(in_list(list))).collect();
+    let outcome = timed_merge(&records);
+
+    assert_eq!(outcome.groups.len(), count);
+    for (number, group) in outcome.groups.iter().enumerate() {
+        assert_eq!(group.members, [format!("{number}/0"), format!("{number}/1")]);
+    }
+}
+
 /// Some housemates are confirmed as one customer, by a chain through their four records.
 #[test]
 fn confirmed_pairs_in_small_groups_join_just_their_own_records() {
@@ -150,9 +175,12 @@ fn any_number_of_copies_become_one_group() {
     assert_eq!(timed_merge(&records).groups.len(), 1);
 }
 
-/// Merges a record with its copy. The limit is far above linear time, and far below quadratic.
 fn merges_with_its_copy_in_time(record: Record) -> bool {
-    let records = [Record { id: "copy".into(), ..record.clone() }, record];
+    become_one_group_in_time([Record { id: "copy".into(), ..record.clone() }, record])
+}
+
+/// The limit is far above linear time, and far below quadratic.
+fn become_one_group_in_time(records: [Record; 2]) -> bool {
     let (sender, receiver) = mpsc::channel();
     thread::spawn(move || sender.send(timed_merge(&records).groups.len()));
     receiver.recv_timeout(Duration::from_secs(30)) == Ok(1)
@@ -182,4 +210,18 @@ fn no_word_that_is_read_specially_stalls_the_job_when_it_is_repeated() {
         };
         assert!(merges_with_its_copy_in_time(record), "{piece:?} takes too long");
     }
+}
+
+#[test]
+fn a_long_address_is_compared_in_both_spellings_in_time() {
+    let record = |id: &str, piece: &str, town: &str| Record {
+        id: id.into(),
+        address: format!("12 {} {town}", piece.repeat(100_000)),
+        ..customer(0)
+    };
+    let records = [
+        record("a", "Fifth Trl, West Virginia 25301 ", "Charleston"),
+        record("b", "5th Trail, WV 25301 ", "Huntington"),
+    ];
+    assert!(become_one_group_in_time(records));
 }
