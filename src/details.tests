@@ -331,6 +331,9 @@ test "a street's West doesn't turn Virginia into West Virginia" {
   expect addresses(virginia, "12 Elm St, {each("WV", "West Virginia")} 24001") == :different
 }
 
+expect addresses("12 Elm St, Wset Virginia 25301", "12 Elm St, {each("WV", "West Virginia")} 25301")
+  == :typo
+
 test "CT and NE keep their other meanings before a ZIP code" {
   (short, long) = each(("Ct", "Court"), ("NE", "Northeast"))
   home = "12 Elm {each(short, long)} 45402"

@@ -3,6 +3,7 @@
 import ./ordinals
 import ./postcodes
 import ./states
+import ./words
 
 // CT and NE are read here as they would be with no ZIP code after them.
 table short_word(word: Str) -> Str? {
@@ -34,11 +35,19 @@ pub fn long(parts: [Str]) -> List<Str> {
 
 // Written out, one of these states would pass for the other with a word missing.
 pub fn are_in_the_two_virginias(a: [Str], b: [Str]) -> Bool {
-  (is_in(a, "va") and is_in(b, "wv")) or (is_in(a, "wv") and is_in(b, "va"))
+  (is_in_virginia(a) and find_state(b, "wv") is not none)
+    or (is_in_virginia(b) and find_state(a, "wv") is not none)
 }
 
-fn is_in(parts: [Str], state: Str) -> Bool {
-  parts.find_last_where(part => part == state) is some(at) and is_before_zip(parts, at)
+// "Wset Virginia" was read as VA, but it's a typo for WV.
+fn is_in_virginia(parts: [Str]) -> Bool {
+  at = find_state(parts, "va") else return false
+  at == 0 or words.misspelling(parts[at - 1], "west") is none
+}
+
+fn find_state(parts: [Str], code: Str) -> Int? {
+  at = try parts.find_last_where(part => part == code)
+  if is_before_zip(parts, at) { at } else { none }
 }
 
 fn is_before_zip(parts: [Str], at: Int) -> Bool {
