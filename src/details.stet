@@ -178,12 +178,11 @@ pub fn compare_addresses(a: Str, b: Str) -> Agreement {
   }
 }
 
-// Each starts with a number that the other lacks. That settles most pairs, in any spelling.
+// Neither has all of the other's plain numbers, in order. That settles most pairs, in any spelling.
 fn have_other_numbers(first: [Str], second: [Str]) -> Bool {
-  ([one, ..], [other, ..]) = (first, second) else return false
-  [one, other].all(word => word.bytes.all(byte => byte.is_digit()))
-    and not second.has(one)
-    and not first.has(other)
+  ones = first.filter(word => word.bytes.all(byte => byte.is_digit()))
+  others = second.filter(word => word.bytes.all(byte => byte.is_digit()))
+  not is_subsequence(ones, others) and not is_subsequence(others, ones)
 }
 
 fn compare_written_out(first: [Str], second: [Str]) -> Agreement? {
@@ -208,13 +207,17 @@ fn compare_unequal(first: [Str], second: [Str]) -> Agreement? {
 
 // Returns whether `parts` has a number, and is what's left of `whole` when some words are dropped.
 fn is_part_of(parts: [Str], whole: [Str]) -> Bool {
+  is_subsequence(parts, whole)
+    and parts.any(part => part.chars.any(unicode.is_digit) or ordinals.is_word(part))
+}
+
+fn is_subsequence(parts: [Str], whole: [Str]) -> Bool {
   var found = 0
   for word in whole {
     if parts.get(found) == word { found += 1 }
   }
 
   found == parts.size
-    and parts.any(part => part.chars.any(unicode.is_digit) or ordinals.is_word(part))
 }
 
 // The year has four digits, and comes first or last. The month comes before the day, unless the
