@@ -116,6 +116,9 @@ Each field that both records have is normalized, compared and given points:
 | Address | 35 | | 30 | 10 | | 0 |
 | Birth date | 20 | | 0 | | | -20 |
 
+- **An address is the same abbreviated and written out.** That covers common street words, such as
+  St, Pkwy, Cir, Ter and Trl, the eight directions, 1st to 20th, and a US state or DC just before a
+  ZIP code. A typo or a missing part is found in either spelling.
 - **Confirmed pairs are joined first,** in the order of their ids, whatever their records hold. Each
   join is a match with `is_confirmed` set, and with the evidence and score that its two records
   give, even if that's none, or below zero. A pair that's already in one group adds nothing.
@@ -148,8 +151,8 @@ confirmed in one chain.
 - **Namesakes with just a town are costly,** since every two are a doubt: 10,000 records, 200 to a
   name, give a million doubts and take 1.2 GB. Lower `max_namesakes` for such a list.
 - **`max_namesakes` also limits part of a name:** the records that have one given or family name
-  together with one birth date, or with the same digits in their addresses. Those get a
-  `many_namesakes` warning too.
+  together with one birth date, or with the same digits in their addresses, 1st to 20th aside. Those
+  get a `many_namesakes` warning too.
 - **Copies that are in known-different pairs each count toward the limits.** If each of a customer's
   26 identical records is known to differ from someone else's, her e-mail address is too common, and
   no longer merges them.
@@ -169,11 +172,23 @@ English.
   bare "Apt 4" passes for a home.
 - **A lone number of four or five digits, or a lone ZIP+4, needs a street word** to make a home. So
   "10115 Berlin" and "Sydney NSW 2000" are towns, but a bare "1600 Broadway" goes to review too, and
-  "St Kilda VIC 3182" passes for a home.
-- **A shorter address is partial** if it's the start of the longer one, or if it has a digit and all
-  of its words are in the longer one, in order. So "4 Elm St" is partial against "Flat 4, 12 Elm
-  St", which is another house, and namesakes there with one birth date are merged. If each address
-  has a part that the other lacks, or their parts are in another order, they're different.
+  "St Kilda VIC 3182" and "9561 Ter Apel" pass for homes.
+- **Just before a ZIP code, CT is both Court and Connecticut, and NE both Northeast and Nebraska.**
+  So "12 Elm Court 06103" is the same as "12 Elm, Connecticut 06103". Anywhere else, they're only
+  Court and Northeast.
+- **A state needs its ZIP code,** which here is any number of five or nine digits. So "Dayton, OH"
+  and "Dayton, Ohio" are different. "West Virginia" is WV unless a comma parts its words, so "12 Elm
+  St West Virginia 24001" is different from "12 Elm St West VA 24001". A dot or a space inside a
+  short form splits it, so "D.C." isn't DC, and "N.W." isn't NW.
+- **A street's number in words doesn't make a home.** So "Second Mesa, AZ 86043" is a town, and a
+  bare "1600 Fifth" is only partial against "1600 5th". "5th Ave, New York" passes for a home, and
+  "Fifth Ave, New York" doesn't. Streets above Twentieth aren't recognized: "12 Twenty-First St" is
+  different from "12 21st St", and partial against "12 1st St".
+- **A shorter address is partial** if it's the start of the longer one, or if it has a digit or a
+  numbered street and all of its words are in the longer one, in order. So "4 Elm St" is partial
+  against "Flat 4, 12 Elm St", which is another house, and namesakes there with one birth date are
+  merged. If each address has a part that the other lacks, or their parts are in another order,
+  they're different.
 - **Any two words pass for a full name,** so "Mrs De Luca" matches "Dr De Luca". A title only tells
   two names apart if both have one, so "Mrs Robert Smith" matches "Robert Smith".
 - **A stand-in name is no evidence,** but only if it's made of known words. "Pet Owner", "NULL
@@ -200,7 +215,9 @@ English.
 ## What's proved
 These hold of `merge`, for every call that returns. The proofs take these jobs as given, and they're
 only tested:
-- normalizing a field's text, and saying how alike two values are
+- normalizing a field's text, and saying how alike two values are. That includes an address's
+  spellings: every two states, numbered streets or directions are tested to be the same exactly if
+  they mean the same.
 - saying which names are full, so that "R. Smith" isn't
 - not taking a real value for a placeholder, or a street address for a town. Code that threw away
   every e-mail address would still meet the claims on finding duplicates.
@@ -237,9 +254,9 @@ only tested:
 - A record is only set aside as a copy if its normalized fields are its original's, and those two
   are compared. That every exact copy is set aside is only tested.
 - Any two records that weren't set aside are compared if they have the same e-mail address, phone or
-  address, unless more than `max_sharing` such records have it. So are two with the very same name,
-  unless they have a `many_namesakes` warning. When that warning is given, and finding pairs that
-  have none of those alike, are only tested.
+  address, unless more than `max_sharing` such records have it, in any spelling. So are two with the
+  very same name, unless they have a `many_namesakes` warning. When that warning is given, and
+  finding pairs that have none of those alike, are only tested.
 - If nothing contradicts it, the same e-mail address is enough to merge, and so is the very same
   full name with the same phone or street address, unless that value is too common.
 - A compared pair that has enough to merge ends up in one group, unless its two groups hold a
@@ -260,8 +277,8 @@ only tested:
 - Every merged value is the exact text of that field in a record of its group, with that record's id
   and source. A field is only empty if it's blank in all of them.
 - No record in the group has a better value: by quality, and then its source's rank for that field,
-  its date, its fullness and its id. Rating a value's quality, and what counts as blank (nothing but
-  spaces), are only tested.
+  its date, its fullness and its id. Rating a value's quality, measuring its fullness, and what
+  counts as blank (nothing but spaces), are only tested.
 
 **Input** is refused exactly when an id or a source is listed twice, a record's source has no rank,
 a known-different or confirmed pair doesn't name two of the records, or confirmed pairs connect a

@@ -1493,3 +1493,19 @@ test "records that only spell their address differently are copies, and no crowd
   outcome = merge(records, samples.sources, [], Options { ..options, max_sharing: 2 })
   expect outcome.summary() == "a b c" and outcome.warnings.is_empty()
 }
+
+test "the limits that README.md gives for an address's spellings" {
+  for (a, b, expected) in [
+    ("9561 Ter Apel", "9561 Ter Apel", one_person),
+    ("12 Elm Court 06103", "12 Elm, Connecticut 06103", one_person),
+    ("12 Elm St Northeast 68102", "12 Elm St, Nebraska 68102", one_person),
+    ("12 Elm St, Dayton, OH", "12 Elm St, Dayton, Ohio", "apart"),
+    ("12 Elm St West Virginia 24001", "12 Elm St West VA 24001", "apart"),
+    ("12 Elm St, Washington, D.C. 20001", "12 Elm St, Washington, DC 20001", "apart"),
+    ("12 Elm St N.W.", "12 Elm St NW", "apart"),
+    ("12 Twenty-First St", "12 21st St", "apart"),
+    ("12 Twenty-First St", "12 1st St", in_one_town),
+  ] {
+    expect roberts_at(a, b) == expected
+  }
+}
