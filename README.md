@@ -277,7 +277,7 @@ only tested:
 - Every merged value is the exact text of that field in a record of its group, with that record's id
   and source. A field is only empty if it's blank in all of them.
 - No record in the group has a better value: by quality, and then its source's rank for that field,
-  its date, its fullness and its id. Rating a value's quality, measuring its fullness, and what
+  its date, its fullness and its id. Rating a value's quality, writing an address out, and what
   counts as blank (nothing but spaces), are only tested.
 
 **Input** is refused exactly when an id or a source is listed twice, a record's source has no rank,

@@ -2,6 +2,7 @@
 
 import ./input { Field, Record, Source }
 import ./profile { Profile, Quality }
+import ./spellings
 
 // A merged field, and where it came from.
 pub data Value {
@@ -96,9 +97,15 @@ spec fn Batch.merit(self, at: Size, field: Field) -> Merit {
     quality: @profiles[at].quality(@records[at], field),
     rank: @sources[at].field_ranks.get(field) else @sources[at].rank,
     day: @records[at].updated?.day_number(),
-    fullness: @profiles[at].fullness(field),
+    fullness: size_written_out(@profiles[at].text(field), field),
     id: @records[at].id,
   }
+}
+
+// This repeats `Profile.fullness`, so that a slip there breaks the proof.
+spec fn size_written_out(value: Text?, field: Field) -> Int {
+  text = value else return 0
+  if field == :address { spellings.long(text.words().list()).join(" ").size } else { text.size }
 }
 
 // The first part in which two values differ decides between them.

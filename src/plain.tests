@@ -2,6 +2,7 @@
 // and keeps no index or summary of a group. Reading and scoring two records are the library's own.
 
 import ./input { Field, Options, Pair, Record, Source }
+import ./ordinals
 import ./profile { Profile }
 import ./scoring { Comparison }
 import ./spellings
@@ -31,13 +32,24 @@ pub fn read(records: [Record], known_different: [Pair], options: Options) -> Lis
   originals = entries.filter(entry => entry.copy_of is none)
   for edit entry in entries {
     for field in [Field.email, Field.phone, Field.address] {
-      text = entry.profile.crowd_key(field) else continue
-      sharing = originals.count(other => other.profile.crowd_key(field) == text)
+      if entry.profile.text(field) is none { continue }
+
+      text = in_digits(entry.profile, field)
+      sharing = originals.count(other => in_digits(other.profile, field) == text)
       if sharing > options.max_sharing { entry.profile.too_common.push(field) }
     }
   }
 
   entries
+}
+
+fn in_digits(profile: Profile, field: Field) -> Text {
+  text = profile.text(field) else ""
+  if field == :address {
+    text.words().map(word => ordinals.in_digits(word)).join(" ")
+  } else {
+    text
+  }
 }
 
 // Scores each pair that's to be compared, strongest first.

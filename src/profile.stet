@@ -127,6 +127,12 @@ pub spec fn Profile.detail(self, field: Field) -> Text? {
 
 // The same, as it's counted to find a crowd.
 pub fn Profile.crowd_key(self, field: Field) -> Text? {
+  claim if field == :address and @detail(field) is some(address) {
+    result == details.address_key(address)
+  } else {
+    result == @detail(field)
+  }
+
   match field {
     :email => @email
     :phone => @phone
