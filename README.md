@@ -213,42 +213,41 @@ English.
   1980" and "19800314" get a warning, and don't tell a father from his son.
 
 ## What's proved
-These hold of `merge`, for every call that returns. The proofs take these jobs as given, and they're
-only tested:
-- normalizing a field's text, and saying how alike two values are. That includes an address's
-  spellings: every two states, numbered streets or directions are tested to be the same exactly if
-  they mean the same.
-- saying which names are full, so that "R. Smith" isn't
-- not taking a real value for a placeholder, or a street address for a town. Code that threw away
-  every e-mail address would still meet the claims on finding duplicates.
+These hold of `merge`, for every call that returns. They're about the fields as the library reads
+them, so if it misreads a name or an address, two people can still be merged, or one missed.
+REVIEWS.md has examples. These parts of the reading are only tested:
+- normalizing a field's text, such as a name's titles, a date's order or an address's spellings
+- saying how alike two values are
+- saying which names are full, so that "R. Smith" isn't, and which are couples'
+- not taking a real value for a placeholder, or a street address for a town
 
 **Groups**
 - Every input record is in exactly one group, once, and groups hold nothing else.
 - No group holds both records of a known-different pair.
 - Both records of every confirmed pair are in one group.
 - Two records contradict if their names compare as different or lookalike, or their birth dates as
-  different. They only share a group if confirmed pairs alone connect them. Reading a date, with its
-  year first or last, is only tested.
+  different. They only share a group if confirmed pairs alone connect them.
 - A record's field has an overruled warning exactly if it contradicts that of another record in its
   group, and those two aren't a confirmed pair. That there's only one such warning is only tested.
-- A couple's record is never what joins two people, except in a chain of confirmed pairs. However a
-  group's other records are divided in two, some two across the divide have enough in common, as
-  below, or the very same full name, or are connected by confirmed pairs alone. Recognizing a
-  couple's name in what was typed is only tested.
+- A couple's record doesn't tie its two partners together. Take the couples' records out of a group,
+  and the rest are still linked: by having the minimum in common (see below), by the very same full
+  name, or by a chain of confirmed pairs.
 
 **Matches**
 - A group's matches connect all of its records. Each one's evidence and score are what comparing its
   own two records gives.
 - A match is only marked as confirmed if you listed its pair, and a doubt never is.
-- Every other match has at least 75 points, and its two records have enough in common in their own
-  fields: the same e-mail address, or else matching full names with a phone, a street address or a
-  birth date. So unless you confirm the pair, an address alone merges nothing, and nor does a name
-  with only a partial address.
-- Neither of those names is made of stand-in words alone. Other built-in placeholders, and a
-  stand-in with a title, are only tested.
-- Neither of those street addresses, once it's normalized, is a town with no number but its
-  postcode, or has a lone number of four or five digits or a lone ZIP+4, and no street word. That
-  covers the postcodes and street words that NOTES.md defines, with the limits above.
+- Every other match has at least 75 points, and its two records have this minimum in common: the
+  same e-mail address, or else full names that match, with a phone, a street address or a birth
+  date. Names match up to a nickname or a typo, and addresses up to a typo. So unless you confirm
+  the pair, an address alone merges nothing, and nor does a name with only a partial address.
+- A name made of stand-in words alone, such as "Current Resident", never counts toward that minimum.
+  Other built-in placeholders, and a stand-in with a title, are only tested.
+- Nor does an address that's read as a town: one whose only number is its postcode, or one with no
+  street word whose only number has four or five digits or is a ZIP+4. Some real towns aren't read
+  that way, as the limits above say.
+- A value that's too common, such as a switchboard, isn't meant to count either, but that's only
+  tested.
 
 **Finding duplicates**
 - A record is only set aside as a copy if its normalized fields are its original's, and those two
@@ -257,11 +256,13 @@ only tested:
   address, unless more than `max_sharing` such records have it, in any spelling. So are two with the
   very same name, unless they have a `many_namesakes` warning. When that warning is given, and
   finding pairs that have none of those alike, are only tested.
-- If nothing contradicts it, the same e-mail address is enough to merge, and so is the very same
-  full name with the same phone or street address, unless that value is too common.
-- A compared pair that has enough to merge ends up in one group, unless its two groups hold a
-  known-different pair or contradict each other, or it has a couple's record and each group has a
-  person's. That the last kind is still merged if the two share a full name is only tested.
+- A pair is fit to merge if it has 75 points, the same e-mail address or matching full names, and no
+  contradiction. If nothing contradicts it, the same e-mail address is enough for that, and so is
+  the very same full name with the same phone or street address, unless that value is too common.
+- A compared pair that's fit to merge ends up in one group, unless that would bring together two
+  records that are known to be different or that contradict each other. It may also be held back if
+  one of the pair is a couple's record, and both groups have a record that isn't. That it's still
+  merged if those have the very same full name is only tested.
 
 **Doubts**
 - A compared pair with 55 points that ends up in two groups has a doubt between those groups, unless
@@ -276,9 +277,10 @@ only tested:
 **Values**
 - Every merged value is the exact text of that field in a record of its group, with that record's id
   and source. A field is only empty if it's blank in all of them.
-- No record in the group has a better value: by quality, and then its source's rank for that field,
-  its date, its fullness and its id. Rating a value's quality, writing an address out, and what
-  counts as blank (nothing but spaces), are only tested.
+- No record in the group has a better value. Quality decides first, and then the source's rank for
+  that field, the newer date, the longer text once it's normalized and written out, and the first
+  id. Rating a value's quality, writing an address out, and what counts as blank (nothing but
+  spaces), are only tested.
 
 **Input** is refused exactly when an id or a source is listed twice, a record's source has no rank,
 a known-different or confirmed pair doesn't name two of the records, or confirmed pairs connect a
@@ -293,8 +295,9 @@ pairs are joined first, in order, and marked, that the strongest match is taken 
 groups get only their strongest doubt, and that the input's order doesn't matter. On drawn records,
 with confirmed pairs and without, the groups, matches, values, doubts and overruled warnings are
 tested against a plain version that compares every pair, and shares only the reading and scoring of
-records. The Rust job is tested on its sample, the round of review above and its bad inputs. The
-points were set by hand, and haven't been tuned on real customer data.
+records. Every two states, numbered streets or directions are tested to be the same exactly if they
+mean the same. The Rust job is tested on its sample, the round of review above and its bad inputs.
+The points were set by hand, and haven't been tuned on real customer data.
 
 ## What's checked as it runs
 Ranges, such as a real date in `updated`, are checked on every call, and so are indexes and
