@@ -79,3 +79,79 @@ line says otherwise.
 **Speed.** A million records with no postcodes, and house numbers mostly under 100, took 51 s,
 against README.md's 15 to 30. 72,534 of them got a `many_namesakes` warning. The other three lists
 took 24 to 39 s, run side by side.
+
+## 2027-01-07, a second review, at 843791c
+The code is the same as above, so those bugs still stand, and aren't repeated. Tried on a release
+build: about 350 hand-made cases, mostly of initials, word order, other scripts and the marks that
+exports leave; rounds of review, until no doubt was left; 600,000 records of drawn odd Unicode; a
+million known-different pairs, and one record in 100,000 pairs of either kind; and four lists of a
+million records. From a Rust caller: eight threads at once, 1,800 calls in a row, and the extremes
+of each number. Nothing panicked or leaked, the threads agreed, and what's out of range was refused.
+
+### Bugs, worst first
+Each has two records, a and b, from one source, with no date unless one is given. In 1 and 2, both
+are at "12 Elm St, Dayton, OH 45402", and have nothing else but a name.
+
+1. **A man is merged with a woman whose name is his with its middle initial.**
+   - Input: "Paul A. Smith" and "Paula Smith". Or "Robert A. Smith" and "Roberta Smith", "Louis E.
+     Smith" and "Louise Smith", or "Smith, Eric A" and "Smith, Erica".
+   - Right: two groups and a doubt, as with "Paul Smith", "Paul B. Smith" or "Paul Andrew Smith"
+     against "Paula Smith". README.md says that a lookalike given name contradicts a match.
+   - Got: one group, at 75 points, "name typo", with no doubt or warning. If each has an e-mail
+     address and a phone too, the merged record can be Paul's name and phone with Paula's e-mail.
+2. **Relatives are merged if the family name is first, and their given names are a letter apart.**
+   - Input: "Smith John" and "Smith Joan". Or "Rossi Mario" and "Rossi Marco", "Thomas Mark" and
+     "Thomas Mary", "Xu Xiaoming" and "Xu Xiaoping", or "Tanaka Yuki" and "Tanaka Yuri".
+   - Right: two groups and a doubt of 60, as with "Smith Mark" and "Smith Mary", "Smith, John" and
+     "Smith, Joan", or "Wang Xiaoming" and "Wang Xiaoping". NOTES.md says that only a swap or a
+     doubled letter counts in full in the last word of a name that seems to be written that way.
+   - Got: one group, at 75 points, "name typo", with no doubt or warning.
+3. **An e-mail address with a stray mark passes for a good one, and beats the clean one.**
+   - Input: both are "Robert Smith" at that address. a has `bob@x.com`, and b has `bob@x.com;`, as
+     copied from a mail program. Or b has `bob@x.com,` or `'bob@x.com'`.
+   - Right: a's e-mail address, since README.md says that the best value is a readable one, and
+     b's isn't an address as it stands. With `bob@x.com.`, a's does win, and b gets a warning.
+   - Got: b's, with no warning, so the merged record loses the address that works. And with no
+     street address, "Robert Smith" at `bob@x.com` and "R. Smith" at `bob@x.com;` stay two, with no
+     doubt or warning.
+4. **The job misreads an `updated` whose year has two digits, and keeps the old address.**
+   - Input: both are "Robert Smith", r@x.com. a is at "9 Oak Rd", updated `28-03-19` (March 2019).
+     b is at "12 Elm St", updated `15-03-26` (March 2026).
+   - Right: a refusal, as with `28-03-2019`, since the job asks for "a date like 2026-03-14".
+   - Got: "9 Oak Rd", with no warning and an exit code of 0. The dates pass for the years 28 and 15.
+
+### For the owner to decide
+As above, each was seen. An address or a phone is given to two Robert Smiths, and two names are
+given one street address, unless the line says otherwise.
+
+**A "no" doesn't settle two customers.** Take a father and son, both "Robert Smith" at one address,
+each with his own e-mail address, and one record of each with a birth date. Every record has another
+phone. They come back after each "no", as another pair of their records, one pair a run. With three
+records each that took 8 rounds of review, and with five, 24. The groups never changed.
+
+**Two people are merged, with no doubt or warning**
+- With one mailbox and no street address, "John Smith" is merged with "Joan Smith", "Jane Smith"
+  with "June Smith", and "Marco Rossi" with "Mario Rossi". "Mario" and "Maria" go to review.
+- A word before the name passes for the given name, so "Attn: Smith" is merged with "Attn: Mary
+  Smith", "Attn: R. Smith" with "Attn: Rachel Smith", and "Capt. John Smith" with "Capt. Joan
+  Smith", all as "name same".
+- "Robert or Mary Smith", as on a joint account, isn't a couple's name. So it ties "Robert Smith",
+  by its address, to "Mrs Smith", by its e-mail address. With "and", he stays apart.
+- "Miss Jane Smith" is merged with "Mrs Jane Smith", "Rene Martin" with "Renee Martin", "George
+  Thomas" with "Thomas George", and "Robert Smith c/o Mary Jones" with "Robert Jones". Accents are
+  all that tell "Nguyễn Thị Thúy" from "Nguyễn Thị Thủy", and they're merged too.
+- Masked values count in full: `b***@gmail.com` alone merges "Bob Smith" with "Bob Jones", and the
+  phone "+1 (217) 555-xxxx" merges namesakes.
+- A town with a stray digit passes for a home: a spreadsheet's "Dayton, OH 45402.0", "Dayton, OH
+  45402-123", or "Dayton, OH 45402, OH 45402".
+- Unless they're listed, "Not Given", "Not Applicable" and "No Name Given" pass for full names.
+
+**One customer stays two, with no doubt or warning**
+- "Robert Smith" and "J. Robert Smith", "Smith Bob", "Robert Smith, MBA", "Attn: Robert Smith" or
+  "The Rev. Robert Smith". Also "Robert J Smith" and "SMITH ROBERT J", or "Jack" and "John Smith".
+- "12 Elm St Apt 4, Dayton, OH 45402" and "12 Elm St, Dayton, OH 45402-1234". One house with "12A"
+  and "12 A", "12½" and "12 1/2", "#4" and "No. 4", "NW" and "North West", or a swap in its ZIP code.
+- The phone "217-555-0134" and a spreadsheet's "2175550134.0", or "217-555-0134 / 217-555-0199".
+
+**Speed.** A million strangers took 17 s and 2.7 GB. With 1970-01-01 as everyone's birth date, they
+took 44 s and 4.5 GB, and gave 966,292 doubts instead of 40. No warning named the date.
