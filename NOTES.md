@@ -1,10 +1,5 @@
 # Notes
 
-## Open question
-- Should "1600 Fifth" be a home, as "1600 5th" is? With no street word and no ZIP code, it's a town
-  as defined below, like "86043 Second Mesa". So rules 8 and 16 clash there. Rule 8 is kept, and the
-  two spellings go to review.
-
 ## Rules that must always hold
 1. No customer is lost or counted twice: every input record is in exactly one group.
 2. Records known to be different never end up together, even through a chain of other matches.
