@@ -1509,3 +1509,33 @@ test "the limits that README.md gives for an address's spellings" {
     expect roberts_at(a, b) == expected
   }
 }
+
+fn named(a: Str, b: Str) -> Text {
+  full_fate(person("a", a, address: home), person("b", b, address: home))
+}
+
+const a_against_b = "{Reason.contradicted(Pair { left: "a", right: "b" })}"
+const two_relatives = "{a_against_b} at 60: name lookalike, address same"
+
+test "a man isn't merged with a woman whose name is his with its middle initial" {
+  for (a, b) in [
+    ("Paul A. Smith", "Paula Smith"),
+    ("Robert A. Smith", "Roberta Smith"),
+    ("Louis E. Smith", "Louise Smith"),
+    ("Smith, Eric A", "Smith, Erica"),
+    ("Ji-a Kim", "Jia Kim"),
+  ] {
+    expect named(a, b) == two_relatives
+  }
+
+  email = "ps@example.com"
+  expect full_fate(person("a", "Paul A. Smith", email), person("b", "Paula Smith", email))
+    == "{a_against_b} at 105: name lookalike, email same"
+}
+
+test "an initial or a space doesn't part two names that are alike without it" {
+  expect named("Paul A. Smith", "Paul Smith") == one_person
+  expect named("Ann E. Smith", "Anne Smith") == "merged at 80: name nickname, address same"
+  expect named("Mary Ann Smith", "Maryann Smith") == "merged at 75: name typo, address same"
+  expect named("Sean O Brien", "Sean O'Brien") == "merged at 75: name typo, address same"
+}
