@@ -315,3 +315,64 @@ test "a slash or a plus is an ampersand between words of two letters, and else a
     }
   }
 }
+
+// These are few, so that they repeat, and they spell no title or degree.
+type Letter = u8 where 'a' <= it <= 'e'
+
+fn word_of(letters: [Letter]) -> Text { letters.map(letter => "{Char(letter)}").join("") }
+
+// In these, * stands for a given name, with any middle initial after it.
+const around_a_given_name = [
+  "* Smith",
+  "Smith, *",
+  "Dr * J. van Berg Jr",
+  "* & Mary Smith",
+  "Mary J. & * Smith",
+  "Mr Tom & Dr * Smith",
+]
+
+test "a middle initial that would lengthen a given name counts as if it weren't there" (
+  letters: [Letter; 5],
+  size: u8,
+  drawn: Letter,
+) {
+  for (given, initial) in [
+    (word_of(letters[..2 + size % 4]), word_of([drawn])),
+    ("Ann", "e"),
+    ("Nat", "e"),
+    ("Phil", "l"),
+    ("Jo", "e"),
+    ("José", "é"),
+    ("Mary Ann", "e"),
+  ] {
+    longer = "{given.replace(" ", "")}{initial}"
+    for written in around_a_given_name {
+      other = written.replace("*", longer)
+      without = agreement_of(written.replace("*", given), other)
+      expect agreement_of(written.replace("*", "{given} {initial}."), other)
+        == if without == :different { :lookalike } else { without }
+    }
+  }
+}
+
+fn without_initials(text: Str) -> Text { text.words().filter(word => word.size > 1).join(" ") }
+
+test "no middle initial makes two given names match, wherever their spaces fall" (
+  a: [Bool; 4],
+  b: [Bool; 4],
+) {
+  for parts in [["Ji", "n", "a", "h"], ["Eri", "c", "a", "Jo"], ["Da", "n", "i", "el"]] {
+    (one, other) = ("{spaced(parts, a)} Kim", "{spaced(parts, b)} Kim")
+    if agreement_of(one, other) is :same | :nickname | :typo {
+      expect agreement_of(without_initials(one), without_initials(other)) is :same | :nickname
+        | :typo
+    }
+  }
+}
+
+test "an initial that isn't joined to a given name leaves its spaces free" {
+  expect agreement_of("Mary Ann J. Smith", "Maryann J. Smith") == :typo
+  expect agreement_of("Mary Ann O Brien", "Maryann O'Brien") == :typo
+  expect agreement_of("Sean O Brien Smith", "Sean O'Brien Smith") == :same
+  expect agreement_of("J. A. Smith", "Ja Smith") == :partial
+}
