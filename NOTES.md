@@ -25,6 +25,7 @@
 16. Two addresses of one house that differ only in the spellings below are the same address, unless
     one of them is a town, as in rule 8.
 17. Those spellings never make two different house numbers, numbered streets or states the same.
+18. A middle initial never makes two different given names match.
 
 ## Other rules that a user would notice
 - A full name with a street address is enough to merge. So a parent and child with one name and one
@@ -39,6 +40,9 @@
 - A name is partial if it has an initial for a given or family name, is one word, or has a "Jr" that
   the other lacks, anywhere after its given name. A nickname with several meanings (Sam) is partial
   against each of them, even a mistyped one.
+- If two full names have the same letters, and one joins the other's middle initial to a given name,
+  they're compared without that initial, and are lookalikes at worst. Any word before the family
+  name may be part of a given name, as in "Jean-Paul A. Smith" or "Mary & Paul A. Smith".
 - A couple's name is partial against either partner that it names, nicknames included. It's a
   couple's if it has "and" or "&" between names, or after a title, and then its titles are no part
   of the name. So "Mr & Mrs Smith" is one word. "Mr & Mrs John Smith" is partial against "John &

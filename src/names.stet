@@ -317,7 +317,35 @@ fn compare_with_partners(couple: Name, person: Name) -> Agreement {
   if agreements.has(:lookalike) { :lookalike } else { :different }
 }
 
+// "Paul A. Smith" has the letters of "Paula Smith", but is only as like her as "Paul Smith" is.
 fn compare_whole(a: Name, b: Name) -> Agreement {
+  is_respaced = a.middle != b.middle and a.is_full() and b.is_full() and a.letters() == b.letters()
+  if not is_respaced { return compare_as_written(a, b) }
+
+  agreement = compare_as_written(without_joined_initials(a, b), without_joined_initials(b, a))
+  if agreement == :different { :lookalike } else { agreement }
+}
+
+// Leaves out each middle initial that `other`, which has the same letters, joins to the word before
+// it. One that it makes part of its family name stays, as in "Maria De L Isle" and "Maria DeLisle".
+fn without_joined_initials(name: Name, other: Name) -> Name {
+  var family_start = other.given.size, word_starts = Set<Int>()
+  for word in other.middle {
+    word_starts.add(family_start)
+    family_start += word.size
+  }
+
+  var middle = List<Text>(), at = name.given.size
+  for word in name.middle {
+    is_joined = at < family_start and not word_starts.has(at)
+    if not (is_joined and is_initial(word)) { middle.push(word) }
+    at += word.size
+  }
+
+  Name { ..name, middle }
+}
+
+fn compare_as_written(a: Name, b: Name) -> Agreement {
   agreement = compare_words(a, b)
   if agreement == :different { return :different }
   if clash(a.title, b.title) or clash(a.generation, b.generation) { return :lookalike }

@@ -325,6 +325,7 @@ fn word_of(letters: [Letter]) -> Text { letters.map(letter => "{Char(letter)}").
 const around_a_given_name = [
   "* Smith",
   "Smith, *",
+  "Jean-* Smith",
   "Dr * J. van Berg Jr",
   "* & Mary Smith",
   "Mary J. & * Smith",
@@ -355,7 +356,10 @@ test "a middle initial that would lengthen a given name counts as if it weren't 
   }
 }
 
-fn without_initials(text: Str) -> Text { text.words().filter(word => word.size > 1).join(" ") }
+// An initial stays if it may stand for one of the other name's words, as "N." does for "Nah".
+fn without_initials(text: Str, other: Str) -> Text {
+  text.words().filter(word => word.size > 1 or other.contains(" {word}")).join(" ")
+}
 
 test "no middle initial makes two given names match, wherever their spaces fall" (
   a: [Bool; 4],
@@ -364,8 +368,8 @@ test "no middle initial makes two given names match, wherever their spaces fall"
   for parts in [["Ji", "n", "a", "h"], ["Eri", "c", "a", "Jo"], ["Da", "n", "i", "el"]] {
     (one, other) = ("{spaced(parts, a)} Kim", "{spaced(parts, b)} Kim")
     if agreement_of(one, other) is :same | :nickname | :typo {
-      expect agreement_of(without_initials(one), without_initials(other)) is :same | :nickname
-        | :typo
+      expect agreement_of(without_initials(one, other), without_initials(other, one)) is :same
+        | :nickname | :typo
     }
   }
 }
@@ -374,5 +378,7 @@ test "an initial that isn't joined to a given name leaves its spaces free" {
   expect agreement_of("Mary Ann J. Smith", "Maryann J. Smith") == :typo
   expect agreement_of("Mary Ann O Brien", "Maryann O'Brien") == :typo
   expect agreement_of("Sean O Brien Smith", "Sean O'Brien Smith") == :same
+  expect agreement_of("Maria De L Isle", "Maria DeLisle") == :typo
+  expect agreement_of("Robert A. B. Smith", "Robert AB Smith") == :same
   expect agreement_of("J. A. Smith", "Ja Smith") == :partial
 }
