@@ -1539,3 +1539,20 @@ test "an initial or a space doesn't part two names that are alike without it" {
   expect named("Mary Ann Smith", "Maryann Smith") == "merged at 75: name typo, address same"
   expect named("Sean O Brien", "Sean O'Brien") == "merged at 75: name typo, address same"
 }
+
+test "a title after the given name tells a husband from his wife" {
+  for (a, b) in [
+    ("Smith, Robert Mr", "Smith, Mrs Robert"),
+    ("Smith, Robert Mrs", "Mr Robert Smith"),
+    ("Mrs Robert Smith", "Smith, Robert J Mr"),
+    ("Mrs Robert Smith", "Robert Mr Smith"),
+  ] {
+    expect named(a, b) == two_relatives
+  }
+}
+
+test "a title after the given name isn't a middle name" {
+  expect named("Robert J Smith", each("Smith, Robert Mr", "Smith, Robert Dr")) == one_person
+}
+
+expect named("Smith, Robert Mr & Mrs", "Robert Smith") == partly_one_person
