@@ -382,3 +382,78 @@ test "an initial that isn't joined to a given name leaves its spaces free" {
   expect agreement_of("Robert A. B. Smith", "Robert AB Smith") == :same
   expect agreement_of("J. A. Smith", "Ja Smith") == :partial
 }
+
+table Title | text: Str {
+  mr        | "Mr"
+  mister    | "Mister"
+  sir       | "Sir"
+  mrs       | "MRS."
+  ms        | "Ms"
+  miss      | "Miss"
+  dr        | "Dr."
+  prof      | "Prof"
+  rev       | "Rev"
+  mx        | "Mx"
+}
+
+// Writes the titles at one of the pattern's stars, counting around from the first.
+fn with_titles(pattern: Str, titles: Str, place: u8) -> Text {
+  parts = pattern.split('*').list()
+  at = 1 + place % (parts.size - 1)
+  "{parts[..at].join("")} {titles} {parts[at..].join("")}"
+}
+
+test "a name reads the same wherever its titles stand among its given names" (
+  first: Title,
+  second: Title?,
+  place: u8,
+) {
+  titles = "{first.text} {second?.text else ""}"
+  for pattern in [
+    "*Robert* Smith",
+    "*Robert* J.* Lee* Smith, Jr.",
+    "*Robert* Jr.* Smith M.D.",
+    "*R.* Smith, Ph.D.",
+    "*Smith, *Robert* J.*",
+    "*van Berg Jr., *Robert* Lee*, CPA",
+    "*Smith, *Robert* Jr.* M.D.*",
+    "*Smith, *M.* D.*",
+    "*山田, *太郎*",
+    "*Robert* J.* & Mary Smith",
+    "*Smith, *Robert* & Mrs Mary",
+    "*Robert* Smith, Jr., and Mary Jones",
+    "Mr Robert & *Mary* J.* Smith",
+    "Smith, Robert & *Mary* J.*",
+    "Smith, Robert & Jones, *Mary* J.*",
+  ] {
+    expect name(with_titles(pattern, titles, place)) == name(with_titles(pattern, titles, 0))
+  }
+}
+
+test "a couple's two titles may follow the given name too" (
+  first: Title,
+  second: Title,
+  place: u8,
+) {
+  for pattern in [
+    "*Robert* Smith",
+    "*Robert J.* Smith M.D., Jr.",
+    "*van Berg, *Robert J.*",
+    "*Smith, *Robert* Jr.",
+    "*Smith, *Robert & Mary*",
+  ] {
+    for joiner in [" & ", " and ", "/"] {
+      titles = "{first.text}{joiner}{second.text}"
+      couple = name(with_titles(pattern, titles, place))
+      expect couple.is_couple and couple == name(with_titles(pattern, titles, 0))
+    }
+  }
+}
+
+test "a family name isn't taken for a title" (title: Title) {
+  for pattern in ["Mary *", "Mary J. *, Jr.", "Dr Mary * M.D.", "Tom & Mary *", "van *, Mary"] {
+    expect name(pattern.replace("*", title.text)).family == words.split(title.text)[0]
+  }
+}
+
+expect name("Smith, Robert Unknown").text() == "robert unknown smith"
