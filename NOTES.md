@@ -26,6 +26,7 @@
     one of them is a town, as in rule 8.
 17. Those spellings never make two different house numbers, numbered streets or states the same.
 18. A middle initial never makes two different given names match.
+19. A name compares alike whether its title comes before or after its given name.
 
 ## Other rules that a user would notice
 - A full name with a street address is enough to merge. So a parent and child with one name and one
@@ -43,6 +44,10 @@
 - If two full names have the same letters, and one joins the other's middle initial to a given name,
   they're compared without that initial, and are lookalikes at worst. Any word before the family
   name may be part of a given name, as in "Jean-Paul A. Smith" or "Mary & Paul A. Smith".
+- A title that follows a given or middle name counts as if it came first, unless it's the last word
+  of a name with no comma, which is the family name. "Unknown" is no title there. If titles
+  disagree, one that did come first wins. "Smith, Robert Mr & Mrs" is "Mr & Mrs Robert Smith", but in
+  "Smith, Robert Mr & Mrs Mary", each partner has one of the titles.
 - A couple's name is partial against either partner that it names, nicknames included. It's a
   couple's if it has "and" or "&" between names, or after a title, and then its titles are no part
   of the name. So "Mr & Mrs Smith" is one word. "Mr & Mrs John Smith" is partial against "John &

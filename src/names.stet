@@ -32,6 +32,9 @@ table title_of(word: Str) -> Str? {
   else                            => none
 }
 
+// After a given name, a word that stands in for one is no title.
+fn is_title(word: Str) -> Bool { title_of(word) is not none and word is not "unknown" | "fnu" }
+
 table generation_of(word: Str) -> Str? {
   "sr" or "senior"         => "sr"
   "jr" or "junior" or "ii" => "jr"
@@ -53,8 +56,8 @@ pub fn parse(text: Str) -> Name? {
 fn parse_whole(text: Str) -> Name? {
   plain = spell_out_and(words.fold(text))
   var sections = plain.split(',').map(section => words.split(section))
-  (title, has_unnamed_partner) = remove_titles(edit sections)
-  (spoken, last_generation) = put_in_order(split_at_and(sections))
+  (people, title, has_unnamed_partner) = split_off_titles(sections)
+  (spoken, last_generation) = put_in_order(people)
 
   var middle = split_unspaced(spoken)
   if not middle.any(word => word.chars.any(unicode.is_letter)) { return none }
@@ -103,8 +106,26 @@ fn has_two_letters(word: Str) -> Bool { word.char_list().count(unicode.is_letter
 // The words between a name's commas.
 type Section = List<Text>
 
-// Removes the first person's titles, and returns the last. Also returns whether a title was all of
-// one partner's name, as in "Mr & Mrs Smith".
+// Returns each person's sections, and what `remove_titles` does, wherever the titles stood.
+fn split_off_titles(take sections: List<Section>) -> (List<List<Section>>, Text, Bool) {
+  (title, has_unnamed_partner) = remove_titles(edit sections)
+  if not sections.any(section => section.any(word => is_title(word))) {
+    return (split_at_and(sections), title, has_unnamed_partner)
+  }
+
+  had_joint_title = remove_joint_title(edit sections)
+  var people = split_at_and(sections)
+  move_titles_first(edit people)
+  (later_title, _) = remove_titles(edit people[0])
+  (
+    people,
+    if title.is_empty() { later_title } else { title },
+    has_unnamed_partner or had_joint_title,
+  )
+}
+
+// Removes the titles that begin the first person's sections, and returns the last. Also returns
+// whether a title was all of one partner's name, as in "Mr & Mrs Smith".
 fn remove_titles(edit sections: [Section]) -> (Text, Bool) {
   var title = "", has_unnamed_partner = false
   for edit section in sections {
@@ -123,6 +144,49 @@ fn remove_titles(edit sections: [Section]) -> (Text, Bool) {
   }
 
   (title, has_unnamed_partner)
+}
+
+// Removes a couple's titles that follow the last given name, as in "Smith, Robert Mr & Mrs", and
+// returns whether it did. In "Smith, Robert Mr & Mrs Mary", each title is one partner's.
+fn remove_joint_title(edit sections: [Section]) -> Bool {
+  bare = without_suffixes(sections)
+  last = bare.find_last_where(section => not section.is_empty()) else return false
+  has_comma = bare[..last].any(section => not section.is_empty())
+  end = if has_comma { bare[last].size } else { bare[last].size - 1 }
+  given = bare[last][..end].find_last_where(word => not is_title(word) and word != "and")
+    else return false
+
+  [first, .., second] = bare[last][given + 1..end] else return false
+  is_joint = is_title(first) and is_title(second) and bare[last][given..end].has("and")
+  if is_joint { sections[last].remove_range(given + 1, end) }
+  is_joint
+}
+
+// Moves each title that follows a given or middle name to the start of its section. A family name
+// stays as it is: it's what comes before a person's comma, or if there's none, the last word.
+fn move_titles_first(edit people: [List<Section>]) {
+  var has_family = false
+  last = people.size - 1
+  for at, edit sections in people {
+    bare = without_suffixes(sections)
+    first = bare.find_where(section => not section.is_empty()) else continue
+    has_comma = bare[first + 1..].any(section => not section.is_empty())
+    if has_comma { has_family = true }
+
+    if at == last and not has_family {
+      sections[first][..bare[first].size - 1].sort_by(word => not is_title(word))
+    } else {
+      for edit section in sections[if has_comma { first + 1 } else { first }..] {
+        section.sort_by(word => not is_title(word))
+      }
+    }
+  }
+}
+
+fn without_suffixes(sections: [Section]) -> List<Section> {
+  var bare = copy sections, word_count = sections.sum(section => section.size)
+  _ = remove_suffixes(edit bare, edit word_count)
+  bare
 }
 
 // Returns the sections of each person that's named.

@@ -197,9 +197,8 @@ fn a_long_text_in_a_name_does_not_stall_the_job() {
 
 #[test]
 fn no_word_that_is_read_specially_stalls_the_job_when_it_is_repeated() {
-    for piece in
-        ["Mr ", "Mr & ", "Al & ", "Al/", "Jr ", "M.D. ", "Al, ", "n/a ", "P O Box #", "LS1 4AB "]
-    {
+    let in_names = ["Mr ", "Mr & ", "Al Mr ", "Al Mr & ", "Al & ", "Al/", "Jr ", "M.D. ", "Al, "];
+    for piece in in_names.into_iter().chain(["n/a ", "P O Box #", "LS1 4AB "]) {
         let text = format!("{} Ann Lee", piece.repeat(300_000));
         let record = Record {
             name: text.clone(),
