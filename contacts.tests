@@ -1556,3 +1556,20 @@ test "a title after the given name isn't a middle name" {
 }
 
 expect named("Smith, Robert Mr & Mrs", "Robert Smith") == partly_one_person
+
+test "siblings whose given names differ in their second part are left for review" {
+  for (a, b) in [
+    ("Seo-yeon Kim", "Seo-yoon Kim"),
+    ("Gian Marco Rossi", "Gian Mario Rossi"),
+    ("Capt. John Smith", "Capt. Joan Smith"),
+  ] {
+    expect named(a, b) == partly_one_person
+  }
+
+  expect named("Gian Mario Rossi", "Gian Maria Rossi") == two_relatives
+}
+
+test "a middle name may have a swap, be a nickname or an initial, or be missing" {
+  other = each("Robert Micheal Smith", "Robert Mike Smith", "Robert M. Smith", "Robert Smith")
+  expect named("Robert Michael Smith", other) == one_person
+}
