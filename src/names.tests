@@ -457,3 +457,58 @@ test "a family name isn't taken for a title" (title: Title) {
 }
 
 expect name("Smith, Robert Unknown").text() == "robert unknown smith"
+
+type Slip = replaced | added | dropped | swapped | doubled
+
+fn with_slip(word: Str, slip: Slip, place: u8, letter: Letter) -> Text {
+  at = place % (word.size - 1)
+  (before, here, next, after) = (word[..at], word[at..at + 1], word[at + 1..at + 2], word[at + 2..])
+  match slip {
+    :replaced => "{before}{here}{Char(letter)}{after}"
+    :added => "{before}{here}{Char(letter)}{next}{after}"
+    :dropped => "{before}{next}{after}"
+    :swapped => "{before}{next}{here}{after}"
+    :doubled => "{before}{here}{here}{next}{after}"
+  }
+}
+
+test "a slip in a middle word is trusted exactly as far as one in a given name" (
+  slip: Slip,
+  place: u8,
+  letter: Letter,
+) {
+  for word in ["yeon", "marco", "michael", "garcia"] {
+    mistyped = with_slip(word, slip, place, letter)
+    as_given = agreement_of("{word} Kim", "{mistyped} Kim")
+    expected: Agreement = if as_given is :same | :nickname | :typo { :same } else { as_given }
+
+    // Another middle word may be in both names, in just one, or cut to its initial.
+    for (one, other) in [("*", "*"), ("* Lu", "* Lu"), ("Lu *", "*"), ("* Lu", "* L.")] {
+      for pattern in ["Seo-# Kim", "Kim, Seo #", "Seo & # Kim"] {
+        written = [(one, word), (other, mistyped[..])].map(
+          ((middle, text)) => pattern.replace("#", middle.replace("*", text))
+        )
+
+        expect agreement_of(written[0], written[1]) == expected
+      }
+    }
+
+    // An initial that fits both words doesn't hide the slip.
+    for (one, other) in [("* #", "* #"), ("* #", "*"), ("*", "* #")] {
+      agreement = agreement_of(
+        "Seo {one.replace("*", word).replace("#", word[..1])} Kim",
+        "Seo {other.replace("*", mistyped).replace("#", word[..1])} Kim",
+      )
+
+      expect (agreement == :same) == (expected == :same)
+    }
+  }
+}
+
+test "middle names that fit in another way aren't taken for a slip" {
+  expect agreement_of("Tom Sam Smith", each("Tom Samuel Smith", "Tom Samule Smith")) == :same
+  expect agreement_of("Ana Maria Marta Ruiz", each("Ana Maria Ruiz", "Ana Maria M. Ruiz")) == :same
+  expect agreement_of("Ana Maria Marta Ruiz", "Ana Marta Maria Ruiz") == :same
+}
+
+expect agreement_of("Ana Maria Marta Ruiz", "Ana Maria Elena Ruiz") == :partial
