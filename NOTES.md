@@ -71,6 +71,9 @@
 - A typo is one added, dropped, replaced or swapped character, in a word of four or more, and never
   in the digits of an address or a mailbox. In a given name, only a swap or a doubled letter counts
   in full. The same goes for the last word of a name that seems to be written family name first.
+- If each of two names has a word between its given and family names that the other lacks, a typo
+  there makes them partial at best, unless it's a swap or a doubled letter. That includes the first
+  of two family names, and a couple's second partner. A space that has moved is no typo.
 - A birth date is three numbers with separators, and may have a time after it. Its year has four
   digits, and comes first or last. The month comes before the day, unless the year is last and the
   first number is over 12. Any other date, or an impossible one, is unreadable.

@@ -414,6 +414,7 @@ fn compare_as_written(a: Name, b: Name) -> Agreement {
   if agreement == :different { return :different }
   if clash(a.title, b.title) or clash(a.generation, b.generation) { return :lookalike }
   if agreement == :lookalike or middle_names_clash(a, b) { return :lookalike }
+  if middle_names_slip(a, b) { return :partial }
 
   // A plain "John Smith" may be "John Smith Jr" or his father. "Mr & Mrs John Smith" are two.
   is_like_for_like = a.generation == b.generation and a.is_couple == b.is_couple
@@ -430,10 +431,32 @@ fn middle_names_clash(a: Name, b: Name) -> Bool {
 
 fn has_extra(names: [Text], others: [Text]) -> Bool {
   // Words that both have are set aside first, or a long text in a name would take quadratic time.
-  exact = Set.of(others)
-  names
-    .filter(name => not exact.has(name))
+  without(names, others)
     .any(name => others.all(other => compare_given(name, other) is :lookalike | :different))
+}
+
+// A middle word may be part of the given name, and all that tells Seo-yeon from Seo-yoon.
+fn middle_names_slip(a: Name, b: Name) -> Bool {
+  a.middle != b.middle
+    and (has_slip(a.middle, b.middle) or has_slip(b.middle, a.middle))
+    and a.letters() != b.letters()
+}
+
+// Returns whether each list has a word of its own, and one of `names` is only like one of `others`
+// by a typo that doesn't count in full in a given name.
+fn has_slip(names: [Text], others: [Text]) -> Bool {
+  if names.is_empty() or others.is_empty() { return false }
+
+  spare = without(others, names)
+  not spare.is_empty() and without(names, others).any(name => {
+    spare.all(other => compare_given(name, other, inner: :lookalike) is :lookalike | :different)
+      and others.any(other => compare_given(name, other, inner: :lookalike) == :lookalike)
+  })
+}
+
+fn without(names: [Text], others: [Text]) -> List<Text> {
+  exact = Set.of(others)
+  names.filter(name => not exact.has(name))
 }
 
 fn compare_words(a: Name, b: Name) -> Agreement {
@@ -485,8 +508,9 @@ fn compare_family(a: Name, b: Name) -> Agreement {
   if may_be_backwards { :partial } else { :typo }
 }
 
-// Given names are what tell a household apart, so a typo in one is trusted less.
-fn compare_given(a: Str, b: Str) -> Agreement {
+// Given names are what tell a household apart, so a typo in one is trusted less. `inner` is the
+// answer for a letter that's wrong inside the word: Jonathon is Jonathan, but Marco isn't Mario.
+fn compare_given(a: Str, b: Str, inner: Agreement = :partial) -> Agreement {
   if a == b { return :same }
   if is_initial(a) and is_initial(b) { return :different }
 
@@ -510,7 +534,7 @@ fn compare_given(a: Str, b: Str) -> Agreement {
 
   match typo {
     :swapped | :doubled => if is_ambiguous and direct is none { :partial } else { :typo }
-    :inner => :partial  // Jonathon is Jonathan, but Marco isn't Mario.
+    :inner => inner
     :outer => :lookalike
   }
 }
