@@ -1573,3 +1573,42 @@ test "a middle name may have a swap, be a nickname or an initial, or be missing"
   other = each("Robert Micheal Smith", "Robert Mike Smith", "Robert M. Smith", "Robert Smith")
   expect named("Robert Michael Smith", other) == one_person
 }
+
+fn roberts_on(phone: Str) -> Text {
+  full_fate(person("a", "Robert Smith", phone: phone), person("b", "Robert Smith", phone: phone))
+}
+
+test "a phone that has lost digits merges nobody" {
+  for phone in [
+    "4.47912E+11",
+    "4,47912E+11",
+    "2175550134.0",
+    "+1 (217) 555-xxxx",
+    "+1 217 555 01XX",
+    "+1 217 555 ****",
+  ] {
+    expect roberts_on(phone) == "apart; a phone unreadable; b phone unreadable"
+  }
+
+  for phone in ["217.555.0134", "217-555-0134 x12"] {
+    expect roberts_on(phone) == "merged at 85: name same, phone same"
+  }
+}
+
+test "a masked e-mail address merges nobody" {
+  email = "b***@gmail.com"
+  expect full_fate(person("a", "Bob Smith", email), person("b", "Bob Jones", email))
+    == "apart; a email unreadable; b email unreadable"
+}
+
+test "a phone that has lost digits is only chosen if there's no other" {
+  a = Record { ..robert("a"), phone: "4.47912E+11" }
+  for (phone, chosen) in [("217-555-0134", "217-555-0134"), ("", "4.47912E+11")] {
+    b = Record { ..robert("b"), source: "shop", phone }
+    sources = [Source { name: "crm", rank: 1 }, Source { name: "shop", rank: 2 }]
+    outcome = merge([a, b], sources, [], options)
+    expect outcome.groups[0].matches.map(found => found.score) == [85]
+    expect outcome.groups[0].contact.phone?.text == chosen
+    expect outcome.warned() == ["a phone unreadable"]
+  }
+}
