@@ -1612,3 +1612,88 @@ test "a phone that has lost digits is only chosen if there's no other" {
     expect outcome.warned() == ["a phone unreadable"]
   }
 }
+
+// Checks that `damaged` is no evidence, and that `whole` beats it from a lower rank, an older date
+// and a later id.
+fn expect_unreadable(field: Field, damaged: Str, whole: Str) {
+  [a, copied, b] = [("a", damaged), ("b", damaged), ("b", whole)].map(((id, text)) => Record {
+    ..robert(id),
+    email: if field == :email { text } else { "" },
+    phone: if field == :phone { text } else { "" },
+  }) else panic("there are three")
+
+  expect full_fate(a, copied) == "{one_person}; a {field} unreadable; b {field} unreadable"
+  expect full_fate(a, b) == "{one_person}; a {field} unreadable"
+
+  sources = [Source { name: "crm", rank: 1 }, Source { name: "shop", rank: 2 }]
+  records = [Record { ..a, updated: time.Date.of(2026, 1, 1) }, Record { ..b, source: "shop" }]
+  contact = merge(records, sources, [], options).groups[0].contact
+  expect (contact.email else contact.phone)?.text == whole
+}
+
+fn digits_of(drawn: [Digit]) -> Text { drawn.map(digit => "{digit}").join("") }
+
+test "no phone that a spreadsheet took for a number is evidence, or beats a whole one" (
+  drawn: [Digit; 12],
+  size: u8,
+) {
+  digits = digits_of(drawn[..2 + size % 11])
+  for number in [
+    "{digits}.0",
+    "{digits[..1]}.{digits[1..]}E+11",
+    "{digits[..1]},{digits[1..]}e+09",
+    "{digits[..1]}.{digits[1..]}E9",
+    "{digits}E-1",
+    "{digits}．０",
+  ] {
+    for pattern in ["#", " +#\u{a0}", "'#", "# ext. 12"] {
+      expect_unreadable(:phone, pattern.replace("#", number), "217-555-0134")
+    }
+  }
+}
+
+table Mask | text: Str {
+  lower    | "x"
+  upper    | "X"
+  star     | "*"
+  wide     | "＊"
+}
+
+test "no phone with masked digits is evidence, or beats a whole one" (
+  drawn: [Digit; 24],
+  masks: [Mask; 4],
+  size: u8,
+) {
+  mask = masks[..2 + size % 3].map(one => one.text).join("")
+  for pattern in ["+1 (999) 999-9999", "99999999999ext9999", "999.999.9999 x9999 home"] {
+    phone = fill(pattern, drawn, [])
+    for at in 0..=pattern.size - mask.char_count() {
+      end = at + mask.char_count()
+      if pattern[at..end].bytes.all(symbol => symbol == '9') {
+        expect_unreadable(:phone, "{phone[..at]}{mask}{phone[end..]}", "217-555-0134")
+      }
+    }
+  }
+}
+
+test "no e-mail address with a star in it is evidence, or beats a whole one" (
+  place: u8,
+  size: u8,
+  is_wide: Bool,
+) {
+  stars = (if is_wide { "＊" } else { "*" }).repeat(1 + size % 3)
+
+  // What's left of Nina's mailbox may spell "n/a".
+  for email in ["nina@example.com", "bob.smith@mail.example.org"] {
+    at = place % email.find_or_end('@')
+    for masked in [
+      "{email[..at]}{stars}{email[at..]}",
+      "{email[..1]}{stars}{email[3..]}",
+      "{email[..email.size - 5]}{stars}{email[email.size - 4..]}",
+    ] {
+      for pattern in ["#", "Bob <#>", "mailto:#"] {
+        expect_unreadable(:email, pattern.replace("#", masked), email)
+      }
+    }
+  }
+}

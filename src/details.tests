@@ -29,6 +29,16 @@ test "other countries and extensions stay apart" {
   expect normalize_phone(each("217-555-0134 ext. 12", "2175550134 #12"), 1) == "2175550134x12"
 }
 
+test "dots, an extension or a note don't make a phone a damaged one" {
+  for note in ["", " (Exxon)", " TJ Maxx", " *", " **DO NOT CALL**"] {
+    expect normalize_phone("{each("217.555.0134", "217555.0134")}{note}", 1) == "2175550134"
+  }
+
+  expect normalize_phone(each("2175550134 X 0", "2175550134 ext.0", "2175550134 ##0"), 1)
+    == "2175550134x0"
+}
+
+expect normalize_email("*Bob* <bob@example.com>") == "bob@example.com"
 expect normalize_phone(each("555-01", "call me", "000-000-0000"), none) is none
 
 fn addresses(a: Str, b: Str) -> Agreement {
