@@ -27,6 +27,8 @@
 17. Those spellings never make two different house numbers, numbered streets or states the same.
 18. A middle initial never makes two different given names match.
 19. A name compares alike whether its title comes before or after its given name.
+20. A phone or an e-mail address that's damaged, as defined below, is never evidence, and is never
+    chosen over a readable one.
 
 ## Other rules that a user would notice
 - A full name with a street address is enough to merge. So a parent and child with one name and one
@@ -101,6 +103,12 @@
   word, and just one is a street address, they're partial and aren't copies. They're still one value
   for `max_sharing` and for the caller's placeholders.
 - "P.O. Box", "P O Box", "Post Office Box" and "PO Box" are the same.
+- A phone is damaged if, without its extension and any text around it, it's a number with an
+  exponent, or a plain run of digits and ".0". So is one with two or more x's or stars in a row,
+  capitals or not, even in its extension, unless they're part of a word, as in "Exxon" or "**home**".
+- An e-mail address is damaged if it has a star in it.
+- A damaged value is unreadable, so it's still chosen over a placeholder. What's left of it doesn't
+  make it one, as in "555-xxx-xxxx" or "n***a@example.com".
 - Dots and "+tags" in an e-mail address, and a phone's extension, are part of it.
 - A value that's incomplete or too common, unreadable, or a placeholder is merged only if the group
   has nothing better, in that order. After rank and date, the fuller text wins, and then the first

@@ -20,8 +20,11 @@ pub fn normalize_email(text: Str) -> Text? {
 
   is_domain = domain.has('.') and not domain.has('@') and domain.split('.').all(part => part != "")
   if mailbox.is_empty() or not is_domain or email.chars.any(c => c.is_space()) { return none }
-  email
+  if has_star(email) { none } else { email }
 }
+
+// Stars hide some of an e-mail address, so that it may be anyone's.
+pub fn has_star(email: Str) -> Bool { email.chars.any(c => c is '*' | '＊') }
 
 pub fn compare_emails(a: Str, b: Str) -> Agreement {
   if a == b { :same } else if words.misspelling(a, b) is none { :different } else { :typo }
@@ -40,6 +43,7 @@ pub fn normalize_phone(text: Str, home: CallingCode?) -> Text? {
   (number, rest) = plain.cut('x')
   digits = words.digits(number)
   if digits.trim_chars("0").is_empty() or digits.size < fewest_phone_digits { return none }
+  if has_lost_digits(text) { return none }
 
   extension = words.digits(rest else "")
   suffix = if extension.is_empty() { "" } else { "x{extension}" }
@@ -55,6 +59,44 @@ pub fn normalize_phone(text: Str, home: CallingCode?) -> Text? {
 
   "+{international}{suffix}"
 }
+
+// Returns whether a phone was masked, or taken for a number by a spreadsheet.
+pub fn has_lost_digits(phone: Str) -> Bool {
+  plain = words.fold(phone).replace("ext", "#")
+  is_masked(plain) or is_from_a_spreadsheet(plain.cut('#').0.cut('x').0)
+}
+
+const masks = ascii_set("x*")
+const around_masks = ascii_set_where(c => c is not 'a'..='z' | '0'..='9' | '*')
+
+// Two x's or stars in a row stand for digits, unless they're part of a note, as in "(Exxon)".
+fn is_masked(phone: Str) -> Bool {
+  has_two_masks(phone) and phone.split_in(around_masks).any(part => {
+    is_note = not part.bytes.any(byte => byte.is_digit())
+      and not part.trim_chars(masks).is_empty()
+      and not part.starts_with("xx")
+    has_two_masks(part) and not is_note
+  })
+}
+
+fn has_two_masks(text: Str) -> Bool {
+  for at in 1..text.size {
+    if masks.has(text[at - 1]) and masks.has(text[at]) { return true }
+  }
+
+  false
+}
+
+// As in "4.47912e+11" or "2175550134.0", whatever signs or quotes are around it.
+fn is_from_a_spreadsheet(phone: Str) -> Bool {
+  (number, rest) = unicode.trim_where(phone, c => not unicode.is_digit(c)).cut('e')
+  exponent = rest else return number.strip_suffix(".0") is some(whole) and are_digits(whole)
+
+  parts = number.replace(",", ".").split('.').map(part => are_digits(part))
+  parts is [true] | [true, true] and are_digits(exponent.trim_chars(ascii_set("+-")))
+}
+
+fn are_digits(text: Str) -> Bool { text.chars.all(unicode.is_digit) }
 
 pub fn compare_phones(a: Str, b: Str) -> Agreement {
   if a == b { :same } else { :different }

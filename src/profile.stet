@@ -224,11 +224,14 @@ fn is_placeholder(field: Field, text: Str) -> Bool {
 
   core = core_of(field, text)
   parts = words.split(core)
-  if fillers.has(parts.join("")) { return true }
+
+  // What's left of a damaged value may only look like a filler, as in "n***a@example.com".
+  is_masked = field == :email and text.has('@') and details.has_star(core)
+  if fillers.has(parts.join("")) { return not is_masked }
 
   match field {
     :name => is_doubled_filler(parts) or is_stand_in(text, parts)
-    :phone => is_filler_phone(words.digits(core))
+    :phone => is_filler_phone(words.digits(core)) and not details.has_lost_digits(text)
     :birth_date =>
       details.normalize_birth_date(text) is some(date) and filler_dates.has(date.text())
     :email | :address => false
