@@ -1697,3 +1697,33 @@ test "no e-mail address with a star in it is evidence, or beats a whole one" (
     }
   }
 }
+
+fn roberts_mailed(a: Str, b: Str) -> Text {
+  records = [Record { ..robert("a"), email: a }, Record { ..robert("b"), email: b }]
+  chosen = merged(records).groups[0].contact.email?.record else "nobody"
+  "{full_fate(records[0], records[1])}; from {chosen}"
+}
+
+test "an e-mail address with a stray mark loses to the one that works" {
+  for email in [
+    "bob@x.com;",
+    "bob@x.com,",
+    "'bob@x.com'",
+    "'bob@x.com",
+    "(bob@x.com)",
+    "Bob <bob@x.com>;",
+  ] {
+    expect roberts_mailed(email, "bob@x.com") == "{one_person}; a email unreadable; from b"
+  }
+}
+
+test "an e-mail address may be in angle brackets, or have marks inside it" {
+  expected = "merged at 165: name same, email same, address same; from a"
+  for email in ["<bob@x.com>", "\"Smith, Bob\" <bob@x.com>", "mailto:bob@x.com"] {
+    expect roberts_mailed(email, "bob@x.com") == expected
+  }
+
+  for email in ["o'brien@x.com", "_bob@x.com", "bob@münchen.de"] {
+    expect roberts_mailed(email, email) == expected
+  }
+}
