@@ -1727,3 +1727,30 @@ test "an e-mail address may be in angle brackets, or have marks inside it" {
     expect roberts_mailed(email, email) == expected
   }
 }
+
+const opening_marks = "\"'`‘’“”„«»\u{ff02}＇()[]\{}<>「（＜,，、;；"
+
+test "no e-mail address with a mark at its end, or a stray one at its start, is evidence" {
+  email = "bob@x.com"
+  for pattern in ["#", " # ", "mailto:#", "Bob <#>"] {
+    for mark in "{opening_marks}!#$%&*+-./:=?@\\^_|~。…—！".chars {
+      expect_unreadable(:email, pattern.replace("#", "{email}{mark}"), email)
+      expect_unreadable(:email, "{pattern.replace("#", email)}{mark}", email)
+    }
+
+    for mark in opening_marks.chars {
+      expect_unreadable(:email, pattern.replace("#", "{mark}{email}"), email)
+    }
+
+    // A mailbox may begin with any other mark.
+    for mark in "!#$%&+-/=?^_|~".chars {
+      expect roberts_mailed(pattern.replace("#", "{mark}{email}"), "{mark}{email}")
+        .starts_with("merged at 165")
+    }
+  }
+}
+
+test "a placeholder with a stray mark is still a placeholder" {
+  expect roberts_mailed(each("none@x.com;", "'none@x.com'", "<none@x.com"), "bob@x.com")
+    == "{one_person}; a email placeholder; from b"
+}
