@@ -106,9 +106,12 @@
 - A phone is damaged if, without its extension and any text around it, it's a number with an
   exponent, or a plain run of digits and ".0". So is one with two or more x's or stars in a row,
   capitals or not, even in its extension, unless they're part of a word, as in "Exxon" or "**home**".
-- An e-mail address is damaged if it has a star in it.
-- A damaged value is unreadable, so it's still chosen over a placeholder. What's left of it doesn't
-  make it one, as in "555-xxx-xxxx" or "n***a@example.com".
+- An e-mail address is damaged if it has a star in it, ends with a punctuation mark or a symbol, or
+  begins with a quote, bracket, comma or semicolon. It's first taken out of angle brackets, which
+  have to be a pair that ends the text, and from after "mailto:".
+- A damaged value is unreadable, so it's still chosen over a placeholder. What's left of a masked one
+  doesn't make it a placeholder, as in "555-xxx-xxxx" or "n***a@example.com", but "none@example.com;"
+  is one.
 - Dots and "+tags" in an e-mail address, and a phone's extension, are part of it.
 - A value that's incomplete or too common, unreadable, or a placeholder is merged only if the group
   has nothing better, in that order. After rank and date, the fuller text wins, and then the first
