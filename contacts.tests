@@ -264,6 +264,7 @@ test "the rules hold of any records" (
     for (a, b) in [
       ("Robert Smith", "Anna Smith"),
       ("Robert Smith", "Roberta Smith"),
+      ("Robert A. Smith", "Roberta Smith"),
       ("Robert Smith Jr", "Robert Smith Sr"),
     ] {
       expect not (members.any(member => member.name == a)
@@ -1133,7 +1134,8 @@ table Listing | field: Field | text: Str                      | covered: Str {
   blank       | :phone       | " "                            | ""
 }
 
-const spellings_of_robert = "Robert Smith;Robert Smith, M.D.;Mr & Mrs Robert Smith"
+const spellings_of_robert =
+  "Robert Smith;Robert Smith, M.D.;Mr & Mrs Robert Smith;Smith, Robert Mrs"
 
 // Returns the field's text, or a built-in placeholder if one of the listings covers it.
 fn masked(record: Record, field: Field, listings: [Listing]) -> Text {

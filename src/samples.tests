@@ -13,6 +13,8 @@ table SampleName | text: Str {
   junior         | "Robert Smith Jr"
   senior         | "Robert Smith Sr"
   doctor         | "Robert Smith, M.D."
+  middle_initial | "Robert A. Smith"
+  late_title     | "Smith, Robert Mrs"
   roberta        | "Roberta Smith"
   anna           | "Anna Smith"
   couple         | "Robert & Anna Smith"
@@ -28,12 +30,14 @@ table SampleEmail | text: Str {
   typo            | "robert@exmaple.com"
   family          | "Smiths@example.org"
   unreadable      | "robert at home"
+  stray_mark      | "robert@example.com;"
 }
 
 table SamplePhone | text: Str {
   blank           | " "
   home            | "217-555-0134"
   mobile          | "+1 217 555 0199"
+  masked          | "+1 217 555 01XX"
 }
 
 table SampleAddress | text: Str {
