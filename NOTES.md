@@ -48,8 +48,8 @@
   name may be part of a given name, as in "Jean-Paul A. Smith" or "Mary & Paul A. Smith".
 - A title that follows a given or middle name counts as if it came first, unless it's the last word
   of a name with no comma, which is the family name. "Unknown" is no title there. If titles
-  disagree, one that did come first wins. "Smith, Robert Mr & Mrs" is "Mr & Mrs Robert Smith", but in
-  "Smith, Robert Mr & Mrs Mary", each partner has one of the titles.
+  disagree, one that did come first wins. "Smith, Robert Mr & Mrs" is "Mr & Mrs Robert Smith", but
+  in "Smith, Robert Mr & Mrs Mary", each partner has one of the titles.
 - A couple's name is partial against either partner that it names, nicknames included. It's a
   couple's if it has "and" or "&" between names, or after a title, and then its titles are no part
   of the name. So "Mr & Mrs Smith" is one word. "Mr & Mrs John Smith" is partial against "John &
@@ -105,13 +105,14 @@
 - "P.O. Box", "P O Box", "Post Office Box" and "PO Box" are the same.
 - A phone is damaged if, without its extension and any text around it, it's a number with an
   exponent, or a plain run of digits and ".0". So is one with two or more x's or stars in a row,
-  capitals or not, even in its extension, unless they're part of a word, as in "Exxon" or "**home**".
+  capitals or not, even in its extension, unless they're part of a word, as in "Exxon" or
+  "**home**".
 - An e-mail address is damaged if it has a star in it, ends with a punctuation mark or a symbol, or
   begins with a quote, bracket, comma or semicolon. It's first taken out of angle brackets, which
   have to be a pair that ends the text, and from after "mailto:".
-- A damaged value is unreadable, so it's still chosen over a placeholder. What's left of a masked one
-  doesn't make it a placeholder, as in "555-xxx-xxxx" or "n***a@example.com", but "none@example.com;"
-  is one.
+- A damaged value is unreadable, so it's still chosen over a placeholder. What's left of a masked
+  one doesn't make it a placeholder, as in "555-xxx-xxxx" or "n***a@example.com", but
+  "none@example.com;" is one.
 - Dots and "+tags" in an e-mail address, and a phone's extension, are part of it.
 - A value that's incomplete or too common, unreadable, or a placeholder is merged only if the group
   has nothing better, in that order. After rank and date, the fuller text wins, and then the first

@@ -119,6 +119,12 @@ Each field that both records have is normalized, compared and given points:
 - **An address is the same abbreviated and written out.** That covers common street words, such as
   St, Pkwy, Cir, Ter and Trl, the eight directions, 1st to 20th, and a US state or DC just before a
   ZIP code. A typo or a missing part is found in either spelling.
+- **Relatives' names are kept apart.** "Paul A. Smith" is only as like "Paula Smith" as "Paul Smith"
+  is, a title may follow the given name, as in "Smith, Robert Mr", and "Seo-yeon Kim" is only
+  partial against "Seo-yoon Kim".
+- **A damaged phone or e-mail address is unreadable,** so it's no evidence, and loses to a readable
+  one. That covers a spreadsheet's "4.47912E+11" and "2175550134.0", a masked "217-555-xxxx" or
+  "b\*\*\*@gmail.com", and a stray mark, as in "bob@x.com;".
 - **Confirmed pairs are joined first,** in the order of their ids, whatever their records hold. Each
   join is a match with `is_confirmed` set, and with the evidence and score that its two records
   give, even if that's none, or below zero. A pair that's already in one group adds nothing.
@@ -161,6 +167,12 @@ confirmed in one chain.
   aren't merged with each other.
 - **A doubtful pair may be missed if only its birth date is spelled alike.** Finding it would mean
   comparing everyone who was born on one day.
+- **A "no" may come back as another pair.** It's about two records, and not two customers. If a
+  father and son have several records that match each other's, each run may ask about the next pair.
+  With five records each, that has taken 24 rounds.
+- **A default birth date, such as 1970-01-01, counts in full,** since a birth date is never too
+  common, and no warning names it. It merges the namesakes of a town, and on a million records it
+  has given 966,292 doubts and taken 4.5 GB. List it among your placeholders.
 
 ## Limits of reading the fields
 The rules, which NOTES.md lists, are simple ones. Nicknames, titles and street abbreviations are
@@ -173,6 +185,9 @@ English.
 - **A lone number of four or five digits, or a lone ZIP+4, needs a street word** to make a home. So
   "10115 Berlin" and "Sydney NSW 2000" are towns, but a bare "1600 Broadway" goes to review too, and
   "St Kilda VIC 3182" and "9561 Ter Apel" pass for homes.
+- **A ZIP code that lost its zero or gained a digit isn't recognized.** So "Hartford, CT 6103" and
+  "Dayton, OH 45402.0" pass for homes, and namesakes there are merged. One house with "MA 2101" and
+  with "MA 02101" is two different addresses.
 - **Just before a ZIP code, CT is both Court and Connecticut, and NE both Northeast and Nebraska.**
   So "12 Elm Court 06103" is the same as "12 Elm, Connecticut 06103". Anywhere else, they're only
   Court and Northeast.
@@ -191,6 +206,16 @@ English.
   they're different.
 - **Any two words pass for a full name,** so "Mrs De Luca" matches "Dr De Luca". A title only tells
   two names apart if both have one, so "Mrs Robert Smith" matches "Robert Smith".
+- **A family name that comes first needs its comma,** or it's usually taken for the given name. So
+  "Smith John" is merged with "Smith Joan" at one address, as a typo, and with "Smith Mary" if they
+  share a mailbox. With no comma, the last word is the family name even in "Robert Smith Mr".
+- **A Japanese family name by itself passes for a full name,** if it has two characters or more. So
+  two records of "佐藤" at one address are merged, and "山田" contradicts "山田 太郎".
+- **Relatives who share a mailbox are merged,** unless their names or birth dates contradict.
+  Partial names don't, so that includes "John Smith" and "Joan Smith", or "Seo-yeon Kim" and
+  "Seo-yoon Kim".
+- **A slip in the first of two family names goes to review,** as in "Ana Garcia Lopez" and "Ana
+  Garzia Lopez", since that word may be part of a given name.
 - **A stand-in name is no evidence,** but only if it's made of known words. "Pet Owner", "NULL
   Smith" and "Resident and Occupant" pass for full names unless you list them, and a real person
   called just "Guest" for a placeholder.
@@ -207,17 +232,22 @@ English.
 - **"P.O. Box", "P O Box", "Post Office Box" and "PO Box" are the same,** but a plain "Box" is only
   partial against them, and "POB" is different.
 - **A phone's country follows "+" or "00",** and not America's "011".
+- **Other damage to a phone isn't recognized.** So "2175550134.00", "+1 217 555 01##" and "+1 217
+  555 013x" count in full.
 - **A birth date whose year comes last is read month first,** unless its first number is over 12. So
   "04/03/1980" is April 3, even in a list that writes the day first, and contradicts "14/03/1980".
 - **A birth date needs a four-digit year, a month in digits, and separators.** "3/14/80", "14 Mar
   1980" and "19800314" get a warning, and don't tell a father from his son.
+- **The import job misreads an `updated` whose year has two digits.** It takes "28-03-19" for the
+  year 28, with no warning, so an old address can beat a new one. Write it as 2019-03-28.
 
 ## What's proved
 These hold of `merge`, for every call that returns. They're about the fields as the library reads
 them, so if it misreads a name or an address, two people can still be merged, or one missed.
 REVIEWS.md has examples. These parts of the reading are only tested:
 - normalizing a field's text, such as a name's titles, a date's order or an address's spellings
-- saying how alike two values are
+- telling that a phone or an e-mail address is damaged
+- saying how alike two values are, such as names with a middle initial
 - saying which names are full, so that "R. Smith" isn't, and which are couples'
 - not taking a real value for a placeholder, or a street address for a town
 

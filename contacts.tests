@@ -1756,3 +1756,44 @@ test "a placeholder with a stray mark is still a placeholder" {
   expect roberts_mailed(each("none@x.com;", "'none@x.com'", "<none@x.com"), "bob@x.com")
     == "{one_person}; a email placeholder; from b"
 }
+
+test "the limits that README.md gives for relatives' names" {
+  expect named("Smith John", "Smith Joan") == "merged at 75: name typo, address same"
+  expect named("Robert Smith Mr", "Robert Smith") == partly_one_person
+  expect named("佐藤", "佐藤") == one_person
+  expect named("Ana Garcia Lopez", "Ana Garzia Lopez") == partly_one_person
+
+  for (a, b, expected) in [
+    ("Smith John", "Smith Mary", "merged at 105: name partial, email same"),
+    ("John Smith", "Joan Smith", "merged at 105: name partial, email same"),
+    ("Seo-yeon Kim", "Seo-yoon Kim", "merged at 105: name partial, email same"),
+    ("山田", "山田 太郎", "{a_against_b} at 55: name different, email same"),
+  ] {
+    expect full_fate(person("a", a, "home@example.com"), person("b", b, "home@example.com"))
+      == expected
+  }
+}
+
+test "the limits that README.md gives for damaged and default values" {
+  for town in ["Hartford, CT 6103", "Dayton, OH 45402.0"] {
+    expect roberts_at(town, town) == one_person
+  }
+
+  expect roberts_at("12 Elm St, Boston, MA 2101", "12 Elm St, Boston, MA 02101") == "apart"
+  expect roberts_at("Dayton", "Dayton", "1970-01-01")
+    == "merged at 80: name same, address partial, birth_date same"
+  for phone in ["2175550134.00", "+1 217 555 01##", "+1 217 555 013x"] {
+    expect roberts_on(phone) == "merged at 85: name same, phone same"
+  }
+}
+
+test "a no comes back as another pair of the two customers' records" {
+  records = [("a", "father"), ("b", "father"), ("c", "son"), ("d", "son")].map(
+    ((id, who)) => person(id, "Robert Smith", "{who}@example.com", "217-555-0{id[0]}0", home)
+  )
+
+  for (answers, asked) in [("ac", "a d"), ("ac ad", "b c")] {
+    outcome = reviewed(records, "", answers)
+    expect outcome.summary() == "a b | c d" and outcome.doubted().map(doubt => doubt.0) == [asked]
+  }
+}

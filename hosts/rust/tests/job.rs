@@ -51,6 +51,17 @@ fn names_the_line_that_it_cannot_read() {
     assert!(complaint.ends_with("sources.tsv:2: \"top\" isn't a number\n"), "{complaint}");
 }
 
+/// README.md gives this as a limit.
+#[test]
+fn takes_the_first_number_of_an_updated_for_its_year() {
+    let records = "id\tsource\tupdated\tname\temail\tphone\taddress\tbirth_date\n\
+        c3\tcrm\t28-03-19\t\tr@x.com\t\t9 Oak Rd\t\n\
+        c4\tcrm\t15-03-26\t\tr@x.com\t\t12 Elm St\t\n";
+    let files = [("records.tsv", records), ("different.tsv", "left\tright\n")];
+    let report = String::from_utf8(job_with_all("short_year", &files).stdout).unwrap();
+    assert!(report.contains("9 Oak Rd") && !report.contains("warning"), "{report}");
+}
+
 #[test]
 fn reads_placeholders_for_each_field_from_a_fourth_file() {
     for (entry, warning) in [
