@@ -224,10 +224,7 @@ fn is_placeholder(field: Field, text: Str) -> Bool {
 
   core = core_of(field, text)
   parts = words.split(core)
-
-  // What's left of a damaged value may only look like a filler, as in "n***a@example.com".
-  is_masked = field == :email and text.has('@') and details.has_star(core)
-  if fillers.has(parts.join("")) { return not is_masked }
+  if fillers.has(parts.join("")) { return not is_masked(field, text, core) }
 
   match field {
     :name => is_doubled_filler(parts) or is_stand_in(text, parts)
@@ -235,6 +232,15 @@ fn is_placeholder(field: Field, text: Str) -> Bool {
     :birth_date =>
       details.normalize_birth_date(text) is some(date) and filler_dates.has(date.text())
     :email | :address => false
+  }
+}
+
+// A masked value's core may only look like a filler, as in "n***a@example.com" or "XXX-xxx-0134".
+fn is_masked(field: Field, text: Str, core: Str) -> Bool {
+  match field {
+    :email => text.has('@') and details.has_star(core)
+    :phone => words.fold(core).contains("xx")
+    :name | :address | :birth_date => false
   }
 }
 

@@ -47,6 +47,15 @@ test "values that are incomplete, unreadable or blank" {
   expect quality_of(Record { ..empty, phone: " \t\u{a0}" }, :phone) == :blank
 }
 
+test "what's left of a masked value isn't a placeholder, but a filler between stars is" {
+  for phone in ["XXXx0000000", "XXX-xxx-0134", "XXX", "555-xxx-xxxx"] {
+    expect quality_of(Record { ..empty, phone }, :phone) == :unreadable
+  }
+
+  record = Record { ..empty, email: "*** none ***", phone: "*** none ***" }
+  expect quality_of(record, each(Field.email, Field.phone)) == :placeholder
+}
+
 test "a value that's too common is incomplete" {
   record = Record { ..empty, phone: "217-555-0134" }
   profile = Profile { ..Profile.of(record, none), too_common: [:phone] }
