@@ -25,9 +25,10 @@ pub fn normalize_email(text: Str) -> Text? {
 
 // A list that was copied from a mail program leaves these, as in "bob@example.com;".
 fn has_stray_mark(email: Str) -> Bool {
-  [first, .., last] = words.fold(email).char_list() else return false
-  unicode.is_punctuation_or_symbol(last)
-    or first is '"' | '\'' | '`' | '<' | '>' | ',' | '、' | '،' | ';' | '؛'
+  first = email.chars.first() else return false
+  (email.chars.last() is some(last) and unicode.is_punctuation_or_symbol(last))
+    or first is '"' | '\'' | '`' | '<' | '>' | ',' | ';'
+    or first is '\u{ff02}' | '＇' | '\u{ff40}' | '＜' | '＞' | '，' | '；' | '、' | '،' | '؛'
     or unicode.category(first) is :open_punctuation | :close_punctuation | :initial_punctuation
       | :final_punctuation
 }
@@ -69,8 +70,12 @@ pub fn normalize_phone(text: Str, home: CallingCode?) -> Text? {
   "+{international}{suffix}"
 }
 
+const in_most_phones = ascii_set("0123456789 ()+-")
+
 // Returns whether a phone was masked, or taken for a number by a spreadsheet.
 pub fn has_lost_digits(phone: Str) -> Bool {
+  if phone.skip(0, in_most_phones) == phone.size { return false }  // This only saves time.
+
   plain = words.fold(phone).replace("ext", "#")
   is_masked(plain) or is_from_a_spreadsheet(plain.cut('#').0.cut('x').0)
 }

@@ -353,6 +353,13 @@ pub fn Name.words(self) -> List<Text> {
 // The name without its spaces, so that "Mary Ann De Witt" and "Maryann DeWitt" are equal.
 pub fn Name.letters(self) -> Text { "{@given}{@middle.join("")}{@family}" }
 
+// The sizes settle most pairs, without building a text.
+fn have_same_letters(a: Name, b: Name) -> Bool {
+  a.size() == b.size() and a.letters() == b.letters()
+}
+
+fn Name.size(self) -> Int { @given.size + @middle.sum(word => word.size) + @family.size }
+
 // Returns whether both the given name and the family name are spelled out.
 pub fn Name.is_full(self) -> Bool {
   not @family.is_empty() and not is_initial(@given) and not is_initial(@family)
@@ -383,7 +390,7 @@ fn compare_with_partners(couple: Name, person: Name) -> Agreement {
 
 // "Paul A. Smith" has the letters of "Paula Smith", but is only as like her as "Paul Smith" is.
 fn compare_whole(a: Name, b: Name) -> Agreement {
-  is_respaced = a.middle != b.middle and a.is_full() and b.is_full() and a.letters() == b.letters()
+  is_respaced = a.middle != b.middle and have_same_letters(a, b) and a.is_full() and b.is_full()
   if not is_respaced { return compare_as_written(a, b) }
 
   agreement = compare_as_written(without_joined_initials(a, b), without_joined_initials(b, a))
@@ -426,7 +433,7 @@ fn clash(a: Str, b: Str) -> Bool { a != b and not a.is_empty() and not b.is_empt
 // One record may leave out middle names that the other has, but they can't each have their own.
 // "De La Cruz" and "Dela Cruz" only seem to.
 fn middle_names_clash(a: Name, b: Name) -> Bool {
-  has_extra(a.middle, b.middle) and has_extra(b.middle, a.middle) and a.letters() != b.letters()
+  has_extra(a.middle, b.middle) and has_extra(b.middle, a.middle) and not have_same_letters(a, b)
 }
 
 fn has_extra(names: [Text], others: [Text]) -> Bool {
@@ -439,7 +446,7 @@ fn has_extra(names: [Text], others: [Text]) -> Bool {
 fn middle_names_slip(a: Name, b: Name) -> Bool {
   a.middle != b.middle
     and (has_slip(a.middle, b.middle) or has_slip(b.middle, a.middle))
-    and a.letters() != b.letters()
+    and not have_same_letters(a, b)
 }
 
 // Returns whether each list has a word of its own, and one of `names` is only like one of `others`
@@ -467,7 +474,7 @@ fn compare_words(a: Name, b: Name) -> Agreement {
   if agreement is :same | :nickname { return agreement }
 
   is_reversed = a.given == b.family and a.family == b.given
-  if is_reversed or a.letters() == b.letters() { :typo } else { agreement }
+  if is_reversed or have_same_letters(a, b) { :typo } else { agreement }
 }
 
 fn compare_lone_word(word: Str, name: Name) -> Agreement {
