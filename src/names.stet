@@ -55,7 +55,7 @@ pub fn parse(text: Str) -> Name? {
 
 fn parse_whole(text: Str) -> Name? {
   plain = spell_out_and(words.fold(text))
-  var sections = plain.split(',').map(section => words.split(section))
+  sections = plain.split(',').map(section => words.split(section))
   (people, title, has_unnamed_partner) = split_off_titles(sections)
   (spoken, last_generation) = put_in_order(people)
 
