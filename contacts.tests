@@ -5,7 +5,7 @@ import ./src/input { Conflict, Field, Placeholder }
 import ./src/plain
 import ./src/profile { Profile }
 import ./src/review { Reason }
-import ./src/samples { Sample }
+import ./src/samples { Drawn, Sample, flipped, pairs_in, pairs_of }
 import ./src/scoring
 
 const options = Options { calling_code: 1 }
@@ -14,8 +14,13 @@ fn person(id: Str, name: Str, email: Str = "", phone: Str = "", address: Str = "
   Record { id, source: "crm", name, email, phone, address }
 }
 
-fn merged(records: [Record], known_different: [Pair] = []) -> Outcome {
-  merge(records, samples.sources, known_different, options)
+fn merged(
+  records: [Record],
+  known_different: [Pair] = [],
+  confirmed: [Pair] = [],
+  placeholders: [Placeholder] = [],
+) -> Outcome {
+  merge(records, samples.sources, known_different, Options { ..options, confirmed, placeholders })
 }
 
 // Writes the groups as "a b | c".
@@ -216,14 +221,6 @@ test "the limit also covers part of a name with a house number or a birth date" 
   expect outcome.warned() == records.map(record => "{record.id} name many_namesakes")
 }
 
-type Drawn = Int where 0 <= it < 10
-
-fn pairs_of(drawn: [(Drawn, Drawn)]) -> List<Pair> {
-  drawn.first_items(4)
-    .filter(((a, b)) => a != b)
-    .map(((a, b)) => Pair { left: "r{a}", right: "r{b}" })
-}
-
 // Returns the ids that the group's matches lead to from its first member.
 fn reachable(group: Group) -> Set<Text> {
   var reached = Set.of(group.members[..1])
@@ -244,7 +241,7 @@ test "the rules hold of any records" (
   is_crowded: Bool,
 ) {
   records = samples.records(drawn)
-  known_different = pairs_of(apart)
+  known_different = pairs_of(apart.first_items(4))
   outcome = merge(records, samples.sources, known_different, Options {
     ..options,
     max_sharing: if is_crowded { 2 } else { 25 },
@@ -311,8 +308,8 @@ test "the order of the records changes only the order of the groups" (
   var shuffled = copy records, rng = random.new(seed)
   rng.shuffle(edit shuffled)
 
-  first = merged(records, pairs_of(apart))
-  second = merged(shuffled, pairs_of(apart))
+  first = merged(records, pairs_of(apart.first_items(4)))
+  second = merged(shuffled, pairs_of(apart.first_items(4)))
   expect second.doubts == first.doubts
   expect second.groups
       .map(group => Group { ..group, members: group.members.sorted() })
@@ -333,6 +330,8 @@ fn Job.records(self) -> List<Record> {
   samples.records(@repeated.map(at => @drawn[at % 9]) + @drawn).reversed()
 }
 
+fn Job.known_different(self) -> List<Pair> { pairs_of(@apart.first_items(4)) }
+
 fn Job.options(self) -> Options {
   Options { ..options, max_sharing: if @is_crowded { 2 } else { 25 } }
 }
@@ -343,7 +342,7 @@ fn Job.confirmed(self) -> List<Pair> {
   var kept = List<Pair>()
   for pair in pairs_of(@same) {
     (circles, _) = plain.join_confirmed(entries, kept + [pair])
-    if not circles.any(circle => circle.is_known_different_from(circle, pairs_of(@apart))) {
+    if not circles.any(circle => circle.is_known_different_from(circle, @known_different())) {
       kept.push(pair)
     }
   }
@@ -352,17 +351,17 @@ fn Job.confirmed(self) -> List<Pair> {
 }
 
 fn Job.outcome(self, confirmed: [Pair]) -> Outcome {
-  merge(@records(), samples.sources, pairs_of(@apart), Options { ..@options(), confirmed })
+  merge(@records(), samples.sources, @known_different(), Options { ..@options(), confirmed })
 }
 
-fn Job.entries(self) -> List<plain.Entry> { plain.read(@records(), pairs_of(@apart), @options()) }
+fn Job.entries(self) -> List<plain.Entry> { plain.read(@records(), @known_different(), @options()) }
 
 fn Match.text(self) -> Text { "{@left} {@right} {@score} {@is_confirmed}" }
 
 test "the groups, matches and values are those of a plain version" (job: Job) {
   confirmed = job.confirmed().first_items(each(0, 4))
   outcome = job.outcome(confirmed)
-  (clusters, links) = plain.cluster(job.entries(), pairs_of(job.apart), confirmed)
+  (clusters, links) = plain.cluster(job.entries(), job.known_different(), confirmed)
   expect outcome.groups.size == clusters.size
 
   for group in outcome.groups {
@@ -384,7 +383,7 @@ test "the groups, matches and values are those of a plain version" (job: Job) {
 }
 
 test "the doubts are those of a plain version" (job: Job) {
-  (entries, known_different) = (job.entries(), pairs_of(job.apart))
+  (entries, known_different) = (job.entries(), job.known_different())
   confirmed = job.confirmed().first_items(each(0, 4))
   (clusters, _) = plain.cluster(entries, known_different, confirmed)
   var doubts = job.outcome(confirmed).doubts, asked = List<Set<Size>>()
@@ -434,8 +433,6 @@ test "a doubtful pair is missed if only its birth date is spelled alike" {
   expect scoring.compare(Profile.of(a, 1), Profile.of(b, 1)).verdict() == :too_weak
   expect fate(a, b) == "apart"
 }
-
-fn flipped(pair: Pair) -> Pair { Pair { left: pair.right, right: pair.left } }
 
 // Returns whether the pair has a record from each of two groups.
 fn spans(pair: Pair, first: plain.Cluster, second: plain.Cluster) -> Bool {
@@ -1087,10 +1084,6 @@ test "another unit, or a part with no digit, isn't partial" {
   expect roberts_at(home, "Dayton") == "apart"
 }
 
-fn merged_without(records: [Record], placeholders: [Placeholder]) -> Outcome {
-  merge(records, samples.sources, [], Options { ..options, placeholders })
-}
-
 const vets_placeholders = [
   Placeholder { field: :name, text: "Pet Owner" },
   Placeholder { field: :email, text: "no@email.com" },
@@ -1098,21 +1091,21 @@ const vets_placeholders = [
 
 test "a name that the caller listed merges nobody" {
   records = [person("a", "Pet Owner", address: home), person("b", "Mr PET OWNER", address: home)]
-  outcome = merged_without(records, vets_placeholders)
+  outcome = merged(records, placeholders: vets_placeholders)
   expect outcome.summary() == "a | b" and outcome.doubts.is_empty()
   expect outcome.warned() == ["a name placeholder", "b name placeholder"]
 }
 
 test "an e-mail address that the caller listed merges nobody" {
   records = [person("a", "Ann Lee", "no@email.com"), person("b", "Ann Jones", "NO@Email.com")]
-  outcome = merged_without(records, vets_placeholders)
+  outcome = merged(records, placeholders: vets_placeholders)
   expect outcome.summary() == "a | b" and outcome.doubts.is_empty()
   expect outcome.warned() == ["a email placeholder", "b email placeholder"]
 }
 
 test "a mailbox that the caller listed still counts at another domain" {
   records = [person("a", "Ann Lee", "no@example.com"), person("b", "Ann Jones", "no@example.com")]
-  outcome = merged_without(records, vets_placeholders)
+  outcome = merged(records, placeholders: vets_placeholders)
   expect outcome.summary() == "a b" and outcome.warnings.is_empty()
   expect outcome.groups[0].matches[0].score == 105
 }
@@ -1168,7 +1161,7 @@ test "any records fare the same with a listed placeholder as with a built-in one
   }))
 
   entries = listings.map(listing => Placeholder { field: listing.field, text: listing.text })
-  outcome = merged_without(records, entries)
+  outcome = merged(records, placeholders: entries)
   expect outcome.decisions() == expected.decisions()
   expect outcome.doubts == expected.doubts and outcome.warnings == expected.warnings
 }
@@ -1182,38 +1175,44 @@ test "a couple with a slash or a plus isn't merged with one partner" {
   expect full_fate(couple, person("b", "Robert & Mary Smith", address: home)) == one_person
 }
 
-// Merges with a reviewer's answers, which are written as "ab cd".
-fn reviewed(records: [Record], confirmed: Str, known_different: Str = "") -> Outcome {
-  merge(records, samples.sources, samples.pairs_in(known_different), Options {
-    ..options,
-    confirmed: samples.pairs_in(confirmed),
-  })
-}
-
 const robert_and_initial = [robert("a"), person("b", "R. Smith", "", "217-555-0134", home)]
 const four_blanks = ["a", "b", "c", "d"].map(id => person(id, ""))
 
 test "a confirmed pair has to name two records" {
-  expect reviewed(robert_and_initial, "az") fails :unknown_confirmed_id("z")
-  expect reviewed(robert_and_initial, "aa") fails :confirmed_with_itself("a")
+  expect merged(robert_and_initial, confirmed: pairs_in("az")) fails :unknown_confirmed_id("z")
+  expect merged(robert_and_initial, confirmed: pairs_in("aa")) fails :confirmed_with_itself("a")
 }
 
 test "confirmed pairs may not connect two records that are known to be different" {
-  expect reviewed(robert_and_initial, "ab", "ab") fails :conflicting_answers(Conflict {
-    pair: Pair { left: "a", right: "b" },
-    chain: ["a", "b"],
-  })
+  expect merged(
+    robert_and_initial,
+    pairs_in("ab"),
+    confirmed: pairs_in("ab"),
+  ) fails :conflicting_answers(Conflict { pair: Pair { left: "a", right: "b" }, chain: ["a", "b"] })
 
-  expect reviewed(four_blanks, "ab cb cd", "ad") fails :conflicting_answers(Conflict {
+  expect merged(
+    four_blanks,
+    pairs_in("ad"),
+    confirmed: pairs_in("ab cb cd"),
+  ) fails :conflicting_answers(Conflict {
     pair: Pair { left: "a", right: "d" },
     chain: ["a", "b", "c", "d"],
   })
 }
 
 test "confirmed pairs are checked after the rest, and their ids before any conflict" {
-  expect reviewed(robert_and_initial, "az", "by") fails :unknown_id("y")
-  expect reviewed([Record { id: "a", source: "web" }], "az") fails :unknown_source("web")
-  expect reviewed(robert_and_initial, "ab bz", "ab") fails :unknown_confirmed_id("z")
+  expect merged(robert_and_initial, pairs_in("by"), confirmed: pairs_in("az")) fails :unknown_id(
+    "y"
+  )
+  expect merged(
+    [Record { id: "a", source: "web" }],
+    confirmed: pairs_in("az"),
+  ) fails :unknown_source("web")
+  expect merged(
+    robert_and_initial,
+    pairs_in("ab"),
+    confirmed: pairs_in("ab bz"),
+  ) fails :unknown_confirmed_id("z")
 }
 
 // Writes each match as "ab 60 confirmed" or "ac 80".
@@ -1241,7 +1240,7 @@ fn Outcome.told(self) -> Text {
 test "a confirmed pair is joined, with its own evidence and the best of its values" {
   expect merged(robert_and_initial).told() == "a | b; doubt ab 60 too weak"
 
-  outcome = reviewed(robert_and_initial, "ba ba")
+  outcome = merged(robert_and_initial, confirmed: pairs_in("ba ba"))
   expect outcome.told() == "a b; ab 60 confirmed"
   group = outcome.groups[0]
   expect describe(group.matches[0]) == "60: name partial, address same"
@@ -1250,22 +1249,26 @@ test "a confirmed pair is joined, with its own evidence and the best of its valu
 
 test "a confirmed pair needs nothing in common, and doesn't bring its copies along" {
   records = [person("a", "Ann Lee"), person("b", "Ann Lee"), person("c", "", "al@example.com")]
-  outcome = reviewed(records, "bc")
+  outcome = merged(records, confirmed: pairs_in("bc"))
   expect outcome.told() == "a | b c; bc 0 confirmed"
   expect outcome.groups[1].matches[0].evidence.is_empty()
 
-  expect reviewed([person("a", "Ann Lee"), person("b", "Raj Patel")], "ab").told()
+  expect merged([person("a", "Ann Lee"), person("b", "Raj Patel")], confirmed: pairs_in("ab"))
+      .told()
     == "a b; ab -25 confirmed"
-  expect reviewed(four_blanks, "ab cb cd").told()
+  expect merged(four_blanks, confirmed: pairs_in("ab cb cd")).told()
     == "a b c d; ab 0 confirmed; bc 0 confirmed; cd 0 confirmed"
 }
 
 test "a contradiction inside a group holds nothing back, but one between two groups does" {
   roberts = [robert("a", "1952-11-20"), robert("b", "1980-03-14")]
   bob = person("c", "Bob Smith", address: home)
-  expect reviewed(roberts[..] + [bob], "ab").told() == "a b c; ab 65 confirmed; ac 80"
-  expect reviewed(roberts[..] + [Record { ..bob, birth_date: "1980-03-14" }], "ab").told()
-    == "a b | c; ab 65 confirmed; doubt bc 100 contradicted by ac"
+  expect merged(roberts[..] + [bob], confirmed: pairs_in("ab")).told()
+    == "a b c; ab 65 confirmed; ac 80"
+  expect merged(
+    roberts[..] + [Record { ..bob, birth_date: "1980-03-14" }],
+    confirmed: pairs_in("ab"),
+  ).told() == "a b | c; ab 65 confirmed; doubt bc 100 contradicted by ac"
 }
 
 const robert_and_mailbox = [robert("a"), person("b", "R. Smith", "rs@example.com", address: home)]
@@ -1273,13 +1276,13 @@ const robert_and_mailbox = [robert("a"), person("b", "R. Smith", "rs@example.com
 test "a confirmed pair is joined before a stronger match" {
   records = robert_and_mailbox[..] + [person("c", "Rachel Smith", "rs@example.com")]
   expect merged(records).matched() == ["bc 105"]
-  expect reviewed(records, "ab").told()
+  expect merged(records, confirmed: pairs_in("ab")).told()
     == "a b | c; ab 60 confirmed; doubt bc 105 contradicted by ac"
 }
 
 test "a known-different pair holds a match back from a confirmed group" {
   records = robert_and_mailbox[..] + [person("c", "Robert Smith", "rs@example.com")]
-  expect reviewed(records, "ab", "ac").told()
+  expect merged(records, pairs_in("ac"), confirmed: pairs_in("ab")).told()
     == "a b | c; ab 60 confirmed; doubt bc 105 known different ac"
 }
 
@@ -1290,7 +1293,8 @@ const smiths = [
 ]
 
 test "a couple's record that's confirmed with one partner doesn't bring in the other" {
-  expect reviewed(smiths, "ab").told() == "a b | c; ab 60 confirmed; doubt bc 60 contradicted by ac"
+  expect merged(smiths, confirmed: pairs_in("ab")).told()
+    == "a b | c; ab 60 confirmed; doubt bc 60 contradicted by ac"
 
   // These two names don't contradict, so only the rule on couples keeps them apart.
   records = [
@@ -1300,20 +1304,20 @@ test "a couple's record that's confirmed with one partner doesn't bring in the o
   ]
 
   expect merged(records).matched() == ["bc 105"]
-  expect reviewed(records, "ab").told() == "a b | c; ab 25 confirmed; doubt bc 105 too weak"
+  expect merged(records, confirmed: pairs_in("ab")).told()
+    == "a b | c; ab 25 confirmed; doubt bc 105 too weak"
 }
 
 test "a confirmed pair that's already in one group adds nothing" {
-  expect reviewed(smiths, "cb ca ba").told() == "a b c; ab 60 confirmed; ac 10 confirmed"
+  expect merged(smiths, confirmed: pairs_in("cb ca ba")).told()
+    == "a b c; ab 60 confirmed; ac 10 confirmed"
 }
 
 test "a confirmed pair's evidence leaves out placeholders, and discounts what a crowd shares" {
   records =
     ["a", "b", "c"].map(id => person(id, "Resident", "{id.repeat(5)}@example.com", address: home))
-  outcome = merge(records, samples.sources, [], Options {
-    max_sharing: 2,
-    confirmed: samples.pairs_in("ab"),
-  })
+  outcome =
+    merge(records, samples.sources, [], Options { max_sharing: 2, confirmed: pairs_in("ab") })
 
   expect describe(outcome.groups[0].matches[0]) == "10: address partial"
   expect outcome.warnings
@@ -1322,7 +1326,7 @@ test "a confirmed pair's evidence leaves out placeholders, and discounts what a 
 
 test "copies that a confirmed pair keeps from their original are each left for review" {
   records = ["a", "b", "c"].map(id => robert(id)) + [person("d", "Mary Jones")]
-  expect reviewed(records, "ad").told()
+  expect merged(records, confirmed: pairs_in("ad")).told()
     == "a d | b | c; ad -25 confirmed; doubt ab 85 contradicted by bd; doubt ac 85 contradicted by cd"
 }
 
@@ -1339,7 +1343,7 @@ test "no order of the records or the confirmed pairs, and no repeat, changes an 
 
   rng.shuffle(edit records)
   second =
-    merge(records, samples.sources, pairs_of(job.apart), Options { ..job.options(), confirmed })
+    merge(records, samples.sources, job.known_different(), Options { ..job.options(), confirmed })
   expect second.doubts == first.doubts
   expect Set.of(second.groups.map(group => group.matches))
     == Set.of(first.groups.map(group => group.matches))
@@ -1358,14 +1362,14 @@ test "a couple's records that are confirmed with one partner's never bring in th
     writer_of[pair.left] is not :other(_) and writer_of[pair.right] is not :other(_)
   })
 
-  for group in merge(records, samples.sources, [], Options { ..options, confirmed }).groups {
+  for group in merged(records, confirmed: confirmed).groups {
     writers = group.members.map(id => writer_of[id])
     expect not (writers.any(w => w is :one(_)) and writers.any(w => w is :other(_)))
   }
 }
 
 test "a couple's record that's confirmed with each partner gets both of them a warning" {
-  expect reviewed(smiths, "ab bc").told()
+  expect merged(smiths, confirmed: pairs_in("ab bc")).told()
     == "a b c; ab 60 confirmed; bc 60 confirmed; a name overruled; c name overruled"
 }
 
@@ -1377,7 +1381,7 @@ test "a record gets one overruled warning for each field, among its others" {
     Record { ..person("d", "Raj Patel"), birth_date: "1980-03-14" },
   ]
 
-  expect reviewed(records, "ab bc bd ac").warned() == [
+  expect merged(records, confirmed: pairs_in("ab bc bd ac")).warned() == [
     "a name overruled",
     "a phone unreadable",
     "a birth_date overruled",
@@ -1389,14 +1393,15 @@ test "a record gets one overruled warning for each field, among its others" {
 
 test "a record isn't let off a warning because its copy was confirmed" {
   records = [robert("a"), robert("b"), person("c", "Mary Jones")]
-  expect reviewed(records, "ab ac").warned() == ["b name overruled", "c name overruled"]
+  expect merged(records, confirmed: pairs_in("ab ac")).warned()
+    == ["b name overruled", "c name overruled"]
 }
 
 test "confirmed pairs add the overruled warnings of a plain version, and change no others" (
   job: Job,
 ) {
   (entries, confirmed) = (job.entries(), job.confirmed())
-  (clusters, _) = plain.cluster(entries, pairs_of(job.apart), confirmed)
+  (clusters, _) = plain.cluster(entries, job.known_different(), confirmed)
   warned = job.outcome(confirmed).warnings
   expect warned.filter(warning => warning.issue != :overruled) == job.outcome([]).warnings
 
@@ -1480,7 +1485,7 @@ test "an address that the caller listed is a placeholder in every spelling" {
   )
 
   records = ["a", "b"].map(id => robert(id, address: address))
-  outcome = merged_without(records, [Placeholder { field: :address, text: listed }])
+  outcome = merged(records, placeholders: [Placeholder { field: :address, text: listed }])
   expect outcome.summary() == "a | b" and outcome.doubts.is_empty()
   expect outcome.warned() == ["a address placeholder", "b address placeholder"]
 }
@@ -1793,7 +1798,7 @@ test "a no comes back as another pair of the two customers' records" {
   )
 
   for (answers, asked) in [("ac", "a d"), ("ac ad", "b c")] {
-    outcome = reviewed(records, "", answers)
+    outcome = merged(records, pairs_in(answers))
     expect outcome.summary() == "a b | c d" and outcome.doubted().map(doubt => doubt.0) == [asked]
   }
 }

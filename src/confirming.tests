@@ -1,6 +1,7 @@
-import ./samples { pairs_in }
+import ./samples { Drawn, flipped, pairs_in, pairs_of }
 
-const five = ["e", "d", "c", "b", "a"].map(id => Record { id, source: "crm" })
+const ids: List<Text> = ["e", "d", "c", "b", "a"]
+const five = ids.map(id => Record { id, source: "crm" })
 
 fn check(confirmed: [Pair], known_different: [Pair] = []) {
   Confirmed.of(five, confirmed).check_against(input.locate_pairs(five, known_different), five)
@@ -25,14 +26,6 @@ test "a conflict has the caller's first such pair as it was written, and a short
     == Conflict { pair: Pair { left: "d", right: "a" }, chain: ["d", "b", "a"] }
 }
 
-type Small = Int where 0 <= it < 5
-
-fn drawn_pairs(drawn: [(Small, Small)]) -> List<Pair> {
-  drawn.filter(((a, b)) => a != b).map(((a, b)) => Pair { left: five[a].id, right: five[b].id })
-}
-
-fn flipped(pairs: [Pair]) -> List<Pair> { pairs.map(p => Pair { left: p.right, right: p.left }) }
-
 // Returns the fewest steps that lead from one of the ends to the other.
 fn distance(ends: Pair, steps: [Pair]) -> Int? {
   var reached = Set.of([ends.left])
@@ -45,11 +38,11 @@ fn distance(ends: Pair, steps: [Pair]) -> Int? {
 }
 
 test "any answers conflict just where a plain search says so" (
-  same: [(Small, Small); 5],
-  apart: [(Small, Small); 2],
+  same: [(Drawn, Drawn); 5],
+  apart: [(Drawn, Drawn); 2],
 ) {
-  (confirmed, known_different) = (drawn_pairs(same), drawn_pairs(apart))
-  steps = confirmed + flipped(confirmed)
+  (confirmed, known_different) = (pairs_of(same, ids), pairs_of(apart, ids))
+  steps = confirmed + confirmed.map(flipped)
   found = conflict_between(confirmed, known_different)
   expect found?.pair == known_different.first_where(pair => distance(pair, steps) is not none)
   expect found == conflict_between(steps.reversed(), known_different)

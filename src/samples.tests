@@ -107,3 +107,18 @@ pub fn records(samples: [Sample]) -> List<Record> {
 pub fn pairs_in(text: Str) -> List<Pair> {
   text.words().map(word => Pair { left: word[..1], right: word[1..] })
 }
+
+// The number in a drawn record's id.
+pub type Drawn = Int where 0 <= it < 10
+
+const drawn_ids = List.filled_by(10, at => "r{at}")
+
+// Pairs the ids at the drawn positions, counting around if there are fewer than ten. An id that's
+// drawn with itself is left out.
+pub fn pairs_of(drawn: [(Drawn, Drawn)], ids: [Text] = drawn_ids) -> List<Pair> {
+  drawn
+    .map(((a, b)) => Pair { left: ids[a % ids.size], right: ids[b % ids.size] })
+    .filter(pair => pair.left != pair.right)
+}
+
+pub fn flipped(pair: Pair) -> Pair { Pair { left: pair.right, right: pair.left } }
