@@ -1,5 +1,6 @@
 import random
 import time
+import ./src/choosing { Contact, Value }
 import ./src/evidence { Evidence, Match }
 import ./src/input { Conflict, Field, Placeholder }
 import ./src/plain
@@ -370,8 +371,7 @@ test "the groups, matches and values are those of a plain version" (job: Job) {
     expect group.matches.map(found => found.text())
       == links.filter(link => cluster.entries.has(link.left)).map(link => link.text())
 
-    contact = group.contact
-    values = [contact.name, contact.email, contact.phone, contact.address, contact.birth_date]
+    values = values_of(group.contact)
     expect values.map(value => value?.record)
       == Field.all.map(field => cluster.best(field, samples.sources))
   }
@@ -439,13 +439,45 @@ fn spans(pair: Pair, first: plain.Cluster, second: plain.Cluster) -> Bool {
   [pair, flipped(pair)].any(p => first.ids().has(p.left) and second.ids().has(p.right))
 }
 
-// Says what becomes of two records, as in "too_weak at 60: name same, address partial".
+// Says what becomes of two records, and lists any warnings, as in "apart; a phone unreadable" or
+// "too_weak at 60: name same, address partial".
 fn fate(a: Record, b: Record) -> Text {
   outcome = merged([a, b])
-  if outcome.groups[0].matches.first() is some(found) { return "merged at {describe(found)}" }
+  verdict: Text = if outcome.groups[0].matches.first() is some(found) {
+    "merged at {describe(found)}"
+  } else if outcome.doubts.first() is some(doubt) {
+    "{doubt.reason} at {describe(doubt.pair)}"
+  } else {
+    "apart"
+  }
 
-  doubt = outcome.doubts.first() else return "apart"
-  "{doubt.reason} at {describe(doubt.pair)}"
+  ([verdict] + outcome.warned()).join("; ")
+}
+
+// The same for two records, a and b, that are like `base` but for one field.
+fn fate_by(field: Field, a: Str, b: Str, base: Record = robert("")) -> Text {
+  fate(with_field(base, "a", field, a), with_field(base, "b", field, b))
+}
+
+// Returns the id of the record whose value is merged, for the same two records.
+fn chosen_by(field: Field, a: Str, b: Str) -> Text? {
+  records = [with_field(robert(""), "a", field, a), with_field(robert(""), "b", field, b)]
+  values_of(merged(records).groups[0].contact)[Int(field)]?.record
+}
+
+fn with_field(base: Record, id: Str, field: Field, text: Str) -> Record {
+  match field {
+    :name => Record { ..base, id, name: text }
+    :email => Record { ..base, id, email: text }
+    :phone => Record { ..base, id, phone: text }
+    :address => Record { ..base, id, address: text }
+    :birth_date => Record { ..base, id, birth_date: text }
+  }
+}
+
+// These are in the order of `Field.all`.
+fn values_of(contact: Contact) -> List<Value?> {
+  [contact.name, contact.email, contact.phone, contact.address, contact.birth_date]
 }
 
 fn describe(found: Match) -> Text {
@@ -454,20 +486,33 @@ fn describe(found: Match) -> Text {
 }
 
 const home = "12 Elm St, Dayton, OH 45402"
-const one_person = "merged at 85: name same, address same"
+const robert_with_no_address = person("", "Robert Smith")
 
+// The commonest fates.
+const one_person = "merged at 85: name same, address same"
+const one_by_phone = "merged at 85: name same, phone same"
+const partial_name = "too_weak at 60: name partial, address same"
+const partial_address = "too_weak at 60: name same, address partial"
+const a_against_b = "{Reason.contradicted(Pair { left: "a", right: "b" })}"
+const two_relatives = "{a_against_b} at 60: name lookalike, address same"
+
+// Two records with nothing else may be copies, which take a path of their own. So this checks that
+// they fare the same if each has its own e-mail address and phone.
 fn namesakes_at(a: Str, b: Str) -> Text {
-  fate(
+  found = fate_by(:address, a, b)
+  expect found == fate(
     person("a", "John Smith", "js@example.com", "212-555-0101", a),
     person("b", "John Smith", "smithj@example.org", "212-555-0177", b),
   )
+
+  found
 }
 
 test "namesakes in one postcode are left for review" {
   town =
     each("New York, NY 10001", "New York, NY 10001-1234, USA", "Leeds LS1 4AB", "Ottawa ON K1A 0B1")
 
-  expect namesakes_at(town, town) == "too_weak at 60: name same, address partial"
+  expect namesakes_at(town, town) == partial_address
 }
 
 test "a house or box number isn't taken for a postcode" {
@@ -524,14 +569,13 @@ test "namesakes in any postcode are only merged at a house or a box" (
   for pattern in postcode_patterns {
     code = fill(pattern, digits, letters)
     for town in ["Newtown {code}", "St. John's, NL, {code}, Canada", "D-{code} Köln"] {
-      expect namesakes_at(town, town) == "too_weak at 60: name same, address partial"
+      expect namesakes_at(town, town) == partial_address
       for street in ["{number} Elm St", "Hauptstraße {number}", "PO Box {number}"] {
         expect namesakes_at("{street}, {town}", "{street}, {town}") == one_person
       }
     }
 
-    expect namesakes_at("Newtown {code}", "Newtwon {code}")
-      == "too_weak at 60: name same, address partial"
+    expect namesakes_at("Newtown {code}", "Newtwon {code}") == partial_address
   }
 }
 
@@ -561,12 +605,8 @@ test "people with no name aren't merged by their address" {
   expect outcome.warned() == ["a name placeholder", "b name placeholder"]
 }
 
-fn at_home(a: Str, b: Str) -> Text {
-  fate(person("a", a, address: home), person("b", b, address: home))
-}
-
 test "a real name with a stand-in's word in it is still merged" {
-  expect at_home("Christopher Guest", "Christopher Guest") == one_person
+  expect fate_by(:name, "Christopher Guest", "Christopher Guest") == one_person
   name = each("Christopher Guest", "Mr Guest")
   expect merged(["a", "b"].map(id => person(id, name, address: home))).warnings.is_empty()
 }
@@ -591,8 +631,8 @@ test "no stand-in, however it's worded, merges the people at an address" (
     expect outcome.warned() == ["a name placeholder", "b name placeholder"]
 
     // A title doesn't make it somebody, but a real word does.
-    expect not at_home("Mr. {name}", "Mr. {name}").starts_with("merged")
-    expect at_home("Ann Lee {name}", "Ann Lee {name}") == one_person
+    expect not fate_by(:name, "Mr. {name}", "Mr. {name}").starts_with("merged")
+    expect fate_by(:name, "Ann Lee {name}", "Ann Lee {name}") == one_person
   }
 }
 
@@ -604,23 +644,21 @@ test "letters after a name don't make it someone else's" {
     "Robert Smith, R.N., Ph.D.",
   )
 
-  expect at_home("Robert Smith", name) == one_person
+  expect fate_by(:name, "Robert Smith", name) == one_person
 }
-
-const partly_one_person = "too_weak at 60: name partial, address same"
 
 test "letters after a lone family name are initials" {
   initialed = each("Smith, M.D.", "Dr. Smith, M.D.", "Smith, M.D., Ph.D.", "Smith, M.D., Jr.")
-  expect at_home(initialed, "Mary D. Smith") == partly_one_person
-  expect at_home(initialed, "Robert Smith") == "apart"
+  expect fate_by(:name, initialed, "Mary D. Smith") == partial_name
+  expect fate_by(:name, initialed, "Robert Smith") == "apart"
 }
 
 test "a couple and one of its partners are left for review" {
-  expect at_home("Mr. and Mrs. Robert Smith", each("Bob Smith", "Robert Smith"))
-    == partly_one_person
-  expect at_home("Robert & Mary Smith", "Mary Smith") == partly_one_person
-  expect at_home("Mr & Mrs Smith", "Anna Smith") == partly_one_person
-  expect at_home("Robert & Mary Smith", "Anna Smith") == "apart"
+  expect fate_by(:name, "Mr. and Mrs. Robert Smith", each("Bob Smith", "Robert Smith"))
+    == partial_name
+  expect fate_by(:name, "Robert & Mary Smith", "Mary Smith") == partial_name
+  expect fate_by(:name, "Mr & Mrs Smith", "Anna Smith") == partial_name
+  expect fate_by(:name, "Robert & Mary Smith", "Anna Smith") == "apart"
 }
 
 test "a couple's record joins only one of its partners" {
@@ -808,17 +846,19 @@ test "a placeholder with a title, or in each of a form's boxes, merges nobody" {
 
 test "a placeholder e-mail address with a label merges nobody" {
   email = each("Shop <noreply@example.com>", "mailto:none@example.com")
-  expect fate(person("a", "Ann Lee", email), person("b", "Ann Jones", email)) == "apart"
+  expect fate(person("a", "Ann Lee", email), person("b", "Ann Jones", email))
+    == "apart; a email placeholder; b email placeholder"
 }
 
 test "a placeholder phone with an extension merges nobody" {
   phone = "999-999-9999 x1"
-  expect fate(person("a", "Ann Lee", phone: phone), person("b", "Ann Lee", phone: phone)) == "apart"
+  expect fate(person("a", "Ann Lee", phone: phone), person("b", "Ann Lee", phone: phone))
+    == "apart; a phone placeholder; b phone placeholder"
 }
 
 test "a son with a Jr after his given name isn't merged with his father" {
-  expect at_home("Robert Jr. Smith", "Robert Smith") == partly_one_person
-  expect at_home("Robert Smith Jr & Mary Smith", "Robert Smith & Mary Smith") == partly_one_person
+  expect fate_by(:name, "Robert Jr. Smith", "Robert Smith") == partial_name
+  expect fate_by(:name, "Robert Smith Jr & Mary Smith", "Robert Smith & Mary Smith") == partial_name
 
   email = "smiths@example.com"
   outcome = merged([person("a", "Robert Jr. Smith", email), person("b", "Robert Smith Sr.", email)])
@@ -826,15 +866,15 @@ test "a son with a Jr after his given name isn't merged with his father" {
 }
 
 test "a typo doesn't settle whose nickname it is" {
-  expect at_home("Sam Smith", each("Samuel Smith", "Samule Smith")) == partly_one_person
+  expect fate_by(:name, "Sam Smith", each("Samuel Smith", "Samule Smith")) == partial_name
 }
 
 test "a space in a family name doesn't make it someone else's" {
-  expect at_home("Maria De La Cruz", "Maria Dela Cruz") == one_person
+  expect fate_by(:name, "Maria De La Cruz", "Maria Dela Cruz") == one_person
 }
 
 test "a comma in a Japanese name doesn't make it someone else's" {
-  expect at_home("山田, 太郎", "山田 太郎") == one_person
+  expect fate_by(:name, "山田, 太郎", "山田 太郎") == one_person
 }
 
 test "a couple with a comma before its and doesn't bring its partners together" {
@@ -851,15 +891,15 @@ test "a couple with a comma before its and doesn't bring its partners together" 
 
 test "a couple with commas in a partner's name is partial against that partner" {
   couple = each("Robert Smith, Jr. & Mary Smith", "Smith, Robert & Jones, Mary")
-  expect at_home(couple, "Robert Smith Jr") == partly_one_person
+  expect fate_by(:name, couple, "Robert Smith Jr") == partial_name
 }
 
 test "full-width punctuation means what it does in ASCII" {
-  expect at_home("Robert ＆ Mary Smith", "Robert Smith") == partly_one_person
+  expect fate_by(:name, "Robert ＆ Mary Smith", "Robert Smith") == partial_name
   expect fate(
     person("a", "山田太郎", phone: "＋８１ ３ ５５５０ １２３４"),
     person("b", "山田太郎", phone: "+81 3 5550 1234"),
-  ) == "merged at 85: name same, phone same"
+  ) == one_by_phone
 }
 
 test "a home is the same with and without the gap in its postcode" {
@@ -919,30 +959,30 @@ test "the limits that README.md gives" {
   }
 
   for house in ["1600 Broadway", "Elm Road 12345", "Rose Cottage, Leeds LS1 4AB"] {
-    expect namesakes_at(house, house) == "too_weak at 60: name same, address partial"
+    expect namesakes_at(house, house) == partial_address
   }
 
   expect namesakes_at("PO Box 12", "POB 12") == "apart"
-  expect namesakes_at("PO Box 12", "Box 12") == in_one_town
+  expect namesakes_at("PO Box 12", "Box 12") == partial_address
   for name in ["Pet Owner", "NULL Smith", "Resident and Occupant"] {
-    expect at_home(name, name) == one_person
+    expect fate_by(:name, name, name) == one_person
   }
 
-  expect at_home("van Berg, M.D.", "van Berg, R.N.") == one_person
-  expect at_home("Robert Smith, MBA", "Robert Smith") == "apart"
-  expect at_home("Mr & Mrs Robert Smith", "Mary Smith") == "apart"
-  expect at_home("Robert & Mary Smith", "Mary & Robert Smith") == "apart"
-  expect at_home("Robert J./Mary Smith", "Robert Smith") == one_person
-  expect at_home("Robert Smith, MD/PhD", "Robert Smith") == partly_one_person
-  expect at_home("Mrs Robert Smith", "Robert Smith") == one_person
-  expect at_home("Mrs De Luca", "Dr De Luca") == one_person
-  expect at_home("R. Smith, MBA", "Rachel Smith, MBA") == one_person
+  expect fate_by(:name, "van Berg, M.D.", "van Berg, R.N.") == one_person
+  expect fate_by(:name, "Robert Smith, MBA", "Robert Smith") == "apart"
+  expect fate_by(:name, "Mr & Mrs Robert Smith", "Mary Smith") == "apart"
+  expect fate_by(:name, "Robert & Mary Smith", "Mary & Robert Smith") == "apart"
+  expect fate_by(:name, "Robert J./Mary Smith", "Robert Smith") == one_person
+  expect fate_by(:name, "Robert Smith, MD/PhD", "Robert Smith") == partial_name
+  expect fate_by(:name, "Mrs Robert Smith", "Robert Smith") == one_person
+  expect fate_by(:name, "Mrs De Luca", "Dr De Luca") == one_person
+  expect fate_by(:name, "R. Smith, MBA", "Rachel Smith, MBA") == one_person
 
   for other in ["12 Elm St Apt 4, Dayton", "Dayton, 12 Elm St"] {
     expect namesakes_at(home, other) == "apart"
   }
 
-  expect namesakes_at("4 Elm St", "Flat 4, 12 Elm St") == in_one_town
+  expect namesakes_at("4 Elm St", "Flat 4, 12 Elm St") == partial_address
   expect namesakes_at("Apt 4", "Apt 4") == one_person
   expect fate(
     person("a", "Ann Lee", phone: "011 44 20 7946 0958"),
@@ -950,24 +990,17 @@ test "the limits that README.md gives" {
   ) == "apart"
 
   for (son, father) in [("03/14/80", "11/20/52"), ("19800314", "19521120")] {
-    expect fate(
-      Record { ..person("a", "Robert Smith", address: home), birth_date: son },
-      Record { ..person("b", "Robert Smith", address: home), birth_date: father },
-    ) == one_person
+    expect fate_by(:birth_date, son, father)
+      == "{one_person}; a birth_date unreadable; b birth_date unreadable"
   }
 
-  expect roberts_born("04/03/1980", "1980-04-03").starts_with("merged at 105")
-  expect roberts_born("04/03/1980", "14/03/1980").starts_with("contradicted")
+  expect fate_by(:birth_date, "04/03/1980", "1980-04-03").starts_with("merged at 105")
+  expect fate_by(:birth_date, "04/03/1980", "14/03/1980").starts_with("contradicted")
 }
-
-// Says what becomes of two records, followed by any warnings.
-fn full_fate(a: Record, b: Record) -> Text { ([fate(a, b)] + merged([a, b]).warned()).join("; ") }
 
 fn robert(id: Str, birth_date: Str = "", address: Str = home) -> Record {
   Record { ..person(id, "Robert Smith"), address, birth_date }
 }
-
-fn roberts_born(a: Str, b: Str) -> Text { full_fate(robert("a", a), robert("b", b)) }
 
 test "a father and son are told apart by birth dates whose years come last" {
   outcome = merged([robert("a", "11/20/1952"), robert("b", "03/14/1980")])
@@ -977,15 +1010,16 @@ test "a father and son are told apart by birth dates whose years come last" {
 }
 
 test "a birth date whose year comes last is like any other" {
-  expect roberts_born("1980-03-14", each("3/14/1980", "14.03.1980", "03/14/1980 00:00:00"))
+  expect fate_by(:birth_date, "1980-03-14", each("3/14/1980", "14.03.1980", "03/14/1980 00:00:00"))
     == "merged at 105: name same, address same, birth_date same"
-  expect roberts_born("1980-03-14", "01/01/1900") == "{one_person}; b birth_date placeholder"
-  expect roberts_born("1980-04-03", "03/04/1980") == one_person
+  expect fate_by(:birth_date, "1980-03-14", "01/01/1900")
+    == "{one_person}; b birth_date placeholder"
+  expect fate_by(:birth_date, "1980-04-03", "03/04/1980") == one_person
 }
 
 test "other forms of birth date are unreadable" {
   typed = each("3/14/80", "02/30/1980", "13/13/1980", "14 Mar 1980", "March 14, 1980", "03141980")
-  expect roberts_born("1980-03-14", typed) == "{one_person}; b birth_date unreadable"
+  expect fate_by(:birth_date, "1980-03-14", typed) == "{one_person}; b birth_date unreadable"
 }
 
 type DateOrder = year_first | month_first | day_first
@@ -1013,20 +1047,16 @@ test "how two birth dates are written never changes what becomes of their record
   fixed = ["0001-01-01", "1900-01-01", "9999-12-31", "1980-12-01", "1980-01-13", "2000-02-29"]
   for other in fixed.filter_map(text => time.Date.parse(text)) + [date, drawn] {
     typed = styles.1.write(other)
-    expect roberts_born(styles.0.write(date), typed) == roberts_born(date.text(), other.text())
-    expect roberts_born(other.text(), typed) == roberts_born(other.text(), other.text())
+    expect fate_by(:birth_date, styles.0.write(date), typed)
+      == fate_by(:birth_date, date.text(), other.text())
+    expect fate_by(:birth_date, other.text(), typed)
+      == fate_by(:birth_date, other.text(), other.text())
   }
 }
 
-fn roberts_at(a: Str, b: Str, birth_date: Str = "") -> Text {
-  full_fate(robert("a", birth_date, a), robert("b", birth_date, b))
-}
-
-const in_one_town = "too_weak at 60: name same, address partial"
-
 test "namesakes at a lone number with no street word are left for review" {
   town = each("10115 Berlin", "Sydney NSW 2000", "45402, USA", "45402-1234, USA", "1600 Broadway")
-  expect roberts_at(town, town) == in_one_town
+  expect namesakes_at(town, town) == partial_address
 }
 
 test "a street word or a second number makes it a home" {
@@ -1038,7 +1068,7 @@ test "a street word or a second number makes it a home" {
     "Hauptstraße 5, 10115 Berlin",
   )
 
-  expect roberts_at(address, address) == one_person
+  expect namesakes_at(address, address) == one_person
 }
 
 const street_words = """
@@ -1052,17 +1082,17 @@ test "any number that may be a postcode needs a street word, and no other does" 
   for pattern in ["9999", "99999", "99999-9999", "99999 9999", "999999999"] {
     number = fill(pattern, digits, [])
     for town in ["{number} Broadway", "Streetly {number}", "CH-{number} Boxberg, Switzerland"] {
-      expect roberts_at(town, town) == in_one_town
+      expect namesakes_at(town, town) == partial_address
     }
 
     for word in street_words.words() {
-      expect roberts_at("{number} Elm {word}", "{number} Elm {word}") == one_person
+      expect namesakes_at("{number} Elm {word}", "{number} Elm {word}") == one_person
     }
   }
 
   for pattern in ["9", "999", "999999", "9999A", "9999-9999", "9999 99999", "99999 A 9999"] {
     house = "{fill(pattern, digits, ['B'; 12])} Broadway"
-    expect roberts_at(house, house) == one_person
+    expect namesakes_at(house, house) == one_person
   }
 }
 
@@ -1074,14 +1104,14 @@ test "an address that lacks a part is partial" {
     "Dayton, OH 45402",
   )
 
-  expect roberts_at(home, other) == in_one_town
-  expect roberts_at(home, other, "1980-03-14")
+  expect namesakes_at(home, other) == partial_address
+  expect fate_by(:address, home, other, robert("", "1980-03-14"))
     == "merged at 80: name same, address partial, birth_date same"
 }
 
 test "another unit, or a part with no digit, isn't partial" {
-  expect roberts_at("12 Elm St Apt 4, Dayton", "12 Elm St Apt 5, Dayton") == "apart"
-  expect roberts_at(home, "Dayton") == "apart"
+  expect namesakes_at("12 Elm St Apt 4, Dayton", "12 Elm St Apt 5, Dayton") == "apart"
+  expect namesakes_at(home, "Dayton") == "apart"
 }
 
 const vets_placeholders = [
@@ -1131,7 +1161,7 @@ const spellings_of_robert =
   "Robert Smith;Robert Smith, M.D.;Mr & Mrs Robert Smith;Smith, Robert Mrs"
 
 // Returns the field's text, or a built-in placeholder if one of the listings covers it.
-fn masked(record: Record, field: Field, listings: [Listing]) -> Text {
+fn as_built_in(record: Record, field: Field, listings: [Listing]) -> Text {
   text = record.text(field)
   is_covered = listings.any(listing => listing.covered.split(';').has(text))
   if is_covered and not text.is_empty() { "n/a" } else { text }
@@ -1140,8 +1170,7 @@ fn masked(record: Record, field: Field, listings: [Listing]) -> Text {
 // Writes each group's members and matches, and the records that its values are from.
 fn Outcome.decisions(self) -> List<Text> {
   @groups.map(group => {
-    contact = group.contact
-    values = [contact.name, contact.email, contact.phone, contact.address, contact.birth_date]
+    values = values_of(group.contact)
     "{group.members} {group.matches} {values.map(value => value?.record else "-")}"
   })
 }
@@ -1153,11 +1182,11 @@ test "any records fare the same with a listed placeholder as with a built-in one
   records = samples.records(drawn)
   expected = merged(records.map(record => Record {
     ..record,
-    name: masked(record, :name, listings),
-    email: masked(record, :email, listings),
-    phone: masked(record, :phone, listings),
-    address: masked(record, :address, listings),
-    birth_date: masked(record, :birth_date, listings),
+    name: as_built_in(record, :name, listings),
+    email: as_built_in(record, :email, listings),
+    phone: as_built_in(record, :phone, listings),
+    address: as_built_in(record, :address, listings),
+    birth_date: as_built_in(record, :birth_date, listings),
   }))
 
   entries = listings.map(listing => Placeholder { field: listing.field, text: listing.text })
@@ -1169,10 +1198,10 @@ test "any records fare the same with a listed placeholder as with a built-in one
 test "a couple with a slash or a plus isn't merged with one partner" {
   couple = person("a", each("Robert/Mary Smith", "Robert + Mary Smith"), address: home)
   for partner in ["Robert Smith", "Mary Smith"] {
-    expect full_fate(couple, person("b", partner, address: home)) == partly_one_person
+    expect fate(couple, person("b", partner, address: home)) == partial_name
   }
 
-  expect full_fate(couple, person("b", "Robert & Mary Smith", address: home)) == one_person
+  expect fate(couple, person("b", "Robert & Mary Smith", address: home)) == one_person
 }
 
 const robert_and_initial = [robert("a"), person("b", "R. Smith", "", "217-555-0134", home)]
@@ -1416,17 +1445,17 @@ test "a street word is the same abbreviated and written out" {
   (short, long) =
     each(("Pkwy", "Parkway"), ("Cir.", "Circle"), ("Ter", "Terrace"), ("Trl", "Trail"))
   house = each("12 Elm", "1600 Elm")
-  expect roberts_at("{house} {short}", "{house} {long}") == one_person
+  expect namesakes_at("{house} {short}", "{house} {long}") == one_person
 }
 
 test "a direction is the same abbreviated and written out" {
-  expect roberts_at("12 Elm St NW", "12 Elm St Northwest") == one_person
-  expect roberts_at("12 Elm St NW", "12 Elm St Northeast") == "apart"
+  expect namesakes_at("12 Elm St NW", "12 Elm St Northwest") == one_person
+  expect namesakes_at("12 Elm St NW", "12 Elm St Northeast") == "apart"
 }
 
 test "a numbered street is the same in words and in digits" {
-  expect roberts_at("12 W 11th St", "12 West Eleventh Street") == one_person
-  expect roberts_at("350 5th Ave", "350 Sixth Ave") == "apart"
+  expect namesakes_at("12 W 11th St", "12 West Eleventh Street") == one_person
+  expect namesakes_at("350 5th Ave", "350 Sixth Ave") == "apart"
 }
 
 test "a number in words doesn't make a home of a town, or of a whole street" {
@@ -1437,9 +1466,9 @@ test "a number in words doesn't make a home of a town, or of a whole street" {
     ("1600 Fifth", "1600 5th"),
   )
 
-  expect roberts_at(in_words, in_words) == in_one_town
-  expect roberts_at(in_words, in_digits) == in_one_town
-  expect roberts_at(in_digits, in_digits) == one_person
+  expect namesakes_at(in_words, in_words) == partial_address
+  expect namesakes_at(in_words, in_digits) == partial_address
+  expect namesakes_at(in_digits, in_digits) == one_person
 }
 
 const home_in_full = "12 Elm Street, Dayton, Ohio 45402"
@@ -1454,13 +1483,13 @@ test "a state is the same by its name and by its code" {
     ("12 Elm St NE, Omaha, NE 68102", "12 Elm St Northeast, Omaha, Nebraska 68102"),
   )
 
-  expect roberts_at(short, long) == one_person
+  expect namesakes_at(short, long) == one_person
 }
 
 test "a typo or a missing part still shows when a state is written out" {
-  expect roberts_at("12 Washington St, Dayton, OH 45402", "12 Washingotn St, Dayton, Ohio 45402")
+  expect namesakes_at("12 Washington St, Dayton, OH 45402", "12 Washingotn St, Dayton, Ohio 45402")
     == "merged at 80: name same, address typo"
-  expect roberts_at(home, "12 Elm St Apt 4, Dayton, Ohio 45402") == in_one_town
+  expect namesakes_at(home, "12 Elm St Apt 4, Dayton, Ohio 45402") == partial_address
 }
 
 test "every spelling of an address counts toward its being too common" {
@@ -1511,18 +1540,11 @@ test "the limits that README.md gives for an address's spellings" {
     ("12 Elm St, Washington, D.C. 20001", "12 Elm St, Washington, DC 20001", "apart"),
     ("12 Elm St N.W.", "12 Elm St NW", "apart"),
     ("12 Twenty-First St", "12 21st St", "apart"),
-    ("12 Twenty-First St", "12 1st St", in_one_town),
+    ("12 Twenty-First St", "12 1st St", partial_address),
   ] {
-    expect roberts_at(a, b) == expected
+    expect namesakes_at(a, b) == expected
   }
 }
-
-fn named(a: Str, b: Str) -> Text {
-  full_fate(person("a", a, address: home), person("b", b, address: home))
-}
-
-const a_against_b = "{Reason.contradicted(Pair { left: "a", right: "b" })}"
-const two_relatives = "{a_against_b} at 60: name lookalike, address same"
 
 test "a man isn't merged with a woman whose name is his with its middle initial" {
   for (a, b) in [
@@ -1532,19 +1554,20 @@ test "a man isn't merged with a woman whose name is his with its middle initial"
     ("Smith, Eric A", "Smith, Erica"),
     ("Ji-a Kim", "Jia Kim"),
   ] {
-    expect named(a, b) == two_relatives
+    expect fate_by(:name, a, b) == two_relatives
   }
 
   email = "ps@example.com"
-  expect full_fate(person("a", "Paul A. Smith", email), person("b", "Paula Smith", email))
+  expect fate(person("a", "Paul A. Smith", email), person("b", "Paula Smith", email))
     == "{a_against_b} at 105: name lookalike, email same"
 }
 
 test "an initial or a space doesn't part two names that are alike without it" {
-  expect named("Paul A. Smith", "Paul Smith") == one_person
-  expect named("Ann E. Smith", "Anne Smith") == "merged at 80: name nickname, address same"
-  expect named("Mary Ann Smith", "Maryann Smith") == "merged at 75: name typo, address same"
-  expect named("Sean O Brien", "Sean O'Brien") == "merged at 75: name typo, address same"
+  expect fate_by(:name, "Paul A. Smith", "Paul Smith") == one_person
+  expect fate_by(:name, "Ann E. Smith", "Anne Smith") == "merged at 80: name nickname, address same"
+  expect fate_by(:name, "Mary Ann Smith", "Maryann Smith")
+    == "merged at 75: name typo, address same"
+  expect fate_by(:name, "Sean O Brien", "Sean O'Brien") == "merged at 75: name typo, address same"
 }
 
 test "a title after the given name tells a husband from his wife" {
@@ -1554,15 +1577,16 @@ test "a title after the given name tells a husband from his wife" {
     ("Mrs Robert Smith", "Smith, Robert J Mr"),
     ("Mrs Robert Smith", "Robert Mr Smith"),
   ] {
-    expect named(a, b) == two_relatives
+    expect fate_by(:name, a, b) == two_relatives
   }
 }
 
 test "a title after the given name isn't a middle name" {
-  expect named("Robert J Smith", each("Smith, Robert Mr", "Smith, Robert Dr")) == one_person
+  expect fate_by(:name, "Robert J Smith", each("Smith, Robert Mr", "Smith, Robert Dr"))
+    == one_person
 }
 
-expect named("Smith, Robert Mr & Mrs", "Robert Smith") == partly_one_person
+expect fate_by(:name, "Smith, Robert Mr & Mrs", "Robert Smith") == partial_name
 
 test "siblings whose given names differ in their second part are left for review" {
   for (a, b) in [
@@ -1570,19 +1594,15 @@ test "siblings whose given names differ in their second part are left for review
     ("Gian Marco Rossi", "Gian Mario Rossi"),
     ("Capt. John Smith", "Capt. Joan Smith"),
   ] {
-    expect named(a, b) == partly_one_person
+    expect fate_by(:name, a, b) == partial_name
   }
 
-  expect named("Gian Mario Rossi", "Gian Maria Rossi") == two_relatives
+  expect fate_by(:name, "Gian Mario Rossi", "Gian Maria Rossi") == two_relatives
 }
 
 test "a middle name may have a swap, be a nickname or an initial, or be missing" {
   other = each("Robert Micheal Smith", "Robert Mike Smith", "Robert M. Smith", "Robert Smith")
-  expect named("Robert Michael Smith", other) == one_person
-}
-
-fn roberts_on(phone: Str) -> Text {
-  full_fate(person("a", "Robert Smith", phone: phone), person("b", "Robert Smith", phone: phone))
+  expect fate_by(:name, "Robert Michael Smith", other) == one_person
 }
 
 test "a phone that has lost digits merges nobody" {
@@ -1594,17 +1614,18 @@ test "a phone that has lost digits merges nobody" {
     "+1 217 555 01XX",
     "+1 217 555 ****",
   ] {
-    expect roberts_on(phone) == "apart; a phone unreadable; b phone unreadable"
+    expect fate_by(:phone, phone, phone, robert_with_no_address)
+      == "apart; a phone unreadable; b phone unreadable"
   }
 
   for phone in ["217.555.0134", "217-555-0134 x12"] {
-    expect roberts_on(phone) == "merged at 85: name same, phone same"
+    expect fate_by(:phone, phone, phone, robert_with_no_address) == one_by_phone
   }
 }
 
 test "a masked e-mail address merges nobody" {
   email = "b***@gmail.com"
-  expect full_fate(person("a", "Bob Smith", email), person("b", "Bob Jones", email))
+  expect fate(person("a", "Bob Smith", email), person("b", "Bob Jones", email))
     == "apart; a email unreadable; b email unreadable"
 }
 
@@ -1623,14 +1644,12 @@ test "a phone that has lost digits is only chosen if there's no other" {
 // Checks that `damaged` is no evidence, and that `whole` beats it from a lower rank, an older date
 // and a later id.
 fn expect_unreadable(field: Field, damaged: Str, whole: Str) {
-  [a, copied, b] = [("a", damaged), ("b", damaged), ("b", whole)].map(((id, text)) => Record {
-    ..robert(id),
-    email: if field == :email { text } else { "" },
-    phone: if field == :phone { text } else { "" },
+  [a, copied, b] = [("a", damaged), ("b", damaged), ("b", whole)].map(((id, text)) => {
+    with_field(robert(""), id, field, text)
   }) else panic("there are three")
 
-  expect full_fate(a, copied) == "{one_person}; a {field} unreadable; b {field} unreadable"
-  expect full_fate(a, b) == "{one_person}; a {field} unreadable"
+  expect fate(a, copied) == "{one_person}; a {field} unreadable; b {field} unreadable"
+  expect fate(a, b) == "{one_person}; a {field} unreadable"
 
   sources = [Source { name: "crm", rank: 1 }, Source { name: "shop", rank: 2 }]
   records = [Record { ..a, updated: time.Date.of(2026, 1, 1) }, Record { ..b, source: "shop" }]
@@ -1705,12 +1724,6 @@ test "no e-mail address with a star in it is evidence, or beats a whole one" (
   }
 }
 
-fn roberts_mailed(a: Str, b: Str) -> Text {
-  records = [Record { ..robert("a"), email: a }, Record { ..robert("b"), email: b }]
-  chosen = merged(records).groups[0].contact.email?.record else "nobody"
-  "{full_fate(records[0], records[1])}; from {chosen}"
-}
-
 test "an e-mail address with a stray mark loses to the one that works" {
   for email in [
     "bob@x.com;",
@@ -1720,18 +1733,20 @@ test "an e-mail address with a stray mark loses to the one that works" {
     "(bob@x.com)",
     "Bob <bob@x.com>;",
   ] {
-    expect roberts_mailed(email, "bob@x.com") == "{one_person}; a email unreadable; from b"
+    expect fate_by(:email, email, "bob@x.com") == "{one_person}; a email unreadable"
+    expect chosen_by(:email, email, "bob@x.com") == "b"
   }
 }
 
 test "an e-mail address may be in angle brackets, or have marks inside it" {
-  expected = "merged at 165: name same, email same, address same; from a"
+  expected = "merged at 165: name same, email same, address same"
   for email in ["<bob@x.com>", "\"Smith, Bob\" <bob@x.com>", "mailto:bob@x.com"] {
-    expect roberts_mailed(email, "bob@x.com") == expected
+    expect fate_by(:email, email, "bob@x.com") == expected
+    expect chosen_by(:email, email, "bob@x.com") == "a"
   }
 
   for email in ["o'brien@x.com", "_bob@x.com", "bob@münchen.de"] {
-    expect roberts_mailed(email, email) == expected
+    expect fate_by(:email, email, email) == expected and chosen_by(:email, email, email) == "a"
   }
 }
 
@@ -1751,22 +1766,23 @@ test "no e-mail address with a mark at its end, or a stray one at its start, is 
 
     // A mailbox may begin with any other mark.
     for mark in "!#$%&+-/=?^_|~".chars {
-      expect roberts_mailed(pattern.replace("#", "{mark}{email}"), "{mark}{email}")
+      expect fate_by(:email, pattern.replace("#", "{mark}{email}"), "{mark}{email}")
         .starts_with("merged at 165")
     }
   }
 }
 
 test "a placeholder with a stray mark is still a placeholder" {
-  expect roberts_mailed(each("none@x.com;", "'none@x.com'", "<none@x.com"), "bob@x.com")
-    == "{one_person}; a email placeholder; from b"
+  email = each("none@x.com;", "'none@x.com'", "<none@x.com")
+  expect fate_by(:email, email, "bob@x.com") == "{one_person}; a email placeholder"
+  expect chosen_by(:email, email, "bob@x.com") == "b"
 }
 
 test "the limits that README.md gives for relatives' names" {
-  expect named("Smith John", "Smith Joan") == "merged at 75: name typo, address same"
-  expect named("Robert Smith Mr", "Robert Smith") == partly_one_person
-  expect named("佐藤", "佐藤") == one_person
-  expect named("Ana Garcia Lopez", "Ana Garzia Lopez") == partly_one_person
+  expect fate_by(:name, "Smith John", "Smith Joan") == "merged at 75: name typo, address same"
+  expect fate_by(:name, "Robert Smith Mr", "Robert Smith") == partial_name
+  expect fate_by(:name, "佐藤", "佐藤") == one_person
+  expect fate_by(:name, "Ana Garcia Lopez", "Ana Garzia Lopez") == partial_name
 
   for (a, b, expected) in [
     ("Smith John", "Smith Mary", "merged at 105: name partial, email same"),
@@ -1774,21 +1790,20 @@ test "the limits that README.md gives for relatives' names" {
     ("Seo-yeon Kim", "Seo-yoon Kim", "merged at 105: name partial, email same"),
     ("山田", "山田 太郎", "{a_against_b} at 55: name different, email same"),
   ] {
-    expect full_fate(person("a", a, "home@example.com"), person("b", b, "home@example.com"))
-      == expected
+    expect fate(person("a", a, "home@example.com"), person("b", b, "home@example.com")) == expected
   }
 }
 
 test "the limits that README.md gives for damaged and default values" {
   for town in ["Hartford, CT 6103", "Dayton, OH 45402.0"] {
-    expect roberts_at(town, town) == one_person
+    expect namesakes_at(town, town) == one_person
   }
 
-  expect roberts_at("12 Elm St, Boston, MA 2101", "12 Elm St, Boston, MA 02101") == "apart"
-  expect roberts_at("Dayton", "Dayton", "1970-01-01")
+  expect namesakes_at("12 Elm St, Boston, MA 2101", "12 Elm St, Boston, MA 02101") == "apart"
+  expect fate_by(:address, "Dayton", "Dayton", robert("", "1970-01-01"))
     == "merged at 80: name same, address partial, birth_date same"
   for phone in ["2175550134.00", "+1 217 555 01##", "+1 217 555 013x"] {
-    expect roberts_on(phone) == "merged at 85: name same, phone same"
+    expect fate_by(:phone, phone, phone, robert_with_no_address) == one_by_phone
   }
 }
 
