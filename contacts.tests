@@ -167,7 +167,7 @@ test "an e-mail address that a crowd shares identifies nobody" {
   expect outcome.warned() == records.map(record => "{record.id} email too_common")
 }
 
-test "copies that are each in a known-different pair count as a crowd" {
+test "limit: copies that are each in a known-different pair count as a crowd" {
   copies = List.filled_by(26, at => person("{at}", "Ann Lee", "ann@example.com"))
   pairs = copies.map(record => Pair { left: record.id, right: "other" })
   outcome = merged(copies + [person("other", "Raj Patel")], pairs)
@@ -427,7 +427,7 @@ test "the doubts are those of a plain version" (job: Job) {
 }
 
 // An index of birth dates would find this pair, but would compare everyone who was born on one day.
-test "a doubtful pair is missed if only its birth date is spelled alike" {
+test "limit: a doubtful pair is missed if only its birth date is spelled alike" {
   a = Record { ..person("a", "Robret Smith", address: "Dayton"), birth_date: "1980-03-14" }
   b = Record { ..person("b", "Robert Smiht", address: "Dayton, OH"), birth_date: "1980-03-14" }
   expect scoring.compare(Profile.of(a, 1), Profile.of(b, 1)).verdict() == :too_weak
@@ -953,47 +953,75 @@ test "a record with any text in its fields is merged with its copy" (
   }
 }
 
-test "the limits that README.md gives" {
+test "limit: a town with a postcode that isn't recognized passes for a home" {
   for town in ["St Kilda VIC 3182", "Leeds LS1", "Dayton OH45402", "Mumbai 400001"] {
     expect namesakes_at(town, town) == one_person
   }
+}
 
+test "limit: some houses pass for towns, and a bare unit for a home" {
   for house in ["1600 Broadway", "Elm Road 12345", "Rose Cottage, Leeds LS1 4AB"] {
     expect namesakes_at(house, house) == partial_address
   }
 
+  expect namesakes_at("Apt 4", "Apt 4") == one_person
+}
+
+test "limit: POB and a plain Box aren't PO Box" {
   expect namesakes_at("PO Box 12", "POB 12") == "apart"
   expect namesakes_at("PO Box 12", "Box 12") == partial_address
-  for name in ["Pet Owner", "NULL Smith", "Resident and Occupant"] {
-    expect fate_by(:name, name, name) == one_person
-  }
+}
 
-  expect fate_by(:name, "van Berg, M.D.", "van Berg, R.N.") == one_person
-  expect fate_by(:name, "Robert Smith, MBA", "Robert Smith") == "apart"
-  expect fate_by(:name, "Mr & Mrs Robert Smith", "Mary Smith") == "apart"
-  expect fate_by(:name, "Robert & Mary Smith", "Mary & Robert Smith") == "apart"
-  expect fate_by(:name, "Robert J./Mary Smith", "Robert Smith") == one_person
-  expect fate_by(:name, "Robert Smith, MD/PhD", "Robert Smith") == partial_name
-  expect fate_by(:name, "Mrs Robert Smith", "Robert Smith") == one_person
-  expect fate_by(:name, "Mrs De Luca", "Dr De Luca") == one_person
-  expect fate_by(:name, "R. Smith, MBA", "Rachel Smith, MBA") == one_person
-
+test "limit: an address is partial by its words and their order, whichever house it is" {
   for other in ["12 Elm St Apt 4, Dayton", "Dayton, 12 Elm St"] {
     expect namesakes_at(home, other) == "apart"
   }
 
   expect namesakes_at("4 Elm St", "Flat 4, 12 Elm St") == partial_address
-  expect namesakes_at("Apt 4", "Apt 4") == one_person
+}
+
+test "limit: a stand-in with an unknown word passes for a full name" {
+  for name in ["Pet Owner", "NULL Smith", "Resident and Occupant"] {
+    expect fate_by(:name, name, name) == one_person
+  }
+}
+
+test "limit: only six degrees are known, and initials may spell one" {
+  expect fate_by(:name, "van Berg, M.D.", "van Berg, R.N.") == one_person
+  expect fate_by(:name, "Robert Smith, MBA", "Robert Smith") == "apart"
+  expect fate_by(:name, "R. Smith, MBA", "Rachel Smith, MBA") == one_person
+}
+
+test "limit: any two words pass for a full name, and one title tells nobody apart" {
+  expect fate_by(:name, "Mrs De Luca", "Dr De Luca") == one_person
+  expect fate_by(:name, "Mrs Robert Smith", "Robert Smith") == one_person
+}
+
+test "limit: a couple doesn't match a partner that it leaves out, or itself in another order" {
+  expect fate_by(:name, "Mr & Mrs Robert Smith", "Mary Smith") == "apart"
+  expect fate_by(:name, "Robert & Mary Smith", "Mary & Robert Smith") == "apart"
+}
+
+test "limit: a slash marks no couple after an initial, but does between two degrees" {
+  expect fate_by(:name, "Robert J./Mary Smith", "Robert Smith") == one_person
+  expect fate_by(:name, "Robert Smith, MD/PhD", "Robert Smith") == partial_name
+}
+
+test "limit: a phone's country doesn't follow 011" {
   expect fate(
     person("a", "Ann Lee", phone: "011 44 20 7946 0958"),
     person("b", "Ann Lee", phone: "+44 20 7946 0958"),
   ) == "apart"
+}
 
+test "limit: birth dates with short years or no separators don't tell a father from his son" {
   for (son, father) in [("03/14/80", "11/20/52"), ("19800314", "19521120")] {
     expect fate_by(:birth_date, son, father)
       == "{one_person}; a birth_date unreadable; b birth_date unreadable"
   }
+}
 
+test "limit: a birth date whose year comes last is read month first" {
   expect fate_by(:birth_date, "04/03/1980", "1980-04-03").starts_with("merged at 105")
   expect fate_by(:birth_date, "04/03/1980", "14/03/1980").starts_with("contradicted")
 }
@@ -1530,7 +1558,7 @@ test "records that only spell their address differently are copies, and no crowd
   expect outcome.summary() == "a b c" and outcome.warnings.is_empty()
 }
 
-test "the limits that README.md gives for an address's spellings" {
+test "limit: some spellings of a state, a direction or a numbered street are misread" {
   for (a, b, expected) in [
     ("9561 Ter Apel", "9561 Ter Apel", one_person),
     ("12 Elm Court 06103", "12 Elm, Connecticut 06103", one_person),
@@ -1778,36 +1806,51 @@ test "a placeholder with a stray mark is still a placeholder" {
   expect chosen_by(:email, email, "bob@x.com") == "b"
 }
 
-test "the limits that README.md gives for relatives' names" {
-  expect fate_by(:name, "Smith John", "Smith Joan") == "merged at 75: name typo, address same"
-  expect fate_by(:name, "Robert Smith Mr", "Robert Smith") == partial_name
-  expect fate_by(:name, "佐藤", "佐藤") == one_person
-  expect fate_by(:name, "Ana Garcia Lopez", "Ana Garzia Lopez") == partial_name
+const at_one_mailbox = person("", "", "home@example.com")
 
-  for (a, b, expected) in [
-    ("Smith John", "Smith Mary", "merged at 105: name partial, email same"),
-    ("John Smith", "Joan Smith", "merged at 105: name partial, email same"),
-    ("Seo-yeon Kim", "Seo-yoon Kim", "merged at 105: name partial, email same"),
-    ("山田", "山田 太郎", "{a_against_b} at 55: name different, email same"),
-  ] {
-    expect fate(person("a", a, "home@example.com"), person("b", b, "home@example.com")) == expected
+test "limit: a family name that comes first needs its comma" {
+  expect fate_by(:name, "Smith John", "Smith Joan") == "merged at 75: name typo, address same"
+  expect fate_by(:name, "Smith John", "Smith Mary", at_one_mailbox)
+    == "merged at 105: name partial, email same"
+  expect fate_by(:name, "Robert Smith Mr", "Robert Smith") == partial_name
+}
+
+test "limit: a Japanese family name by itself passes for a full name" {
+  expect fate_by(:name, "佐藤", "佐藤") == one_person
+  expect fate_by(:name, "山田", "山田 太郎", at_one_mailbox)
+    == "{a_against_b} at 55: name different, email same"
+}
+
+test "limit: relatives who share a mailbox are merged if their names are partial" {
+  for (a, b) in [("John Smith", "Joan Smith"), ("Seo-yeon Kim", "Seo-yoon Kim")] {
+    expect fate_by(:name, a, b, at_one_mailbox) == "merged at 105: name partial, email same"
   }
 }
 
-test "the limits that README.md gives for damaged and default values" {
+test "limit: a slip in the first of two family names goes to review" {
+  expect fate_by(:name, "Ana Garcia Lopez", "Ana Garzia Lopez") == partial_name
+}
+
+test "limit: a ZIP code that lost its zero or gained a digit isn't recognized" {
   for town in ["Hartford, CT 6103", "Dayton, OH 45402.0"] {
     expect namesakes_at(town, town) == one_person
   }
 
   expect namesakes_at("12 Elm St, Boston, MA 2101", "12 Elm St, Boston, MA 02101") == "apart"
+}
+
+test "limit: a default birth date counts in full" {
   expect fate_by(:address, "Dayton", "Dayton", robert("", "1970-01-01"))
     == "merged at 80: name same, address partial, birth_date same"
+}
+
+test "limit: other damage to a phone isn't recognized" {
   for phone in ["2175550134.00", "+1 217 555 01##", "+1 217 555 013x"] {
     expect fate_by(:phone, phone, phone, robert_with_no_address) == one_by_phone
   }
 }
 
-test "a no comes back as another pair of the two customers' records" {
+test "limit: a no comes back as another pair of the two customers' records" {
   records = [("a", "father"), ("b", "father"), ("c", "son"), ("d", "son")].map(
     ((id, who)) => person(id, "Robert Smith", "{who}@example.com", "217-555-0{id[0]}0", home)
   )
