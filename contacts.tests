@@ -1,34 +1,21 @@
 import random
 import time
-import ./src/choosing { Contact, Value }
 import ./src/evidence { Evidence, Match }
+import ./src/groups
 import ./src/input { Conflict, Field, Placeholder }
 import ./src/plain
 import ./src/profile { Profile }
-import ./src/review { Reason }
 import ./src/samples { Drawn, Sample, flipped, pairs_in, pairs_of }
 import ./src/scoring
-
-const options = Options { calling_code: 1 }
-
-fn person(id: Str, name: Str, email: Str = "", phone: Str = "", address: Str = "") -> Record {
-  Record { id, source: "crm", name, email, phone, address }
+import ./tests/helpers {
+  Digit, Letter, a_against_b, chosen_by, describe, doubted, expect_unreadable, fate, fate_by, fill,
+  home, home_in_full, matched, merged, one_by_phone, one_person, options, partial_address,
+  partial_name, person, robert, robert_with_no_address, smiths, summary, told, two_relatives,
+  values_of, warned,
 }
-
-fn merged(
-  records: [Record],
-  known_different: [Pair] = [],
-  confirmed: [Pair] = [],
-  placeholders: [Placeholder] = [],
-) -> Outcome {
-  merge(records, samples.sources, known_different, Options { ..options, confirmed, placeholders })
-}
-
-// Writes the groups as "a b | c".
-fn Outcome.summary(self) -> Text { @groups.map(group => group.members.join(" ")).join(" | ") }
 
 expect merged([]).groups.is_empty()
-expect merged([person("a", ""), person("b", "")]).summary() == "a | b"
+expect summary(merged([person("a", ""), person("b", "")])) == "a | b"
 expect merged([person("a", ""), person("a", "")]) fails :duplicate_id("a")
 
 test "one customer under a nickname, an old address and a typing error" {
@@ -39,7 +26,7 @@ test "one customer under a nickname, an old address and a typing error" {
     person("d", "Robert Smiht", phone: "217-555-0134", address: "12 Elm Street"),
   ])
 
-  expect outcome.summary() == "a b d | c"
+  expect summary(outcome) == "a b d | c"
   group = outcome.groups[0]
   expect group.contact.email?.record == "b" and group.contact.phone?.record == "d"
   expect group.matches.map(m => "{m.left}{m.right} {m.score}") == ["ab 125", "bd 75"]
@@ -69,9 +56,9 @@ const chain = [
 ]
 
 test "a known-different pair breaks a chain at its weakest link" {
-  expect merged(chain).summary() == "a b c d"
-  expect merged(chain, [Pair { left: "d", right: "a" }]).summary() == "a b c | d"
-  expect merged(chain, [Pair { left: "b", right: "c" }]).summary() == "a b | c d"
+  expect summary(merged(chain)) == "a b c d"
+  expect summary(merged(chain, [Pair { left: "d", right: "a" }])) == "a b c | d"
+  expect summary(merged(chain, [Pair { left: "b", right: "c" }])) == "a b | c d"
 }
 
 const family = [
@@ -81,18 +68,14 @@ const family = [
 ]
 
 test "a vague record doesn't tie two people together" {
-  expect merged(family).summary() == "a b | c"
-  expect merged(family.reversed()).summary() == "c | b a"
+  expect summary(merged(family)) == "a b | c"
+  expect summary(merged(family.reversed())) == "c | b a"
 }
 
 test "a shared address merges nobody" {
   names = ["Robert Smith", "Anna Smith", "Roberta Smith", "R. Smith", "Smith", "Resident", "", ""]
   records = List.filled_by(names.size, at => person("{at}", names[at], address: "12 Elm St"))
   expect merged(records).groups.size == names.size
-}
-
-fn Outcome.doubted(self) -> List<(Text, Reason)> {
-  @doubts.map(doubt => ("{doubt.pair.left} {doubt.pair.right}", doubt.reason))
 }
 
 test "a weak match is returned for review, once for two groups" {
@@ -102,14 +85,14 @@ test "a weak match is returned for review, once for two groups" {
     person("c", "R. Smith", address: "12 Elm St"),
   ])
 
-  expect outcome.summary() == "a b | c"
-  expect outcome.doubted() == [("a c", :too_weak)]
+  expect summary(outcome) == "a b | c"
+  expect doubted(outcome) == [("a c", :too_weak)]
   expect outcome.doubts[0].pair.evidence.map(item => item.agreement) == [:partial, :same]
 }
 
 test "a match that was held back names the records that stopped it" {
-  expect merged(family).doubted() == [("b c", :contradicted(Pair { left: "a", right: "c" }))]
-  expect merged(chain, [Pair { left: "d", right: "a" }]).doubted()
+  expect doubted(merged(family)) == [("b c", :contradicted(Pair { left: "a", right: "c" }))]
+  expect doubted(merged(chain, [Pair { left: "d", right: "a" }]))
     == [("c d", :known_different(Pair { left: "a", right: "d" }))]
 }
 
@@ -120,8 +103,8 @@ test "a doubtful pair that contradicts itself is named as its own reason" {
     person("c", "Anna Smith", "smiths@example.com"),
   ])
 
-  expect outcome.summary() == "a b | c"
-  expect outcome.doubted() == [("b c", :contradicted(Pair { left: "b", right: "c" }))]
+  expect summary(outcome) == "a b | c"
+  expect doubted(outcome) == [("b c", :contradicted(Pair { left: "b", right: "c" }))]
 }
 
 test "a pair that's known to be different isn't asked about again" {
@@ -132,7 +115,7 @@ test "a pair that's known to be different isn't asked about again" {
     person("b", "Maria Rossi", address: "1 Via Po"),
   ]
   pair = Pair { left: "a", right: "b" }
-  expect merged(twins).doubted() == [("a b", :contradicted(pair))]
+  expect doubted(merged(twins)) == [("a b", :contradicted(pair))]
   expect merged(twins, [pair]).doubts.is_empty()
 }
 
@@ -144,17 +127,15 @@ test "thousands of copies of one customer make one group" {
 
 test "copies that are known to be different go their own ways" {
   records = ["a", "b", "c", "d"].map(id => person(id, "Ann Lee", "ann@example.com"))
-  expect merged(records, [Pair { left: "a", right: "c" }]).summary() == "a b d | c"
-  expect merged(records, [Pair { left: "a", right: "c" }, Pair { left: "a", right: "b" }]).summary()
+  expect summary(merged(records, [Pair { left: "a", right: "c" }])) == "a b d | c"
+  expect summary(merged(records, [Pair { left: "a", right: "c" }, Pair { left: "a", right: "b" }]))
     == "a d | b c"
 }
 
-fn Outcome.warned(self) -> List<Text> { @warnings.map(w => "{w.record} {w.field} {w.issue}") }
-
 test "values that are no evidence are reported" {
   outcome = merged(["a", "b"].map(id => person(id, "Ann Lee", "none@example.com", "12")))
-  expect outcome.summary() == "a | b"
-  expect outcome.warned()
+  expect summary(outcome) == "a | b"
+  expect warned(outcome)
     == ["a email placeholder", "a phone unreadable", "b email placeholder", "b phone unreadable"]
 }
 
@@ -164,7 +145,7 @@ test "an e-mail address that a crowd shares identifies nobody" {
 
   outcome = merged(records)
   expect outcome.groups.size == 26 and outcome.doubts.is_empty()
-  expect outcome.warned() == records.map(record => "{record.id} email too_common")
+  expect warned(outcome) == records.map(record => "{record.id} email too_common")
 }
 
 test "limit: copies that are each in a known-different pair count as a crowd" {
@@ -172,7 +153,7 @@ test "limit: copies that are each in a known-different pair count as a crowd" {
   pairs = copies.map(record => Pair { left: record.id, right: "other" })
   outcome = merged(copies + [person("other", "Raj Patel")], pairs)
   expect outcome.groups.size == 27
-  expect outcome.warned() == copies.map(record => "{record.id} email too_common")
+  expect warned(outcome) == copies.map(record => "{record.id} email too_common")
 }
 
 test "namesakes at a crowded address are left for review" {
@@ -183,7 +164,7 @@ test "namesakes at a crowded address are left for review" {
   ]
 
   outcome = merge(records, samples.sources, [], Options { max_sharing: 2 })
-  expect outcome.summary() == "a | b | c" and outcome.doubted() == [("a b", :too_weak)]
+  expect summary(outcome) == "a | b | c" and doubted(outcome) == [("a b", :too_weak)]
 }
 
 test "a very common name is still merged by what else its records share" {
@@ -194,8 +175,8 @@ test "a very common name is still merged by what else its records share" {
   ]
 
   outcome = merge(records, samples.sources, [], Options { max_namesakes: 2 })
-  expect outcome.summary() == "a b | c"
-  expect outcome.warned() == records.map(record => "{record.id} name many_namesakes")
+  expect summary(outcome) == "a b | c"
+  expect warned(outcome) == records.map(record => "{record.id} name many_namesakes")
 }
 
 test "namesakes are compared up to the limit, and reported past it" {
@@ -204,11 +185,11 @@ test "namesakes are compared up to the limit, and reported past it" {
   records[1].address = "Dayton, OH"
 
   at_limit = merged(records[..200])
-  expect at_limit.doubted() == [("0 1", :too_weak)] and at_limit.warnings.is_empty()
+  expect doubted(at_limit) == [("0 1", :too_weak)] and at_limit.warnings.is_empty()
 
   past_limit = merged(records)
   expect past_limit.doubts.is_empty()
-  expect past_limit.warned() == records.map(record => "{record.id} name many_namesakes")
+  expect warned(past_limit) == records.map(record => "{record.id} name many_namesakes")
 }
 
 test "the limit also covers part of a name with a house number or a birth date" {
@@ -219,7 +200,7 @@ test "the limit also covers part of a name with a house number or a birth date" 
 
   records = ["Ann", "Raj", "Tom"].map(given => Record { ..base, id: given, name: "{given} Smith" })
   outcome = merge(records, samples.sources, [], Options { max_namesakes: 2 })
-  expect outcome.warned() == records.map(record => "{record.id} name many_namesakes")
+  expect warned(outcome) == records.map(record => "{record.id} name many_namesakes")
 }
 
 // Returns the ids that the group's matches lead to from its first member.
@@ -439,63 +420,6 @@ fn spans(pair: Pair, first: plain.Cluster, second: plain.Cluster) -> Bool {
   [pair, flipped(pair)].any(p => first.ids().has(p.left) and second.ids().has(p.right))
 }
 
-// Says what becomes of two records, and lists any warnings, as in "apart; a phone unreadable" or
-// "too_weak at 60: name same, address partial".
-fn fate(a: Record, b: Record) -> Text {
-  outcome = merged([a, b])
-  verdict: Text = if outcome.groups[0].matches.first() is some(found) {
-    "merged at {describe(found)}"
-  } else if outcome.doubts.first() is some(doubt) {
-    "{doubt.reason} at {describe(doubt.pair)}"
-  } else {
-    "apart"
-  }
-
-  ([verdict] + outcome.warned()).join("; ")
-}
-
-// The same for two records, a and b, that are like `base` but for one field.
-fn fate_by(field: Field, a: Str, b: Str, base: Record = robert("")) -> Text {
-  fate(with_field(base, "a", field, a), with_field(base, "b", field, b))
-}
-
-// Returns the id of the record whose value is merged, for the same two records.
-fn chosen_by(field: Field, a: Str, b: Str) -> Text? {
-  records = [with_field(robert(""), "a", field, a), with_field(robert(""), "b", field, b)]
-  values_of(merged(records).groups[0].contact)[Int(field)]?.record
-}
-
-fn with_field(base: Record, id: Str, field: Field, text: Str) -> Record {
-  match field {
-    :name => Record { ..base, id, name: text }
-    :email => Record { ..base, id, email: text }
-    :phone => Record { ..base, id, phone: text }
-    :address => Record { ..base, id, address: text }
-    :birth_date => Record { ..base, id, birth_date: text }
-  }
-}
-
-// These are in the order of `Field.all`.
-fn values_of(contact: Contact) -> List<Value?> {
-  [contact.name, contact.email, contact.phone, contact.address, contact.birth_date]
-}
-
-fn describe(found: Match) -> Text {
-  scored = found.evidence.filter(item => item.points != 0)
-  "{found.score}: {scored.map(item => "{item.field} {item.agreement}").join(", ")}"
-}
-
-const home = "12 Elm St, Dayton, OH 45402"
-const robert_with_no_address = person("", "Robert Smith")
-
-// The commonest fates.
-const one_person = "merged at 85: name same, address same"
-const one_by_phone = "merged at 85: name same, phone same"
-const partial_name = "too_weak at 60: name partial, address same"
-const partial_address = "too_weak at 60: name same, address partial"
-const a_against_b = "{Reason.contradicted(Pair { left: "a", right: "b" })}"
-const two_relatives = "{a_against_b} at 60: name lookalike, address same"
-
 // Two records with nothing else may be copies, which take a path of their own. So this checks that
 // they fare the same if each has its own e-mail address and phone.
 fn namesakes_at(a: Str, b: Str) -> Text {
@@ -538,28 +462,12 @@ test "a street address beats a trusted source's town and postcode" {
   expect group.contact.address?.text == home and group.contact.address?.record == "b"
 }
 
-type Digit = Int where 0 <= it <= 9
-type Letter = u8 where 'A' <= it <= 'Z'
-
-// In a pattern, 9 stands for any digit and A for any letter.
+// These are patterns for `fill`.
 const postcode_patterns = [
   "99999", "99999-9999", "99999 9999", "999999999", "A9 9AA", "A99 9AA", "AA9 9AA", "AA99 9AA",
   "A9A 9AA", "AA9A 9AA", "A99AA", "A999AA", "AA99AA", "AA999AA", "A9A9AA", "AA9A9AA", "A9A 9A9",
   "A9A9A9",
 ]
-
-fn fill(pattern: Str, digits: [Digit], letters: [Letter]) -> Text {
-  var filled = ""
-  for at, symbol in pattern.bytes {
-    filled.add(match symbol {
-      '9' => "{digits[at]}"
-      'A' => "{Char(letters[at])}"
-      else => "{Char(symbol)}"
-    })
-  }
-
-  filled
-}
 
 test "namesakes in any postcode are only merged at a house or a box" (
   digits: [Digit; 10],
@@ -601,8 +509,8 @@ test "people with no name aren't merged by their address" {
     person("b", name, "raj@example.org", address: home),
   ])
 
-  expect outcome.summary() == "a | b" and outcome.doubts.is_empty()
-  expect outcome.warned() == ["a name placeholder", "b name placeholder"]
+  expect summary(outcome) == "a | b" and outcome.doubts.is_empty()
+  expect warned(outcome) == ["a name placeholder", "b name placeholder"]
 }
 
 test "a real name with a stand-in's word in it is still merged" {
@@ -627,8 +535,8 @@ test "no stand-in, however it's worded, merges the people at an address" (
   for separator in [" ", ", ", "/"] {
     name = [vocabulary[first], ending.join(" ")].join(separator)
     outcome = merged(["a", "b"].map(id => person(id, name, address: home)))
-    expect outcome.summary() == "a | b" and outcome.doubts.is_empty()
-    expect outcome.warned() == ["a name placeholder", "b name placeholder"]
+    expect summary(outcome) == "a | b" and outcome.doubts.is_empty()
+    expect warned(outcome) == ["a name placeholder", "b name placeholder"]
 
     // A title doesn't make it somebody, but a real word does.
     expect not fate_by(:name, "Mr. {name}", "Mr. {name}").starts_with("merged")
@@ -668,8 +576,8 @@ test "a couple's record joins only one of its partners" {
     person("c", "Robert Smith", "smiths@example.com"),
   ])
 
-  expect outcome.summary() == "a b | c" and outcome.groups[0].matches[0].score == 105
-  expect outcome.doubted() == [("b c", :contradicted(Pair { left: "a", right: "c" }))]
+  expect summary(outcome) == "a b | c" and outcome.groups[0].matches[0].score == 105
+  expect doubted(outcome) == [("b c", :contradicted(Pair { left: "a", right: "c" }))]
   expect outcome.doubts[0].pair.score == 105
 }
 
@@ -805,7 +713,7 @@ test "a couple's records do join two records with the very same full name" {
     person("d", each("Robert Smith", "Smith, Robert"), "other@example.com"),
   ])
 
-  expect outcome.summary() == "a b c d"
+  expect summary(outcome) == "a b c d"
 }
 
 test "a couple's records don't join partners who have one initial" {
@@ -816,7 +724,7 @@ test "a couple's records don't join partners who have one initial" {
     person("d", "R. Smith", "other@example.com"),
   ])
 
-  expect outcome.summary() == "a b | c d" and outcome.doubted() == [("b c", :too_weak)]
+  expect summary(outcome) == "a b | c d" and doubted(outcome) == [("b c", :too_weak)]
 }
 
 test "a post office box is the same with and without its dots" {
@@ -840,8 +748,8 @@ test "a placeholder with a title, or in each of a form's boxes, merges nobody" {
     person("b", name, "raj@example.org", address: home),
   ])
 
-  expect outcome.summary() == "a | b"
-  expect outcome.warned() == ["a name placeholder", "b name placeholder"]
+  expect summary(outcome) == "a | b"
+  expect warned(outcome) == ["a name placeholder", "b name placeholder"]
 }
 
 test "a placeholder e-mail address with a label merges nobody" {
@@ -862,7 +770,7 @@ test "a son with a Jr after his given name isn't merged with his father" {
 
   email = "smiths@example.com"
   outcome = merged([person("a", "Robert Jr. Smith", email), person("b", "Robert Smith Sr.", email)])
-  expect outcome.doubted() == [("a b", :contradicted(Pair { left: "a", right: "b" }))]
+  expect doubted(outcome) == [("a b", :contradicted(Pair { left: "a", right: "b" }))]
 }
 
 test "a typo doesn't settle whose nickname it is" {
@@ -886,7 +794,7 @@ test "a couple with a comma before its and doesn't bring its partners together" 
     person("d", "", "other@example.com"),
   ])
 
-  expect outcome.summary() == "a b c | d"
+  expect summary(outcome) == "a b c | d"
 }
 
 test "a couple with commas in a partner's name is partial against that partner" {
@@ -1026,14 +934,10 @@ test "limit: a birth date whose year comes last is read month first" {
   expect fate_by(:birth_date, "04/03/1980", "14/03/1980").starts_with("contradicted")
 }
 
-fn robert(id: Str, birth_date: Str = "", address: Str = home) -> Record {
-  Record { ..person(id, "Robert Smith"), address, birth_date }
-}
-
 test "a father and son are told apart by birth dates whose years come last" {
   outcome = merged([robert("a", "11/20/1952"), robert("b", "03/14/1980")])
-  expect outcome.summary() == "a | b" and outcome.warnings.is_empty()
-  expect outcome.doubted() == [("a b", :contradicted(Pair { left: "a", right: "b" }))]
+  expect summary(outcome) == "a | b" and outcome.warnings.is_empty()
+  expect doubted(outcome) == [("a b", :contradicted(Pair { left: "a", right: "b" }))]
   expect outcome.doubts[0].pair.score == 65
 }
 
@@ -1150,21 +1054,21 @@ const vets_placeholders = [
 test "a name that the caller listed merges nobody" {
   records = [person("a", "Pet Owner", address: home), person("b", "Mr PET OWNER", address: home)]
   outcome = merged(records, placeholders: vets_placeholders)
-  expect outcome.summary() == "a | b" and outcome.doubts.is_empty()
-  expect outcome.warned() == ["a name placeholder", "b name placeholder"]
+  expect summary(outcome) == "a | b" and outcome.doubts.is_empty()
+  expect warned(outcome) == ["a name placeholder", "b name placeholder"]
 }
 
 test "an e-mail address that the caller listed merges nobody" {
   records = [person("a", "Ann Lee", "no@email.com"), person("b", "Ann Jones", "NO@Email.com")]
   outcome = merged(records, placeholders: vets_placeholders)
-  expect outcome.summary() == "a | b" and outcome.doubts.is_empty()
-  expect outcome.warned() == ["a email placeholder", "b email placeholder"]
+  expect summary(outcome) == "a | b" and outcome.doubts.is_empty()
+  expect warned(outcome) == ["a email placeholder", "b email placeholder"]
 }
 
 test "a mailbox that the caller listed still counts at another domain" {
   records = [person("a", "Ann Lee", "no@example.com"), person("b", "Ann Jones", "no@example.com")]
   outcome = merged(records, placeholders: vets_placeholders)
-  expect outcome.summary() == "a b" and outcome.warnings.is_empty()
+  expect summary(outcome) == "a b" and outcome.warnings.is_empty()
   expect outcome.groups[0].matches[0].score == 105
 }
 
@@ -1272,33 +1176,11 @@ test "confirmed pairs are checked after the rest, and their ids before any confl
   ) fails :unknown_confirmed_id("z")
 }
 
-// Writes each match as "ab 60 confirmed" or "ac 80".
-fn Outcome.matched(self) -> List<Text> {
-  @groups.flat_map(group => group.matches).map(found => {
-    "{found.left}{found.right} {found.score}{if found.is_confirmed { " confirmed" } else { "" }}"
-  })
-}
-
-// Writes the groups, matches, doubts and warnings, as in "a b | c; ab 60 confirmed".
-fn Outcome.told(self) -> Text {
-  doubts = @doubts.map(doubt => {
-    why = match doubt.reason {
-      :too_weak => "too weak"
-      :contradicted(pair) => "contradicted by {pair.left}{pair.right}"
-      :known_different(pair) => "known different {pair.left}{pair.right}"
-    }
-
-    "doubt {doubt.pair.left}{doubt.pair.right} {doubt.pair.score} {why}"
-  })
-
-  ([@summary()] + @matched() + doubts + @warned()).join("; ")
-}
-
 test "a confirmed pair is joined, with its own evidence and the best of its values" {
-  expect merged(robert_and_initial).told() == "a | b; doubt ab 60 too weak"
+  expect told(merged(robert_and_initial)) == "a | b; doubt ab 60 too weak"
 
   outcome = merged(robert_and_initial, confirmed: pairs_in("ba ba"))
-  expect outcome.told() == "a b; ab 60 confirmed"
+  expect told(outcome) == "a b; ab 60 confirmed"
   group = outcome.groups[0]
   expect describe(group.matches[0]) == "60: name partial, address same"
   expect group.contact.name?.record == "a" and group.contact.phone?.record == "b"
@@ -1307,50 +1189,42 @@ test "a confirmed pair is joined, with its own evidence and the best of its valu
 test "a confirmed pair needs nothing in common, and doesn't bring its copies along" {
   records = [person("a", "Ann Lee"), person("b", "Ann Lee"), person("c", "", "al@example.com")]
   outcome = merged(records, confirmed: pairs_in("bc"))
-  expect outcome.told() == "a | b c; bc 0 confirmed"
+  expect told(outcome) == "a | b c; bc 0 confirmed"
   expect outcome.groups[1].matches[0].evidence.is_empty()
 
-  expect merged([person("a", "Ann Lee"), person("b", "Raj Patel")], confirmed: pairs_in("ab"))
-      .told()
+  expect told(merged([person("a", "Ann Lee"), person("b", "Raj Patel")], confirmed: pairs_in("ab")))
     == "a b; ab -25 confirmed"
-  expect merged(four_blanks, confirmed: pairs_in("ab cb cd")).told()
+  expect told(merged(four_blanks, confirmed: pairs_in("ab cb cd")))
     == "a b c d; ab 0 confirmed; bc 0 confirmed; cd 0 confirmed"
 }
 
 test "a contradiction inside a group holds nothing back, but one between two groups does" {
   roberts = [robert("a", "1952-11-20"), robert("b", "1980-03-14")]
   bob = person("c", "Bob Smith", address: home)
-  expect merged(roberts[..] + [bob], confirmed: pairs_in("ab")).told()
+  expect told(merged(roberts[..] + [bob], confirmed: pairs_in("ab")))
     == "a b c; ab 65 confirmed; ac 80"
-  expect merged(
-    roberts[..] + [Record { ..bob, birth_date: "1980-03-14" }],
-    confirmed: pairs_in("ab"),
-  ).told() == "a b | c; ab 65 confirmed; doubt bc 100 contradicted by ac"
+  expect told(
+    merged(roberts[..] + [Record { ..bob, birth_date: "1980-03-14" }], confirmed: pairs_in("ab"))
+  ) == "a b | c; ab 65 confirmed; doubt bc 100 contradicted by ac"
 }
 
 const robert_and_mailbox = [robert("a"), person("b", "R. Smith", "rs@example.com", address: home)]
 
 test "a confirmed pair is joined before a stronger match" {
   records = robert_and_mailbox[..] + [person("c", "Rachel Smith", "rs@example.com")]
-  expect merged(records).matched() == ["bc 105"]
-  expect merged(records, confirmed: pairs_in("ab")).told()
+  expect matched(merged(records)) == ["bc 105"]
+  expect told(merged(records, confirmed: pairs_in("ab")))
     == "a b | c; ab 60 confirmed; doubt bc 105 contradicted by ac"
 }
 
 test "a known-different pair holds a match back from a confirmed group" {
   records = robert_and_mailbox[..] + [person("c", "Robert Smith", "rs@example.com")]
-  expect merged(records, pairs_in("ac"), confirmed: pairs_in("ab")).told()
+  expect told(merged(records, pairs_in("ac"), confirmed: pairs_in("ab")))
     == "a b | c; ab 60 confirmed; doubt bc 105 known different ac"
 }
 
-const smiths = [
-  person("a", "Mary Smith", address: home),
-  person("b", "Robert & Mary Smith", address: home),
-  robert("c"),
-]
-
 test "a couple's record that's confirmed with one partner doesn't bring in the other" {
-  expect merged(smiths, confirmed: pairs_in("ab")).told()
+  expect told(merged(smiths, confirmed: pairs_in("ab")))
     == "a b | c; ab 60 confirmed; doubt bc 60 contradicted by ac"
 
   // These two names don't contradict, so only the rule on couples keeps them apart.
@@ -1360,13 +1234,13 @@ test "a couple's record that's confirmed with one partner doesn't bring in the o
     person("c", "Robert Smith", "smiths@example.com"),
   ]
 
-  expect merged(records).matched() == ["bc 105"]
-  expect merged(records, confirmed: pairs_in("ab")).told()
+  expect matched(merged(records)) == ["bc 105"]
+  expect told(merged(records, confirmed: pairs_in("ab")))
     == "a b | c; ab 25 confirmed; doubt bc 105 too weak"
 }
 
 test "a confirmed pair that's already in one group adds nothing" {
-  expect merged(smiths, confirmed: pairs_in("cb ca ba")).told()
+  expect told(merged(smiths, confirmed: pairs_in("cb ca ba")))
     == "a b c; ab 60 confirmed; ac 10 confirmed"
 }
 
@@ -1383,7 +1257,7 @@ test "a confirmed pair's evidence leaves out placeholders, and discounts what a 
 
 test "copies that a confirmed pair keeps from their original are each left for review" {
   records = ["a", "b", "c"].map(id => robert(id)) + [person("d", "Mary Jones")]
-  expect merged(records, confirmed: pairs_in("ad")).told()
+  expect told(merged(records, confirmed: pairs_in("ad")))
     == "a d | b | c; ad -25 confirmed; doubt ab 85 contradicted by bd; doubt ac 85 contradicted by cd"
 }
 
@@ -1426,7 +1300,7 @@ test "a couple's records that are confirmed with one partner's never bring in th
 }
 
 test "a couple's record that's confirmed with each partner gets both of them a warning" {
-  expect merged(smiths, confirmed: pairs_in("ab bc")).told()
+  expect told(merged(smiths, confirmed: pairs_in("ab bc")))
     == "a b c; ab 60 confirmed; bc 60 confirmed; a name overruled; c name overruled"
 }
 
@@ -1438,7 +1312,7 @@ test "a record gets one overruled warning for each field, among its others" {
     Record { ..person("d", "Raj Patel"), birth_date: "1980-03-14" },
   ]
 
-  expect merged(records, confirmed: pairs_in("ab bc bd ac")).warned() == [
+  expect warned(merged(records, confirmed: pairs_in("ab bc bd ac"))) == [
     "a name overruled",
     "a phone unreadable",
     "a birth_date overruled",
@@ -1450,7 +1324,7 @@ test "a record gets one overruled warning for each field, among its others" {
 
 test "a record isn't let off a warning because its copy was confirmed" {
   records = [robert("a"), robert("b"), person("c", "Mary Jones")]
-  expect merged(records, confirmed: pairs_in("ab ac")).warned()
+  expect warned(merged(records, confirmed: pairs_in("ab ac")))
     == ["b name overruled", "c name overruled"]
 }
 
@@ -1459,11 +1333,11 @@ test "confirmed pairs add the overruled warnings of a plain version, and change 
 ) {
   (entries, confirmed) = (job.entries(), job.confirmed())
   (clusters, _) = plain.cluster(entries, job.known_different(), confirmed)
-  warned = job.outcome(confirmed).warnings
-  expect warned.filter(warning => warning.issue != :overruled) == job.outcome([]).warnings
+  reported = job.outcome(confirmed).warnings
+  expect reported.filter(warning => warning.issue != :overruled) == job.outcome([]).warnings
 
   for entry in entries {
-    own = warned.filter(w => w.record == entry.record.id and w.issue == :overruled)
+    own = reported.filter(w => w.record == entry.record.id and w.issue == :overruled)
     expect own.map(warning => warning.field)
       == clusters[plain.position_of(entry, clusters)].overruled(entry, confirmed)
   }
@@ -1499,8 +1373,6 @@ test "a number in words doesn't make a home of a town, or of a whole street" {
   expect namesakes_at(in_digits, in_digits) == one_person
 }
 
-const home_in_full = "12 Elm Street, Dayton, Ohio 45402"
-
 test "a state is the same by its name and by its code" {
   (short, long) = each(
     (home, home_in_full),
@@ -1529,8 +1401,8 @@ test "every spelling of an address counts toward its being too common" {
   ]
 
   outcome = merge(records, samples.sources, [], Options { ..options, max_sharing: 2 })
-  expect outcome.summary() == "a | b | c" and outcome.doubts.is_empty()
-  expect outcome.warned() == ["a", "b", "c"].map(id => "{id} address too_common")
+  expect summary(outcome) == "a | b | c" and outcome.doubts.is_empty()
+  expect warned(outcome) == ["a", "b", "c"].map(id => "{id} address too_common")
 }
 
 test "an address that the caller listed is a placeholder in every spelling" {
@@ -1543,8 +1415,8 @@ test "an address that the caller listed is a placeholder in every spelling" {
 
   records = ["a", "b"].map(id => robert(id, address: address))
   outcome = merged(records, placeholders: [Placeholder { field: :address, text: listed }])
-  expect outcome.summary() == "a | b" and outcome.doubts.is_empty()
-  expect outcome.warned() == ["a address placeholder", "b address placeholder"]
+  expect summary(outcome) == "a | b" and outcome.doubts.is_empty()
+  expect warned(outcome) == ["a address placeholder", "b address placeholder"]
 }
 
 test "records that only spell their address differently are copies, and no crowd" {
@@ -1555,7 +1427,7 @@ test "records that only spell their address differently are copies, and no crowd
   ]
 
   outcome = merge(records, samples.sources, [], Options { ..options, max_sharing: 2 })
-  expect outcome.summary() == "a b c" and outcome.warnings.is_empty()
+  expect summary(outcome) == "a b c" and outcome.warnings.is_empty()
 }
 
 test "limit: some spellings of a state, a direction or a numbered street are misread" {
@@ -1665,24 +1537,8 @@ test "a phone that has lost digits is only chosen if there's no other" {
     outcome = merge([a, b], sources, [], options)
     expect outcome.groups[0].matches.map(found => found.score) == [85]
     expect outcome.groups[0].contact.phone?.text == chosen
-    expect outcome.warned() == ["a phone unreadable"]
+    expect warned(outcome) == ["a phone unreadable"]
   }
-}
-
-// Checks that `damaged` is no evidence, and that `whole` beats it from a lower rank, an older date
-// and a later id.
-fn expect_unreadable(field: Field, damaged: Str, whole: Str) {
-  [a, copied, b] = [("a", damaged), ("b", damaged), ("b", whole)].map(((id, text)) => {
-    with_field(robert(""), id, field, text)
-  }) else panic("there are three")
-
-  expect fate(a, copied) == "{one_person}; a {field} unreadable; b {field} unreadable"
-  expect fate(a, b) == "{one_person}; a {field} unreadable"
-
-  sources = [Source { name: "crm", rank: 1 }, Source { name: "shop", rank: 2 }]
-  records = [Record { ..a, updated: time.Date.of(2026, 1, 1) }, Record { ..b, source: "shop" }]
-  contact = merge(records, sources, [], options).groups[0].contact
-  expect (contact.email else contact.phone)?.text == whole
 }
 
 fn digits_of(drawn: [Digit]) -> Text { drawn.map(digit => "{digit}").join("") }
@@ -1857,6 +1713,6 @@ test "limit: a no comes back as another pair of the two customers' records" {
 
   for (answers, asked) in [("ac", "a d"), ("ac ad", "b c")] {
     outcome = merged(records, pairs_in(answers))
-    expect outcome.summary() == "a b | c d" and outcome.doubted().map(doubt => doubt.0) == [asked]
+    expect summary(outcome) == "a b | c d" and doubted(outcome).map(doubt => doubt.0) == [asked]
   }
 }
