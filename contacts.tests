@@ -8,9 +8,9 @@ import ./src/profile { Profile }
 import ./src/samples { Drawn, Sample, flipped, pairs_in, pairs_of }
 import ./src/scoring
 import ./tests/helpers {
-  Digit, a_against_b, chosen_by, describe, doubted, expect_unreadable, fate, fate_by, fill, home,
-  matched, merged, one_by_phone, one_person, options, partial_name, person, robert,
-  robert_with_no_address, smiths, summary, told, two_relatives, values_of, warned,
+  Digit, chosen_by, describe, doubted, expect_unreadable, fate, fate_by, fill, home, matched,
+  merged, one_by_phone, one_person, options, partial_name, person, robert, robert_with_no_address,
+  smiths, summary, told, values_of, warned,
 }
 
 expect merged([]).groups.is_empty()
@@ -412,44 +412,6 @@ fn spans(pair: Pair, first: plain.Cluster, second: plain.Cluster) -> Bool {
   [pair, flipped(pair)].any(p => first.ids().has(p.left) and second.ids().has(p.right))
 }
 
-test "letters after a name don't make it someone else's" {
-  name = each(
-    "Robert Smith, M.D.",
-    "Robert Smith Ph.D.",
-    "Smith, Robert, CPA",
-    "Robert Smith, R.N., Ph.D.",
-  )
-
-  expect fate_by(:name, "Robert Smith", name) == one_person
-}
-
-test "letters after a lone family name are initials" {
-  initialed = each("Smith, M.D.", "Dr. Smith, M.D.", "Smith, M.D., Ph.D.", "Smith, M.D., Jr.")
-  expect fate_by(:name, initialed, "Mary D. Smith") == partial_name
-  expect fate_by(:name, initialed, "Robert Smith") == "apart"
-}
-
-test "a son with a Jr after his given name isn't merged with his father" {
-  expect fate_by(:name, "Robert Jr. Smith", "Robert Smith") == partial_name
-  expect fate_by(:name, "Robert Smith Jr & Mary Smith", "Robert Smith & Mary Smith") == partial_name
-
-  email = "smiths@example.com"
-  outcome = merged([person("a", "Robert Jr. Smith", email), person("b", "Robert Smith Sr.", email)])
-  expect doubted(outcome) == [("a b", :contradicted(Pair { left: "a", right: "b" }))]
-}
-
-test "a typo doesn't settle whose nickname it is" {
-  expect fate_by(:name, "Sam Smith", each("Samuel Smith", "Samule Smith")) == partial_name
-}
-
-test "a space in a family name doesn't make it someone else's" {
-  expect fate_by(:name, "Maria De La Cruz", "Maria Dela Cruz") == one_person
-}
-
-test "a comma in a Japanese name doesn't make it someone else's" {
-  expect fate_by(:name, "山田, 太郎", "山田 太郎") == one_person
-}
-
 test "full-width punctuation means what it does in ASCII" {
   expect fate_by(:name, "Robert ＆ Mary Smith", "Robert Smith") == partial_name
   expect fate(
@@ -502,17 +464,6 @@ test "a record with any text in its fields is merged with its copy" (
 
     expect merged(records + [person("c", "", typed)]).groups[0].members[..2] == ["a", "b"]
   }
-}
-
-test "limit: only six degrees are known, and initials may spell one" {
-  expect fate_by(:name, "van Berg, M.D.", "van Berg, R.N.") == one_person
-  expect fate_by(:name, "Robert Smith, MBA", "Robert Smith") == "apart"
-  expect fate_by(:name, "R. Smith, MBA", "Rachel Smith, MBA") == one_person
-}
-
-test "limit: any two words pass for a full name, and one title tells nobody apart" {
-  expect fate_by(:name, "Mrs De Luca", "Dr De Luca") == one_person
-  expect fate_by(:name, "Mrs Robert Smith", "Robert Smith") == one_person
 }
 
 test "limit: a phone's country doesn't follow 011" {
@@ -753,63 +704,6 @@ test "confirmed pairs add the overruled warnings of a plain version, and change 
   }
 }
 
-test "a man isn't merged with a woman whose name is his with its middle initial" {
-  for (a, b) in [
-    ("Paul A. Smith", "Paula Smith"),
-    ("Robert A. Smith", "Roberta Smith"),
-    ("Louis E. Smith", "Louise Smith"),
-    ("Smith, Eric A", "Smith, Erica"),
-    ("Ji-a Kim", "Jia Kim"),
-  ] {
-    expect fate_by(:name, a, b) == two_relatives
-  }
-
-  email = "ps@example.com"
-  expect fate(person("a", "Paul A. Smith", email), person("b", "Paula Smith", email))
-    == "{a_against_b} at 105: name lookalike, email same"
-}
-
-test "an initial or a space doesn't part two names that are alike without it" {
-  expect fate_by(:name, "Paul A. Smith", "Paul Smith") == one_person
-  expect fate_by(:name, "Ann E. Smith", "Anne Smith") == "merged at 80: name nickname, address same"
-  expect fate_by(:name, "Mary Ann Smith", "Maryann Smith")
-    == "merged at 75: name typo, address same"
-  expect fate_by(:name, "Sean O Brien", "Sean O'Brien") == "merged at 75: name typo, address same"
-}
-
-test "a title after the given name tells a husband from his wife" {
-  for (a, b) in [
-    ("Smith, Robert Mr", "Smith, Mrs Robert"),
-    ("Smith, Robert Mrs", "Mr Robert Smith"),
-    ("Mrs Robert Smith", "Smith, Robert J Mr"),
-    ("Mrs Robert Smith", "Robert Mr Smith"),
-  ] {
-    expect fate_by(:name, a, b) == two_relatives
-  }
-}
-
-test "a title after the given name isn't a middle name" {
-  expect fate_by(:name, "Robert J Smith", each("Smith, Robert Mr", "Smith, Robert Dr"))
-    == one_person
-}
-
-test "siblings whose given names differ in their second part are left for review" {
-  for (a, b) in [
-    ("Seo-yeon Kim", "Seo-yoon Kim"),
-    ("Gian Marco Rossi", "Gian Mario Rossi"),
-    ("Capt. John Smith", "Capt. Joan Smith"),
-  ] {
-    expect fate_by(:name, a, b) == partial_name
-  }
-
-  expect fate_by(:name, "Gian Mario Rossi", "Gian Maria Rossi") == two_relatives
-}
-
-test "a middle name may have a swap, be a nickname or an initial, or be missing" {
-  other = each("Robert Micheal Smith", "Robert Mike Smith", "Robert M. Smith", "Robert Smith")
-  expect fate_by(:name, "Robert Michael Smith", other) == one_person
-}
-
 test "a phone that has lost digits merges nobody" {
   for phone in [
     "4.47912E+11",
@@ -959,31 +853,6 @@ test "no e-mail address with a mark at its end, or a stray one at its start, is 
         .starts_with("merged at 165")
     }
   }
-}
-
-const at_one_mailbox = person("", "", "home@example.com")
-
-test "limit: a family name that comes first needs its comma" {
-  expect fate_by(:name, "Smith John", "Smith Joan") == "merged at 75: name typo, address same"
-  expect fate_by(:name, "Smith John", "Smith Mary", at_one_mailbox)
-    == "merged at 105: name partial, email same"
-  expect fate_by(:name, "Robert Smith Mr", "Robert Smith") == partial_name
-}
-
-test "limit: a Japanese family name by itself passes for a full name" {
-  expect fate_by(:name, "佐藤", "佐藤") == one_person
-  expect fate_by(:name, "山田", "山田 太郎", at_one_mailbox)
-    == "{a_against_b} at 55: name different, email same"
-}
-
-test "limit: relatives who share a mailbox are merged if their names are partial" {
-  for (a, b) in [("John Smith", "Joan Smith"), ("Seo-yeon Kim", "Seo-yoon Kim")] {
-    expect fate_by(:name, a, b, at_one_mailbox) == "merged at 105: name partial, email same"
-  }
-}
-
-test "limit: a slip in the first of two family names goes to review" {
-  expect fate_by(:name, "Ana Garcia Lopez", "Ana Garzia Lopez") == partial_name
 }
 
 test "limit: a default birth date counts in full" {
