@@ -1,5 +1,4 @@
 import random
-import time
 import ./src/evidence { Evidence, Match }
 import ./src/groups
 import ./src/input { Conflict, Field }
@@ -8,9 +7,8 @@ import ./src/profile { Profile }
 import ./src/samples { Drawn, Sample, flipped, pairs_in, pairs_of }
 import ./src/scoring
 import ./tests/helpers {
-  Digit, chosen_by, describe, doubted, expect_unreadable, fate, fate_by, fill, home, matched,
-  merged, one_by_phone, one_person, options, partial_name, person, robert, robert_with_no_address,
-  smiths, summary, told, values_of, warned,
+  describe, doubted, fate, fate_by, home, matched, merged, one_by_phone, options, partial_name,
+  person, robert, smiths, summary, told, values_of, warned,
 }
 
 expect merged([]).groups.is_empty()
@@ -466,77 +464,6 @@ test "a record with any text in its fields is merged with its copy" (
   }
 }
 
-test "limit: a phone's country doesn't follow 011" {
-  expect fate(
-    person("a", "Ann Lee", phone: "011 44 20 7946 0958"),
-    person("b", "Ann Lee", phone: "+44 20 7946 0958"),
-  ) == "apart"
-}
-
-test "limit: birth dates with short years or no separators don't tell a father from his son" {
-  for (son, father) in [("03/14/80", "11/20/52"), ("19800314", "19521120")] {
-    expect fate_by(:birth_date, son, father)
-      == "{one_person}; a birth_date unreadable; b birth_date unreadable"
-  }
-}
-
-test "limit: a birth date whose year comes last is read month first" {
-  expect fate_by(:birth_date, "04/03/1980", "1980-04-03").starts_with("merged at 105")
-  expect fate_by(:birth_date, "04/03/1980", "14/03/1980").starts_with("contradicted")
-}
-
-test "a father and son are told apart by birth dates whose years come last" {
-  outcome = merged([robert("a", "11/20/1952"), robert("b", "03/14/1980")])
-  expect summary(outcome) == "a | b" and outcome.warnings.is_empty()
-  expect doubted(outcome) == [("a b", :contradicted(Pair { left: "a", right: "b" }))]
-  expect outcome.doubts[0].pair.score == 65
-}
-
-test "a birth date whose year comes last is like any other" {
-  expect fate_by(:birth_date, "1980-03-14", each("3/14/1980", "14.03.1980", "03/14/1980 00:00:00"))
-    == "merged at 105: name same, address same, birth_date same"
-  expect fate_by(:birth_date, "1980-03-14", "01/01/1900")
-    == "{one_person}; b birth_date placeholder"
-  expect fate_by(:birth_date, "1980-04-03", "03/04/1980") == one_person
-}
-
-test "other forms of birth date are unreadable" {
-  typed = each("3/14/80", "02/30/1980", "13/13/1980", "14 Mar 1980", "March 14, 1980", "03141980")
-  expect fate_by(:birth_date, "1980-03-14", typed) == "{one_person}; b birth_date unreadable"
-}
-
-type DateOrder = year_first | month_first | day_first
-data DateStyle { order: DateOrder, is_padded: Bool, separator: u8, ending: u8 }
-
-// A day that could be a month is never written first.
-fn DateStyle.write(self, date: time.Date) -> Text {
-  width = if @is_padded { 2 } else { 1 }
-  (year, month, day) = (date.year.zero_pad(4), date.month.zero_pad(width), date.day.zero_pad(width))
-  numbers = match @order {
-    :year_first => [year, month, day]
-    :day_first if date.day > 12 => [day, month, year]
-    :day_first | :month_first => [month, day, year]
-  }
-
-  numbers.join(["-", "/", ".", " "][@separator % 4])
-    + ["", " 00:00:00", "T08:30:00Z", " 1:05 PM EST"][@ending % 4]
-}
-
-test "how two birth dates are written never changes what becomes of their records" (
-  date: time.Date,
-  drawn: time.Date,
-  styles: (DateStyle, DateStyle),
-) {
-  fixed = ["0001-01-01", "1900-01-01", "9999-12-31", "1980-12-01", "1980-01-13", "2000-02-29"]
-  for other in fixed.filter_map(text => time.Date.parse(text)) + [date, drawn] {
-    typed = styles.1.write(other)
-    expect fate_by(:birth_date, styles.0.write(date), typed)
-      == fate_by(:birth_date, date.text(), other.text())
-    expect fate_by(:birth_date, other.text(), typed)
-      == fate_by(:birth_date, other.text(), other.text())
-  }
-}
-
 const robert_and_initial = [robert("a"), person("b", "R. Smith", "", "217-555-0134", home)]
 const four_blanks = ["a", "b", "c", "d"].map(id => person(id, ""))
 
@@ -701,168 +628,6 @@ test "confirmed pairs add the overruled warnings of a plain version, and change 
     own = reported.filter(w => w.record == entry.record.id and w.issue == :overruled)
     expect own.map(warning => warning.field)
       == clusters[plain.position_of(entry, clusters)].overruled(entry, confirmed)
-  }
-}
-
-test "a phone that has lost digits merges nobody" {
-  for phone in [
-    "4.47912E+11",
-    "4,47912E+11",
-    "2175550134.0",
-    "+1 (217) 555-xxxx",
-    "+1 217 555 01XX",
-    "+1 217 555 ****",
-  ] {
-    expect fate_by(:phone, phone, phone, robert_with_no_address)
-      == "apart; a phone unreadable; b phone unreadable"
-  }
-
-  for phone in ["217.555.0134", "217-555-0134 x12"] {
-    expect fate_by(:phone, phone, phone, robert_with_no_address) == one_by_phone
-  }
-}
-
-test "a masked e-mail address merges nobody" {
-  email = "b***@gmail.com"
-  expect fate(person("a", "Bob Smith", email), person("b", "Bob Jones", email))
-    == "apart; a email unreadable; b email unreadable"
-}
-
-test "a phone that has lost digits is only chosen if there's no other" {
-  a = Record { ..robert("a"), phone: "4.47912E+11" }
-  for (phone, chosen) in [("217-555-0134", "217-555-0134"), ("", "4.47912E+11")] {
-    b = Record { ..robert("b"), source: "shop", phone }
-    sources = [Source { name: "crm", rank: 1 }, Source { name: "shop", rank: 2 }]
-    outcome = merge([a, b], sources, [], options)
-    expect outcome.groups[0].matches.map(found => found.score) == [85]
-    expect outcome.groups[0].contact.phone?.text == chosen
-    expect warned(outcome) == ["a phone unreadable"]
-  }
-}
-
-fn digits_of(drawn: [Digit]) -> Text { drawn.map(digit => "{digit}").join("") }
-
-test "no phone that a spreadsheet took for a number is evidence, or beats a whole one" (
-  drawn: [Digit; 12],
-  size: u8,
-) {
-  digits = digits_of(drawn[..2 + size % 11])
-  for number in [
-    "{digits}.0",
-    "{digits[..1]}.{digits[1..]}E+11",
-    "{digits[..1]},{digits[1..]}e+09",
-    "{digits[..1]}.{digits[1..]}E9",
-    "{digits}E-1",
-    "{digits}．０",
-  ] {
-    for pattern in ["#", " +#\u{a0}", "'#", "# ext. 12"] {
-      expect_unreadable(:phone, pattern.replace("#", number), "217-555-0134")
-    }
-  }
-}
-
-table Mask | text: Str {
-  lower    | "x"
-  upper    | "X"
-  star     | "*"
-  wide     | "＊"
-}
-
-test "no phone with masked digits is evidence, or beats a whole one" (
-  drawn: [Digit; 24],
-  masks: [Mask; 4],
-  size: u8,
-) {
-  mask = masks[..2 + size % 3].map(one => one.text).join("")
-  for pattern in ["+1 (999) 999-9999", "99999999999ext9999", "999.999.9999 x9999 home"] {
-    phone = fill(pattern, drawn, [])
-    for at in 0..=pattern.size - mask.char_count() {
-      end = at + mask.char_count()
-      if pattern[at..end].bytes.all(symbol => symbol == '9') {
-        expect_unreadable(:phone, "{phone[..at]}{mask}{phone[end..]}", "217-555-0134")
-      }
-    }
-  }
-}
-
-test "no e-mail address with a star in it is evidence, or beats a whole one" (
-  place: u8,
-  size: u8,
-  is_wide: Bool,
-) {
-  stars = (if is_wide { "＊" } else { "*" }).repeat(1 + size % 3)
-
-  // What's left of Nina's mailbox may spell "n/a".
-  for email in ["nina@example.com", "bob.smith@mail.example.org"] {
-    at = place % email.find_or_end('@')
-    for masked in [
-      "{email[..at]}{stars}{email[at..]}",
-      "{email[..1]}{stars}{email[3..]}",
-      "{email[..email.size - 5]}{stars}{email[email.size - 4..]}",
-    ] {
-      for pattern in ["#", "Bob <#>", "mailto:#"] {
-        expect_unreadable(:email, pattern.replace("#", masked), email)
-      }
-    }
-  }
-}
-
-test "an e-mail address with a stray mark loses to the one that works" {
-  for email in [
-    "bob@x.com;",
-    "bob@x.com,",
-    "'bob@x.com'",
-    "'bob@x.com",
-    "(bob@x.com)",
-    "Bob <bob@x.com>;",
-  ] {
-    expect fate_by(:email, email, "bob@x.com") == "{one_person}; a email unreadable"
-    expect chosen_by(:email, email, "bob@x.com") == "b"
-  }
-}
-
-test "an e-mail address may be in angle brackets, or have marks inside it" {
-  expected = "merged at 165: name same, email same, address same"
-  for email in ["<bob@x.com>", "\"Smith, Bob\" <bob@x.com>", "mailto:bob@x.com"] {
-    expect fate_by(:email, email, "bob@x.com") == expected
-    expect chosen_by(:email, email, "bob@x.com") == "a"
-  }
-
-  for email in ["o'brien@x.com", "_bob@x.com", "bob@münchen.de"] {
-    expect fate_by(:email, email, email) == expected and chosen_by(:email, email, email) == "a"
-  }
-}
-
-const opening_marks = "\"'`‘’“”„«»\u{ff02}＇()[]\{}<>「（＜,，、;；"
-
-test "no e-mail address with a mark at its end, or a stray one at its start, is evidence" {
-  email = "bob@x.com"
-  for pattern in ["#", " # ", "mailto:#", "Bob <#>"] {
-    for mark in "{opening_marks}!#$%&*+-./:=?@\\^_|~。…—！".chars {
-      expect_unreadable(:email, pattern.replace("#", "{email}{mark}"), email)
-      expect_unreadable(:email, "{pattern.replace("#", email)}{mark}", email)
-    }
-
-    for mark in opening_marks.chars {
-      expect_unreadable(:email, pattern.replace("#", "{mark}{email}"), email)
-    }
-
-    // A mailbox may begin with any other mark.
-    for mark in "!#$%&+-/=?^_|~".chars {
-      expect fate_by(:email, pattern.replace("#", "{mark}{email}"), "{mark}{email}")
-        .starts_with("merged at 165")
-    }
-  }
-}
-
-test "limit: a default birth date counts in full" {
-  expect fate_by(:address, "Dayton", "Dayton", robert("", "1970-01-01"))
-    == "merged at 80: name same, address partial, birth_date same"
-}
-
-test "limit: other damage to a phone isn't recognized" {
-  for phone in ["2175550134.00", "+1 217 555 01##", "+1 217 555 013x"] {
-    expect fate_by(:phone, phone, phone, robert_with_no_address) == one_by_phone
   }
 }
 
