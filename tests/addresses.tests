@@ -169,6 +169,14 @@ test "a street word is the same abbreviated and written out" {
   expect namesakes_at("{house} {short}", "{house} {long}") == one_person
 }
 
+test "a typo may be in a street word, but not in every one's short form" {
+  for (a, b) in [("Parkway", "Pkway"), ("Circle", "Circ"), ("Blvd", "Boulevrad")] {
+    expect namesakes_at("12 Elm {a}", "12 Elm {b}") == "merged at 80: name same, address typo"
+  }
+
+  expect namesakes_at("12 Elm Blvd", "12 Elm Bvld") == "apart"
+}
+
 test "a direction is the same abbreviated and written out" {
   expect namesakes_at("12 Elm St NW", "12 Elm St Northwest") == one_person
   expect namesakes_at("12 Elm St NW", "12 Elm St Northeast") == "apart"
@@ -284,4 +292,10 @@ test "limit: some spellings of a state, a direction or a numbered street are mis
   ] {
     expect namesakes_at(a, b) == expected
   }
+}
+
+test "limit: a Ct before a ZIP code is measured as Connecticut, so it beats a short town" {
+  records = [robert("a", address: "12 Elm Ct, Kent 44240"), robert("b", address: "12 Elm Ct 44240")]
+  outcome = merged(records.map(record => Record { ..record, email: "rs@example.com" }))
+  expect summary(outcome) == "a b" and outcome.groups[0].contact.address?.record == "b"
 }

@@ -50,6 +50,10 @@ test "an e-mail address with a stray mark loses to the one that works" {
     "'bob@x.com",
     "(bob@x.com)",
     "Bob <bob@x.com>;",
+    "\u{60c}bob@x.com",   // An Arabic comma.
+    "\u{61b}bob@x.com",   // An Arabic semicolon.
+    "\u{ff1e}bob@x.com",  // A full-width ">".
+    "\u{ff40}bob@x.com",  // A full-width grave accent.
   ] {
     expect fate_by(:email, email, "bob@x.com") == "{one_person}; a email unreadable"
     expect chosen_by(:email, email, "bob@x.com") == "b"

@@ -21,6 +21,15 @@ test "a title after the given name isn't a middle name" {
     == one_person
 }
 
+test "if a name's titles disagree, the one that came first wins" {
+  expect fate_by(:name, "Smith, Mr Robert Mrs", "Mr Robert Smith") == one_person
+  expect fate_by(:name, "Smith, Mr Robert Mrs", "Mrs Robert Smith") == two_relatives
+}
+
+test "FNU is no given name" {
+  expect fate_by(:name, "FNU Smith", "Anna Smith") == partial_name
+}
+
 test "letters after a name don't make it someone else's" {
   name = each(
     "Robert Smith, M.D.",
@@ -36,6 +45,16 @@ test "letters after a lone family name are initials" {
   initialed = each("Smith, M.D.", "Dr. Smith, M.D.", "Smith, M.D., Ph.D.", "Smith, M.D., Jr.")
   expect fate_by(:name, initialed, "Mary D. Smith") == partial_name
   expect fate_by(:name, initialed, "Robert Smith") == "apart"
+}
+
+test "after a lone family name, Esq is a degree, but CPA is a given name" {
+  expect fate_by(:name, "Smith, Esq", "Anna Smith") == partial_name
+  expect fate_by(:name, "Smith, CPA", "Anna Smith") == "apart"
+}
+
+test "II is Jr, and III is his son" {
+  expect fate_by(:name, "Robert Smith II", "Robert Smith Jr") == one_person
+  expect fate_by(:name, "Robert Smith II", "Robert Smith III") == two_relatives
 }
 
 test "a son with a Jr after his given name isn't merged with his father" {
@@ -107,6 +126,10 @@ test "limit: any two words pass for a full name, and one title tells nobody apar
   expect fate_by(:name, "Mrs Robert Smith", "Robert Smith") == one_person
 }
 
+test "limit: a word such as Attn passes for a given name" {
+  expect fate_by(:name, "Attn: Mr Smith", "Attn: Dr Mary Smith") == one_person
+}
+
 test "limit: only six degrees are known, and initials may spell one" {
   expect fate_by(:name, "van Berg, M.D.", "van Berg, R.N.") == one_person
   expect fate_by(:name, "Robert Smith, MBA", "Robert Smith") == "apart"
@@ -130,6 +153,11 @@ test "limit: relatives who share a mailbox are merged if their names are partial
   for (a, b) in [("John Smith", "Joan Smith"), ("Seo-yeon Kim", "Seo-yoon Kim")] {
     expect fate_by(:name, a, b, at_one_mailbox) == "merged at 105: name partial, email same"
   }
+}
+
+test "limit: a swap counts in full even if it makes another name" {
+  expect fate_by(:name, "Christian Smith", "Christina Smith")
+    == "merged at 75: name typo, address same"
 }
 
 test "limit: a slip in the first of two family names goes to review" {

@@ -1,10 +1,21 @@
 // Phones, and the damage that makes one unreadable.
 
 import ../contacts { merge }
-import ../src/input { Record, Source }
+import ../src/input { Options, Record, Source }
+import ../src/samples
 import ./helpers {
   Digit, expect_unreadable, fate, fate_by, fill, one_by_phone, options, person, robert,
-  robert_with_no_address, warned,
+  robert_with_no_address, told, warned,
+}
+
+test "with no calling code, a phone doesn't match the same one with its country" {
+  for (phone, expected) in [("(217) 555 0134", "a b; ab 85"), ("+1 217 555 0134", "a | b")] {
+    records = [
+      person("a", "Robert Smith", phone: "217-555-0134"),
+      person("b", "Robert Smith", "", phone),
+    ]
+    expect told(merge(records, samples.sources, [], Options {})) == expected
+  }
 }
 
 test "a phone that has lost digits merges nobody" {
@@ -12,6 +23,8 @@ test "a phone that has lost digits merges nobody" {
     "4.47912E+11",
     "4,47912E+11",
     "2175550134.0",
+    "2175550134.0 #12",
+    "2175550134.0 x12",
     "+1 (217) 555-xxxx",
     "+1 217 555 01XX",
     "+1 217 555 ****",

@@ -4,7 +4,7 @@ import ../contacts { Outcome }
 import ../src/input { Field, Placeholder, Record }
 import ../src/samples { Sample }
 import ./helpers {
-  chosen_by, fate, fate_by, home, home_in_full, merged, one_person, person, robert, summary,
+  chosen_by, fate, fate_by, home, home_in_full, merged, one_person, person, robert, summary, told,
   values_of, warned,
 }
 
@@ -105,6 +105,16 @@ test "a name that the caller listed merges nobody" {
   expect warned(outcome) == ["a name placeholder", "b name placeholder"]
 }
 
+test "a name that the caller listed is covered with a title, but not with a Jr" {
+  for (name, expected) in [
+    ("Pet Owner Jr", "a b; ab 85"),
+    ("Owner, Pet Mrs", "a | b; a name placeholder; b name placeholder"),
+  ] {
+    records = ["a", "b"].map(id => person(id, name, address: home))
+    expect told(merged(records, placeholders: vets_placeholders)) == expected
+  }
+}
+
 test "an e-mail address that the caller listed merges nobody" {
   records = [person("a", "Ann Lee", "no@email.com"), person("b", "Ann Jones", "NO@Email.com")]
   outcome = merged(records, placeholders: vets_placeholders)
@@ -131,6 +141,32 @@ test "an address that the caller listed is a placeholder in every spelling" {
   outcome = merged(records, placeholders: [Placeholder { field: :address, text: listed }])
   expect summary(outcome) == "a | b" and outcome.doubts.is_empty()
   expect warned(outcome) == ["a address placeholder", "b address placeholder"]
+}
+
+// Merges a Robert from the source that's trusted for phones with one from the other.
+fn merged_by_phones(trusted: Str, other: Str, listed: [Text]) -> Outcome {
+  merged(
+    [
+      Record { ..robert("a"), source: "shop", phone: trusted },
+      Record { ..robert("b"), phone: other },
+    ],
+    placeholders: listed.map(text => Placeholder { field: :phone, text }),
+  )
+}
+
+test "a damaged phone beats a trusted source's placeholder, whether it's built in or listed" {
+  for outcome in [
+    merged_by_phones("999-999-9999", "555-xxx-xxxx", []),
+    merged_by_phones("217-555-0100", "555-xxx-xxxx", ["217-555-0100"]),
+  ] {
+    expect told(outcome) == "a b; ab 85; a phone placeholder; b phone unreadable"
+    expect outcome.groups[0].contact.phone?.record == "b"
+  }
+}
+
+test "a damaged phone is unreadable even if the caller lists it" {
+  expect told(merged_by_phones("4.47912E+11", "", ["4.47912E+11"]))
+    == "a b; ab 85; a phone unreadable"
 }
 
 // What a caller may list, and the drawn records' values that it covers, with a ; between them.
