@@ -51,6 +51,52 @@ fn names_the_line_that_it_cannot_read() {
     assert!(complaint.ends_with("sources.tsv:2: \"top\" isn't a number\n"), "{complaint}");
 }
 
+#[test]
+fn prints_its_usage_if_it_has_no_arguments() {
+    let output = job(&[]);
+    assert_eq!((output.status.code(), output.stdout.len()), (Some(2), 0));
+    assert_eq!(output.stderr, b"usage: import-job FOLDER [CALLING_CODE]\n");
+}
+
+#[test]
+fn refuses_columns_in_another_order() {
+    let complaint = refusal("bad_header", "different.tsv", "right\tleft\nc3\tc4\n");
+    let ending = "different.tsv:1: the columns have to be left, right\n";
+    assert!(complaint.ends_with(ending), "{complaint}");
+}
+
+#[test]
+fn refuses_an_extra_cell_and_counts_empty_lines() {
+    let complaint = refusal("extra_cell", "different.tsv", "left\tright\n\nc3\tc4\ts4\n");
+    assert!(complaint.ends_with("different.tsv:3: there are more than 2 cells\n"), "{complaint}");
+}
+
+#[test]
+fn reads_crlf_line_ends() {
+    let [records, sources, different] = ["records", "sources", "different"].map(|name| {
+        fs::read_to_string(format!("sample/{name}.tsv")).unwrap().replace('\n', "\r\n")
+    });
+    let files =
+        [("records.tsv", &*records), ("sources.tsv", &*sources), ("different.tsv", &*different)];
+    let output = job_with_all("crlf", &files);
+    assert!(output.status.success());
+    assert_eq!(output, job(&["sample"]));
+}
+
+/// README.md gives this as a limit.
+#[cfg(unix)]
+#[test]
+fn takes_a_broken_link_for_an_absent_optional_file() {
+    let folder = Path::new(env!("CARGO_TARGET_TMPDIR")).join("broken_link");
+    fs::create_dir_all(&folder).unwrap();
+    for link in ["placeholders.tsv", "confirmed.tsv"].map(|name| folder.join(name)) {
+        if !link.is_symlink() {
+            std::os::unix::fs::symlink("nowhere", link).unwrap();
+        }
+    }
+    assert_eq!(job_with_all("broken_link", &[]), job(&["sample"]));
+}
+
 /// README.md gives this as a limit.
 #[test]
 fn takes_the_first_number_of_an_updated_for_its_year() {
