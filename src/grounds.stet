@@ -3,6 +3,7 @@
 
 import ./details { CallingCode }
 import ./input { Options, Record }
+import ./name_matching
 import ./names
 import ./profile { Profile }
 import ./scoring { Comparison }
@@ -34,7 +35,7 @@ spec fn share_a_name(a: Str, b: Str) -> Bool {
     and one.is_full()
     and other.is_full()
     and one.is_couple == other.is_couple
-    and names.compare(one, other) is :same | :nickname | :typo
+    and name_matching.compare(one, other) is :same | :nickname | :typo
 }
 
 spec fn share_a_phone(a: Str, b: Str, home: CallingCode?) -> Bool {

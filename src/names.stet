@@ -1,10 +1,6 @@
-// Takes people's names apart, and compares them.
-
-part proofs/names
+// Reads people's names, and takes them apart. name_matching.stet compares them.
 
 import unicode
-import ./agreement { Agreement }
-import ./nicknames
 import ./words
 
 // A name's words, as `words.split` gives them.
@@ -327,7 +323,7 @@ fn is_unspaced(parts: [Text]) -> Bool { parts.all(part => part.chars.all(is_wide
 
 fn is_wide(c: Char) -> Bool { unicode.char_width(c) == 2 }
 
-fn is_initial(word: Str) -> Bool { word.char_count() == 1 and not word.chars.any(is_wide) }
+pub fn is_initial(word: Str) -> Bool { word.char_count() == 1 and not word.chars.any(is_wide) }
 
 pub fn Name.text(self) -> Text {
   parts = [@title, @given, @middle.join(" "), @family, @generation]
@@ -353,208 +349,7 @@ pub fn Name.words(self) -> List<Text> {
 // The name without its spaces, so that "Mary Ann De Witt" and "Maryann DeWitt" are equal.
 pub fn Name.letters(self) -> Text { "{@given}{@middle.join("")}{@family}" }
 
-// The sizes settle most pairs, without building a text.
-fn have_same_letters(a: Name, b: Name) -> Bool {
-  a.size() == b.size() and a.letters() == b.letters()
-}
-
-fn Name.size(self) -> Int { @given.size + @middle.sum(word => word.size) + @family.size }
-
 // Returns whether both the given name and the family name are spelled out.
 pub fn Name.is_full(self) -> Bool {
   not @family.is_empty() and not is_initial(@given) and not is_initial(@family)
-}
-
-pub fn compare(a: Name, b: Name) -> Agreement {
-  // Only full names match, and a couple's never matches a person's.
-  claim if result is :same | :nickname | :typo {
-    a.is_full() and b.is_full() and a.is_couple == b.is_couple and a.generation == b.generation
-  }
-
-  claim if result == :same { a.given == b.given and a.family == b.family }
-  claim if a == b and a.is_full() { result == :same }
-
-  match (a.partners.is_empty(), b.partners.is_empty()) {
-    (false, true) => compare_with_partners(a, b)
-    (true, false) => compare_with_partners(b, a)
-    else => compare_whole(a, b)
-  }
-}
-
-// "John Smith" is only half of "John & Mary Smith", so they're partial at best.
-fn compare_with_partners(couple: Name, person: Name) -> Agreement {
-  agreements = couple.partners.map(partner => compare_whole(partner, person))
-  if agreements.any(agreement => agreement is not :lookalike | :different) { return :partial }
-  if agreements.has(:lookalike) { :lookalike } else { :different }
-}
-
-// "Paul A. Smith" has the letters of "Paula Smith", but is only as like her as "Paul Smith" is.
-fn compare_whole(a: Name, b: Name) -> Agreement {
-  is_respaced = a.middle != b.middle and have_same_letters(a, b) and a.is_full() and b.is_full()
-  if not is_respaced { return compare_as_written(a, b) }
-
-  agreement = compare_as_written(without_joined_initials(a, b), without_joined_initials(b, a))
-  if agreement == :different { :lookalike } else { agreement }
-}
-
-// Leaves out each middle initial that `other`, which has the same letters, joins to the word before
-// it. One that it makes part of its family name stays, as in "Maria De L Isle" and "Maria DeLisle".
-fn without_joined_initials(name: Name, other: Name) -> Name {
-  var family_start = other.given.size, word_starts = Set<Int>()
-  for word in other.middle {
-    word_starts.add(family_start)
-    family_start += word.size
-  }
-
-  var middle = List<Text>(), at = name.given.size
-  for word in name.middle {
-    is_joined = at < family_start and not word_starts.has(at)
-    if not (is_joined and is_initial(word)) { middle.push(word) }
-    at += word.size
-  }
-
-  Name { ..name, middle }
-}
-
-fn compare_as_written(a: Name, b: Name) -> Agreement {
-  agreement = compare_words(a, b)
-  if agreement == :different { return :different }
-  if clash(a.title, b.title) or clash(a.generation, b.generation) { return :lookalike }
-  if agreement == :lookalike or middle_names_clash(a, b) { return :lookalike }
-  if middle_names_slip(a, b) { return :partial }
-
-  // A plain "John Smith" may be "John Smith Jr" or his father. "Mr & Mrs John Smith" are two.
-  is_like_for_like = a.generation == b.generation and a.is_couple == b.is_couple
-  if a.is_full() and b.is_full() and is_like_for_like { agreement } else { :partial }
-}
-
-fn clash(a: Str, b: Str) -> Bool { a != b and not a.is_empty() and not b.is_empty() }
-
-// One record may leave out middle names that the other has, but they can't each have their own.
-// "De La Cruz" and "Dela Cruz" only seem to.
-fn middle_names_clash(a: Name, b: Name) -> Bool {
-  has_extra(a.middle, b.middle) and has_extra(b.middle, a.middle) and not have_same_letters(a, b)
-}
-
-fn has_extra(names: [Text], others: [Text]) -> Bool {
-  // Words that both have are set aside first, or a long text in a name would take quadratic time.
-  without(names, others)
-    .any(name => others.all(other => compare_given(name, other) is :lookalike | :different))
-}
-
-// A middle word may be part of the given name, and all that tells Seo-yeon from Seo-yoon.
-fn middle_names_slip(a: Name, b: Name) -> Bool {
-  a.middle != b.middle
-    and (has_slip(a.middle, b.middle) or has_slip(b.middle, a.middle))
-    and not have_same_letters(a, b)
-}
-
-// Returns whether each list has a word of its own, and one of `names` is only like one of `others`
-// by a typo that doesn't count in full in a given name.
-fn has_slip(names: [Text], others: [Text]) -> Bool {
-  if names.is_empty() or others.is_empty() { return false }
-
-  spare = without(others, names)
-  not spare.is_empty() and without(names, others).any(name => {
-    spare.all(other => compare_given(name, other, inner: :lookalike) is :lookalike | :different)
-      and others.any(other => compare_given(name, other, inner: :lookalike) == :lookalike)
-  })
-}
-
-fn without(names: [Text], others: [Text]) -> List<Text> {
-  exact = Set.of(others)
-  names.filter(name => not exact.has(name))
-}
-
-fn compare_words(a: Name, b: Name) -> Agreement {
-  if a.family.is_empty() { return compare_lone_word(a.given, b) }
-  if b.family.is_empty() { return compare_lone_word(b.given, a) }
-
-  agreement = combine(compare_given(a.given, b.given), compare_family(a, b))
-  if agreement is :same | :nickname { return agreement }
-
-  is_reversed = a.given == b.family and a.family == b.given
-  if is_reversed or have_same_letters(a, b) { :typo } else { agreement }
-}
-
-fn compare_lone_word(word: Str, name: Name) -> Agreement {
-  if word == name.family { return :partial }
-
-  agreement = compare_given(word, name.given)
-  if agreement is :lookalike | :different { agreement } else { :partial }
-}
-
-table combine(given: Agreement, family: Agreement) -> Agreement {
-  _                  | :same      => given
-  :same or :nickname | :typo      => :typo
-  :typo or :partial  | :typo      => :partial
-  :same or :nickname | :partial   => :partial
-  :lookalike         | :typo      => :lookalike
-  :same or :nickname | :different => :partial  // A family name can change, as by marriage.
-  _                  | _          => :different
-}
-
-// Family names that are usually written first, with no comma.
-const leading_family_names: Set<Text> = Set.of([
-  "chen", "choi", "huang", "kim", "lee", "li", "lin", "liu", "nguyen", "park", "pham", "tran",
-  "wang", "wu", "yang", "zhang", "zhao", "zhou",
-])
-
-// If the names were written backwards, what looks like a typo is all that tells siblings apart, as
-// in "Rossi Mario" and "Rossi Maria", or "Wang Xiaoming" and "Wang Xiaoping".
-fn compare_family(a: Name, b: Name) -> Agreement {
-  if a.family == b.family { return :same }
-
-  typo = words.misspelling(a.family, b.family) else return :different
-  may_be_backwards = a.given == b.given and match typo {
-    :swapped | :doubled => false
-    :inner => leading_family_names.has(a.given)
-    :outer => leading_family_names.has(a.given) or not nicknames.is_listed(a.given)
-  }
-
-  if may_be_backwards { :partial } else { :typo }
-}
-
-// Given names are what tell a household apart, so a typo in one is trusted less. `inner` is the
-// answer for a letter that's wrong inside the word: Jonathon is Jonathan, but Marco isn't Mario.
-fn compare_given(a: Str, b: Str, inner: Agreement = :partial) -> Agreement {
-  if a == b { return :same }
-  if is_initial(a) and is_initial(b) { return :different }
-
-  first = nicknames.full_names(a)
-  second = nicknames.full_names(b)
-  if is_initial(a) { return compare_initial(a, b, second) }
-  if is_initial(b) { return compare_initial(b, a, first) }
-
-  // Sam may be Samuel, or his wife Samantha.
-  is_ambiguous = first.size != 1 or second.size != 1
-  if first.any(name => second.has(name)) {
-    return if is_ambiguous { :partial } else { :nickname }
-  }
-
-  direct = words.misspelling(a, b)
-  typo = direct
-    else misspelling_of_any(a, second)
-    else misspelling_of_any(b, first)
-    else return :different
-  if nicknames.is_listed(a) and nicknames.is_listed(b) { return :lookalike }
-
-  match typo {
-    :swapped | :doubled => if is_ambiguous and direct is none { :partial } else { :typo }
-    :inner => inner
-    :outer => :lookalike
-  }
-}
-
-fn compare_initial(initial: Str, given: Str, full_names: [Text]) -> Agreement {
-  fits = given.starts_with(initial) or full_names.any(name => name.starts_with(initial))
-  if fits { :partial } else { :different }
-}
-
-fn misspelling_of_any(word: Str, names: [Text]) -> words.Typo? {
-  for name in names {
-    if words.misspelling(word, name) is some(typo) { return typo }
-  }
-
-  none
 }

@@ -1,9 +1,10 @@
+import ./name_matching
 import ./names
 
 fn are_matched(a: Str, b: Str) -> Bool {
   [first, second] = [a, b].filter_map(given => names.parse("{given} Smith"))
     else panic("the tests' names are readable")
-  names.compare(first, second) is :same | :nickname | :typo
+  name_matching.compare(first, second) is :same | :nickname | :typo
 }
 
 // Lists the typos that count in full in a given name: each doubled letter, and each swap.

@@ -4,6 +4,7 @@ import time
 import ./agreement { Agreement }
 import ./details
 import ./input { Field }
+import ./name_matching
 import ./names { Name }
 import ./profile { Profile }
 
@@ -38,8 +39,8 @@ spec fn names_clash(a: Name?, b: Name?) -> Bool {
   opaque
   a is some(one)
     and b is some(other)
-    and names.compare(one, other) returns _
-    and names.compare(one, other) is :lookalike | :different
+    and name_matching.compare(one, other) returns _
+    and name_matching.compare(one, other) is :lookalike | :different
 }
 
 spec fn dates_clash(a: time.Date?, b: time.Date?) -> Bool {
@@ -66,7 +67,9 @@ pub fn compare(a: Profile, b: Profile) -> Comparison {
   claim every field: Field {
     result.is_contradicted_in(field) == contradict_in(field, a, b)
   } by {
-    if a.name is some(one) and b.name is some(other) { names.compare_is_symmetric(one, other) }
+    if a.name is some(one) and b.name is some(other) {
+      name_matching.compare_is_symmetric(one, other)
+    }
   }
 
   claim if are_plainly_one(a, b) { result.verdict() == :merge }
@@ -75,7 +78,7 @@ pub fn compare(a: Profile, b: Profile) -> Comparison {
   phone = if_both(a.phone, b.phone, (x, y) => details.compare_phones(x, y))
   address = if_both(a.address, b.address, (x, y) => details.compare_addresses(x, y))
   Comparison {
-    name: if_both(a.name, b.name, names.compare),
+    name: if_both(a.name, b.name, name_matching.compare),
     email: discount(:email, a, b, email),
     phone: discount(:phone, a, b, phone),
     address: discount(:address, a, b, address),

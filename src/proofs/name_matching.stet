@@ -1,6 +1,6 @@
 // The lemmas about comparing names.
 
-part of names
+part of name_matching
 
 // Two names are only ever compared one way round, so the other has to give the same answer.
 pub proof fn compare_is_symmetric(a: Name, b: Name) {
