@@ -1,6 +1,8 @@
 // Reads people's names, and takes them apart. name_matching.stet compares them.
 
 import unicode
+import ./sections { Person, Section, has_comma, split_at_and }
+import ./suffixes
 import ./words
 
 // A name's words, as `words.split` gives them.
@@ -31,15 +33,6 @@ table title_of(word: Str) -> Str? {
 // After a given name, a word that stands in for one is no title.
 fn is_title(word: Str) -> Bool { title_of(word) is not none and word is not "unknown" | "fnu" }
 
-table generation_of(word: Str) -> Str? {
-  "sr" or "senior"         => "sr"
-  "jr" or "junior" or "ii" => "jr"
-  "iii"                    => "iii"
-  "iv"                     => "iv"
-  "phd" or "md" or "esq"   => ""  // Without dots, these are dropped even after a lone name.
-  else                     => none
-}
-
 // Reads "Dr. Robert J. Smith, Jr." or "Smith, Robert". Returns none if there's no name in `text`.
 pub fn parse(text: Str) -> Name? {
   claim if result is some(name) and name.middle.has("and") { name.is_couple }
@@ -61,7 +54,7 @@ fn parse_whole(text: Str) -> Name? {
   given = middle.remove(0)
   family = middle.pop() else ""
   generation = if last_generation.is_empty() {
-    remove_generation(edit middle)
+    suffixes.remove_generation(edit middle)
   } else {
     last_generation
   }
@@ -99,11 +92,8 @@ fn spell_out_and(text: Str) -> Text {
 
 fn has_two_letters(word: Str) -> Bool { word.char_list().count(unicode.is_letter) >= 2 }
 
-// The words between a name's commas.
-type Section = List<Text>
-
 // Returns each person's sections, and what `remove_titles` does, wherever the titles stood.
-fn split_off_titles(take sections: List<Section>) -> (List<List<Section>>, Text, Bool) {
+fn split_off_titles(take sections: List<Section>) -> (List<Person>, Text, Bool) {
   (title, has_unnamed_partner) = remove_titles(edit sections)
   if not sections.any(section => section.any(word => is_title(word))) {
     return (split_at_and(sections), title, has_unnamed_partner)
@@ -145,10 +135,9 @@ fn remove_titles(edit sections: [Section]) -> (Text, Bool) {
 // Removes a couple's titles that follow the last given name, as in "Smith, Robert Mr & Mrs", and
 // returns whether it did. In "Smith, Robert Mr & Mrs Mary", each title is one partner's.
 fn remove_joint_title(edit sections: [Section]) -> Bool {
-  bare = without_suffixes(sections)
+  bare = suffixes.without(sections)
   last = bare.find_last_where(section => not section.is_empty()) else return false
-  has_comma = bare[..last].any(section => not section.is_empty())
-  end = if has_comma { bare[last].size } else { bare[last].size - 1 }
+  end = if has_comma(bare) { bare[last].size } else { bare[last].size - 1 }
   given = bare[last][..end].find_last_where(word => not is_title(word) and word != "and")
     else return false
 
@@ -160,51 +149,29 @@ fn remove_joint_title(edit sections: [Section]) -> Bool {
 
 // Moves each title that follows a given or middle name to the start of its section. A family name
 // stays as it is: it's what comes before a person's comma, or if there's none, the last word.
-fn move_titles_first(edit people: [List<Section>]) {
+fn move_titles_first(edit people: [Person]) {
   var has_family = false
   last = people.size - 1
   for at, edit sections in people {
-    bare = without_suffixes(sections)
+    bare = suffixes.without(sections)
     first = bare.find_where(section => not section.is_empty()) else continue
-    has_comma = bare[first + 1..].any(section => not section.is_empty())
-    if has_comma { has_family = true }
+    if has_comma(bare) { has_family = true }
 
     if at == last and not has_family {
       sections[first][..bare[first].size - 1].sort_by(word => not is_title(word))
     } else {
-      for edit section in sections[if has_comma { first + 1 } else { first }..] {
+      for edit section in sections[if has_comma(bare) { first + 1 } else { first }..] {
         section.sort_by(word => not is_title(word))
       }
     }
   }
 }
 
-fn without_suffixes(sections: [Section]) -> List<Section> {
-  var bare = copy sections, word_count = sections.sum(section => section.size)
-  _ = remove_suffixes(edit bare, edit word_count)
-  bare
-}
-
-// Returns the sections of each person that's named.
-fn split_at_and(take sections: List<Section>) -> List<List<Section>> {
-  if not sections.any(section => section.has("and")) { return [sections] }
-
-  var people = List<List<Section>>(), person = List<Section>()
-  for section in sections {
-    for at, part in section.split_where(word => word == "and") {
-      if at > 0 { people.push(person.take()) }
-      person.push(part)
-    }
-  }
-
-  people + [person]
-}
-
 // One person's words. `family` is what stood before a comma, if anything did.
 data Written { family: List<Text>, rest: List<Text>, generation: Text }
 
 // Returns the people's words in the order in which they're said, and the last one's generation.
-fn put_in_order(take people: List<List<Section>>) -> (List<Text>, Text) {
+fn put_in_order(take people: List<Person>) -> (List<Text>, Text) {
   has_several = people.size > 1
   var written = List<Written>(), word_count = 0
   for edit sections in people {
@@ -213,14 +180,14 @@ fn put_in_order(take people: List<List<Section>>) -> (List<Text>, Text) {
     generation: Text = if is_lone_word {
       ""
     } else {
-      remove_suffixes(edit sections, edit word_count)
+      suffixes.remove(edit sections, edit word_count)
     }
 
     sections.retain(section => not section.is_empty())
 
     // In an unspaced script, the family name stays first.
-    has_comma = sections.size > 1 and not is_unspaced(sections.flatten())
-    family = if has_comma { sections.remove(0) } else { [] }
+    is_reversed = has_comma(sections) and not is_unspaced(sections.flatten())
+    family = if is_reversed { sections.remove(0) } else { [] }
     written.push(Written { family, rest: sections.flatten(), generation })
   }
 
@@ -234,55 +201,6 @@ fn put_in_order(take people: List<List<Section>>) -> (List<Text>, Text) {
   }
 
   (spoken + last.rest + last.family, last.generation)
-}
-
-// Removes the generations and degrees that end each section, and returns the generation.
-// `word_count` is how many words the name has, up to the end of these.
-fn remove_suffixes(edit sections: [Section], edit word_count: Int) -> Text {
-  var generation = ""
-  for edit section in reverse sections {
-    var own_generation = ""
-    while section.last() is some(word) {
-      var size = 1
-      if generation_of(word) is some(found) {
-        if not found.is_empty() { own_generation = found }
-      } else {
-        size = degree_size(section) else break
-        if word_count - size < 2 { break }  // In "Smith, M.D." they're initials.
-      }
-
-      section.truncate(section.size - size)
-      word_count -= size
-    }
-
-    if generation.is_empty() { generation = own_generation }
-  }
-
-  generation
-}
-
-// Removes and returns the last generation among the middle words, as in "Robert Jr. Smith".
-fn remove_generation(edit middle: List<Text>) -> Text {
-  for at in reverse 0..middle.size {
-    generation: Text = generation_of(middle[at]) else ""
-    if not generation.is_empty() {
-      middle.remove(at)
-      return generation
-    }
-  }
-
-  ""
-}
-
-// Returns how many of the last words spell a degree, since its dots split it into as many as three.
-fn degree_size(parts: [Text]) -> Int? {
-  for size in 1..=min(parts.size, 3) {
-    if parts.last_items(size).join("") is "md" | "phd" | "esq" | "dds" | "cpa" | "rn" {
-      return size
-    }
-  }
-
-  none
 }
 
 // Returns the names that a couple's partners may have. The words before an "and" may be given names
