@@ -1,8 +1,9 @@
 // Reads people's names, and takes them apart. name_matching.stet compares them.
 
 import unicode
-import ./sections { Person, Section, has_comma, split_at_and }
+import ./sections { Person, has_comma }
 import ./suffixes
+import ./titles { Untitled }
 import ./words
 
 // A name's words, as `words.split` gives them.
@@ -22,17 +23,6 @@ pub data Name {
   partners: List<Name> = [],
 } where not given.is_empty()
 
-table title_of(word: Str) -> Str? {
-  "mr" or "mister" or "sir"       => "mr"
-  "mrs" or "ms" or "miss"         => "ms"
-  "unknown" or "fnu"              => ""  // These stand in for a given name.
-  "dr" or "prof" or "rev" or "mx" => ""
-  else                            => none
-}
-
-// After a given name, a word that stands in for one is no title.
-fn is_title(word: Str) -> Bool { title_of(word) is not none and word is not "unknown" | "fnu" }
-
 // Reads "Dr. Robert J. Smith, Jr." or "Smith, Robert". Returns none if there's no name in `text`.
 pub fn parse(text: Str) -> Name? {
   claim if result is some(name) and name.middle.has("and") { name.is_couple }
@@ -45,7 +35,7 @@ pub fn parse(text: Str) -> Name? {
 fn parse_whole(text: Str) -> Name? {
   plain = spell_out_and(words.fold(text))
   sections = plain.split(',').map(section => words.split(section))
-  (people, title, has_unnamed_partner) = split_off_titles(sections)
+  Untitled { people, titles: found } = titles.set_aside(sections)
   (spoken, last_generation) = put_in_order(people)
 
   var middle = split_unspaced(spoken)
@@ -59,9 +49,9 @@ fn parse_whole(text: Str) -> Name? {
     last_generation
   }
 
-  is_couple = has_unnamed_partner or middle.has("and")
+  is_couple = found.has_unnamed_partner or middle.has("and")
   Name {
-    title: if has_unnamed_partner { "" } else { title },
+    title: if found.has_unnamed_partner { "" } else { found.meaning },
     given,
     middle,
     family,
@@ -91,81 +81,6 @@ fn spell_out_and(text: Str) -> Text {
 }
 
 fn has_two_letters(word: Str) -> Bool { word.char_list().count(unicode.is_letter) >= 2 }
-
-// Returns each person's sections, and what `remove_titles` does, wherever the titles stood.
-fn split_off_titles(take sections: List<Section>) -> (List<Person>, Text, Bool) {
-  (title, has_unnamed_partner) = remove_titles(edit sections)
-  if not sections.any(section => section.any(word => is_title(word))) {
-    return (split_at_and(sections), title, has_unnamed_partner)
-  }
-
-  had_joint_title = remove_joint_title(edit sections)
-  var people = split_at_and(sections)
-  move_titles_first(edit people)
-  (later_title, _) = remove_titles(edit people[0])
-  (
-    people,
-    if title.is_empty() { later_title } else { title },
-    has_unnamed_partner or had_joint_title,
-  )
-}
-
-// Removes the titles that begin the first person's sections, and returns the last. Also returns
-// whether a title was all of one partner's name, as in "Mr & Mrs Smith".
-fn remove_titles(edit sections: [Section]) -> (Text, Bool) {
-  var title = "", has_unnamed_partner = false
-  for edit section in sections {
-    var end = 0
-    while section.get(end) is some(word) and title_of(word) is some(found) {
-      if not found.is_empty() { title = found }
-      end += 1
-      if section[end..] is ["and", _, ..] {
-        has_unnamed_partner = true
-        end += 1
-      }
-    }
-
-    section.remove_range(0, end)
-    if section.has("and") { break }
-  }
-
-  (title, has_unnamed_partner)
-}
-
-// Removes a couple's titles that follow the last given name, as in "Smith, Robert Mr & Mrs", and
-// returns whether it did. In "Smith, Robert Mr & Mrs Mary", each title is one partner's.
-fn remove_joint_title(edit sections: [Section]) -> Bool {
-  bare = suffixes.without(sections)
-  last = bare.find_last_where(section => not section.is_empty()) else return false
-  end = if has_comma(bare) { bare[last].size } else { bare[last].size - 1 }
-  given = bare[last][..end].find_last_where(word => not is_title(word) and word != "and")
-    else return false
-
-  [first, .., second] = bare[last][given + 1..end] else return false
-  is_joint = is_title(first) and is_title(second) and bare[last][given..end].has("and")
-  if is_joint { sections[last].remove_range(given + 1, end) }
-  is_joint
-}
-
-// Moves each title that follows a given or middle name to the start of its section. A family name
-// stays as it is: it's what comes before a person's comma, or if there's none, the last word.
-fn move_titles_first(edit people: [Person]) {
-  var has_family = false
-  last = people.size - 1
-  for at, edit sections in people {
-    bare = suffixes.without(sections)
-    first = bare.find_where(section => not section.is_empty()) else continue
-    if has_comma(bare) { has_family = true }
-
-    if at == last and not has_family {
-      sections[first][..bare[first].size - 1].sort_by(word => not is_title(word))
-    } else {
-      for edit section in sections[if has_comma(bare) { first + 1 } else { first }..] {
-        section.sort_by(word => not is_title(word))
-      }
-    }
-  }
-}
 
 // One person's words. `family` is what stood before a comma, if anything did.
 data Written { family: List<Text>, rest: List<Text>, generation: Text }
@@ -252,7 +167,7 @@ pub fn Name.text(self) -> Text {
 pub fn Name.text_without_titles(self) -> Text {
   var kept = List<Text>()
   for word in @words() {
-    if kept.last() != "and" or title_of(word) is none { kept.push(word) }
+    if kept.last() != "and" or not titles.is_dropped_before_a_name(word) { kept.push(word) }
   }
 
   if not @generation.is_empty() { kept.push(@generation) }
