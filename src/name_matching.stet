@@ -1,4 +1,8 @@
-// Says how alike two people's names are.
+// Says how alike two people's names are. Each of these steps calls the next:
+// - `compare` tries a person's name against each partner of a couple.
+// - `compare_in_any_spacing` sets aside a middle initial that the other name joins to a word.
+// - `compare_all_parts` lets the titles, generations and middle names lower the answer.
+// - `compare_given_and_family` gives that answer, from those two words.
 
 part proofs/name_matching
 
@@ -19,23 +23,23 @@ pub fn compare(a: Name, b: Name) -> Agreement {
   match (a.partners.is_empty(), b.partners.is_empty()) {
     (false, true) => compare_with_partners(a, b)
     (true, false) => compare_with_partners(b, a)
-    else => compare_whole(a, b)
+    else => compare_in_any_spacing(a, b)
   }
 }
 
 // "John Smith" is only half of "John & Mary Smith", so they're partial at best.
 fn compare_with_partners(couple: Name, person: Name) -> Agreement {
-  agreements = couple.partners.map(partner => compare_whole(partner, person))
+  agreements = couple.partners.map(partner => compare_in_any_spacing(partner, person))
   if agreements.any(agreement => agreement is not :lookalike | :different) { return :partial }
   if agreements.has(:lookalike) { :lookalike } else { :different }
 }
 
 // "Paul A. Smith" has the letters of "Paula Smith", but is only as like her as "Paul Smith" is.
-fn compare_whole(a: Name, b: Name) -> Agreement {
+fn compare_in_any_spacing(a: Name, b: Name) -> Agreement {
   is_respaced = a.middle != b.middle and have_same_letters(a, b) and a.is_full() and b.is_full()
-  if not is_respaced { return compare_as_written(a, b) }
+  if not is_respaced { return compare_all_parts(a, b) }
 
-  agreement = compare_as_written(without_joined_initials(a, b), without_joined_initials(b, a))
+  agreement = compare_all_parts(without_joined_initials(a, b), without_joined_initials(b, a))
   if agreement == :different { :lookalike } else { agreement }
 }
 
@@ -67,12 +71,14 @@ fn without_joined_initials(name: Name, other: Name) -> Name {
   Name { ..name, middle }
 }
 
-fn compare_as_written(a: Name, b: Name) -> Agreement {
-  agreement = compare_words(a, b)
+fn compare_all_parts(a: Name, b: Name) -> Agreement {
+  agreement = compare_given_and_family(a, b)
   if agreement == :different { return :different }
   if clash(a.title, b.title) or clash(a.generation, b.generation) { return :lookalike }
-  if agreement == :lookalike or middle_names_clash(a, b) { return :lookalike }
-  if middle_names_slip(a, b) { return :partial }
+  if agreement == :lookalike { return :lookalike }
+
+  middle = compare_middle_names(a, b)
+  if middle is :lookalike | :partial { return middle }
 
   // A plain "John Smith" may be "John Smith Jr" or his father. "Mr & Mrs John Smith" are two.
   is_like_for_like = a.generation == b.generation and a.is_couple == b.is_couple
@@ -81,35 +87,36 @@ fn compare_as_written(a: Name, b: Name) -> Agreement {
 
 fn clash(a: Str, b: Str) -> Bool { a != b and not a.is_empty() and not b.is_empty() }
 
-// One record may leave out middle names that the other has, but they can't each have their own.
-// "De La Cruz" and "Dela Cruz" only seem to.
-fn middle_names_clash(a: Name, b: Name) -> Bool {
-  has_extra(a.middle, b.middle) and has_extra(b.middle, a.middle) and not have_same_letters(a, b)
-}
+// Returns :lookalike if the middle names clash, :partial if a slip may be all that tells them
+// apart, and otherwise :same. One record may leave out middle names that the other has, so they
+// only count if each has a word of its own.
+fn compare_middle_names(a: Name, b: Name) -> Agreement {
+  if a.middle == b.middle or a.middle.is_empty() or b.middle.is_empty() { return :same }
 
-fn has_extra(names: [Text], others: [Text]) -> Bool {
   // Words that both have are set aside first, or a long text in a name would take quadratic time.
-  without(names, others)
-    .any(name => others.all(other => compare_given(name, other) is :lookalike | :different))
+  (own_a, own_b) = (without(a.middle, b.middle), without(b.middle, a.middle))
+  if own_a.is_empty() or own_b.is_empty() { return :same }
+  if have_same_letters(a, b) { return :same }  // As "De La Cruz" and "Dela Cruz" do.
+
+  if own_a.any(word => is_extra(word, b.middle)) and own_b.any(word => is_extra(word, a.middle)) {
+    return :lookalike
+  }
+
+  has_slip = own_a.any(word => is_slip(word, own_b, b.middle))
+    or own_b.any(word => is_slip(word, own_a, a.middle))
+  if has_slip { :partial } else { :same }
 }
 
-// A middle word may be part of the given name, and all that tells Seo-yeon from Seo-yoon.
-fn middle_names_slip(a: Name, b: Name) -> Bool {
-  a.middle != b.middle
-    and (has_slip(a.middle, b.middle) or has_slip(b.middle, a.middle))
-    and not have_same_letters(a, b)
+// Returns whether the word can't be any of the other name's middle words.
+fn is_extra(word: Str, others: [Text]) -> Bool {
+  others.all(other => compare_given(word, other) is :lookalike | :different)
 }
 
-// Returns whether each list has a word of its own, and one of `names` is only like one of `others`
-// by a typo that doesn't count in full in a given name.
-fn has_slip(names: [Text], others: [Text]) -> Bool {
-  if names.is_empty() or others.is_empty() { return false }
-
-  spare = without(others, names)
-  not spare.is_empty() and without(names, others).any(name => {
-    spare.all(other => compare_given(name, other, inner: :lookalike) is :lookalike | :different)
-      and others.any(other => compare_given(name, other, inner: :lookalike) == :lookalike)
-  })
+// Returns whether the word is one doubtful letter from one of `others`, and none of those that are
+// `unmatched` fits it better. It may be part of the given name, as in Seo-yeon and Seo-yoon.
+fn is_slip(word: Str, unmatched: [Text], others: [Text]) -> Bool {
+  unmatched.all(other => compare_given(word, other) is :slip | :lookalike | :different)
+    and others.any(other => compare_given(word, other) is :slip | :lookalike)
 }
 
 fn without(names: [Text], others: [Text]) -> List<Text> {
@@ -117,11 +124,11 @@ fn without(names: [Text], others: [Text]) -> List<Text> {
   names.filter(name => not exact.has(name))
 }
 
-fn compare_words(a: Name, b: Name) -> Agreement {
+fn compare_given_and_family(a: Name, b: Name) -> Agreement {
   if a.family.is_empty() { return compare_lone_word(a.given, b) }
   if b.family.is_empty() { return compare_lone_word(b.given, a) }
 
-  agreement = combine(compare_given(a.given, b.given), compare_family(a, b))
+  agreement = combine(compare_given(a.given, b.given).agreement, compare_family(a, b))
   if agreement is :same | :nickname { return agreement }
 
   is_reversed = a.given == b.family and a.family == b.given
@@ -131,7 +138,7 @@ fn compare_words(a: Name, b: Name) -> Agreement {
 fn compare_lone_word(word: Str, name: Name) -> Agreement {
   if word == name.family { return :partial }
 
-  agreement = compare_given(word, name.given)
+  agreement = compare_given(word, name.given).agreement
   if agreement is :lookalike | :different { agreement } else { :partial }
 }
 
@@ -166,9 +173,20 @@ fn compare_family(a: Name, b: Name) -> Agreement {
   if may_be_backwards { :partial } else { :typo }
 }
 
-// Given names are what tell a household apart, so a typo in one is trusted less. `inner` is the
-// answer for a letter that's wrong inside the word: Jonathon is Jonathan, but Marco isn't Mario.
-fn compare_given(a: Str, b: Str, inner: Agreement = :partial) -> Agreement {
+// How alike two given or middle names are. A slip is a letter that's wrong inside the word, which
+// leaves it open: Jonathon is Jonathan, but Marco isn't Mario.
+table Likeness | agreement: Agreement {
+  same         | :same
+  nickname     | :nickname
+  typo         | :typo
+  partial      | :partial
+  slip         | :partial
+  lookalike    | :lookalike
+  different    | :different
+}
+
+// Given names are what tell a household apart, so a typo in one is trusted less.
+fn compare_given(a: Str, b: Str) -> Likeness {
   if a == b { return :same }
   if is_initial(a) and is_initial(b) { return :different }
 
@@ -192,12 +210,12 @@ fn compare_given(a: Str, b: Str, inner: Agreement = :partial) -> Agreement {
 
   match typo {
     :swapped | :doubled => if is_ambiguous and direct is none { :partial } else { :typo }
-    :inner => inner
+    :inner => :slip
     :outer => :lookalike
   }
 }
 
-fn compare_initial(initial: Str, given: Str, full_names: [Text]) -> Agreement {
+fn compare_initial(initial: Str, given: Str, full_names: [Text]) -> Likeness {
   fits = given.starts_with(initial) or full_names.any(name => name.starts_with(initial))
   if fits { :partial } else { :different }
 }

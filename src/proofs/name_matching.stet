@@ -6,17 +6,22 @@ part of name_matching
 pub proof fn compare_is_symmetric(a: Name, b: Name) {
   claim if compare(a, b) returns one and compare(b, a) returns other { one == other }
 
-  whole_is_symmetric(a, b)
+  any_spacing_is_symmetric(a, b)
 }
 
-proof fn whole_is_symmetric(a: Name, b: Name) {
-  claim if compare_whole(a, b) returns one and compare_whole(b, a) returns other { one == other }
+proof fn any_spacing_is_symmetric(a: Name, b: Name) {
+  claim if compare_in_any_spacing(a, b) returns one and compare_in_any_spacing(b, a) returns other {
+    one == other
+  }
 
-  words_are_symmetric(a, b)
+  given_and_family_are_symmetric(a, b)
 }
 
-proof fn words_are_symmetric(a: Name, b: Name) {
-  claim if compare_words(a, b) returns one and compare_words(b, a) returns other { one == other }
+proof fn given_and_family_are_symmetric(a: Name, b: Name) {
+  claim if compare_given_and_family(a, b) returns one
+      and compare_given_and_family(b, a) returns other {
+    one == other
+  }
 
   given_is_symmetric(a.given, b.given)
 }
