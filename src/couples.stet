@@ -2,10 +2,10 @@
 // unless confirmed pairs alone connect them.
 
 import ./confirming
-import ./details { CallingCode }
 import ./grounds
 import ./groups { Group }
 import ./input { Options, Pair, Record }
+import ./phones { CallingCode }
 import ./profile { Profile }
 import ./reading
 import ./search { Candidate }

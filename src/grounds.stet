@@ -1,10 +1,13 @@
 // Says what two records need to have in common to be merged, in terms of their own fields.
 // It doesn't mention points or the evidence's labels, so that a slip in those breaks the proof.
 
-import ./details { CallingCode }
+import ./addresses
+import ./birth_dates
+import ./emails
 import ./input { Options, Record }
 import ./name_matching
 import ./names
+import ./phones { CallingCode }
 import ./profile { Profile }
 import ./scoring { Comparison }
 
@@ -21,9 +24,7 @@ pub spec fn are_enough(a: Record, b: Record, home: CallingCode?) -> Bool {
 spec fn are_filled(a: Str, b: Str) -> Bool { not profile.is_blank(a) and not profile.is_blank(b) }
 
 spec fn share_an_email(a: Str, b: Str) -> Bool {
-  are_filled(a, b)
-    and details.normalize_email(a) is some(email)
-    and details.normalize_email(b) == email
+  are_filled(a, b) and emails.normalize(a) is some(email) and emails.normalize(b) == email
 }
 
 spec fn share_a_name(a: Str, b: Str) -> Bool {
@@ -40,25 +41,23 @@ spec fn share_a_name(a: Str, b: Str) -> Bool {
 
 spec fn share_a_phone(a: Str, b: Str, home: CallingCode?) -> Bool {
   are_filled(a, b)
-    and details.normalize_phone(a, home) is some(phone)
-    and details.normalize_phone(b, home) == phone
+    and phones.normalize(a, home) is some(phone)
+    and phones.normalize(b, home) == phone
 }
 
 spec fn share_a_home(a: Str, b: Str) -> Bool {
   are_filled(a, b)
-    and details.normalize_address(a) is some(one)
-    and details.normalize_address(b) is some(other)
-    and not details.is_just_a_town(one)
-    and not details.is_just_a_town(other)
-    and details.is_street_address(one)
-    and details.is_street_address(other)
-    and details.compare_addresses(one, other) is :same | :typo
+    and addresses.normalize(a) is some(one)
+    and addresses.normalize(b) is some(other)
+    and not addresses.is_just_a_town(one)
+    and not addresses.is_just_a_town(other)
+    and addresses.is_street_address(one)
+    and addresses.is_street_address(other)
+    and addresses.compare(one, other) is :same | :typo
 }
 
 spec fn share_a_birth_date(a: Str, b: Str) -> Bool {
-  are_filled(a, b)
-    and details.normalize_birth_date(a) is some(date)
-    and details.normalize_birth_date(b) == date
+  are_filled(a, b) and birth_dates.normalize(a) is some(date) and birth_dates.normalize(b) == date
 }
 
 pub proof fn a_merge_has_enough(

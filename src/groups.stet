@@ -2,11 +2,11 @@
 
 import ./choosing { Batch, Contact }
 import ./confirming
-import ./details { CallingCode }
 import ./evidence { Match }
 import ./grounds
 import ./input { Field, Options, Pair, Record }
 import ./linking { Linker }
+import ./phones { CallingCode }
 import ./profile { Profile }
 import ./reading
 import ./scoring { Comparison }

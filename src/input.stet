@@ -1,7 +1,7 @@
 // What the caller passes in, and the checks that it has to pass.
 
 import time
-import ./details { CallingCode }
+import ./phones { CallingCode }
 
 // A part of a record that's compared and merged.
 pub type Field = name | email | phone | address | birth_date

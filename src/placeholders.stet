@@ -1,8 +1,11 @@
 // Recognizes the placeholders that the caller listed. The built-in ones are in profile.stet.
 
-import ./details { CallingCode }
+import ./addresses
+import ./birth_dates
+import ./emails
 import ./input { Field, Options, Placeholder }
 import ./names
+import ./phones { CallingCode }
 
 // The text can be read, and is the same as one of the caller's entries for its field.
 pub spec fn is_listed(field: Field, text: Str, options: Options) -> Bool {
@@ -65,9 +68,9 @@ pub fn is_readable(field: Field, text: Str) -> Bool { key_of(field, text, none) 
 fn key_of(field: Field, text: Str, home: CallingCode?) -> Text? {
   match field {
     :name => names.parse(text)?.text_without_titles()
-    :email => details.normalize_email(text)
-    :phone => details.normalize_phone(text, home)
-    :address => details.address_key(try details.normalize_address(text))
-    :birth_date => details.normalize_birth_date(text)?.text()
+    :email => emails.normalize(text)
+    :phone => phones.normalize(text, home)
+    :address => addresses.key_of(try addresses.normalize(text))
+    :birth_date => birth_dates.normalize(text)?.text()
   }
 }

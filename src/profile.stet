@@ -2,9 +2,12 @@
 
 import time
 import unicode
-import ./details { CallingCode }
+import ./addresses
+import ./birth_dates
+import ./emails
 import ./input { Field, Options, Record }
 import ./names { Name }
+import ./phones { CallingCode }
 import ./placeholders { Listed }
 import ./spellings
 import ./words
@@ -31,22 +34,22 @@ pub fn Profile.of(record: Record, home: CallingCode?, listed: Listed = Listed {}
   Profile {
     name: if is_real(:name, record.name, home, listed) { names.parse(record.name) } else { none },
     email: if is_real(:email, record.email, home, listed) {
-      details.normalize_email(record.email)
+      emails.normalize(record.email)
     } else {
       none
     },
     phone: if is_real(:phone, record.phone, home, listed) {
-      details.normalize_phone(record.phone, home)
+      phones.normalize(record.phone, home)
     } else {
       none
     },
     address: if is_real(:address, record.address, home, listed) {
-      details.normalize_address(record.address)
+      addresses.normalize(record.address)
     } else {
       none
     },
     birth_date: if is_real(:birth_date, record.birth_date, home, listed) {
-      details.normalize_birth_date(record.birth_date)
+      birth_dates.normalize(record.birth_date)
     } else {
       none
     },
@@ -62,22 +65,22 @@ pub spec fn Profile.is_read_from(self, record: Record, options: Options) -> Bool
     @name is none
   })
     and (if counts(:email, record.email, options) {
-      @email == details.normalize_email(record.email)
+      @email == emails.normalize(record.email)
     } else {
       @email is none
     })
     and (if counts(:phone, record.phone, options) {
-      @phone == details.normalize_phone(record.phone, options.calling_code)
+      @phone == phones.normalize(record.phone, options.calling_code)
     } else {
       @phone is none
     })
     and (if counts(:address, record.address, options) {
-      @address == details.normalize_address(record.address)
+      @address == addresses.normalize(record.address)
     } else {
       @address is none
     })
     and (if counts(:birth_date, record.birth_date, options) {
-      @birth_date == details.normalize_birth_date(record.birth_date)
+      @birth_date == birth_dates.normalize(record.birth_date)
     } else {
       @birth_date is none
     })
@@ -128,7 +131,7 @@ pub spec fn Profile.detail(self, field: Field) -> Text? {
 // The same, as it's counted to find a crowd.
 pub fn Profile.crowd_key(self, field: Field) -> Text? {
   claim if field == :address and @detail(field) is some(address) {
-    result == details.address_key(address)
+    result == addresses.key_of(address)
   } else {
     result == @detail(field)
   }
@@ -136,7 +139,7 @@ pub fn Profile.crowd_key(self, field: Field) -> Text? {
   match field {
     :email => @email
     :phone => @phone
-    :address => details.address_key(try @address)
+    :address => addresses.key_of(try @address)
     :name | :birth_date => none
   }
 }
@@ -166,7 +169,7 @@ pub fn Profile.quality(self, record: Record, field: Field) -> Quality {
 
   is_complete = match field {
     :name => @name is some(name) and name.is_full()
-    :address => details.is_street_address(text)
+    :address => addresses.is_street_address(text)
     :email | :phone | :birth_date => true
   }
 
@@ -228,9 +231,8 @@ fn is_placeholder(field: Field, text: Str) -> Bool {
 
   match field {
     :name => is_doubled_filler(parts) or is_stand_in(text, parts)
-    :phone => is_filler_phone(words.digits(core)) and not details.has_lost_digits(text)
-    :birth_date =>
-      details.normalize_birth_date(text) is some(date) and filler_dates.has(date.text())
+    :phone => is_filler_phone(words.digits(core)) and not phones.has_lost_digits(text)
+    :birth_date => birth_dates.normalize(text) is some(date) and filler_dates.has(date.text())
     :email | :address => false
   }
 }
@@ -238,7 +240,7 @@ fn is_placeholder(field: Field, text: Str) -> Bool {
 // A masked value's core may only look like a filler, as in "n***a@example.com" or "XXX-xxx-0134".
 fn is_masked(field: Field, text: Str, core: Str) -> Bool {
   match field {
-    :email => text.has('@') and details.has_star(core)
+    :email => text.has('@') and emails.has_star(core)
     :phone => words.fold(core).contains("xx")
     :name | :address | :birth_date => false
   }
@@ -247,8 +249,8 @@ fn is_masked(field: Field, text: Str, core: Str) -> Bool {
 // Returns an e-mail address's mailbox, a phone without its extension, or all of any other field.
 fn core_of(field: Field, text: Str) -> Text {
   match field {
-    :email => (details.normalize_email(text) else text).cut('@').0
-    :phone => (details.normalize_phone(text, none) else text).cut('x').0
+    :email => (emails.normalize(text) else text).cut('@').0
+    :phone => (phones.normalize(text, none) else text).cut('x').0
     :name | :address | :birth_date => text
   }
 }

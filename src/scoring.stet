@@ -1,11 +1,14 @@
 // Scores a pair of records, and decides whether they're one person.
 
 import time
+import ./addresses
 import ./agreement { Agreement }
-import ./details
+import ./birth_dates
+import ./emails
 import ./input { Field }
 import ./name_matching
 import ./names { Name }
+import ./phones
 import ./profile { Profile }
 
 // How two records agree on each field. A field is none if either of them lacks it.
@@ -47,8 +50,8 @@ spec fn dates_clash(a: time.Date?, b: time.Date?) -> Bool {
   opaque
   a is some(one)
     and b is some(other)
-    and details.compare_birth_dates(one, other) returns _
-    and details.compare_birth_dates(one, other) == :different
+    and birth_dates.compare(one, other) returns _
+    and birth_dates.compare(one, other) == :different
 }
 
 // Nothing contradicts it, and they have one e-mail address, or one full name with one phone or
@@ -56,7 +59,7 @@ spec fn dates_clash(a: time.Date?, b: time.Date?) -> Bool {
 spec fn are_plainly_one(a: Profile, b: Profile) -> Bool {
   spec share_a_name = a.name is some(name) and name.is_full() and b.name == name
   spec share_a_home =
-    a.shares(b, :address) and a.address is some(address) and details.is_street_address(address)
+    a.shares(b, :address) and a.address is some(address) and addresses.is_street_address(address)
   not contradict(a, b)
     and (a.shares(b, :email) or (share_a_name and (a.shares(b, :phone) or share_a_home)))
 }
@@ -74,15 +77,15 @@ pub fn compare(a: Profile, b: Profile) -> Comparison {
 
   claim if are_plainly_one(a, b) { result.verdict() == :merge }
 
-  email = if_both(a.email, b.email, (x, y) => details.compare_emails(x, y))
-  phone = if_both(a.phone, b.phone, (x, y) => details.compare_phones(x, y))
-  address = if_both(a.address, b.address, (x, y) => details.compare_addresses(x, y))
+  email = if_both(a.email, b.email, (x, y) => emails.compare(x, y))
+  phone = if_both(a.phone, b.phone, (x, y) => phones.compare(x, y))
+  address = if_both(a.address, b.address, (x, y) => addresses.compare(x, y))
   Comparison {
     name: if_both(a.name, b.name, name_matching.compare),
     email: discount(:email, a, b, email),
     phone: discount(:phone, a, b, phone),
     address: discount(:address, a, b, address),
-    birth_date: if_both(a.birth_date, b.birth_date, details.compare_birth_dates),
+    birth_date: if_both(a.birth_date, b.birth_date, birth_dates.compare),
   }
 }
 
