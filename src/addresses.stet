@@ -1,39 +1,13 @@
 // Normalizes and compares postal addresses, and tells a home from a town.
 
 import unicode
+import ./abbreviations
 import ./agreement { Agreement }
 import ./ordinals
 import ./postcodes
 import ./spellings
 import ./states
 import ./words
-
-table spelled_out(word: Str) -> Str? {
-  "st" or "str" => "street"
-  "rd"          => "road"
-  "ave" or "av" => "avenue"
-  "blvd"        => "boulevard"
-  "dr"          => "drive"
-  "ln"          => "lane"
-  "ct"          => "court"
-  "pl"          => "place"
-  "sq"          => "square"
-  "hwy"         => "highway"
-  "pkwy"        => "parkway"
-  "cir"         => "circle"
-  "ter"         => "terrace"
-  "trl"         => "trail"
-  "n"           => "north"
-  "s"           => "south"
-  "e"           => "east"
-  "w"           => "west"
-  "ne"          => "northeast"
-  "nw"          => "northwest"
-  "se"          => "southeast"
-  "sw"          => "southwest"
-  "apt" or "apartment" or "flat" or "suite" or "ste" => "unit"
-  else          => none
-}
 
 // Returns the address's words, with abbreviations spelled out, a numbered street in digits, a state
 // as its code, and a gap in its postcode. Returns none if it has no words.
@@ -47,7 +21,7 @@ pub fn normalize(text: Str) -> Text? {
         parts.push("po")
       }
 
-      part = spelled_out(word) else word
+      part = abbreviations.spelled_out(word) else word
       if part != "unit" or parts.last() != "unit" { parts.push(part) }  // As in "Apt #4".
       last_follows_comma = at == 0
     }

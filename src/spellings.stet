@@ -1,25 +1,21 @@
 // The short and the long way to write the words of a normalized address.
 
+import ./abbreviations
 import ./ordinals
 import ./postcodes
 import ./states
 import ./words
 
-// CT and NE are read here as they would be with no ZIP code after them.
-table short_word(word: Str) -> Str? {
-  "parkway" => "pkwy"
-  "circle"  => "cir"
-  "terrace" => "ter"
-  "trail"   => "trl"
-  "ct"      => "court"
-  "ne"      => "northeast"
-  else      => none
-}
-
+// Numbered streets are in digits, states are their codes, and some street words are abbreviated.
+// A code that's also an abbreviation is read as that here, as "ct" is as "court", so that each of
+// its meanings is tried in one of the two spellings.
 pub fn short(parts: [Str]) -> List<Str> {
-  parts.map(part => short_word(part) else ordinals.in_digits(part))
+  parts.map(part => {
+    abbreviations.short_form(part) else states.other_meaning_of(part) else ordinals.in_digits(part)
+  })
 }
 
+// Everything is in words, a state's name included.
 pub fn long(parts: [Str]) -> List<Str> {
   var written = List<Str>()
   for at, part in parts {

@@ -1,5 +1,7 @@
 // The 50 US states and the District of Columbia, by name and by two-letter code.
 
+import ./abbreviations
+
 const listing = """
   al alabama, ak alaska, az arizona, ar arkansas, ca california, co colorado, ct connecticut,
   de delaware, dc district of columbia, fl florida, ga georgia, hi hawaii, id idaho, il illinois,
@@ -13,9 +15,12 @@ const listing = """
 
 const names: Map<Text, Text> = Map.of(pairs(), pair => pair)
 
-// An address can't always say what CT or NE stands for, so both meanings get the code.
-const codes: Map<Text, Text> =
-  Map.of(pairs() + [("ct", "court"), ("ne", "northeast")], ((code, name)) => (name, code))
+// These codes are abbreviations too: CT is also Court, and NE Northeast.
+const other_meanings: List<(Text, Text)> =
+  pairs().filter_map(((code, _)) => (code, "{try abbreviations.spelled_out(code)}"))
+
+// An address can't always say which meaning it has, so both get the code.
+const codes: Map<Text, Text> = Map.of(pairs() + other_meanings, ((code, name)) => (name, code))
 
 fn pairs() -> List<(Text, Text)> {
   listing.split(',').map(entry => ("{entry.trim()[..2]}", "{entry.trim()[3..]}"))
@@ -42,3 +47,7 @@ pub fn abbreviate_last(edit parts: List<Text>, last_follows_comma: Bool) {
 }
 
 pub fn name_of(code: Str) -> Str? { try names.get(code) }
+
+pub fn other_meaning_of(code: Str) -> Str? {
+  (try other_meanings.first_where(((ambiguous, _)) => ambiguous == code)).1
+}
