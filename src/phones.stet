@@ -14,13 +14,13 @@ const fewest_phone_digits = 7
 // `home`. An extension follows an "x", since it's what tells colleagues apart. Returns none if
 // the number is too short or is damaged.
 pub fn normalize(text: Str, home: CallingCode?) -> Text? {
-  plain = words.fold(text).replace("(0)", "").replace("#", "x")
-  (number, rest) = plain.cut('x')
+  plain = words.fold(text).replace("(0)", "")
+  (number, rest) = split_off_extension(plain)
   digits = words.digits(number)
   if digits.trim_chars("0").is_empty() or digits.size < fewest_phone_digits { return none }
-  if has_lost_digits(text) { return none }
+  if is_damaged(text) { return none }
 
-  extension = words.digits(rest else "")
+  extension = words.digits(rest)
   suffix = if extension.is_empty() { "" } else { "x{extension}" }
   if not number.has('+') and not digits.starts_with("00") {
     // North America's trunk prefix is 1, and most others are 0.
@@ -35,14 +35,23 @@ pub fn normalize(text: Str, home: CallingCode?) -> Text? {
   "+{international}{suffix}"
 }
 
+// The x may be that of "ext".
+const extension_marks = ascii_set("x#")
+
+// Returns the text before the extension, and the rest. `plain` is in lower case.
+fn split_off_extension(plain: Str) -> (Str, Str) {
+  at = plain.find_in(extension_marks) else plain.size
+  (plain[..at], plain[at..])
+}
+
 const in_most_phones = ascii_set("0123456789 ()+-")
 
 // Returns whether a phone was masked, or taken for a number by a spreadsheet.
-pub fn has_lost_digits(phone: Str) -> Bool {
+pub fn is_damaged(phone: Str) -> Bool {
   if phone.skip(0, in_most_phones) == phone.size { return false }  // This only saves time.
 
-  plain = words.fold(phone).replace("ext", "#")
-  is_masked(plain) or is_from_a_spreadsheet(plain.cut('#').0.cut('x').0)
+  plain = words.fold(phone)
+  is_masked(plain) or is_from_a_spreadsheet(split_off_extension(plain).0)
 }
 
 const masks = ascii_set("x*")
@@ -50,7 +59,8 @@ const around_masks = ascii_set_where(c => c is not 'a'..='z' | '0'..='9' | '*')
 
 // Two x's or stars in a row stand for digits, unless they're part of a note, as in "(Exxon)".
 fn is_masked(phone: Str) -> Bool {
-  has_two_masks(phone) and phone.split_in(around_masks).any(part => {
+  // An "ext" ends a part, so that its letters don't make a note of the masks beside it.
+  has_two_masks(phone) and phone.replace("ext", " ").split_in(around_masks).any(part => {
     is_note = not part.bytes.any(byte => byte.is_digit())
       and not part.trim_chars(masks).is_empty()
       and not part.starts_with("xx")

@@ -231,7 +231,7 @@ fn is_placeholder(field: Field, text: Str) -> Bool {
 
   match field {
     :name => is_doubled_filler(parts) or is_stand_in(text, parts)
-    :phone => is_filler_phone(words.digits(core)) and not phones.has_lost_digits(text)
+    :phone => is_filler_phone(words.digits(core)) and not phones.is_damaged(text)
     :birth_date => birth_dates.normalize(text) is some(date) and filler_dates.has(date.text())
     :email | :address => false
   }
@@ -240,7 +240,7 @@ fn is_placeholder(field: Field, text: Str) -> Bool {
 // A masked value's core may only look like a filler, as in "n***a@example.com" or "XXX-xxx-0134".
 fn is_masked(field: Field, text: Str, core: Str) -> Bool {
   match field {
-    :email => text.has('@') and emails.has_star(core)
+    :email => text.has('@') and emails.is_masked(core)
     :phone => words.fold(core).contains("xx")
     :name | :address | :birth_date => false
   }
