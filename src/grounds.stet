@@ -8,6 +8,7 @@ import ./input { Options, Record }
 import ./name_matching
 import ./names
 import ./phones { CallingCode }
+import ./placeholders
 import ./profile { Profile }
 import ./scoring { Comparison }
 
@@ -29,8 +30,8 @@ spec fn share_an_email(a: Str, b: Str) -> Bool {
 
 spec fn share_a_name(a: Str, b: Str) -> Bool {
   are_filled(a, b)
-    and not profile.is_made_of_stand_ins(a)
-    and not profile.is_made_of_stand_ins(b)
+    and not placeholders.is_made_of_stand_ins(a)
+    and not placeholders.is_made_of_stand_ins(b)
     and names.parse(a) is some(one)
     and names.parse(b) is some(other)
     and one.is_full()

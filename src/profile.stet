@@ -10,7 +10,6 @@ import ./names { Name }
 import ./phones { CallingCode }
 import ./placeholders { Listed }
 import ./spellings
-import ./words
 
 // A field is none if it's no evidence of who someone is.
 pub data Profile {
@@ -91,11 +90,11 @@ spec fn counts(field: Field, text: Str, options: Options) -> Bool {
   opaque
 
   claim if result {
-    not is_blank(text) and not (field == :name and is_made_of_stand_ins(text))
+    not is_blank(text) and not (field == :name and placeholders.is_made_of_stand_ins(text))
   }
 
   not is_blank(text)
-    and not is_placeholder(field, text)
+    and not placeholders.is_built_in(field, text)
     and not placeholders.is_listed(field, text, options)
 }
 
@@ -161,7 +160,7 @@ pub fn Profile.quality(self, record: Record, field: Field) -> Quality {
   text = @text(field) else {
     typed = record.text(field)
     if is_blank(typed) { return :blank }
-    if is_placeholder(field, typed) { return :placeholder }
+    if placeholders.is_built_in(field, typed) { return :placeholder }
 
     // If it can be read, it was left out because the caller listed it.
     return if placeholders.is_readable(field, typed) { :placeholder } else { :unreadable }
@@ -190,107 +189,7 @@ fn is_real(field: Field, text: Str, home: CallingCode?, listed: Listed) -> Bool 
     }
   }
 
-  not is_blank(text) and not is_placeholder(field, text) and not listed.has(field, text, home)
-}
-
-// What people type to get past a form, without its spaces and punctuation.
-const fillers: Set<Text> = Set.of(filler_words.words().map(word => "{word}"))
-
-const filler_words = """
-  na none null unknown notknown notprovided tbd test xxx noname first last firstname lastname
-  anonymous guest customer valuedcustomer resident currentresident occupant currentoccupant
-  theoccupier homeowner noemail nomail noreply donotreply nofixedaddress
-  """
-
-// A name that's made of these alone, such as "Our Valued Customer", is nobody's.
-const stand_ins: Set<Text> = Set.of(stand_in_words.words().map(word => "{word}"))
-
-const stand_in_words = """
-  the or our current valued postal resident occupant occupier homeowner householder customer
-  neighbor neighbour guest user name not available withheld
-  """
-
-// This repeats the list above, so that a word that's dropped from there breaks the proof.
-pub spec fn is_made_of_stand_ins(name: Str) -> Bool {
-  spec parts = words.split(name)
-  parts.size > 0 and every word in parts {
-    word is "the" | "or" | "our" | "current" | "valued" | "postal" | "resident" | "occupant"
-      | "occupier" | "homeowner" | "householder" | "customer" | "neighbor" | "neighbour" | "guest"
-      | "user" | "name" | "not" | "available" | "withheld"
-  }
-}
-
-const filler_dates: Set<Text> = Set.of(["0001-01-01", "1900-01-01", "9999-12-31"])
-
-fn is_placeholder(field: Field, text: Str) -> Bool {
-  claim if field == :name and is_made_of_stand_ins(text) { result }
-
-  core = core_of(field, text)
-  parts = words.split(core)
-  if fillers.has(parts.join("")) { return not is_masked(field, text, core) }
-
-  match field {
-    :name => is_doubled_filler(parts) or is_stand_in(text, parts)
-    :phone => is_filler_phone(words.digits(core)) and not phones.is_damaged(text)
-    :birth_date => birth_dates.normalize(text) is some(date) and filler_dates.has(date.text())
-    :email | :address => false
-  }
-}
-
-// A masked value's core may only look like a filler, as in "n***a@example.com" or "XXX-xxx-0134".
-fn is_masked(field: Field, text: Str, core: Str) -> Bool {
-  match field {
-    :email => text.has('@') and emails.is_masked(core)
-    :phone => words.fold(core).contains("xx")
-    :name | :address | :birth_date => false
-  }
-}
-
-// Returns an e-mail address's mailbox, a phone without its extension, or all of any other field.
-fn core_of(field: Field, text: Str) -> Text {
-  match field {
-    :email => (emails.normalize(text) else text).cut('@').0
-    :phone => (phones.normalize(text, none) else text).cut('x').0
-    :name | :address | :birth_date => text
-  }
-}
-
-// A form with two boxes gives "Unknown Unknown" or "N/A N/A".
-fn is_doubled_filler(parts: [Text]) -> Bool {
-  parts.size > 1
-    and fillers.has(parts[..parts.size / 2].join(""))
-    and fillers.has(parts[parts.size / 2..].join(""))
-}
-
-// `parts` are the words of `text`.
-fn is_stand_in(text: Str, parts: [Text]) -> Bool {
-  if not parts.is_empty() and parts.all(word => stand_ins.has(word)) { return true }
-
-  // "Mr Guest" may be somebody, but "Mr Valued Customer" mustn't pass for a full name.
-  // Nor may "Test/User" pass for a couple's, so its marks are read as spaces here.
-  name = names.parse(words.fold(text).split_in(names.couple_marks).join(" ")) else return false
-  name.is_full() and are_all_placeholders(name.words())
-}
-
-// As in "no fixed address".
-const most_words_in_a_filler = 3
-
-// Returns whether the words can be divided into fillers and stand-ins, with nothing left over.
-fn are_all_placeholders(parts: [Text]) -> Bool {
-  var can_end_at: List<Bool> = [true]
-  for at, word in parts {
-    var can_end = can_end_at[at] and stand_ins.has(word)
-    for start in max(0, at + 1 - most_words_in_a_filler)..=at {
-      if can_end_at[start] and fillers.has(parts[start..=at].join("")) { can_end = true }
-    }
-
-    can_end_at.push(can_end)
-  }
-
-  can_end_at[parts.size]
-}
-
-fn is_filler_phone(digits: Str) -> Bool {
-  number = digits.last_bytes(10)  // This leaves out a country's code.
-  number == "1234567890" or (number.size > 0 and number.bytes.all(digit => digit == number[0]))
+  not is_blank(text)
+    and not placeholders.is_built_in(field, text)
+    and not listed.has(field, text, home)
 }
