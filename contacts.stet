@@ -34,7 +34,7 @@ export fn merge(
   spec apart = input.locate_pairs(records, known_different)
   spec read = Reading.of(records, apart, options)
   spec ranked = input.locate_sources(records, sources)
-  spec batch = Batch { records, profiles: read.profiles, sources: ranked }
+  spec batch = Batch { records, profiles: read.profiles, sources: ranked, listed: read.listed }
 
   claim succeeds
     == (input.have_unique_ids(records)
@@ -73,6 +73,7 @@ export fn merge(
 
   // The claims below are about each record's values as they were read.
   claim if succeeds { reading.are_read_from(read.profiles, records, options) }
+  claim if succeeds { read.listed.is_of(options) }
   claim if succeeds {
     read.sifted.divides(range_list(0, records.size), read.profiles)
   }
@@ -126,7 +127,7 @@ export fn merge(
   record_sources = input.locate_sources(records, sources)
   confirmed = Confirmed.of(records, options.confirmed)
   confirmed.check_against(rivals, records)
-  Reading { profiles, sifted } = Reading.of(records, rivals, options)
+  Reading { profiles, sifted, listed } = Reading.of(records, rivals, options)
   findings = search.find_candidates(profiles, sifted, options.max_namesakes)
   spec unsorted = findings.candidates
   spec namesakes = findings.namesakes
@@ -135,7 +136,7 @@ export fn merge(
   )
 
   linker = linking.link(profiles, rivals, confirmed, candidates)
-  built = groups.build(Batch { records, profiles, sources: record_sources }, linker)
+  built = groups.build(Batch { records, profiles, sources: record_sources, listed }, linker)
   prove every group in built { group.has_grounds(records, options.calling_code) } by {
     groups.true_matches_have_grounds(group, records, profiles, options)
   }
@@ -146,7 +147,7 @@ export fn merge(
 
   doubts = review.find_doubts(candidates, linker, records)
   overruled = overruling.find(confirmed, profiles)
-  warned = warnings.list(records, profiles, findings.namesakes, overruled)
+  warned = warnings.list(records, profiles, listed, findings.namesakes, overruled)
   proof overruling.every_contradiction_is_reported(
     built, records, profiles, options.confirmed, confirmed, linker.partition.labels, warned,
   )

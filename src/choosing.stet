@@ -1,6 +1,7 @@
 // Builds a group's combined record, from the best value for each field.
 
 import ./input { Field, Record, Source }
+import ./placeholders { Listed }
 import ./profile { Profile, Quality }
 import ./spellings
 
@@ -42,9 +43,14 @@ pub spec fn Value.is_from(self, record: Record, field: Field) -> Bool {
   @record == record.id and @source == record.source and @text == original(record, field)
 }
 
-// The input records, with each one's profile and source at the same position.
-pub data Batch { records: [Record], profiles: [Profile], sources: [read Source] }
-  where profiles.size == records.size and sources.size == records.size
+// The input records, with each one's profile and source at the same position, and the caller's
+// placeholders.
+pub data Batch {
+  records: [Record],
+  profiles: [Profile],
+  sources: [read Source],
+  listed: read Listed,
+} where profiles.size == records.size and sources.size == records.size
 
 // Combines the records at the positions in `members`.
 pub fn Batch.combine(self, members: [Size]) -> Contact {
@@ -94,7 +100,7 @@ spec fn Batch.merit(self, at: Size, field: Field) -> Merit {
   require at < @records.size
 
   Merit {
-    quality: @profiles[at].quality(@records[at], field),
+    quality: @profiles[at].quality(@records[at], field, @listed),
     rank: @sources[at].field_ranks.get(field) else @sources[at].rank,
     day: @records[at].updated?.day_number(),
     fullness: size_written_out(@profiles[at].text(field), field),
@@ -176,7 +182,7 @@ fn Batch.preference(self, member: Size, field: Field) -> Preference {
   claim @merit(member, field).has_key(result)
 
   record = @records[member]
-  quality = @profiles[member].quality(record, field)
+  quality = @profiles[member].quality(record, field, @listed)
   age = if record.updated is some(date) { -date.day_number() } else { Int.max_value() }
   fullness = @profiles[member].fullness(field)
   (Int(quality), @sources[member].rank_for(field), age, -fullness, record.id)

@@ -14,7 +14,8 @@ fn combined(a: Record, b: Record) -> Contact {
     sources.push(if record.source == "crm" { crm } else { shop })
   }
 
-  batch = Batch { records, profiles, sources }
+  listed = Listed {}
+  batch = Batch { records, profiles, sources, listed }
   expect batch.combine([0, 1]) == batch.combine([1, 0])
   batch.combine([0, 1])
 }

@@ -9,6 +9,10 @@ import ./names
 import ./phones { CallingCode }
 import ./words
 
+pub fn is_placeholder(field: Field, text: Str, listed: Listed) -> Bool {
+  is_built_in(field, text) or listed.has(field, text)
+}
+
 pub fn is_built_in(field: Field, text: Str) -> Bool {
   claim if field == :name and is_made_of_stand_ins(text) { result }
 
@@ -137,10 +141,14 @@ spec fn has_entry(entries: [Placeholder], field: Field, key: Text, home: Calling
 }
 
 // The caller's entries, each normalized once for the whole call.
-pub data Listed { keys: Set<(Field, Text)> = Set() }
+pub data Listed {
+  keys: Set<(Field, Text)> = Set(),
+  // The country that their phones were read in, which a record's have to be read in too.
+  home: CallingCode? = none,
+}
 
 pub spec fn Listed.is_of(self, options: Options) -> Bool {
-  every field: Field {
+  @home == options.calling_code and every field: Field {
     every key: Text {
       @keys.has((field, key)) == has_entry(options.placeholders, field, key, options.calling_code)
     }
@@ -163,20 +171,16 @@ pub fn Listed.of(options: Options) -> Listed {
     keys.add((entry.field, key))
   }
 
-  Listed { keys }
+  Listed { keys, home: options.calling_code }
 }
 
-pub fn Listed.has(self, field: Field, text: Str, home: CallingCode?) -> Bool {
+pub fn Listed.has(self, field: Field, text: Str) -> Bool {
   claim every options: Options {
-    if home == options.calling_code and @is_of(options) {
-      result == is_listed(field, text, options)
-    }
+    if @is_of(options) { result == is_listed(field, text, options) }
   }
 
-  not @keys.is_empty() and key_of(field, text, home) is some(key) and @keys.has((field, key))
+  not @keys.is_empty() and key_of(field, text, @home) is some(key) and @keys.has((field, key))
 }
-
-pub fn is_readable(field: Field, text: Str) -> Bool { key_of(field, text, none) is not none }
 
 // Returns the normalized text, without a name's titles, or none if it can't be read.
 fn key_of(field: Field, text: Str, home: CallingCode?) -> Text? {

@@ -31,23 +31,23 @@ pub fn Profile.of(record: Record, home: CallingCode?, listed: Listed = Listed {}
   }
 
   Profile {
-    name: if is_real(:name, record.name, home, listed) { names.parse(record.name) } else { none },
-    email: if is_real(:email, record.email, home, listed) {
+    name: if is_real(:name, record.name, listed) { names.parse(record.name) } else { none },
+    email: if is_real(:email, record.email, listed) {
       emails.normalize(record.email)
     } else {
       none
     },
-    phone: if is_real(:phone, record.phone, home, listed) {
+    phone: if is_real(:phone, record.phone, listed) {
       phones.normalize(record.phone, home)
     } else {
       none
     },
-    address: if is_real(:address, record.address, home, listed) {
+    address: if is_real(:address, record.address, listed) {
       addresses.normalize(record.address)
     } else {
       none
     },
-    birth_date: if is_real(:birth_date, record.birth_date, home, listed) {
+    birth_date: if is_real(:birth_date, record.birth_date, listed) {
       birth_dates.normalize(record.birth_date)
     } else {
       none
@@ -94,6 +94,7 @@ spec fn counts(field: Field, text: Str, options: Options) -> Bool {
   }
 
   not is_blank(text)
+    and placeholders.is_built_in(field, text) returns _
     and not placeholders.is_built_in(field, text)
     and not placeholders.is_listed(field, text, options)
 }
@@ -155,15 +156,16 @@ pub spec fn Profile.shares(self, other: Profile, field: Field) -> Bool {
 // How useful a value is, from best to worst.
 pub type Quality = complete | incomplete | unreadable | placeholder | blank
 
-// Rates a field of `record`, whose profile this has to be.
-pub fn Profile.quality(self, record: Record, field: Field) -> Quality {
+// Rates a field of `record`. This has to be its profile, and `listed` what that was read with.
+pub fn Profile.quality(self, record: Record, field: Field, listed: Listed = Listed {}) -> Quality {
   text = @text(field) else {
     typed = record.text(field)
     if is_blank(typed) { return :blank }
-    if placeholders.is_built_in(field, typed) { return :placeholder }
-
-    // If it can be read, it was left out because the caller listed it.
-    return if placeholders.is_readable(field, typed) { :placeholder } else { :unreadable }
+    return if placeholders.is_placeholder(field, typed, listed) {
+      :placeholder
+    } else {
+      :unreadable
+    }
   }
 
   is_complete = match field {
@@ -182,14 +184,10 @@ pub fn is_blank(text: Str) -> Bool {
   unicode.trim(text).is_empty()
 }
 
-fn is_real(field: Field, text: Str, home: CallingCode?, listed: Listed) -> Bool {
+fn is_real(field: Field, text: Str, listed: Listed) -> Bool {
   claim every options: Options {
-    if home == options.calling_code and listed.is_of(options) {
-      result == counts(field, text, options)
-    }
+    if listed.is_of(options) { result == counts(field, text, options) }
   }
 
-  not is_blank(text)
-    and not placeholders.is_built_in(field, text)
-    and not listed.has(field, text, home)
+  not is_blank(text) and not placeholders.is_placeholder(field, text, listed)
 }

@@ -6,11 +6,12 @@ import ./input { Options, Record }
 import ./placeholders { Listed }
 import ./profile { Profile }
 
-// Each profile is at its record's position.
-pub data Reading { profiles: List<Profile>, sifted: Sifted }
+// Each profile is at its record's position, and was read without the placeholders in `listed`.
+pub data Reading { profiles: List<Profile>, sifted: Sifted, listed: Listed }
 
 pub fn Reading.of(records: [Record], rivals: [(Size, Size)], options: Options) -> Reading {
   claim are_read_from(result.profiles, records, options)
+  claim result.listed.is_of(options)
   claim result.sifted.divides(range_list(0, records.size), result.profiles)
   claim result.sifted.has_no_copy_in(rivals)
   claim crowds.are_marked(result.profiles, result.sifted.originals, options.max_sharing)
@@ -22,7 +23,7 @@ pub fn Reading.of(records: [Record], rivals: [(Size, Size)], options: Options) -
   by_id = List<Size>.filled_by(records.size, at => at).sorted_by(at => records[at].id[..])
   sifted = copies.sift(profiles, by_id, rivals)
   crowds.mark_too_common(edit profiles, sifted.originals, options.max_sharing)
-  Reading { profiles, sifted }
+  Reading { profiles, sifted, listed }
 }
 
 // Each profile has its own record's values.

@@ -1,6 +1,7 @@
 // Tells the caller about the values that matching couldn't make full use of, or had to overrule.
 
 import ./input { Field, Record }
+import ./placeholders { Listed }
 import ./profile { Profile }
 
 pub type Issue =
@@ -35,6 +36,7 @@ pub spec fn report_overruled(warnings: [Warning], record: Record, field: Field) 
 pub fn list(
   records: [Record],
   profiles: [Profile],
+  listed: Listed,
   namesakes: Set<Size>,
   overruled: Set<(Size, Field)>,
 ) -> List<Warning> {
@@ -69,7 +71,7 @@ pub fn list(
         found.push(Warning { record: record.id, field, issue: :overruled })
       }
 
-      issue = issue_with(field, record, profiles[at]) else continue
+      issue = issue_with(field, record, profiles[at], listed) else continue
       found.push(Warning { record: record.id, field, issue })
     }
   }
@@ -85,12 +87,12 @@ spec fn are_from(warnings: [Warning], overruled: Set<(Size, Field)>, records: [R
   }
 }
 
-fn issue_with(field: Field, record: Record, profile: Profile) -> Issue? {
+fn issue_with(field: Field, record: Record, profile: Profile, listed: Listed) -> Issue? {
   claim result != :overruled
 
   if profile.too_common.has(field) { return :too_common }
 
-  match profile.quality(record, field) {
+  match profile.quality(record, field, listed) {
     :unreadable => :unreadable
     :placeholder => :placeholder
     :complete | :incomplete | :blank => none
