@@ -31,10 +31,13 @@ export fn merge(
   known_different: [Pair],
   options: Options,
 ) -> Outcome fails Problem uses nothing {
-  spec apart = input.locate_pairs(records, known_different)
-  spec read = Reading.of(records, apart, options)
-  spec ranked = input.locate_sources(records, sources)
-  spec batch = Batch { records, profiles: read.profiles, sources: ranked, listed: read.listed }
+  spec read = Reading.of(records, input.locate_pairs(records, known_different), options)
+  spec batch = Batch {
+    records,
+    profiles: read.profiles,
+    sources: input.locate_sources(records, sources),
+    listed: read.listed,
+  }
 
   claim succeeds
     == (input.have_unique_ids(records)
@@ -100,7 +103,7 @@ export fn merge(
     every group in result.groups { group.has_grounds(records, options.calling_code) }
   }
 
-  claim if succeeds { input.are_sources_of(ranked, records, sources) }
+  claim if succeeds { input.are_sources_of(batch.sources, records, sources) }
   claim if succeeds {
     every group in result.groups { group.takes_the_best_values(batch) }
   }
@@ -116,18 +119,18 @@ export fn merge(
   claim if succeeds {
     any grouping: Grouping {
       grouping.profiles == read.profiles
-        and grouping.rivals == apart
+        and grouping.known_different == input.locate_pairs(records, known_different)
         and groups.follow(result.groups, records, grouping.labels)
         and grouping.misses_no_pair(records, read.sifted, result.doubts, result.warnings)
         and every doubt in result.doubts { grouping.justifies(doubt, records) }
     }
   }
 
-  rivals = input.locate_pairs(records, known_different)
+  known_different_positions = input.locate_pairs(records, known_different)
   record_sources = input.locate_sources(records, sources)
   confirmed = Confirmed.of(records, options.confirmed)
-  confirmed.check_against(rivals, records)
-  Reading { profiles, sifted, listed } = Reading.of(records, rivals, options)
+  confirmed.check_against(known_different_positions, records)
+  Reading { profiles, sifted, listed } = Reading.of(records, known_different_positions, options)
   findings = search.find_candidates(profiles, sifted, options.max_namesakes)
   spec unsorted = findings.candidates
   spec namesakes = findings.namesakes
@@ -135,7 +138,7 @@ export fn merge(
     c => (-c.comparison.score(), records[c.left].id[..], records[c.right].id[..])
   )
 
-  linker = linking.link(profiles, rivals, confirmed, candidates)
+  linker = linking.link(profiles, known_different_positions, confirmed, candidates)
   built = groups.build(Batch { records, profiles, sources: record_sources, listed }, linker)
   prove every group in built { group.has_grounds(records, options.calling_code) } by {
     groups.true_matches_have_grounds(group, records, profiles, options)

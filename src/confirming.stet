@@ -51,53 +51,58 @@ pub spec fn connect_none_of(pairs: [Pair], others: [Pair]) -> Bool {
   every other in others { not connect(pairs, other.left, other.right) }
 }
 
-// It has just the listed pairs, and two records are in one circle exactly if those connect them.
-pub spec fn Confirmed.is_of(self, records: [Record], listed: [Pair]) -> Bool {
-  are_positions_of(@pairs, records, listed) and are_circles_of(@circles, records, listed)
+// It has just the pairs of ids, and two records are in one circle exactly if those connect them.
+pub spec fn Confirmed.is_of(self, records: [Record], confirmed_ids: [Pair]) -> Bool {
+  are_positions_of(@pairs, records, confirmed_ids)
+    and are_circles_of(@circles, records, confirmed_ids)
 }
 
-pub spec fn are_positions_of(pairs: [(Size, Size)], records: [Record], listed: [Pair]) -> Bool {
+pub spec fn are_positions_of(
+  pairs: [(Size, Size)],
+  records: [Record],
+  confirmed_ids: [Pair],
+) -> Bool {
   (every (a, b) in pairs {
-    a < records.size and b < records.size and include(listed, records[a].id, records[b].id)
+    a < records.size and b < records.size and include(confirmed_ids, records[a].id, records[b].id)
   })
-    and every pair in listed {
+    and every pair in confirmed_ids {
       any (a, b) in pairs { include([pair], records[a].id, records[b].id) }
     }
 }
 
-pub spec fn are_circles_of(circles: [Size], records: [Record], listed: [Pair]) -> Bool {
+pub spec fn are_circles_of(circles: [Size], records: [Record], confirmed_ids: [Pair]) -> Bool {
   circles.size == records.size and every a, first in records {
     every b, second in records {
-      (circles[a] == circles[b]) == connect(listed, first.id, second.id)
+      (circles[a] == circles[b]) == connect(confirmed_ids, first.id, second.id)
     }
   }
 }
 
-pub fn Confirmed.of(records: [Record], listed: [Pair]) -> Confirmed fails Problem {
+pub fn Confirmed.of(records: [Record], confirmed_ids: [Pair]) -> Confirmed fails Problem {
   proved require input.have_unique_ids(records)
-  claim succeeds == input.name_two_records(listed, records)
-  claim if succeeds { result.is_of(records, listed) }
+  claim succeeds == input.name_two_records(confirmed_ids, records)
+  claim if succeeds { result.is_of(records, confirmed_ids) }
 
-  pairs = locate(records, listed)
+  pairs = locate(records, confirmed_ids)
   var circles = Partition.new(records.size, [])
   for (a, b) in pairs {
     invariant every x, first in records {
       every y, second in records {
-        if circles.labels[x] == circles.labels[y] { connect(listed, first.id, second.id) }
+        if circles.labels[x] == circles.labels[y] { connect(confirmed_ids, first.id, second.id) }
       }
     }
 
-    prove connect(listed, records[a].id, records[b].id)
+    prove connect(confirmed_ids, records[a].id, records[b].id)
     (first, second) = (circles.labels[a], circles.labels[b])
     if first != second { _ = circles.join(first, second) }
   }
 
   prove every a, first in records {
     every b, second in records {
-      if connect(listed, first.id, second.id) { circles.labels[a] == circles.labels[b] }
+      if connect(confirmed_ids, first.id, second.id) { circles.labels[a] == circles.labels[b] }
     }
   } by {
-    a_chain_keeps_its_label(a, b, circles.labels, pairs, records, listed)
+    a_chain_keeps_its_label(a, b, circles.labels, pairs, records, confirmed_ids)
   }
 
   Confirmed { pairs, circles: circles.labels }
@@ -111,31 +116,35 @@ pub proof fn a_chain_keeps_its_label(
   labels: [Size],
   pairs: [(Size, Size)],
   records: [Record],
-  listed: [Pair],
+  confirmed_ids: [Pair],
 ) {
   require input.have_unique_ids(records) and labels.size == records.size
-  require from < records.size and to < records.size and are_positions_of(pairs, records, listed)
+  require from < records.size
+    and to < records.size
+    and are_positions_of(pairs, records, confirmed_ids)
   require every (a, b) in pairs { labels[a] == labels[b] }
-  require connect(listed, records[from].id, records[to].id)
+  require connect(confirmed_ids, records[from].id, records[to].id)
   claim labels[from] == labels[to]
 
   spec side =
     range_list(0, records.size).filter(at => labels[at] == labels[from]).map(at => records[at].id)
   prove every at, record in records { side.has(record.id) == (labels[at] == labels[from]) }
-  prove parts_no_pair(side, listed)
+  prove parts_no_pair(side, confirmed_ids)
 }
 
-fn locate(records: [Record], listed: [Pair]) -> List<(Size, Size)> fails Problem {
+fn locate(records: [Record], confirmed_ids: [Pair]) -> List<(Size, Size)> fails Problem {
   proved require input.have_unique_ids(records)
-  claim succeeds == input.name_two_records(listed, records)
-  claim if succeeds { are_positions_of(result, records, listed) }
+  claim succeeds == input.name_two_records(confirmed_ids, records)
+  claim if succeeds { are_positions_of(result, records, confirmed_ids) }
 
-  if listed.is_empty() { return [] }  // This saves indexing the ids.
+  if confirmed_ids.is_empty() { return [] }  // This saves indexing the ids.
 
   positions = input.index_ids(records)
 
   // They're sorted first, so that not even a refusal depends on how they were listed.
-  sorted = listed.map(pair => in_order(pair)).sorted_by(pair => (pair.left[..], pair.right[..]))
+  sorted = confirmed_ids
+    .map(pair => Pair.in_order(pair.left, pair.right))
+    .sorted_by(pair => (pair.left[..], pair.right[..]))
   var found = List<(Size, Size)>()
   for pair in sorted {
     left = positions.get(pair.left) else fail :unknown_confirmed_id(pair.left)
@@ -145,10 +154,6 @@ fn locate(records: [Record], listed: [Pair]) -> List<(Size, Size)> fails Problem
   }
 
   found
-}
-
-fn in_order(pair: Pair) -> Pair {
-  if pair.right < pair.left { Pair { left: pair.right, right: pair.left } } else { pair }
 }
 
 // These are all of the records in one circle.

@@ -48,6 +48,11 @@ pub fn Source.rank_for(self, field: Field) -> Int { @field_ranks.get(field) else
 // The ids of two records, in either order.
 pub data Pair { left: Text, right: Text }
 
+// Puts the id that sorts first on the left.
+pub fn Pair.in_order(a: Str, b: Str) -> Pair {
+  if a < b { Pair { left: a, right: b } } else { Pair { left: b, right: a } }
+}
+
 // What a list holds where it has no real value, such as the name "Pet Owner".
 pub data Placeholder { field: Field, text: Text }
 

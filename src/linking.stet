@@ -95,7 +95,7 @@ pub fn Linker.labels_of(self, candidate: Candidate) -> (Size, Size) {
 }
 
 pub spec fn Linker.grouping(self) -> Grouping {
-  Grouping { labels: @partition.labels, profiles: @profiles, rivals: @known_different }
+  Grouping { labels: @partition.labels, profiles: @profiles, known_different: @known_different }
 }
 
 // Joins the confirmed pairs. Then it joins the groups of each candidate in turn that's strong
@@ -109,7 +109,7 @@ pub fn link(
 ) -> Linker {
   proved require confirmed.circles.size == profiles.size and confirmed.keeps_apart(known_different)
   claim result.profiles == profiles and result.circles == confirmed.circles
-  claim result.grouping().rivals == known_different
+  claim result.grouping().known_different == known_different
   claim every candidate in candidates { result.grouping().has_tried(candidate) }
   claim every link in result.links { candidates.has(link) or is_one_of(link, confirmed, profiles) }
   claim every (a, b) in known_different { result.partition.labels[a] != result.partition.labels[b] }

@@ -167,7 +167,7 @@ fn compare_family(a: Name, b: Name) -> Agreement {
   may_be_backwards = a.given == b.given and match typo {
     :swapped | :doubled => false
     :inner => leading_family_names.has(a.given)
-    :outer => leading_family_names.has(a.given) or not nicknames.is_listed(a.given)
+    :outer => leading_family_names.has(a.given) or not nicknames.is_known(a.given)
   }
 
   if may_be_backwards { :partial } else { :typo }
@@ -206,7 +206,7 @@ fn compare_given(a: Str, b: Str) -> Likeness {
     else misspelling_of_any(a, second)
     else misspelling_of_any(b, first)
     else return :different
-  if nicknames.is_listed(a) and nicknames.is_listed(b) { return :lookalike }
+  if nicknames.is_known(a) and nicknames.is_known(b) { return :lookalike }
 
   match typo {
     :swapped | :doubled => if is_ambiguous and direct is none { :partial } else { :typo }

@@ -98,8 +98,8 @@ fn read_listing() -> Map<Text, List<Text>> {
 // Returns the full names that a given name in lower case may stand for. Most stand for themselves.
 pub fn full_names(given: Str) -> List<Text> { full_names_by_form.get(given) else [given] }
 
-pub fn is_listed(given: Str) -> Bool { full_names_by_form.has(given) }
+pub fn is_known(given: Str) -> Bool { full_names_by_form.has(given) }
 
 expect full_names("bob") == ["robert"] and full_names("robert") == ["robert"]
 expect full_names("sam") == ["samantha", "samuel"]
-expect full_names("zebulon") == ["zebulon"] and not is_listed("zebulon")
+expect full_names("zebulon") == ["zebulon"] and not is_known("zebulon")

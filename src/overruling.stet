@@ -132,13 +132,13 @@ pub proof fn every_contradiction_is_reported(
   found: [Group],
   records: [Record],
   profiles: [Profile],
-  listed: [Pair],
+  confirmed_ids: [Pair],
   confirmed: Confirmed,
   labels: [Size],
   warned: [Warning],
 ) {
   require input.have_unique_ids(records) and profiles.size == records.size
-  require confirmed.is_of(records, listed) and groups.follow(found, records, labels)
+  require confirmed.is_of(records, confirmed_ids) and groups.follow(found, records, labels)
   require every (a, b) in confirmed.pairs { labels[a] == labels[b] }
   require linking.hold_no_contradiction(labels, confirmed.circles, profiles)
   require every at, record in records {
@@ -148,7 +148,7 @@ pub proof fn every_contradiction_is_reported(
     }
   }
 
-  claim groups.hide_no_contradiction(found, records, profiles, listed, warned)
+  claim groups.hide_no_contradiction(found, records, profiles, confirmed_ids, warned)
 
   // Each circle is inside one group.
   prove every a, circle in confirmed.circles {
@@ -156,12 +156,12 @@ pub proof fn every_contradiction_is_reported(
       if circle == other { labels[a] == labels[b] }
     }
   } by {
-    confirming.a_chain_keeps_its_label(a, b, labels, confirmed.pairs, records, listed)
+    confirming.a_chain_keeps_its_label(a, b, labels, confirmed.pairs, records, confirmed_ids)
   }
 
   prove every a, first in records {
     every b, second in records {
-      confirming.include(listed, first.id, second.id)
+      confirming.include(confirmed_ids, first.id, second.id)
         == (confirmed.pairs.has((a, b)) or confirmed.pairs.has((b, a)))
     }
   }

@@ -4,7 +4,7 @@
 pub type Partition {
   // For each record, its group's label.
   pub readonly labels: List<Size>,
-  // For each record, those that it's known to be different from.
+  // The known-different pairs, by record: each one's rivals are those that it's paired with.
   pub readonly rivals: List<List<Size>>,
   // For each label, its group's records. This is empty if the label isn't in use.
   members: List<List<Size>>,

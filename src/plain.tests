@@ -93,7 +93,7 @@ pub fn position_of(entry: Entry, clusters: [Cluster]) -> Size {
   clusters.find_where(cluster => cluster.entries.has(entry)) else panic("no entry is lost")
 }
 
-pub fn are_listed(a: Entry, b: Entry, pairs: [Pair]) -> Bool {
+pub fn are_paired(a: Entry, b: Entry, pairs: [Pair]) -> Bool {
   pairs.any(pair => Set.of([pair.left, pair.right]) == Set.of([a.record.id, b.record.id]))
 }
 
@@ -101,7 +101,7 @@ pub fn are_listed(a: Entry, b: Entry, pairs: [Pair]) -> Bool {
 pub fn join_confirmed(entries: [Entry], confirmed: [Pair]) -> (List<Cluster>, List<Scored>) {
   var clusters = entries.map(entry => Cluster { entries: [entry] }), links = List<Scored>()
   for at, left in entries {
-    for right in entries[at + 1..].filter(right => are_listed(left, right, confirmed)) {
+    for right in entries[at + 1..].filter(right => are_paired(left, right, confirmed)) {
       (a, b) = (position_of(left, clusters), position_of(right, clusters))
       if a == b { continue }
 
@@ -146,7 +146,7 @@ pub fn cluster(
 // Returns the fields in which an entry contradicts another that it wasn't confirmed with.
 pub fn Cluster.overruled(self, entry: Entry, confirmed: [Pair]) -> List<Field> {
   comparisons = @entries
-    .filter(other => other != entry and not are_listed(entry, other, confirmed))
+    .filter(other => other != entry and not are_paired(entry, other, confirmed))
     .map(other => scoring.compare(entry.profile, other.profile))
 
   var fields = List<Field>()

@@ -9,11 +9,11 @@ import ./profile { Profile }
 // Each profile is at its record's position, and was read without the placeholders in `listed`.
 pub data Reading { profiles: List<Profile>, sifted: Sifted, listed: Listed }
 
-pub fn Reading.of(records: [Record], rivals: [(Size, Size)], options: Options) -> Reading {
+pub fn Reading.of(records: [Record], known_different: [(Size, Size)], options: Options) -> Reading {
   claim are_read_from(result.profiles, records, options)
   claim result.listed.is_of(options)
   claim result.sifted.divides(range_list(0, records.size), result.profiles)
-  claim result.sifted.has_no_copy_in(rivals)
+  claim result.sifted.has_no_copy_in(known_different)
   claim crowds.are_marked(result.profiles, result.sifted.originals, options.max_sharing)
 
   listed = Listed.of(options)
@@ -21,7 +21,7 @@ pub fn Reading.of(records: [Record], rivals: [(Size, Size)], options: Options) -
 
   // Ids settle every tie, so that the order of the input doesn't.
   by_id = List<Size>.filled_by(records.size, at => at).sorted_by(at => records[at].id[..])
-  sifted = copies.sift(profiles, by_id, rivals)
+  sifted = copies.sift(profiles, by_id, known_different)
   crowds.mark_too_common(edit profiles, sifted.originals, options.max_sharing)
   Reading { profiles, sifted, listed }
 }

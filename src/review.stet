@@ -81,20 +81,20 @@ fn reason_for(candidate: Candidate, linker: Linker, records: [Record]) -> Reason
   (first, second) = linker.labels_of(candidate)
   verdict = candidate.comparison.verdict()
   if linker.partition.obstacle(first, second) is some((a, b)) {
-    return if verdict == :merge { :known_different(pair_of(records[a], records[b])) } else { none }
+    return if verdict == :merge {
+      :known_different(Pair.in_order(records[a].id, records[b].id))
+    } else {
+      none
+    }
   }
 
   if verdict == :contradicted {
-    return :contradicted(pair_of(records[candidate.left], records[candidate.right]))
+    return :contradicted(Pair.in_order(records[candidate.left].id, records[candidate.right].id))
   }
 
   if linker.contradiction(first, second) is some((a, b)) {
-    return :contradicted(pair_of(records[a], records[b]))
+    return :contradicted(Pair.in_order(records[a].id, records[b].id))
   }
 
   :too_weak
-}
-
-fn pair_of(a: Record, b: Record) -> Pair {
-  if a.id < b.id { Pair { left: a.id, right: b.id } } else { Pair { left: b.id, right: a.id } }
 }

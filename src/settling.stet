@@ -10,7 +10,11 @@ import ./search { Candidate }
 import ./warnings { Warning }
 
 // How the records were grouped, and the pairs that are known to be different.
-pub spec data Grouping { labels: List<Size>, profiles: List<Profile>, rivals: List<(Size, Size)> }
+pub spec data Grouping {
+  labels: List<Size>,
+  profiles: List<Profile>,
+  known_different: List<(Size, Size)>,
+}
 
 // Each pair that's sought was compared, and then merged or asked about as its verdict calls for.
 pub spec fn Grouping.misses_no_pair(
@@ -40,7 +44,7 @@ pub spec fn Grouping.has_tried(self, pair: Candidate) -> Bool {
   opaque
   pair.comparison.verdict() != :merge
     or @are_together(pair.left, pair.right)
-    or @has_rivals_across(pair)
+    or @has_known_different_across(pair)
     or any a, one in @profiles {
       any b, other in @profiles {
         @are_together(a, pair.left)
@@ -70,8 +74,8 @@ pub spec fn Grouping.is_open(self, pair: Candidate) -> Bool {
 
 pub spec fn Grouping.is_answered(self, pair: Candidate) -> Bool {
   opaque
-  (any (a, b) in @rivals { pair.is_between(a, b) })
-    or (@has_rivals_across(pair) and pair.comparison.verdict() != :merge)
+  (any (a, b) in @known_different { pair.is_between(a, b) })
+    or (@has_known_different_across(pair) and pair.comparison.verdict() != :merge)
 }
 
 // The doubt is an open question about two records, with their own evidence and a true reason.
@@ -88,7 +92,7 @@ pub spec fn Grouping.justifies(self, doubt: Doubt, records: [Record]) -> Bool {
 pub spec fn Grouping.bears_out(self, reason: Reason, pair: Candidate, records: [Record]) -> Bool {
   opaque
   match reason {
-    :known_different(named) => any (a, b) in @rivals {
+    :known_different(named) => any (a, b) in @known_different {
       @spans(a, b, pair) and is_pair_of(named, a, b, records)
     }
     :contradicted(named) => any a, one in @profiles {
@@ -96,7 +100,7 @@ pub spec fn Grouping.bears_out(self, reason: Reason, pair: Candidate, records: [
         @spans(a, b, pair) and is_pair_of(named, a, b, records) and scoring.contradict(one, other)
       }
     }
-    :too_weak => not @has_rivals_across(pair) and every a, one in @profiles {
+    :too_weak => not @has_known_different_across(pair) and every a, one in @profiles {
       every b, other in @profiles { not (@spans(a, b, pair) and scoring.contradict(one, other)) }
     }
   }
@@ -115,8 +119,8 @@ pub spec fn Grouping.spans(self, a: Int, b: Int, pair: Candidate) -> Bool {
     or (@are_together(b, pair.left) and @are_together(a, pair.right))
 }
 
-pub spec fn Grouping.has_rivals_across(self, pair: Candidate) -> Bool {
-  any (a, b) in @rivals { @spans(a, b, pair) }
+pub spec fn Grouping.has_known_different_across(self, pair: Candidate) -> Bool {
+  any (a, b) in @known_different { @spans(a, b, pair) }
 }
 
 spec fn Grouping.is_by_couple(self, pair: Candidate) -> Bool {
@@ -125,7 +129,7 @@ spec fn Grouping.is_by_couple(self, pair: Candidate) -> Bool {
 
 // A match that's merged or held back stays so as the groups grow.
 pub proof fn tried_matches_stay_tried(before: Grouping, after: Grouping, pair: Candidate) {
-  require after.profiles == before.profiles and after.rivals == before.rivals
+  require after.profiles == before.profiles and after.known_different == before.known_different
   require after.labels.size == before.labels.size and every a, label in before.labels {
     every b, other in before.labels {
       if label == other { after.labels[a] == after.labels[b] }
